@@ -1,7 +1,9 @@
 // Values that the tests of the rules share.
 import time { Date }
-import ./footprint { Length }
+import ./footprint { Length, Offset, Point }
+import ./kiln { Count, Kiln, PostStock, Shape }
 import ./piece { Piece }
+import ./plan { Leg, Plan, Pot, Shelf }
 
 // A day in February 2027.
 pub fn day(number: Int) -> Date {
@@ -23,3 +25,39 @@ pub fn round_piece(id: Int, width: Length, height: Length) -> Piece {
 }
 
 pub fn mug(id: Int) -> Piece { round_piece(id, 100, 90) }
+
+// Its shelves have a radius of 250, so their posts are 220 from the middle.
+pub fn small_kiln() -> Kiln {
+  Kiln {
+    height: 600,
+    shelf_diameter: 500,
+    shelf_thickness: 20,
+    round_shelves: 3,
+    half_shelves: 3,
+    posts: [stock(25, 4), stock(50, 8), stock(100, 8), stock(150, 4)],
+    gap: 10,
+    headroom: 10,
+  }
+}
+
+pub fn stock(height: Length, count: Count) -> PostStock { PostStock { height, count } }
+
+pub fn shelf(id: Int, shape: Shape, leg: Leg) -> Shelf { Shelf { id, shape, leg } }
+
+pub fn pot(piece: Piece, level: Size, x: Offset, y: Offset) -> Pot {
+  Pot { piece, level, at: Point { x, y } }
+}
+
+// The shelves' surfaces are 45, 165, 285 and 455 above the floor.
+pub fn tower() -> Plan {
+  Plan {
+    kiln: small_kiln(),
+    cone: :cone_6,
+    shelves: [
+      shelf(1, :round, [25]),
+      shelf(2, :round, [100]),
+      shelf(3, :left, [100]),
+      shelf(4, :left, [150]),
+    ],
+  }
+}

@@ -1,0 +1,66 @@
+// An arrangement of shelves and pieces, which may or may not keep the rules. load.stet has those.
+//
+// The round shelves are at the bottom. Above them, each side of the kiln has its own tower of half
+// shelves, so a tall piece can stand on the top round shelf and rise past the halves beside it.
+import ./footprint { Footprint, Length, Point, around }
+import ./kiln { Kiln, Shape }
+import ./piece { Cone, Piece }
+
+// What stands at each corner of a shelf: the height of one post, or of two that are stacked.
+pub type Leg = List<Length> where 1 <= it.size <= 2
+
+pub data Shelf { key id: Int, shape: Shape, leg: Leg }
+
+// A piece that has a place in the kiln. Its `level` is the index of its shelf.
+pub data Pot { piece: Piece, level: Size, at: Point, is_turned: Bool = false }
+
+pub data Plan { kiln: Kiln, cone: Cone, shelves: List<Shelf> = [], pots: List<Pot> = [] }
+
+pub fn Pot.footprint(self) -> Footprint {
+  is_rounded = @piece.form.outline != :rectangle
+  if @is_turned {
+    around(@at, @piece.depth, @piece.width, is_rounded)
+  } else {
+    around(@at, @piece.width, @piece.depth, is_rounded)
+  }
+}
+
+pub fn Shelf.leg_height(self) -> Int { @leg.sum(post => Int(post)) }
+
+pub fn Shelf.posts_used(self, height: Int) -> Int {
+  @shape.corners * @leg.count(post => post == height)
+}
+
+// How high a shelf's top face is above the kiln's floor.
+pub fn Plan.surface(self, level: Size) -> Int {
+  require level < @shelves.size
+
+  shape = @shelves[level].shape
+  @shelves[..level + 1].sum(shelf => {
+    if shelf.shape.overlaps(shape) { shelf.leg_height() + @kiln.shelf_thickness } else { 0 }
+  })
+}
+
+pub fn Plan.underside(self, level: Size) -> Int {
+  require level < @shelves.size
+
+  @surface(level) - @kiln.shelf_thickness
+}
+
+// Whether the posts of the shelf at `upper` stand on the shelf at `lower`.
+pub fn Plan.stands_on(self, upper: Size, lower: Size) -> Bool {
+  require upper < @shelves.size and lower < @shelves.size
+
+  shape = @shelves[upper].shape
+  lower < upper
+    and @shelves[lower].shape.overlaps(shape)
+    and not @shelves[lower + 1..upper].any(between => between.shape.overlaps(shape))
+}
+
+pub fn Plan.posts_used(self, height: Int) -> Int { @shelves.sum(shelf => shelf.posts_used(height)) }
+
+pub fn Plan.rounds_used(self) -> Int { @shelves.count(shelf => shelf.shape == :round) }
+pub fn Plan.halves_used(self) -> Int { @shelves.count(shelf => shelf.shape != :round) }
+
+pub fn Plan.pots_on(self, level: Int) -> List<Pot> { @pots.filter(pot => pot.level == level) }
+pub fn Plan.pot(self, id: Int) -> Pot? { @pots.first_where(pot => pot.piece.id == id) }
