@@ -1,0 +1,152 @@
+// Picks the posts for every shelf. The search only proposes, and Load.checked has the last word.
+import ./faults { Fault }
+import ./kiln { Kiln }
+import ./load { Load }
+import ./plan { Leg, Plan }
+import ./safety
+
+// The search settles for the best that it has found after this many tries, so a drag stays smooth.
+const most_tries = 4000
+
+// Gives the plan the lowest stack that the studio's posts allow. A shelf's posts depend on the
+// tallest piece that's under it, so they change whenever a piece comes, goes or moves.
+pub fn restack(take plan: Plan) -> Load {
+  claim if safety.is_safe(plan) { never fails }
+  claim if succeeds {
+    identical(result.plan, Plan { ..plan, shelves: result.plan.shelves })
+  }
+
+  var proposed = copy plan
+  if choose_legs(plan) is some(legs) {
+    for level, leg in legs { proposed.shelves[level].leg = leg }
+  }
+
+  Load.checked(proposed) catch _ {
+    Load.checked(plan) catch fault { fail blame(plan, fault) }
+  }
+}
+
+// When no posts would do, the fault that the old posts have isn't the one to report.
+fn blame(plan: Plan, fault: Fault) -> Fault {
+  if fault is not (:under_low_shelf | :above_lid | :too_few_posts) { return fault }
+  if fits_under_lid(plan, room_needed(plan), tallest_pieces(plan)) {
+    :too_few_posts
+  } else {
+    :above_lid
+  }
+}
+
+// The least height of each shelf's legs.
+fn room_needed(plan: Plan) -> List<Int> {
+  var needs = List.filled(plan.shelves.size, 0)
+  for pot in plan.pots {
+    for upper in pot.level + 1..plan.shelves.size {
+      if plan.stands_on(upper, pot.level)
+          and plan.kiln.covers(plan.shelves[upper].shape, pot.footprint()) {
+        needs[upper] = max(needs[upper], pot.piece.height + plan.kiln.headroom)
+      }
+    }
+  }
+
+  needs
+}
+
+fn tallest_pieces(plan: Plan) -> List<Int> {
+  var heights = List.filled(plan.shelves.size, 0)
+  for pot in plan.pots {
+    if edit heights.get(pot.level) is some(height) { height = max(height, pot.piece.height) }
+  }
+
+  heights
+}
+
+fn fits_under_lid(plan: Plan, leg_heights: [Int], tallest: [Int]) -> Bool {
+  var left = 0, right = 0
+  for level, shelf in plan.shelves {
+    rise = leg_heights[level] + plan.kiln.shelf_thickness
+    if shelf.shape != :right { left += rise }
+    if shelf.shape != :left { right += rise }
+    surface = if shelf.shape == :right { right } else { left }
+    if surface + tallest[level] + plan.kiln.headroom > plan.kiln.height { return false }
+  }
+
+  true
+}
+
+// A leg that could be built. `boxes` has the place of each of its posts in the kiln's stock.
+data Choice { leg: Leg, boxes: List<Size>, height: Int }
+
+// Every post and every pair of posts, lowest first. One post is steadier than two, so it wins a
+// tie.
+fn all_choices(kiln: Kiln) -> List<Choice> {
+  var choices = List<Choice>()
+  for i, first in kiln.posts {
+    choices.push(Choice { leg: [first.height], boxes: [i], height: first.height })
+    for j, second in kiln.posts[..i + 1] {
+      leg: Leg = [max(first.height, second.height), min(first.height, second.height)]
+      choices.push(Choice { leg, boxes: [i, j], height: Int(first.height) + second.height })
+    }
+  }
+
+  choices.sorted_by(choice => (choice.height, choice.leg.size, -choice.leg[0]))
+}
+
+type Search {
+  choices: List<Choice>,
+  // The shelves that need the tallest posts choose first, since they have the fewest choices.
+  order: List<Size>,
+  tallest: List<Int>,
+  // The least that each shelf's legs could be, if there were posts to spare.
+  lowest: List<Int>,
+  // The height that each shelf has chosen, or its lowest if it hasn't chosen yet.
+  heights: List<Int>,
+  picks: List<Size>,
+  posts_left: List<Int>,
+  best: List<Size>? = none,
+  best_total: Int = Int.max_value(),
+  tries: Int = 0,
+}
+
+fn choose_legs(plan: Plan) -> List<Leg>? {
+  choices = all_choices(plan.kiln)
+  var lowest = List<Int>()
+  for need in room_needed(plan) {
+    lowest.push((try choices.first_where(choice => choice.height >= need)).height)
+  }
+
+  levels = List.filled_by(lowest.size, level => Size(level))
+  var search = Search {
+    choices,
+    order: levels.sorted_by(level => -lowest[level]),
+    tallest: tallest_pieces(plan),
+    lowest,
+    heights: lowest,
+    picks: List.filled(lowest.size, Size(0)),
+    posts_left: plan.kiln.posts.map(stock => Int(stock.count)),
+  }
+
+  search.explore(plan, 0)
+  (try search.best).map(pick => choices[pick].leg)
+}
+
+// Tries each leg for the next shelf in the order, and drops any branch that can't beat the best.
+fn Search.explore(edit self, plan: Plan, done: Size) {
+  level = @order.get(done) else {
+    (@best, @best_total) = (@picks, @heights.sum())
+    return
+  }
+
+  corners = plan.shelves[level].shape.corners
+  for pick in @choices.partition_point(choice => choice.height < @lowest[level])..@choices.size {
+    @tries += 1
+    (@picks[level], @heights[level]) = (pick, @choices[pick].height)
+    is_hopeless = @heights.sum() >= @best_total or not fits_under_lid(plan, @heights, @tallest)
+    if is_hopeless or @tries > most_tries { break }
+
+    for box in @choices[pick].boxes { @posts_left[box] -= corners }
+    if @posts_left.all(count => count >= 0) { @explore(plan, done + 1) }
+    for box in @choices[pick].boxes { @posts_left[box] += corners }
+  }
+
+  @heights[level] = @lowest[level]
+}
