@@ -64,3 +64,15 @@ pub fn Plan.halves_used(self) -> Int { @shelves.count(shelf => shelf.shape != :r
 
 pub fn Plan.pots_on(self, level: Int) -> List<Pot> { @pots.filter(pot => pot.level == level) }
 pub fn Plan.pot(self, id: Int) -> Pot? { @pots.first_where(pot => pot.piece.id == id) }
+
+// The room between the top of a pot and the shelf or the lid that's above it.
+pub fn Plan.clearance(self, pot: Pot) -> Int {
+  var ceiling = Int(@kiln.height)
+  for upper in pot.level + 1..@shelves.size {
+    if @kiln.covers(@shelves[upper].shape, pot.footprint()) {
+      ceiling = min(ceiling, @underside(upper))
+    }
+  }
+
+  ceiling - @surface(pot.level) - pot.piece.height
+}
