@@ -14,6 +14,7 @@ pub type Fault =
   | on_post
   | under_low_shelf
   | loaded_twice
+  | no_room
   | touches(neighbor: Text)
 
 pub fn in_plan(plan: Plan) -> Fault? {

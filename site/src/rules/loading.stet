@@ -1,0 +1,70 @@
+// What the volunteer does with a piece. Each function returns a new load, with its posts picked
+// afresh, or fails with the reason that it can't be done.
+import ./faults { Fault }
+import ./footprint { Point }
+import ./load { Load }
+import ./piece { Piece }
+import ./plan { Pot }
+import ./posts { restack }
+import ./spots
+
+// A pot that's put down in a bad spot slides to a free one, if there's one this near.
+const slide_limit = 60
+
+// Puts the pot exactly where it says, and moves it there if it's already in the kiln.
+pub fn place(load: Load, pot: Pot) -> Load {
+  claim if succeeds { result.plan.pots.has(pot) }
+  claim if succeeds {
+    every other in load.plan.pots {
+      other.piece.id == pot.piece.id or result.plan.pots.has(other)
+    }
+  }
+
+  others = load.plan.pots.filter(other => other.piece.id != pot.piece.id)
+
+  // This names the neighbor that's in the way. Lack of headroom is left for new posts to mend.
+  if faults.in_pot(load.plan, pot, others) is some(fault)
+      and fault is not (:under_low_shelf | :above_lid) {
+    fail fault
+  }
+
+  var plan = copy load.plan
+  plan.pots = others + [pot]
+  restack(plan)
+}
+
+// Like `place`, but forgives a near miss.
+pub fn place_near(load: Load, pot: Pot) -> Load {
+  if pot.level >= load.plan.shelves.size { fail Fault.off_shelf }
+
+  slid = slide(pot, spots.on_shelf(load.plan, pot)) else return place(load, pot)
+  place(load, slid) catch fault {
+    // A vase that's too tall for the half shelf may only need to slide out from under it.
+    room = spots.in_gap(load.plan, pot) else fail fault
+    place(load, slide(pot, room) else fail fault)
+  }
+}
+
+fn slide(pot: Pot, room: spots.Room) -> Pot? {
+  slid = try room.nearest(pot)
+  distance = (slid.at.x - pot.at.x).pow(2) + (slid.at.y - pot.at.y).pow(2)
+  if distance <= slide_limit.pow(2) { slid } else { none }
+}
+
+// Finds a spot for the piece on this shelf, and only raises the shelves above if it has to.
+pub fn place_on(load: Load, piece: Piece, level: Size) -> Load {
+  if piece.cone != load.plan.cone { fail Fault.wrong_cone }
+  if level >= load.plan.shelves.size { fail Fault.off_shelf }
+
+  start = Pot { piece, level, at: Point { x: 0, y: 0 } }
+  if spots.in_gap(load.plan, start)?.snuggest(start) is some(pot) { return place(load, pot) }
+  place(load, spots.on_shelf(load.plan, start).snuggest(start) else fail Fault.no_room)
+}
+
+pub fn take_out(load: Load, id: Int) -> Load {
+  claim result.plan.pots == load.plan.pots.filter(pot => pot.piece.id != id)
+
+  var lighter = copy load
+  lighter.remove(id)
+  restack(lighter.plan) catch _ { panic("a safe plan can always keep its posts") }
+}

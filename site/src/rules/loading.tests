@@ -1,0 +1,36 @@
+import ./examples { mug, pot, round_piece, tower }
+
+test "the shelf above rises for a tall piece, and comes down when it's taken out" {
+  load = place(
+    place(Load.checked(tower()), pot(mug(1), 0, 0, 0)),
+    pot(round_piece(2, 100, 140), 0, 110, 0),
+  )
+  expect load.plan.shelves[1].leg == [150]
+  expect take_out(load, 2).plan.shelves[1].leg == [100]
+}
+
+test "moving a piece leaves one of it, and it isn't in its own way" {
+  load = place(place(Load.checked(tower()), pot(mug(1), 0, 0, 0)), pot(mug(1), 0, 5, 0))
+  expect load.plan.pots == [pot(mug(1), 0, 5, 0)]
+}
+
+test "a near miss slides into place, and a wide one names what's in the way" {
+  load = place(Load.checked(tower()), pot(mug(1), 0, 0, 0))
+  expect place_near(load, pot(mug(2), 0, 50, 0)).plan.pot(2)?.at == Point { x: 110, y: 0 }
+  expect place_near(load, pot(mug(2), 0, 49, 0)) fails :touches("Piece 1")
+  expect place(load, pot(mug(2), 0, 50, 0)) fails :touches("Piece 1")
+}
+
+test "a vase that's dropped just under a half shelf slides out" {
+  vase = round_piece(1, 100, 400)
+  expect place_near(Load.checked(tower()), pot(vase, 1, 20, 0)).plan.pot(1)?.at
+    == Point { x: 55, y: 0 }
+  expect place_near(Load.checked(tower()), pot(vase, 1, -100, 0)) fails :too_few_posts
+}
+
+test "a shelf refuses a piece that's too wide for it, or for another cone" {
+  load = Load.checked(tower())
+  expect place_on(load, round_piece(1, 300, 30), 3) fails :no_room
+  expect place_on(load, Piece { ..mug(1), cone: :cone_10 }, 0) fails :wrong_cone
+  expect place_on(load, round_piece(1, 300, 30), 0).plan.pots.size == 1
+}
