@@ -13,7 +13,10 @@ const slide_limit = 60
 
 // Puts the pot exactly where it says, and moves it there if it's already in the kiln.
 pub fn place(load: Load, pot: Pot) -> Load {
-  claim if succeeds { result.plan.pots.has(pot) }
+  claim if succeeds {
+    identical(result.plan.kiln, load.plan.kiln) and result.plan.pots.has(pot)
+  }
+
   claim if succeeds {
     every other in load.plan.pots {
       other.piece.id == pot.piece.id or result.plan.pots.has(other)
@@ -35,6 +38,8 @@ pub fn place(load: Load, pot: Pot) -> Load {
 
 // Like `place`, but forgives a near miss.
 pub fn place_near(load: Load, pot: Pot) -> Load {
+  claim if succeeds { identical(result.plan.kiln, load.plan.kiln) }
+
   if pot.level >= load.plan.shelves.size { fail Fault.off_shelf }
 
   slid = slide(pot, spots.on_shelf(load.plan, pot)) else return place(load, pot)

@@ -29,11 +29,11 @@ pub fn restack(take plan: Plan) -> Load {
 // When no posts would do, the fault that the old posts have isn't the one to report.
 fn blame(plan: Plan, fault: Fault) -> Fault {
   if fault is not (:under_low_shelf | :above_lid | :too_few_posts) { return fault }
-  if fits_under_lid(plan, room_needed(plan), tallest_pieces(plan)) {
-    :too_few_posts
-  } else {
-    :above_lid
-  }
+
+  // More posts would help only if legs of just the right height would fit under the lid.
+  shortest = plan.kiln.posts.map(stock => Int(stock.height)).min() else 0
+  ideal = room_needed(plan).map(need => max(need, shortest))
+  if fits_under_lid(plan, ideal, tallest_pieces(plan)) { :too_few_posts } else { :above_lid }
 }
 
 // The least height of each shelf's legs.

@@ -1,0 +1,90 @@
+// What the volunteer does with the shelves and the kiln. Posts may then land where pieces stand, so
+// those pieces are nudged aside, and any that have nowhere to go are left out of the new load.
+import ./kiln { Kiln, Shape }
+import ./load { Load }
+import ./loading
+import ./piece { Cone }
+import ./plan { Plan, Pot, Shelf }
+import ./posts { restack }
+import ./spots
+
+// A half goes on top of its side, and a round shelf goes on the other round ones, under any halves.
+pub fn add_shelf(load: Load, shape: Shape) -> Load {
+  var shelves = copy load.plan.shelves
+  level = if shape == :round { load.plan.rounds_used() } else { shelves.size }
+
+  // Any leg will do here, since restacking replaces it.
+  shelves.insert(level, Shelf { id: next_shelf_id(load), shape, leg: [1] })
+  with_shelves(load, shelves)
+}
+
+pub fn next_shelf_id(load: Load) -> Int {
+  (load.plan.shelves.map(shelf => shelf.id).max() else 0) + 1
+}
+
+pub fn remove_shelf(load: Load, id: Int) -> Load {
+  with_shelves(load, load.plan.shelves.filter(shelf => shelf.id != id))
+}
+
+// Restacks the kiln with these shelves, from the bottom up. Each piece goes with its shelf.
+pub fn with_shelves(load: Load, take shelves: List<Shelf>) -> Load {
+  pots = load.plan.pots.filter_map(pot => follow(pot, load.plan.shelves, shelves))
+  restack(nudged(Plan { ..load.plan, shelves, pots }))
+}
+
+fn follow(pot: Pot, before: [Shelf], after: [Shelf]) -> Pot? {
+  Pot { ..pot, level: try after.find_where(shelf => shelf.id == before[pot.level].id) }
+}
+
+// The pots that are still in good spots keep them, and the others take the nearest that are free.
+fn nudged(take plan: Plan) -> Plan {
+  var displaced = List<Pot>()
+  for pot in replace(edit plan.pots, []) {
+    if spots.on_shelf(plan, pot).nearest(pot) == pot {
+      plan.pots.push(pot)
+    } else {
+      displaced.push(pot)
+    }
+  }
+
+  for pot in displaced {
+    if spots.on_shelf(plan, pot).nearest(pot) is some(moved) { plan.pots.push(moved) }
+  }
+
+  plan
+}
+
+// The kiln is what it is, so this is never refused. It keeps as much of the load as it can.
+pub fn with_kiln(load: Load, kiln: Kiln) -> Load {
+  claim identical(result.plan.kiln, kiln)
+
+  restack(Plan { ..nudged(Plan { ..load.plan, kiln }), kiln }) catch _ { rebuilt(load.plan, kiln) }
+}
+
+// Starts from an empty kiln, and puts back each shelf and then each piece that still fits.
+fn rebuilt(old_plan: Plan, kiln: Kiln) -> Load {
+  claim identical(result.plan.kiln, kiln)
+
+  var load = Load.empty(kiln, old_plan.cone)
+  for shelf in old_plan.shelves {
+    var taller = copy load.plan
+    taller.shelves.push(shelf)
+    load = restack(taller) catch _ { continue }
+  }
+
+  for pot in old_plan.pots.sorted_by(pot => pot.piece.arrived) {
+    moved = follow(pot, old_plan.shelves, load.plan.shelves) else continue
+    load = loading.place_near(load, moved) catch _ { continue }
+  }
+
+  load
+}
+
+// Empties the shelves, and leaves them in the kiln for a firing to this cone.
+pub fn emptied(load: Load, cone: Cone) -> Load {
+  claim result.plan.pots.is_empty() and result.plan.cone == cone
+
+  restack(Plan { ..load.plan, cone, pots: [] }) catch _ {
+    panic("bare shelves can keep their posts")
+  }
+}
