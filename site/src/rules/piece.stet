@@ -32,12 +32,10 @@ pub table Form | label: Str     | outline: Outline {
   sculpture    | "Sculpture"    | :rectangle
 }
 
-pub type Name = Text where not it.is_blank(), "can't be blank"
-
 pub data Piece {
   key id: Int,
-  name: Name,
-  owner: Name,
+  name: Text,
+  owner: Text,
   form: Form,
   width: Length,
   depth: Length,

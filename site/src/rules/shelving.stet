@@ -29,7 +29,7 @@ pub fn remove_shelf(load: Load, id: Int) -> Load {
 // Restacks the kiln with these shelves, from the bottom up. Each piece goes with its shelf.
 pub fn with_shelves(load: Load, take shelves: List<Shelf>) -> Load {
   pots = load.plan.pots.filter_map(pot => follow(pot, load.plan.shelves, shelves))
-  restack(nudged(Plan { ..load.plan, shelves, pots }))
+  restack(nudged(Plan { ..copy load.plan, shelves, pots }))
 }
 
 fn follow(pot: Pot, before: [Shelf], after: [Shelf]) -> Pot? {
@@ -84,7 +84,7 @@ fn rebuilt(old_plan: Plan, kiln: Kiln) -> Load {
 pub fn emptied(load: Load, cone: Cone) -> Load {
   claim result.plan.pots.is_empty() and result.plan.cone == cone
 
-  restack(Plan { ..load.plan, cone, pots: [] }) catch _ {
+  restack(Plan { ..copy load.plan, cone, pots: [] }) catch _ {
     panic("bare shelves can keep their posts")
   }
 }

@@ -1,0 +1,107 @@
+// All that the page keeps: the pieces that haven't been fired, the load, and the past firings.
+import json { Json }
+import time { Date }
+import unicode
+import ./load { Load }
+import ./loading
+import ./piece { Cone, Piece, longest_waiting_first }
+import ./plan { Pot }
+import ./shares { Cents, Share }
+import ./shelving
+import ./units { Units }
+
+pub type Currency = usd | cad | aud | eur | gbp
+
+pub data Firing { day: Date, cone: Cone, cost: Cents, shares: List<Share> }
+
+// `pieces` has those in the kiln too, so no change to the load can lose one.
+pub data Studio {
+  pieces: List<Piece>,
+  load: Load,
+  cost: Cents,
+  next_id: Int where 1 <= it <= 1_000_000_000 = 1,
+  firings: List<Firing> = [],
+  units: Units = :centimeters,
+  currency: Currency = :usd,
+  is_example: Bool = false,
+}
+
+pub Studio is Json
+
+// Reads what was saved, which may have been damaged or edited by hand since.
+pub fn read(text: Str) -> Studio? {
+  studio = try json.try_decode<Studio>(text)
+  if studio.is_consistent() { studio } else { none }
+}
+
+fn Studio.is_consistent(self) -> Bool {
+  Set.of(@pieces.map(piece => piece.id)).size == @pieces.size
+    and @pieces.all(piece => piece.id < @next_id)
+    and @load.plan.pots.all(pot => @pieces.has(pot.piece))
+}
+
+pub fn Studio.piece(self, id: Int) -> Piece? { @pieces.first_where(piece => piece.id == id) }
+
+// The pieces that are waiting, with the longest wait first.
+pub fn Studio.cart(self) -> List<Piece> {
+  longest_waiting_first(@pieces.filter(piece => @load.plan.pot(piece.id) is none))
+}
+
+pub fn Studio.members(self) -> List<Text> {
+  var names = shares.owners_of(@pieces)
+  for firing in @firings {
+    for share in firing.shares {
+      if not names.has(share.owner) { names.push(share.owner) }
+    }
+  }
+
+  names
+}
+
+pub fn Studio.shares(self) -> List<Share> {
+  claim @load.plan.pots.is_empty() or result.sum(share => share.cents) == @cost
+
+  // The order decides who gets a spare cent, so it mustn't depend on which piece was last moved.
+  shares.divide(@cost, longest_waiting_first(@load.plan.pots.map(pot => pot.piece)))
+}
+
+// Adds this many like pieces, and gives each an id of its own. "ann " is billed with "Ann".
+pub fn Studio.add(edit self, piece: Piece, count: Int) {
+  owner = known_spelling(piece.owner, @members())
+  for number in 1..=count {
+    name = if count == 1 { "{piece.name}" } else { "{piece.name} {number}" }
+    @next_id += 1
+    @pieces.push(Piece { ..piece, id: @next_id - 1, name, owner })
+  }
+}
+
+fn known_spelling(typed: Str, names: [Text]) -> Text {
+  names.first_where(name => unicode.name_key(name) == unicode.name_key(typed)) else "{typed}"
+}
+
+// A piece that's in the kiln stays there if it still fits, and otherwise goes back to the cart.
+pub fn Studio.correct(edit self, piece: Piece) {
+  index = @pieces.find_where(other => other.id == piece.id) else return
+  others = @pieces.filter(other => other.id != piece.id)
+  corrected = Piece { ..piece, owner: known_spelling(piece.owner, shares.owners_of(others)) }
+  @pieces[index] = corrected
+  pot = @load.plan.pot(piece.id) else return
+  @load = loading.place_near(@load, Pot { ..pot, piece: corrected }) catch _ {
+    loading.take_out(@load, piece.id)
+  }
+}
+
+pub fn Studio.delete(edit self, id: Int) {
+  @load = loading.take_out(@load, id)
+  @pieces.retain(piece => piece.id != id)
+}
+
+// Records the shares, and clears the fired pieces away. The shelves stay in for the next load.
+pub fn Studio.fire(edit self, today: Date) {
+  fired = @load.plan.pots.map(pot => pot.piece.id)
+  if fired.is_empty() { return }
+
+  @firings.push(Firing { day: today, cone: @load.plan.cone, cost: @cost, shares: @shares() })
+  @load = shelving.emptied(@load, @load.plan.cone)
+  @pieces.retain(piece => not fired.has(piece.id))
+}
