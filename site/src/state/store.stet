@@ -1,0 +1,55 @@
+// The studio, as it's saved in this browser. Every change goes through `change`, and can be undone.
+import locale
+import storage
+import time { Date }
+import extra/undo
+import ../rules/sample
+import ../rules/studio { Studio }
+
+var first_visit = sample.studio(local_day())
+var history = undo.History<Studio>.new(max_steps: 100)
+
+// Undoing past another tab's change would erase it, so that clears the history.
+live saved =
+  storage.slot("studio", @first_visit, from_text: studio.read, on.outside_change: @history.clear())
+
+pub var today = local_day()
+
+pub live current = @saved.value
+pub live load = @current.load
+pub live units = @current.units
+pub live cart = @current.cart()
+pub live members = @current.members()
+pub live is_unreadable = @saved.is_unreadable
+pub live can_undo = @history.can_undo()
+pub live can_redo = @history.can_redo()
+
+fn local_day() -> Date { locale.local_date(Clock.now()) else time.date(Clock.now()) }
+
+// The page may be left open beside the kiln for days.
+task follow_calendar {
+  loop {
+    await sleep(10m)
+    @today = local_day()
+  }
+}
+
+pub fn change<E>(make_change: pure fn(edit Studio) fails E) fails E {
+  before = @saved.change(changing => {
+    unchanged = copy changing
+    make_change(edit changing)
+    unchanged
+  })
+
+  if before != @saved.value { @history.record(before) }
+}
+
+pub fn step_back() {
+  var restored = copy @saved.value
+  if @history.undo(edit restored) { @saved.set(restored) }
+}
+
+pub fn step_forward() {
+  var restored = copy @saved.value
+  if @history.redo(edit restored) { @saved.set(restored) }
+}

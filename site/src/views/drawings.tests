@@ -1,0 +1,31 @@
+import test_tabs { css }
+import ../helpers { attributes, named, open_studio, studio_with }
+import ../rules/examples { mug, pot, round_piece }
+import ../rules/piece { Piece }
+import ../rules/plan { Pot }
+
+with test_tabs
+
+test "the shelf shows a turned tray at its size and place, and the posts of the half above" {
+  tray = Piece { ..mug(1), form: :tray, width: 200, depth: 80 }
+  tab = open_studio(studio_with([Pot { ..pot(tray, 1, 100, -30), is_turned: true }], []))
+  expect attributes(tab, "#shelf-plan .clay", ["x", "y", "width", "height"])
+    == ["60", "-130", "80", "200"]
+  expect tab.count(css("#shelf-plan .post")) == 3
+  expect tab.count(css(`#shelf-plan .post[cx="-220"][cy="0"]`)) == 1
+}
+
+test "the cutaway draws each shelf at its height, and each piece at its size" {
+  tab = open_studio(
+    studio_with([pot(mug(1), 0, 0, 0), pot(named("Vase", round_piece(2, 120, 400)), 1, 100, 0)], [])
+  )
+
+  // The legs are 25, 100, 50 and 50, and a shelf is 20 thick. The highest is drawn first.
+  for place, surface in [305, 235, 165, 45] {
+    style = tab.attribute(css(".level:nth-of-type({place + 1})"), "style") else ""
+    expect style.contains("translateY(-{surface}px)")
+  }
+
+  expect attributes(tab, ".level.chosen .clay", ["transform"])
+    == ["translate(40 -400) scale(1.2 4)"]
+}

@@ -1,0 +1,40 @@
+// A shelf seen from above, with the posts that stand on it.
+import ../rules/kiln { Kiln, Shape }
+import ../rules/plan { Plan }
+
+// The room that the drawing has around the shelf, for the kiln's wall.
+pub fn reach(kiln: Kiln) -> Int { kiln.shelf_radius() * 118 / 100 }
+
+pub fn label_size(kiln: Kiln) -> Int { kiln.shelf_diameter / 36 }
+
+pub view Bare(plan: Plan, level: Size) {
+  <path class="slab" d={slab(plan.kiln, plan.shelves[level].shape)}/>
+  for upper, above in plan.shelves {
+    if not plan.stands_on(upper, level) { continue }
+    if above.shape != :round and plan.shelves[level].shape == :round {
+      <path class="shade" d={slab(plan.kiln, above.shape)}/>
+    }
+    for i, post in plan.kiln.post_spots(above.shape) key i {
+      <circle class="post" cx={post.x} cy={post.y} r={post.radius}/>
+      <circle class="bore" cx={post.x} cy={post.y} r={post.radius / 3}/>
+    }
+  }
+}
+
+fn slab(kiln: Kiln, shape: Shape) -> Text {
+  (r, seam) = (kiln.shelf_radius(), kiln.seam())
+  match shape {
+    :round => "M0 {-r}A{r} {r} 0 0 0 0 {r}A{r} {r} 0 0 0 0 {-r}Z"
+    :left => "M{-seam} {-r}A{r} {r} 0 0 0 {-seam} {r}Z"
+    :right => "M{seam} {-r}A{r} {r} 0 0 1 {seam} {r}Z"
+  }
+}
+
+// The ring of firebrick, and the dark inside it.
+pub view Wall(kiln: Kiln) {
+  outer = F64(reach(kiln))
+
+  <circle class="jacket" r={outer * 0.995}/>
+  <circle class="bricks" r={outer * 0.94} stroke-width={outer * 0.085} pathLength="240"/>
+  <circle class="chamber" r={outer * 0.897}/>
+}
