@@ -1,5 +1,6 @@
 @import "stet/look";
 @import "./styles/drawings.css";
+@import "./styles/workbench.css";
 
 @palette { color: #b8501e; gray: warm }
 
@@ -31,7 +32,9 @@ body { background: var(--paper) }
 
 .top-bar h1 svg { color: var(--primary) }
 
-.workbench {
-  display: grid;
-  grid-template-columns: 20rem minmax(0, 1fr) 20rem;
+.app { display: grid; grid-template: auto minmax(0, 1fr) / minmax(0, 1fr) }
+
+@media screen and (min-width: 1000px) and (min-height: 560px) {
+  .app { height: 100dvh }
+  .app > main { overflow-y: auto }
 }

@@ -1,5 +1,7 @@
 // A planner for loading a community studio's kiln.
 import icons { Icon }
+import widgets/toasts
+import widgets/tooltips
 import ./views/workbench { Workbench }
 
 view Page() {
@@ -8,5 +10,7 @@ view Page() {
       <h1><Icon name={icons.flame}/>"Kiln Loader"</h1>
     </header>
     <main><Workbench/></main>
+    <toasts.ToastList/>
+    <tooltips.Tooltips/>
   </div>
 }

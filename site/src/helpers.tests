@@ -2,7 +2,6 @@
 import json
 import test_tabs { BrowserTab, css, open_blank_tab }
 import ./rules/examples { tower }
-import ./rules/load { Load }
 import ./rules/piece { Piece }
 import ./rules/plan { Plan, Pot }
 import ./rules/posts

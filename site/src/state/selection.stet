@@ -16,10 +16,9 @@ fn level_of(plan: Plan, id: Int?) -> Size? {
   plan.shelves.find_where(shelf => shelf.id == id) else Size(max(0, plan.rounds_used() - 1))
 }
 
-pub fn show_shelf(shown: Size) {
-  @shelf_id = store.load.plan.shelves.get(shown)?.id
-  @piece_id = none
-}
+pub fn show_shelf(shown: Size) { show_shelf_by_id(store.load.plan.shelves.get(shown)?.id) }
+
+pub fn show_shelf_by_id(id: Int?) { (@shelf_id, @piece_id) = (id, none) }
 
 // Chooses a piece, and turns to its shelf if it's in the kiln.
 pub fn show_piece(id: Int) {

@@ -4,6 +4,8 @@ import ../state/store
 import ./cutaway { Cutaway }
 import ./pots
 import ./shelf
+import ./shelf_picker { ShelfPicker }
+import ./stock { Stock }
 
 pub view Workbench() {
   plan = store.load.plan
@@ -11,7 +13,8 @@ pub view Workbench() {
 
   <div class="workbench">
     <section></section>
-    <section>
+    <section class="bench" aria-label="Shelves">
+      <ShelfPicker/>
       if selection.level is some(level) {
         <svg
           id="shelf-plan"
@@ -30,6 +33,9 @@ pub view Workbench() {
         </svg>
       }
     </section>
-    <section><Cutaway plan={plan} chosen={selection.level}/></section>
+    <section class="side" aria-label="The whole kiln">
+      <Cutaway plan={plan} chosen={selection.level}/>
+      <Stock plan={plan}/>
+    </section>
   </div>
 }

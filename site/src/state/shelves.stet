@@ -1,0 +1,40 @@
+// What the page does when the volunteer changes the shelves.
+import locale
+import widgets/toasts
+import ../rules/faults { Fault }
+import ../rules/kiln { Shape }
+import ../rules/load { Load }
+import ../rules/plan { Shelf }
+import ../rules/shelving
+import ../wording
+import ./selection
+import ./store
+
+pub fn add(shape: Shape) {
+  id = shelving.next_shelf_id(store.load)
+  if rearrange(load => shelving.add_shelf(load, shape)) { selection.show_shelf_by_id(id) }
+}
+
+pub fn remove(id: Int) { _ = rearrange(load => shelving.remove_shelf(load, id)) }
+
+pub fn reorder(shelves: List<Shelf>) { _ = rearrange(load => shelving.with_shelves(load, shelves)) }
+
+// Changes the load, and says why not if that's refused, or else which pieces had to come out.
+pub fn rearrange(make_load: pure fn(Load) -> Load fails Fault) -> Bool {
+  before = copy store.load
+  store.change(studio => studio.load = make_load(studio.load)) catch fault {
+    toasts.show(wording.refusal(fault), kind: :warning)
+    return false
+  }
+
+  report_returned(before)
+  true
+}
+
+pub fn report_returned(before: Load) {
+  names = store.cart.filter(piece => before.plan.pot(piece.id) is not none).map(piece => piece.name)
+  if names.is_empty() { return }
+
+  pieces = if names.size <= 3 { locale.list(names) } else { "{names.size} pieces" }
+  toasts.show("{pieces} went back to the cart.")
+}

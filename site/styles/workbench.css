@@ -1,0 +1,96 @@
+/* The loading screen: the cart, the chosen shelf and the whole kiln, side by side. */
+
+.workbench {
+  display: grid;
+  grid-template-columns: 20.5rem minmax(0, 1fr) clamp(18rem, 24vw, 26rem);
+  height: 100%;
+}
+
+.workbench > * { min-height: 0 }
+
+.bench {
+  display: flex;
+  flex-direction: column;
+  gap: 0.5rem;
+  padding: 0.75rem 1.25rem;
+}
+
+#shelf-plan {
+  flex: 1;
+  width: 100%;
+  min-height: 0;
+  user-select: none;
+}
+
+.shelf-picker { display: flex; align-items: start; justify-content: space-between; gap: 0.5rem }
+.shelf-picker > button { flex: none }
+.shelf-picker ul { gap: 0.3rem }
+
+.shelf-picker li {
+  gap: 0;
+  padding: 0;
+  background: var(--card);
+  border: 1px solid var(--border);
+  border-radius: var(--radius);
+}
+
+.shelf-picker li:has([aria-pressed="true"]) {
+  color: var(--primary-text);
+  background: var(--selected);
+  border-color: var(--primary);
+}
+
+.shelf-picker [aria-pressed] {
+  display: flex;
+  align-items: center;
+  gap: 0.35rem;
+  padding: 0.4rem 0.65rem 0.4rem 0;
+  font-weight: 600;
+  background: none;
+}
+
+.shape-icon { width: 1rem; height: 1rem; fill: currentColor }
+.shape-icon circle { fill: none; stroke: currentColor; opacity: 0.5 }
+.shape-name::first-letter { text-transform: uppercase }
+
+.shelf-heading { display: flex; flex-wrap: wrap; align-items: baseline; gap: 0 0.6rem }
+.shelf-heading :is(h2, p) { margin: 0 }
+.shelf-heading h2 { font-size: 1.35rem }
+.shelf-heading button { align-self: center; margin-inline-start: auto }
+
+.side {
+  display: flex;
+  flex-direction: column;
+  gap: 0.75rem;
+  padding: 0.75rem 1rem;
+  overflow-y: auto;
+  background: var(--card);
+  border-inline-start: 1px solid var(--border);
+}
+
+.side .cutaway { flex: none }
+
+.stock h3, .cart h3 {
+  margin: 0 0 0.3rem;
+  font: 600 0.72rem var(--font-sans);
+  color: var(--muted-foreground);
+  letter-spacing: 0.05em;
+  text-transform: uppercase;
+}
+
+.stock ul {
+  display: grid;
+  grid-template-columns: 1fr 1fr;
+  gap: 0.3rem 1rem;
+  margin: 0 0 0.75rem;
+  padding: 0;
+}
+
+.gauge {
+  display: flex;
+  justify-content: space-between;
+  padding-bottom: 4px;
+  font-size: 0.82rem;
+  font-variant-numeric: tabular-nums;
+  background: linear-gradient(to right, var(--primary) var(--used), var(--accent) 0) bottom / 100% 3px no-repeat;
+}
