@@ -1,4 +1,5 @@
 @import "stet/look";
+@import "./styles/cart.css";
 @import "./styles/drawings.css";
 @import "./styles/workbench.css";
 

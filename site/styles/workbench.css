@@ -94,3 +94,6 @@
   font-variant-numeric: tabular-nums;
   background: linear-gradient(to right, var(--primary) var(--used), var(--accent) 0) bottom / 100% 3px no-repeat;
 }
+
+.firing { display: grid; grid-template-columns: 1fr auto; gap: 0.5rem }
+.firing label { grid-column: 1 / -1; grid-template-columns: auto 1fr; align-items: center; gap: 0.6rem }

@@ -73,3 +73,21 @@ pub fn take_out(load: Load, id: Int) -> Load {
   lighter.remove(id)
   restack(lighter.plan) catch _ { panic("a safe plan can always keep its posts") }
 }
+
+// Tries the shelf at `first`, and then the others from the top down, since raising a high shelf
+// disturbs the least. If none will do, it fails with the first shelf's reason.
+pub fn place_anywhere(load: Load, piece: Piece, first: Size) -> Load {
+  place_on(load, piece, first) catch fault {
+    for level in reverse 0..load.plan.shelves.size {
+      return place_on(load, piece, level) catch _ { continue }
+    }
+
+    fail fault
+  }
+}
+
+pub fn place_all(load: Load, pots: [Pot]) -> Load {
+  var plan = copy load.plan
+  plan.pots.extend(pots)
+  restack(plan)
+}

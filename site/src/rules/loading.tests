@@ -34,3 +34,8 @@ test "a shelf refuses a piece that's too wide for it, or for another cone" {
   expect place_on(load, Piece { ..mug(1), cone: :cone_10 }, 0) fails :wrong_cone
   expect place_on(load, round_piece(1, 300, 30), 0).plan.pots.size == 1
 }
+
+test "a piece that's too wide for the chosen shelf goes on another" {
+  expect place_anywhere(Load.checked(tower()), round_piece(1, 300, 30), 3).plan.pot(1)?.level == 1
+  expect place_anywhere(Load.checked(tower()), round_piece(1, 501, 30), 3) fails :no_room
+}

@@ -4,6 +4,8 @@ import widgets/toasts
 import ../rules/faults { Fault }
 import ../rules/kiln { Shape }
 import ../rules/load { Load }
+import ../rules/packing
+import ../rules/piece { Cone }
 import ../rules/plan { Shelf }
 import ../rules/shelving
 import ../wording
@@ -18,6 +20,27 @@ pub fn add(shape: Shape) {
 pub fn remove(id: Int) { _ = rearrange(load => shelving.remove_shelf(load, id)) }
 
 pub fn reorder(shelves: List<Shelf>) { _ = rearrange(load => shelving.with_shelves(load, shelves)) }
+
+// One firing has one temperature, so changing it empties the kiln.
+pub fn set_cone(cone: Cone) {
+  if cone != store.load.plan.cone { _ = rearrange(load => shelving.emptied(load, cone)) }
+}
+
+pub fn empty() {
+  _ = rearrange(load => shelving.emptied(load, load.plan.cone))
+}
+
+pub fn pack() {
+  store.change(
+    studio => studio.load =
+      packing.pack(studio.load.plan.kiln, studio.load.plan.cone, studio.pieces)
+  )
+  left_out = store.cart.count(piece => piece.cone == store.load.plan.cone)
+  packed = "Packed {store.load.plan.pots.size.with_noun("piece", "pieces")}"
+  toasts.show(
+    if left_out == 0 { "{packed}." } else { "{packed}, and left {left_out} on the cart." }
+  )
+}
 
 // Changes the load, and says why not if that's refused, or else which pieces had to come out.
 pub fn rearrange(make_load: pure fn(Load) -> Load fails Fault) -> Bool {

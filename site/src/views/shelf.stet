@@ -23,10 +23,11 @@ pub view Bare(plan: Plan, level: Size) {
 
 fn slab(kiln: Kiln, shape: Shape) -> Text {
   (r, seam) = (kiln.shelf_radius(), kiln.seam())
+  end = F64(r * r - seam * seam).sqrt().to_fixed(1)
   match shape {
     :round => "M0 {-r}A{r} {r} 0 0 0 0 {r}A{r} {r} 0 0 0 0 {-r}Z"
-    :left => "M{-seam} {-r}A{r} {r} 0 0 0 {-seam} {r}Z"
-    :right => "M{seam} {-r}A{r} {r} 0 0 1 {seam} {r}Z"
+    :left => "M{-seam} -{end}A{r} {r} 0 0 0 {-seam} {end}Z"
+    :right => "M{seam} -{end}A{r} {r} 0 0 1 {seam} {end}Z"
   }
 }
 

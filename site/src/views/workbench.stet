@@ -1,7 +1,9 @@
 // The screen on which the kiln is loaded.
 import ../state/selection
 import ../state/store
+import ./cart { Cart }
 import ./cutaway { Cutaway }
+import ./firing { Firing }
 import ./pots
 import ./shelf
 import ./shelf_picker { ShelfPicker }
@@ -12,7 +14,7 @@ pub view Workbench() {
   reach = shelf.reach(plan.kiln)
 
   <div class="workbench">
-    <section></section>
+    <Cart/>
     <section class="bench" aria-label="Shelves">
       <ShelfPicker/>
       if selection.level is some(level) {
@@ -34,6 +36,7 @@ pub view Workbench() {
       }
     </section>
     <section class="side" aria-label="The whole kiln">
+      <Firing/>
       <Cutaway plan={plan} chosen={selection.level}/>
       <Stock plan={plan}/>
     </section>

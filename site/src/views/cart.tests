@@ -1,0 +1,71 @@
+import test_tabs { BrowserTab, css, open_tab }
+import ../helpers { named, open_studio, studio_with }
+import ../rules/examples { day, mug, pot, round_piece }
+import ../rules/piece { Piece }
+
+with test_tabs
+
+// The page's clock starts on March 1. The gaps are 10 cm high on the first shelf, and 5 on the
+// next.
+fn open_cart() -> BrowserTab {
+  open_studio(
+    studio_with(
+      [pot(named("Loaded", mug(1)), 0, -100, 0)],
+      [
+        Piece { ..named("Cup", mug(2)), arrived: day(27), owner: "Bo" },
+        Piece { ..named("Urn", round_piece(3, 300, 140)), arrived: day(9) },
+        Piece { ..named("Tile", round_piece(4, 80, 10)), form: :tray, depth: 60, arrived: day(28) },
+        Piece { ..named("Raku", mug(5)), cone: :cone_06 },
+      ],
+    )
+  )
+}
+
+fn names(tab: BrowserTab) -> List<Text> { tab.texts(css(".waiting strong")) }
+
+test "the cart lists this firing's pieces by their wait, and says which fit a gap" {
+  tab = open_cart()
+  expect names(tab) == ["Urn", "Cup", "Tile", "Raku"]
+  expect tab.texts(css(".wait")) == ["20 days", "2 days", "1 day", "28 days"]
+  expect tab.texts(css(".facts"))
+    == ["Ann · 30 × 14 cm", "Bo · 10 × 9 cm", "Ann · 8 × 6 × 1 cm", "Ann · 10 × 9 cm"]
+  expect tab.texts(css(".fits")) == ["Fits shelf 1", "Fits shelf 2"]
+  expect tab.is_visible("Load Cup") and not tab.is_visible("Load Raku")
+}
+
+test "the search finds a member, and says when it finds nothing" {
+  tab = open_cart()
+  tab.type("Find a piece or a member", "bo")
+  expect names(tab) == ["Cup"]
+  tab.type("Find a piece or a member", "zebra")
+  expect tab.is_visible("Nothing on the cart matches that.")
+}
+
+test "filling the gaps loads the suggestions, and leaves the posts as they are" {
+  tab = open_cart()
+  posts = tab.texts(css(".gauge"))
+  tab.click("Fill the gaps with 2 pieces")
+  expect names(tab) == ["Urn", "Raku"] and tab.texts(css(".gauge")) == posts
+}
+
+test "loading a piece that fits no gap raises the shelf above" {
+  tab = open_cart()
+  tab.click("Load Urn")
+  tab.click("Shelf 3")
+  expect tab.is_visible("left half, on 15 cm posts") and names(tab) == ["Cup", "Tile", "Raku"]
+}
+
+test "a new temperature empties the kiln, and brings its own pieces to the front" {
+  tab = open_cart()
+  tab.type("Firing to", "Cone 06 · 998 °C")
+  expect tab.is_visible("Loaded went back to the cart.")
+  expect names(tab) == ["Raku", "Loaded", "Urn", "Cup", "Tile"]
+}
+
+test "packing takes every piece for this firing, and emptying puts them back" {
+  tab = open_cart()
+  tab.click("Pack it for me")
+  expect tab.is_visible("Packed 4 pieces.") and names(tab) == ["Raku"]
+  tab.click("Empty")
+  expect names(tab).size == 5 and tab.is_disabled("Empty")
+}
