@@ -1,6 +1,7 @@
 @import "stet/look";
 @import "./styles/cart.css";
 @import "./styles/drawings.css";
+@import "./styles/forms.css";
 @import "./styles/workbench.css";
 
 @palette { color: #b8501e; gray: warm }

@@ -2,6 +2,8 @@
 import icons { Icon }
 import widgets/toasts
 import widgets/tooltips
+import ./state/editor
+import ./views/piece_form { PieceForm }
 import ./views/workbench { Workbench }
 
 view Page() {
@@ -10,6 +12,7 @@ view Page() {
       <h1><Icon name={icons.flame}/>"Kiln Loader"</h1>
     </header>
     <main><Workbench/></main>
+    if editor.subject is some(subject) { <PieceForm subject={subject}/> }
     <toasts.ToastList/>
     <tooltips.Tooltips/>
   </div>

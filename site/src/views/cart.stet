@@ -2,6 +2,7 @@
 import icons { Icon }
 import text_search
 import ../rules/piece { Piece }
+import ../state/editor
 import ../state/pieces
 import ../state/store
 import ../wording
@@ -21,6 +22,7 @@ pub view Cart() {
   <section id="cart" class="cart" aria-label="The cart" tabindex="-1">
     <header>
       <h2>"Cart " <small class="muted">"{store.cart.size} waiting"</small></h2>
+      <button on.click={editor.begin_new()}><Icon name={icons.plus}/>"Add piece"</button>
     </header>
     <input
       type="search"
@@ -73,6 +75,13 @@ view Waiting(piece: Piece) {
         }
       </small>
     </div>
+    <button
+      class="ghost icon small"
+      aria-label="Edit {piece.name}"
+      on.click={editor.begin_correcting(piece)}
+    >
+      <Icon name={icons.pencil}/>
+    </button>
     if piece.cone == store.load.plan.cone {
       <button class="small" aria-label="Load {piece.name}" on.click={pieces.load_piece(piece)}>
         "Load"

@@ -40,6 +40,24 @@ pub view Thumbnail(piece: Piece) {
   </svg>
 }
 
+table usual_proportions(form: Form) -> (F64, F64) {
+  :plate                => (0.9, 0.16)
+  :platter              => (1.1, 0.24)
+  :tray                 => (0.9, 0.2)
+  :bowl                 => (0.9, 0.5)
+  :vase                 => (0.5, 0.95)
+  :teapot or :sculpture => (0.95, 0.68)
+  :mug or :jar          => (0.68, 0.68)
+}
+
+pub view FormIcon(form: Form) {
+  (width, height) = usual_proportions(form)
+
+  <svg viewBox="-60 -100 120 104" aria-hidden="true">
+    <path class="clay" d={profile(form)} transform="scale({width} {height}) translate(-50 -100)"/>
+  </svg>
+}
+
 pub view FromAbove(pot: Pot) {
   outline = pot.footprint()
 

@@ -1,0 +1,82 @@
+// A piece as it's typed into the form, and the checks that turn it into a Piece.
+import time { Date }
+import unicode
+import ./footprint { Length, longest }
+import ./piece { Cone, Form, Piece }
+import ./units { Units }
+
+const most_alike = 50
+
+pub data Entry {
+  name: Text = "",
+  owner: Text = "",
+  form: Form = :mug,
+  width: Text = "",
+  depth: Text = "",
+  height: Text = "",
+  cone: Cone,
+  arrived: Date?,
+  count: Text = "1",
+}
+
+// What's wrong with a form, in a sentence for the person who filled it in.
+pub data Mistake { message: Text }
+
+pub fn of(piece: Piece, units: Units) -> Entry {
+  Entry {
+    name: piece.name,
+    owner: piece.owner,
+    form: piece.form,
+    width: units.number(piece.width),
+    depth: units.number(piece.depth),
+    height: units.number(piece.height),
+    cone: piece.cone,
+    arrived: piece.arrived,
+  }
+}
+
+// A piece that's left unnamed is called after its form.
+pub fn Entry.piece(self, id: Int, units: Units, today: Date) -> Piece {
+  (name, owner) = (unicode.trim(@name), unicode.trim(@owner))
+  if owner.is_empty() { fail Mistake { message: "Say whose piece it is." } }
+
+  width = read_length(@width, "width", units)
+  depth = if @form.outline == :round { width } else { read_length(@depth, "depth", units) }
+  height = read_length(@height, "height", units)
+  arrived = @arrived else fail Mistake { message: "Give the day that it was left on the cart." }
+  if arrived > today {
+    fail Mistake { message: "It can't have been waiting since a day that's still to come." }
+  }
+
+  Piece {
+    id,
+    name: if name.is_empty() { @form.label } else { name },
+    owner,
+    form: @form,
+    width,
+    depth,
+    height,
+    cone: @cone,
+    arrived,
+  }
+}
+
+pub fn Entry.copies(self) -> Int { read_count(@count, "number of pieces", 1, most_alike) }
+
+pub fn read_length(
+  typed: Str,
+  what: Str,
+  units: Units,
+  least: Length = 1,
+  most: Length = longest,
+) -> Length {
+  if units.read(typed) is some(length) and least <= length <= most { return length }
+  fail Mistake {
+    message: "The {what} has to be from {units.number(least)} to {units.length(most)}.",
+  }
+}
+
+pub fn read_count(typed: Str, what: Str, least: Int, most: Int) -> Int {
+  if typed.trim().to_int() is some(count) and least <= count <= most { return count }
+  fail Mistake { message: "The {what} has to be a whole number from {least} to {most}." }
+}

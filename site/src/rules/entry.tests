@@ -1,0 +1,15 @@
+import ./examples { day, mug }
+
+test "a form that's saved untouched changes nothing, in either units" (
+  width: Length,
+  depth: Length,
+  units: Units,
+) {
+  tray = Piece { ..mug(7), form: :tray, width, depth }
+  expect of(tray, units).piece(7, units, day(1)) == tray
+}
+
+test "a round piece is as deep as it's wide, whatever was typed for another form" {
+  entry = Entry { ..of(mug(1), :centimeters), width: "12", depth: "nonsense" }
+  expect entry.piece(1, :centimeters, day(1)).depth == 120
+}

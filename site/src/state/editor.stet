@@ -1,0 +1,60 @@
+// The form in which a piece is added or corrected.
+import widgets/toasts
+import ../rules/entry { Entry, Mistake }
+import ../rules/piece { Piece }
+import ./shelves
+import ./store
+
+pub type Subject = new_piece | existing(id: Int)
+
+pub var subject: Subject? = none
+
+// A new piece's form keeps what was typed if it's closed, since a stray click can close it.
+var unfinished: Entry? = none
+
+pub fn begin_new() { @subject = :new_piece }
+pub fn begin_correcting(piece: Piece) { @subject = :existing(piece.id) }
+
+pub fn first_entry() -> Entry {
+  if @subject is some(:existing(id)) and store.current.piece(id) is some(piece) {
+    return entry.of(piece, store.units)
+  }
+
+  @unfinished else Entry { cone: store.load.plan.cone, arrived: store.today }
+}
+
+pub fn close(typed: Entry) {
+  if @subject == :new_piece {
+    @unfinished = if typed.width.is_blank() and typed.name.is_blank() { none } else { typed }
+  }
+
+  @subject = none
+}
+
+pub fn finish() { (@subject, @unfinished) = (none, none) }
+
+pub fn add(typed: Entry) fails Mistake {
+  (piece, count) = (typed.piece(0, store.units, store.today), typed.copies())
+  store.change(studio => studio.add(piece, count))
+  toasts.show(
+    "Added {if count == 1 { piece.name } else { "{count} pieces" }} to the cart.",
+    kind: :success,
+  )
+}
+
+pub fn correct(id: Int, typed: Entry) fails Mistake {
+  piece = typed.piece(id, store.units, store.today)
+  if store.current.piece(id) is none {
+    fail Mistake { message: "This piece has been fired or deleted in another tab." }
+  }
+
+  before = copy store.load
+  store.change(studio => studio.correct(piece))
+  shelves.report_returned(before)
+}
+
+pub fn delete(id: Int) {
+  name = store.current.piece(id)?.name else return
+  toasts.show("Deleted {name}.")
+  store.change(studio => studio.delete(id))
+}

@@ -1,0 +1,92 @@
+import test_tabs { BrowserTab, css, open_tab, role }
+import ../helpers { named, open_studio, studio_with }
+import ../rules/examples { mug, pot }
+
+with test_tabs
+
+fn fill_in(tab: BrowserTab, owner: Str, width: Str, height: Str) {
+  tab.type("Owner", owner)
+  tab.press("tab")
+  tab.type("Width (cm)", width)
+  tab.type("Height (cm)", height)
+}
+
+test "a set of trays is added with its size, cone and day" {
+  tab = open_studio(studio_with([], []))
+  tab.click("Add piece")
+  tab.click(css(".forms label", text: "Tray or tile"))
+  tab.type("Name", " Coaster ")
+  fill_in(tab, "Bo", "10,5", "1")
+  tab.type("Depth (cm)", "9")
+  tab.type("Fires to", "Cone 04 · 1063 °C")
+  tab.type("Waiting since", "2027-02-20")
+  tab.type("How many", "2")
+  tab.click("Save")
+  expect tab.texts(css(".waiting")) == [
+    "Coaster 1 Bo · 10.5 × 9 × 1 cm 9 days Cone 04",
+    "Coaster 2 Bo · 10.5 × 9 × 1 cm 9 days Cone 04",
+  ]
+}
+
+test "each mistake is explained, and nothing is added until it's mended" {
+  tab = open_studio(studio_with([], []))
+  tab.click("Add piece")
+  tab.click("Save")
+  expect tab.is_visible("Say whose piece it is.")
+  fill_in(tab, "Bo", "10", "tall")
+  tab.click("Save")
+  expect tab.is_visible("The height has to be from 0.1 to 200 cm.")
+  tab.type("Height (cm)", "9")
+  tab.type("Waiting since", "2027-03-02")
+  tab.click("Save")
+  expect tab.is_visible("It can't have been waiting since a day that's still to come.")
+  tab.type("Waiting since", "2027-03-01")
+  tab.type("How many", "0")
+  tab.click("Save")
+  expect tab.is_visible("The number of pieces has to be a whole number from 1 to 50.")
+  expect tab.count(css(".waiting")) == 0
+}
+
+test "adding another keeps the owner, and pressing twice doesn't add it twice" {
+  tab = open_studio(studio_with([], [mug(1)]))
+  tab.click("Add piece")
+  fill_in(tab, "ann", "8", "9")
+  tab.click("Save and add another")
+  tab.click("Save and add another")
+  expect tab.value("Owner") == "ann" and tab.value("Width (cm)") == ""
+  tab.click("Cancel")
+  expect tab.texts(css(".facts")) == ["Ann · 10 × 9 cm", "Ann · 8 × 9 cm"]
+}
+
+test "a half-filled form survives Escape, but not Cancel" {
+  tab = open_studio(studio_with([], []))
+  tab.click("Add piece")
+  tab.type("Name", "Jug")
+  tab.press("escape")
+  tab.click("Add piece")
+  expect tab.value("Name") == "Jug"
+  tab.click("Cancel")
+  tab.click("Add piece")
+  expect tab.value("Name") == ""
+}
+
+test "a piece is corrected, and then deleted" {
+  tab = open_studio(studio_with([], [named("Cup", mug(1))]))
+  tab.click("Edit Cup")
+  tab.type("Height (cm)", "12")
+  tab.click("Save")
+  expect tab.texts(css(".facts")) == ["Ann · 10 × 12 cm"]
+  tab.click("Edit Cup")
+  tab.click("Delete")
+  expect tab.count(css(".waiting")) == 0 and tab.is_visible("Deleted Cup.")
+}
+
+test "a piece that another tab has deleted isn't brought back by an open form" {
+  first = open_studio(studio_with([], [named("Cup", mug(1))]))
+  second = open_tab("/")
+  first.click("Edit Cup")
+  second.click("Edit Cup")
+  second.click("Delete")
+  first.click("Save")
+  expect first.is_visible("This piece has been fired or deleted in another tab.")
+}
