@@ -27,3 +27,8 @@ pub fn named(name: Str, take piece: Piece) -> Piece { Piece { ..piece, name } }
 pub fn attributes(tab: BrowserTab, selector: Str, names: [Str]) -> List<Text> {
   names.map(name => tab.attribute(css(selector), name) else "none")
 }
+
+// Where the middle of a piece is drawn on the chosen shelf.
+pub fn center_of(tab: BrowserTab, name: Str) -> List<Text> {
+  attributes(tab, ".pot[aria-label='{name}'] .label", ["x", "y"])
+}

@@ -49,3 +49,11 @@
 @media (prefers-reduced-motion: no-preference) {
   .level { transition: transform 220ms ease-out }
 }
+
+.pot, .suggestion { outline: none }
+.halo { fill: none; stroke: #c2480c; stroke-width: 4 }
+
+.suggestion { cursor: pointer }
+.suggestion rect { fill: #3d9a5b; fill-opacity: 0.09; stroke: #27784a; stroke-width: 2; stroke-dasharray: 7 5 }
+.suggestion:is(:hover, :focus-visible) rect { fill-opacity: 0.28; stroke-width: 3 }
+.suggestion .label { fill: #1c5c37 }

@@ -97,3 +97,25 @@
 
 .firing { display: grid; grid-template-columns: 1fr auto; gap: 0.5rem }
 .firing label { grid-column: 1 / -1; grid-template-columns: auto 1fr; align-items: center; gap: 0.6rem }
+
+.bench { outline: none }
+.bench > .empty { margin: auto 0 }
+
+/* The height is fixed, so that the shelf doesn't jump when a piece is picked up. */
+.inspector {
+  display: flex;
+  flex: none;
+  align-items: center;
+  gap: 0.4rem;
+  height: 4rem;
+  padding: 0 0.75rem;
+  line-height: 1.3;
+  background: var(--card);
+  border: 1px solid var(--border);
+  border-radius: calc(var(--radius) * 1.5);
+}
+
+.inspector > p { flex: 1; margin: 0; text-align: center; text-wrap: balance }
+.inspector > button { flex: none }
+.inspector .about { display: grid; flex: 1; min-width: 0 }
+.inspector strong { overflow: hidden; text-overflow: ellipsis; white-space: nowrap }

@@ -1,5 +1,6 @@
 // What the page does when the volunteer loads a piece, or moves one that's in the kiln.
 import widgets/toasts
+import ../rules/footprint { Point }
 import ../rules/loading
 import ../rules/piece { Piece }
 import ../rules/plan { Pot }
@@ -29,4 +30,22 @@ pub fn accept(pot: Pot) {
 pub fn accept_all() {
   pots = copy @suggested
   _ = shelves.rearrange(load => loading.place_all(load, pots))
+}
+
+pub fn take_out(id: Int) {
+  store.change(studio => studio.load = loading.take_out(studio.load, id))
+}
+
+pub fn nudge(pot: Pot, across: Int, down: Int) {
+  move(Pot { ..pot, at: Point { x: pot.at.x + across, y: pot.at.y + down } })
+}
+
+pub fn turn(pot: Pot) { move(Pot { ..pot, is_turned: not pot.is_turned }) }
+
+fn move(pot: Pot) { _ = shelves.rearrange(load => loading.place_near(load, pot)) }
+
+pub fn move_to_shelf(piece: Piece, level: Size) {
+  if shelves.rearrange(load => loading.place_on(load, piece, level)) {
+    selection.show_piece(piece.id)
+  }
 }

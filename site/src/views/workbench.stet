@@ -4,35 +4,23 @@ import ../state/store
 import ./cart { Cart }
 import ./cutaway { Cutaway }
 import ./firing { Firing }
-import ./pots
-import ./shelf
+import ./inspector { Inspector }
 import ./shelf_picker { ShelfPicker }
+import ./shelf_plan { ShelfPlan }
 import ./stock { Stock }
 
 pub view Workbench() {
   plan = store.load.plan
-  reach = shelf.reach(plan.kiln)
 
   <div class="workbench">
     <Cart/>
-    <section class="bench" aria-label="Shelves">
+    <section class="bench" aria-label="Shelves" tabindex="-1">
       <ShelfPicker/>
       if selection.level is some(level) {
-        <svg
-          id="shelf-plan"
-          viewBox="{-reach} {-reach} {2 * reach} {2 * reach}"
-          role="group"
-          aria-label="Shelf {level + 1} from above"
-        >
-          <shelf.Wall kiln={plan.kiln}/>
-          <shelf.Bare plan={plan} level={level}/>
-          for pot in plan.pots_on(level) key pot.piece.id {
-            <g class="pot" role="img" aria-label={pot.piece.name}>
-              <pots.FromAbove pot={pot}/>
-              <pots.Label pot={pot} size={shelf.label_size(plan.kiln)}/>
-            </g>
-          }
-        </svg>
+        <ShelfPlan plan={plan} level={level}/>
+        <Inspector plan={plan}/>
+      } else {
+        <p class="empty">"The kiln has no shelves in it. Add one, or have it packed for you."</p>
       }
     </section>
     <section class="side" aria-label="The whole kiln">

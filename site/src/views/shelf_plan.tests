@@ -1,0 +1,54 @@
+import test_tabs { BrowserTab, css, role }
+import ../helpers { attributes, center_of, named, open_studio, studio_with }
+import ../rules/examples { mug, pot, round_piece }
+import ../rules/piece { Piece }
+
+with test_tabs
+
+test "a suggestion is loaded just where it's drawn" {
+  tab = open_studio(studio_with([], [named("Vase", round_piece(1, 100, 400))]))
+  drawn = attributes(tab, ".suggestion .label", ["x", "y"])
+  tab.click("Put Vase here")
+  expect center_of(tab, "Vase") == drawn and tab.count(css(".suggestion")) == 0
+}
+
+test "the arrow keys move a piece, and stop at its neighbor" {
+  tab = open_studio(studio_with([pot(named("Cup", mug(1)), 1, 60, 0), pot(mug(2), 1, 185, 0)], []))
+  tab.press_in(role(:button, "Cup"), "right")
+  expect center_of(tab, "Cup") == ["70", "0"]
+  tab.press("right")
+  tab.press("right")
+  tab.press("shift+left")
+  expect center_of(tab, "Cup") == ["74", "0"]
+}
+
+test "the bar gives a piece's clearance, and turns it, moves it and takes it out" {
+  tray = Piece { ..named("Tray", round_piece(1, 200, 30)), form: :tray, depth: 80 }
+  tab = open_studio(studio_with([pot(tray, 1, 0, 0)], []))
+  tab.click(role(:button, "Tray"))
+  expect tab.texts(css(".inspector small")) == ["Ann · 20 × 8 × 3 cm · 2 cm clear above"]
+  tab.click("Turn")
+  expect attributes(tab, ".pot .clay", ["width", "height"]) == ["80", "200"]
+  tab.click("Move to another shelf")
+  tab.click("Shelf 1, round")
+  expect tab.texts(css(".shelf-heading h2")) == ["Shelf 1"] and tab.count(css(".pot")) == 1
+  tab.click("Take out")
+  expect tab.count(css(".pot")) == 0 and tab.is_visible("Load Tray")
+}
+
+test "a loaded piece that turns out to be too tall goes back to the cart" {
+  tab = open_studio(studio_with([pot(named("Cup", mug(1)), 1, 100, 0)], []))
+  tab.click(role(:button, "Cup"))
+  tab.click("Edit Cup")
+  tab.type("Height (cm)", "70")
+  tab.click("Save")
+  expect tab.is_visible("Cup went back to the cart.") and tab.count(css(".pot")) == 0
+}
+
+test "a kiln with no shelves says what to do" {
+  tab = open_studio(studio_with([], [named("Cup", mug(1))]))
+  for _ in 0..4 { tab.click("Remove shelf") }
+  expect tab.is_visible("The kiln has no shelves in it. Add one, or have it packed for you.")
+  tab.click("Load Cup")
+  expect tab.is_visible("Add a shelf first.")
+}
