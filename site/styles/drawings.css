@@ -57,3 +57,9 @@
 .suggestion rect { fill: #3d9a5b; fill-opacity: 0.09; stroke: #27784a; stroke-width: 2; stroke-dasharray: 7 5 }
 .suggestion:is(:hover, :focus-visible) rect { fill-opacity: 0.28; stroke-width: 3 }
 .suggestion .label { fill: #1c5c37 }
+
+.pot { cursor: grab; touch-action: none }
+.lifted { opacity: 0.3 }
+.landing { pointer-events: none; filter: drop-shadow(0 4px 5px #0006) }
+.landing.refused rect { fill: #d92d20; fill-opacity: 0.4; stroke: #b42318; stroke-width: 3 }
+.dragging .suggestion { display: none }

@@ -119,3 +119,10 @@
 .inspector > button { flex: none }
 .inspector .about { display: grid; flex: 1; min-width: 0 }
 .inspector strong { overflow: hidden; text-overflow: ellipsis; white-space: nowrap }
+
+#cutaway { cursor: pointer; user-select: none }
+.waiting { cursor: grab }
+.workbench.dragging, .workbench.dragging * { cursor: grabbing }
+
+.carried { position: fixed; z-index: 10; translate: -50% -50%; pointer-events: none; filter: drop-shadow(0 4px 5px #0005) }
+.carried .thumbnail { width: 4rem; height: 4rem }

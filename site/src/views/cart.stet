@@ -2,6 +2,7 @@
 import icons { Icon }
 import text_search
 import ../rules/piece { Piece }
+import ../state/carrying
 import ../state/editor
 import ../state/pieces
 import ../state/store
@@ -61,7 +62,11 @@ view Group(title: Str, waiting: [Piece]) {
 view Waiting(piece: Piece) {
   days = piece.days_waited(store.today)
 
-  <li class="waiting">
+  <li
+    class="waiting"
+    class.lifted={carrying.held?.id == piece.id}
+    on.pointerdown={carrying.press_on_cart(piece, event)}
+  >
     <pots.Thumbnail piece={piece}/>
     <div>
       <strong>{piece.name}</strong>

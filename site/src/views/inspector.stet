@@ -2,16 +2,20 @@
 import icons { Icon }
 import widgets/menus
 import ../rules/plan { Plan, Pot }
+import ../state/carrying
 import ../state/editor
 import ../state/pieces
 import ../state/selection
 import ../state/store
 import ../wording
+import ./carried
 import ./pots
 
 pub view Inspector(plan: Plan) {
   <div class="inspector">
-    if selection.pot is some(pot) {
+    if carrying.held is some(piece) {
+      <carried.Forecast id={piece.id}/>
+    } else if selection.pot is some(pot) {
       <Chosen plan={plan} pot={pot}/>
     } else {
       <p class="muted">

@@ -1,9 +1,7 @@
 // A shelf seen from above, with the posts that stand on it.
+import ../frames
 import ../rules/kiln { Kiln, Shape }
 import ../rules/plan { Plan }
-
-// The room that the drawing has around the shelf, for the kiln's wall.
-pub fn reach(kiln: Kiln) -> Int { kiln.shelf_radius() * 118 / 100 }
 
 pub fn label_size(kiln: Kiln) -> Int { kiln.shelf_diameter / 36 }
 
@@ -33,7 +31,7 @@ fn slab(kiln: Kiln, shape: Shape) -> Text {
 
 // The ring of firebrick, and the dark inside it.
 pub view Wall(kiln: Kiln) {
-  outer = F64(reach(kiln))
+  outer = F64(frames.from_above(kiln).width / 2)
 
   <circle class="jacket" r={outer * 0.995}/>
   <circle class="bricks" r={outer * 0.94} stroke-width={outer * 0.085} pathLength="240"/>

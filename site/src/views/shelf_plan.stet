@@ -1,7 +1,10 @@
 // The chosen shelf from above, on which the volunteer arranges the pieces.
+import ../frames
 import ../rules/plan { Plan, Pot }
+import ../state/carrying
 import ../state/pieces
 import ../state/selection
+import ./carried
 import ./pots
 import ./shelf
 
@@ -9,12 +12,11 @@ import ./shelf
 const key_step = 10
 
 pub view ShelfPlan(plan: Plan, level: Size) {
-  reach = shelf.reach(plan.kiln)
   size = shelf.label_size(plan.kiln)
 
   <svg
     id="shelf-plan"
-    viewBox="{-reach} {-reach} {2 * reach} {2 * reach}"
+    viewBox={frames.from_above(plan.kiln).view_box()}
     role="group"
     aria-label="Shelf {level + 1} from above"
   >
@@ -30,6 +32,7 @@ pub view ShelfPlan(plan: Plan, level: Size) {
     for pot in plan.pots_on(level).sorted_by(pot => pot.piece.id) key pot.piece.id {
       <Placed pot={pot} size={size}/>
     }
+    <carried.Landing size={size}/>
   </svg>
 }
 
@@ -67,6 +70,7 @@ view Placed(pot: Pot, size: Int) {
 
   <g
     class="pot"
+    class.lifted={carrying.held?.id == pot.piece.id}
     role="button"
     tabindex="0"
     aria-label={pot.piece.name}
@@ -74,6 +78,7 @@ view Placed(pot: Pot, size: Int) {
     on.focus={selection.show_piece(pot.piece.id)}
     on.click={selection.show_piece(pot.piece.id)}
     on.keydown={press(event)}
+    on.pointerdown={carrying.press_on_shelf(pot, event)}
   >
     if is_chosen {
       <pots.Outline class="halo" footprint={pot.footprint()} inset={-5}/>

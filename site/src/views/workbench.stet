@@ -1,6 +1,10 @@
 // The screen on which the kiln is loaded.
+import page
+import ../frames
+import ../state/carrying
 import ../state/selection
 import ../state/store
+import ./carried
 import ./cart { Cart }
 import ./cutaway { Cutaway }
 import ./firing { Firing }
@@ -12,7 +16,11 @@ import ./stock { Stock }
 pub view Workbench() {
   plan = store.load.plan
 
-  <div class="workbench">
+  <div
+    class="workbench"
+    class.dragging={carrying.held is not none}
+    on.touchmove={if carrying.held is not none { event.prevent_default() }}
+  >
     <Cart/>
     <section class="bench" aria-label="Shelves" tabindex="-1">
       <ShelfPicker/>
@@ -25,8 +33,23 @@ pub view Workbench() {
     </section>
     <section class="side" aria-label="The whole kiln">
       <Firing/>
-      <Cutaway plan={plan} chosen={selection.level}/>
-      <Stock plan={plan}/>
+      <WholeKiln/>
     </section>
+    <carried.Tag/>
   </div>
+}
+
+// During a drag, this shows the stack as it would be after the drop.
+view WholeKiln() {
+  fn show_shelf_at(click: PointerEvent) {
+    box = page.Rect { x: 0.0, y: 0.0, width: click.width, height: click.height }
+    (x, y) = frames.from_front(store.load.plan.kiln).point_at(box, click.x, click.y) else return
+    selection.show_shelf(frames.shelf_under(store.load.plan, x, y) else return)
+  }
+
+  plan = if carrying.outcome is some(:accepted(load)) { load.plan } else { store.load.plan }
+  chosen: Size? = if carrying.aim is :shelf(level) { level } else { selection.level }
+
+  <Cutaway id="cutaway" plan={plan} chosen={chosen} on.click={show_shelf_at(event)}/>
+  <Stock plan={plan}/>
 }
