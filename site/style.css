@@ -40,3 +40,7 @@ body { background: var(--paper) }
   .app { height: 100dvh }
   .app > main { overflow-y: auto }
 }
+
+.tools { display: flex; margin-inline-start: auto }
+
+.help ol { display: grid; gap: 0.3rem; padding-inline-start: 1.25rem }

@@ -2,18 +2,49 @@
 import icons { Icon }
 import widgets/toasts
 import widgets/tooltips
+import ./state/commands
 import ./state/editor
+import ./state/store
+import ./views/help { Help }
 import ./views/piece_form { PieceForm }
 import ./views/workbench { Workbench }
 
 view Page() {
-  <div class="app">
-    <header class="top-bar">
-      <h1><Icon name={icons.flame}/>"Kiln Loader"</h1>
-    </header>
+  <div class="app" on.keydown={commands.press(event)}>
+    <TopBar/>
     <main><Workbench/></main>
     if editor.subject is some(subject) { <PieceForm subject={subject}/> }
+    if commands.shows_help { <Help/> }
     <toasts.ToastList/>
     <tooltips.Tooltips/>
   </div>
+}
+
+view TopBar() {
+  <header class="top-bar">
+    <h1><Icon name={icons.flame}/>"Kiln Loader"</h1>
+    <div class="tools">
+      <button
+        class="ghost icon"
+        aria-label="Undo"
+        data-tip="Undo"
+        disabled={not store.can_undo}
+        on.click={commands.run(:undo)}
+      >
+        <Icon name={icons.undo_2}/>
+      </button>
+      <button
+        class="ghost icon"
+        aria-label="Redo"
+        data-tip="Redo"
+        disabled={not store.can_redo}
+        on.click={commands.run(:redo)}
+      >
+        <Icon name={icons.redo_2}/>
+      </button>
+      <button class="ghost icon" aria-label="Help" data-tip="Help" on.click={commands.run(:help)}>
+        <Icon name={icons.circle_question_mark}/>
+      </button>
+    </div>
+  </header>
 }

@@ -1,0 +1,42 @@
+import test_tabs { css, open_tab, role }
+import ../helpers { center_of, named, open_studio, studio_with }
+import ../rules/examples { mug, pot, round_piece }
+
+with test_tabs
+
+test "Undo brings back a shelf with its pieces, and Redo takes it away again" {
+  tab = open_studio(studio_with([pot(named("Cup", mug(1)), 1, 100, 0)], []))
+  expect tab.is_disabled("Undo")
+  tab.click("Remove shelf")
+  tab.click("Undo")
+  expect center_of(tab, "Cup") == ["100", "0"] and tab.is_disabled("Undo")
+  tab.press("ctrl+shift+z")
+  expect tab.count(css(".level")) == 3 and tab.is_disabled("Redo")
+}
+
+test "a refused change isn't a step to undo" {
+  tab = open_studio(studio_with([], [named("Giant", round_piece(1, 100, 900))]))
+  tab.click("Load Giant")
+  expect tab.is_visible("The stack would be too tall for the lid.") and tab.is_disabled("Undo")
+}
+
+test "two tabs both keep their changes, and neither can undo past the other's" {
+  first = open_studio(studio_with([], [named("Cup", mug(1)), named("Jar", mug(2))]))
+  second = open_tab("/")
+  first.click("Load Cup")
+  second.click("Load Jar")
+  expect first.count(css(".cutaway .clay")) == 2 and second.count(css(".cutaway .clay")) == 2
+  expect first.is_disabled("Undo") and second.is_enabled("Undo")
+}
+
+test "the keys climb the shelves and take a piece out, but not while typing" {
+  tab = open_studio(studio_with([pot(named("Cup", mug(1)), 3, -100, 0)], []))
+  for _ in 0..3 { tab.press("]") }
+  tab.click(role(:button, "Cup"))
+  tab.press_in("Find a piece or a member", "delete")
+  expect tab.count(css(".pot")) == 1
+  tab.press_in(role(:button, "Cup"), "delete")
+  expect tab.count(css(".pot")) == 0
+  tab.press("?")
+  expect tab.is_visible("Take the chosen piece out")
+}
