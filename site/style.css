@@ -2,6 +2,7 @@
 @import "./styles/cart.css";
 @import "./styles/drawings.css";
 @import "./styles/forms.css";
+@import "./styles/sheets.css";
 @import "./styles/workbench.css";
 
 @palette { color: #b8501e; gray: warm }
@@ -39,7 +40,11 @@ body { background: var(--paper) }
 @media screen and (min-width: 1000px) and (min-height: 560px) {
   .app { height: 100dvh }
   .app > main { overflow-y: auto }
+  [role="tabpanel"]:has(.workbench) { height: 100% }
 }
+
+.top-bar [role="tablist"] { align-self: stretch; border: 0; box-shadow: none }
+[role="tabpanel"] { padding: 0 }
 
 .tools { display: flex; margin-inline-start: auto }
 

@@ -1,10 +1,14 @@
 // A planner for loading a community studio's kiln.
 import icons { Icon }
+import widgets/dialog
+import widgets/tabs
 import widgets/toasts
 import widgets/tooltips
 import ./state/commands
 import ./state/editor
+import ./state/screen { Screen }
 import ./state/store
+import ./views/costs { Costs }
 import ./views/help { Help }
 import ./views/piece_form { PieceForm }
 import ./views/workbench { Workbench }
@@ -12,9 +16,17 @@ import ./views/workbench { Workbench }
 view Page() {
   <div class="app" on.keydown={commands.press(event)}>
     <TopBar/>
-    <main><Workbench/></main>
+    <main>
+      <tabs.Panel id="screens">
+        match screen.current {
+          :loading => <Workbench/>
+          :costs => <Costs/>
+        }
+      </tabs.Panel>
+    </main>
     if editor.subject is some(subject) { <PieceForm subject={subject}/> }
     if commands.shows_help { <Help/> }
+    <dialog.ConfirmDialog/>
     <toasts.ToastList/>
     <tooltips.Tooltips/>
   </div>
@@ -23,6 +35,15 @@ view Page() {
 view TopBar() {
   <header class="top-bar">
     <h1><Icon name={icons.flame}/>"Kiln Loader"</h1>
+    <tabs.Tabs
+      id="screens"
+      aria-label="Screens"
+      items={Screen.all}
+      selected={screen.current}
+      on.select={screen.show(value)}
+    >
+      view label(tab) { {tab.label} }
+    </tabs.Tabs>
     <div class="tools">
       <button
         class="ghost icon"

@@ -2,6 +2,7 @@
 import widgets/shortcuts { Command }
 import ./editor
 import ./pieces
+import ./screen
 import ./selection
 import ./store
 
@@ -23,7 +24,9 @@ pub var shows_help = false
 var listener = shortcuts.Listener()
 
 pub fn press(key: KeyEvent) {
-  if @listener.press(key, all) is some(id) { run(id) }
+  // The other screens don't show the chosen piece, so a key mustn't act on it there.
+  offered = all.filter(command => screen.current == :loading or command.id is :undo | :redo | :help)
+  if @listener.press(key, offered) is some(id) { run(id) }
 }
 
 pub fn run(id: Action) {

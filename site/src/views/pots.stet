@@ -11,6 +11,10 @@ pub fn glaze(members: [Text], owner: Str) -> Int {
   (members.find_where(member => member == owner) else 0) % glazes
 }
 
+pub view Swatch(owner: Str) {
+  <span class="swatch glaze-{glaze(store.members, owner)}"></span>
+}
+
 // Each profile fills a box of 100 by 100.
 table profile(form: Form) -> Literal {
   :mug               => "M0 0H74V18C108 14 108 76 74 74V88Q74 100 62 100H12Q0 100 0 88ZM74 31V61C93 62 93 28 74 31Z"

@@ -1,0 +1,64 @@
+// What the page does about money: the firing's cost, and the record of who owed what.
+import browser
+import csv
+import locale
+import widgets/dialog
+import widgets/toasts
+import ../rules/studio { Firing }
+import ./store
+
+pub type Amount = Decimal(2) where 0 <= it <= 100_000, "Give a cost from 0 to 100,000."
+
+pub live shares = store.current.shares()
+pub live cost = Amount.units(store.current.cost)
+
+pub fn money(cents: Int) -> Text {
+  locale.money_minor(cents, store.current.currency.name.upper_ascii())
+}
+
+pub fn set_cost(amount: Amount) { store.change(studio => studio.cost = amount.units) }
+
+pub action mark_fired() {
+  skip if running
+
+  agreed = copy store.current
+  pieces = agreed.load.plan.pots.size.with_noun("piece", "pieces")
+  detail = "This records the shares of {money(agreed.cost)}, and clears {pieces} out of the kiln."
+  if not await dialog.confirm("Mark this load as fired?", detail: detail, accept: "It's fired") {
+    return
+  }
+
+  if store.current != agreed {
+    return toasts.show(
+      "The load was changed in another tab, so look it over again.",
+      kind: :warning,
+    )
+  }
+
+  day = store.today
+  store.change(studio => studio.fire(day))
+  toasts.show("The firing is recorded, and the kiln is empty.", kind: :success)
+}
+
+pub fn download_history() {
+  Files.download(File(["\u{feff}{spreadsheet(store.current.firings)}"], "kiln-firings.csv"))
+}
+
+fn spreadsheet(firings: [Firing]) -> Text {
+  var writer = csv.Writer.for_people(',', [:general, :words, :words, :general, :general])
+  writer.write_row(["Date", "Firing", "Member", "Pieces", "Share"])
+  for firing in firings {
+    for share in firing.shares {
+      amount = "{share.cents / 100}.{(share.cents % 100).zero_pad(2)}"
+      writer.write_row([
+        "{firing.day}",
+        "Cone {firing.cone.number}",
+        share.owner,
+        "{share.pieces}",
+        amount,
+      ])
+    }
+  }
+
+  writer.take_text()
+}

@@ -1,0 +1,10 @@
+// Which of the page's screens is showing.
+
+pub table Screen | label: Str {
+  loading        | "Load"
+  costs          | "Costs"
+}
+
+pub var current = Screen.loading
+
+pub fn show(chosen: Screen) { @current = chosen }

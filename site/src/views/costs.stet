@@ -1,0 +1,74 @@
+// The screen that divides the firing's cost, and keeps the past firings.
+import icons { Icon }
+import locale
+import ../rules/shares { Share }
+import ../rules/studio { Firing }
+import ../state/billing
+import ../state/store
+import ./pots
+import ./share_table { ShareTable }
+
+pub view Costs() {
+  <div class="sheet">
+    <header>
+      <hgroup>
+        <h2>"Who pays what"</h2>
+        <p>
+          "A piece's space is its width × depth × height. Spare cents go to the shares that were rounded down the most."
+        </p>
+      </hgroup>
+      <label class="cost">
+        "Cost of the firing"
+        <input
+          inputmode="decimal"
+          required
+          value={billing.cost}
+          on.change={billing.set_cost(value)}
+        />
+      </label>
+    </header>
+    if billing.shares.is_empty() {
+      <p class="empty">"The kiln is empty, so there's nothing to divide yet."</p>
+    } else {
+      <ShareBar bill={billing.shares}/>
+      <ShareTable bill={billing.shares} label="Shares of this firing"/>
+      <footer>
+        <button class="primary" on.click={billing.mark_fired()}>
+          <Icon name={icons.flame}/>"Mark as fired"
+        </button>
+      </footer>
+    }
+  </div>
+  if not store.current.firings.is_empty() { <History firings={store.current.firings}/> }
+}
+
+view ShareBar(bill: [Share]) {
+  <div class="share-bar" aria-hidden="true">
+    for share in bill.sorted_by(share => -share.space) {
+      <span class="glaze-{pots.glaze(store.members, share.owner)}" style.flex-grow="{share.space}">
+        {share.owner}
+      </span>
+    }
+  </div>
+}
+
+view History(firings: [Firing]) {
+  <div class="sheet">
+    <header>
+      <h2>"Past firings"</h2>
+      <button on.click={billing.download_history()}>
+        <Icon name={icons.download}/>"Download as a spreadsheet"
+      </button>
+    </header>
+    for i, firing in reverse firings key i { <PastFiring firing={firing}/> }
+  </div>
+}
+
+view PastFiring(firing: Firing) {
+  day = locale.date(firing.day)
+
+  <details name="firing">
+    <summary>"{day} · cone {firing.cone.number} · {billing.money(firing.cost)}"</summary>
+    <ShareTable bill={firing.shares} label="Shares of the firing on {day}"/>
+  </details>
+}

@@ -1,0 +1,88 @@
+import test_tabs { BrowserTab, css, open_tab, role }
+import ../helpers { open_studio, studio_with }
+import ../rules/examples { mug, pot, round_piece }
+import ../rules/piece { Piece }
+
+with test_tabs
+
+// Ann has 1.8 liters in the kiln, Bo has 4 and Cy 0.9. Dee's mug is still on the cart.
+fn open_costs() -> BrowserTab {
+  pots = [
+    pot(Piece { ..mug(1), owner: "Cy" }, 0, 0, 0),
+    pot(mug(2), 0, 110, 0),
+    pot(mug(3), 0, -110, 0),
+    pot(Piece { ..round_piece(4, 200, 100), owner: "Bo" }, 1, 120, 0),
+  ]
+  tab = open_studio(studio_with(pots, [Piece { ..mug(5), owner: "Dee" }]))
+  tab.click(role(:tab, "Costs"))
+  tab
+}
+
+fn set_cost(tab: BrowserTab, typed: Str) {
+  tab.type("Cost of the firing", typed)
+  tab.press("enter")
+}
+
+test "the shares follow the cost, and add up to it" {
+  tab = open_costs()
+  set_cost(tab, "45")
+  expect tab.texts(css("tbody tr:has(.member)"))
+    == ["Ann 2 1.80 L 26.9% $12.09", "Bo 1 4.00 L 59.7% $26.87", "Cy 1 0.90 L 13.4% $6.04"]
+  expect tab.texts(css(".total")) == ["4 pieces, taking 6.70 L Total $45.00"]
+  expect tab.texts(css(".share-bar span")) == ["Bo", "Ann", "Cy"]
+}
+
+test "a cost that isn't one leaves the shares as they were" {
+  tab = open_costs()
+  for typed in ["-5", "lots", "", "100001"] {
+    set_cost(tab, typed)
+    expect tab.texts(css(".total strong")) == ["Total $40.00"]
+  }
+}
+
+test "the largest piece at the largest cost is still billed to the cent" {
+  var studio = studio_with(
+    [
+      pot(Piece { ..round_piece(1, 235, 471), owner: "Bo" }, 1, 125, 0),
+      pot(round_piece(2, 1, 1), 0, 0, 0),
+    ],
+    [],
+  )
+  studio.cost = 10_000_000
+  tab = open_studio(studio)
+  tab.click(role(:tab, "Costs"))
+  expect tab.texts(css("td strong")) == ["$0.00", "$100,000.00"]
+}
+
+test "a firing is recorded once it's confirmed, and its shares can be downloaded" {
+  tab = open_costs()
+  tab.click("Mark as fired")
+  tab.click("Cancel")
+  expect not tab.is_visible("Past firings")
+  tab.click("Mark as fired")
+  tab.click("It's fired")
+  expect tab.is_visible("Past firings")
+  expect tab.is_visible("The kiln is empty, so there's nothing to divide yet.")
+
+  // A later change of price leaves the record alone.
+  set_cost(tab, "99")
+  expect tab.texts(css("summary")) == ["Mar 1, 2027 · cone 6 · $40.00"]
+  tab.click("Download as a spreadsheet")
+  expect tab.downloads()[0].text().replace("\"", "").lines()[1..] == [
+    "2027-03-01,Cone 6,Cy,1,5.37",
+    "2027-03-01,Cone 6,Ann,2,10.75",
+    "2027-03-01,Cone 6,Bo,1,23.88",
+  ]
+
+  tab.click(role(:tab, "Load"))
+  expect tab.texts(css(".waiting strong")) == ["Piece 5"]
+}
+
+test "a load that another tab changes while the question is open isn't recorded" {
+  tab = open_costs()
+  tab.click("Mark as fired")
+  open_tab("/").click("Load Piece 5")
+  tab.click("It's fired")
+  expect tab.is_visible("The load was changed in another tab, so look it over again.")
+  expect not tab.is_visible("Past firings")
+}

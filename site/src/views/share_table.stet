@@ -1,0 +1,56 @@
+// Each member's share of a firing, as a table.
+import fields
+import extra/data_table
+import ../rules/shares { Share }
+import ../state/billing
+import ../state/store
+import ./pots
+
+data Line { member: Text, pieces: Int, space: Int, percent: F64, cents: Int }
+Line is fields.Fields
+
+fn lines(bill: [Share]) -> List<Line> {
+  whole = bill.sum(share => share.space)
+  bill.map(share => Line {
+    member: share.owner,
+    pieces: share.pieces,
+    space: share.space,
+    percent: 100.0 * F64(share.space) / F64(whole),
+    cents: share.cents,
+  })
+}
+
+pub view ShareTable(bill: List<Share>, label: Str) {
+  live columns = [
+    data_table.column("member", "Member"),
+    data_table.column("pieces", "Pieces", numeric: true),
+    data_table.column("space", "Space", numeric: true),
+    data_table.column("percent", "Part", numeric: true, cell_class: "wide-only"),
+    data_table.column("cents", "Share", numeric: true),
+  ]
+  live table = data_table.table(
+    lines(bill),
+    line => line.member,
+    @columns,
+    default_sort: "member",
+    is_paged: false,
+  )
+
+  <div class="shares">
+    <data_table.Table table={@table} label={label} cards={false}>
+      view cell(line, field) {
+        match field {
+          "member" => <span class="member"><pots.Swatch owner={line.member}/>{line.member}</span>
+          "space" => "{store.units.volume(line.space)}"
+          "percent" => "{line.percent.to_fixed(1)}%"
+          "cents" => <strong>{billing.money(line.cents)}</strong>
+          else => "{line.pieces}"
+        }
+      }
+    </data_table.Table>
+    <p class="total">
+      "{bill.sum(share => share.pieces).with_noun("piece", "pieces")}, taking {store.units.volume(bill.sum(share => share.space))} "
+      <strong>"Total {billing.money(bill.sum(share => share.cents))}"</strong>
+    </p>
+  </div>
+}

@@ -1,0 +1,58 @@
+/* The screens that read like a sheet of paper: the costs, the guide and the studio. */
+
+.sheet {
+  display: grid;
+  grid-template-columns: minmax(0, 1fr);
+  gap: 1rem;
+  width: min(54rem, 100% - 1rem);
+  margin: 1.5rem auto;
+  padding: clamp(0.9rem, 3vw, 2rem);
+  background: var(--card);
+  border: 1px solid var(--border);
+  border-radius: calc(var(--radius) * 2);
+}
+
+.sheet > header { display: flex; flex-wrap: wrap; align-items: start; justify-content: space-between; gap: 0.75rem 2rem }
+.sheet > header hgroup { flex: 1 1 18rem }
+.sheet > footer { display: flex; flex-wrap: wrap; justify-content: end; gap: 0.5rem }
+.sheet h2 { margin: 0; font-size: 1.5rem }
+
+.cost { width: 9rem }
+.cost input { font-size: 1.25rem; font-weight: 600; text-align: end }
+
+.share-bar { display: flex; gap: 2px; overflow: hidden; border-radius: var(--radius) }
+
+.share-bar span {
+  flex-basis: 0;
+  min-width: 0;
+  overflow: hidden;
+  color: #2a1c14;
+  font-weight: 550;
+  line-height: 2.75rem;
+  text-align: center;
+  text-overflow: ellipsis;
+  white-space: nowrap;
+  background: var(--glaze);
+}
+
+.member { display: inline-flex; align-items: center; gap: 0.5rem }
+
+.swatch {
+  flex: none;
+  width: 0.8rem;
+  height: 0.8rem;
+  background: var(--glaze);
+  border-radius: 50%;
+  print-color-adjust: exact;
+}
+
+.total {
+  display: flex;
+  justify-content: space-between;
+  max-width: none;
+  margin: 0;
+  padding: 0.6rem 0.75rem 0;
+  color: var(--muted-foreground);
+}
+
+.total strong { color: var(--foreground); font-size: 1.1rem }
