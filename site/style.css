@@ -49,3 +49,9 @@ body { background: var(--paper) }
 .tools { display: flex; margin-inline-start: auto }
 
 .help ol { display: grid; gap: 0.3rem; padding-inline-start: 1.25rem }
+
+@media print {
+  body { background: none }
+  .app { display: block }
+  .app .top-bar { display: none }
+}

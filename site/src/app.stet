@@ -9,6 +9,7 @@ import ./state/editor
 import ./state/screen { Screen }
 import ./state/store
 import ./views/costs { Costs }
+import ./views/guide { Guide }
 import ./views/help { Help }
 import ./views/piece_form { PieceForm }
 import ./views/workbench { Workbench }
@@ -20,6 +21,7 @@ view Page() {
       <tabs.Panel id="screens">
         match screen.current {
           :loading => <Workbench/>
+          :guide => <Guide/>
           :costs => <Costs/>
         }
       </tabs.Panel>

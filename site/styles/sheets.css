@@ -56,3 +56,33 @@
 }
 
 .total strong { color: var(--foreground); font-size: 1.1rem }
+
+.step {
+  display: grid;
+  grid-template-columns: minmax(0, 2fr) minmax(0, 3fr);
+  align-items: start;
+  gap: 2rem;
+}
+
+.step, .bill { padding-top: 1rem; border-top: 1px solid var(--border); break-inside: avoid }
+.step > svg { width: 100%; max-height: 22rem }
+.guide h3 { margin: 0 0 0.4rem; font: 700 1.2rem var(--font-heading) }
+.step p { margin: 0 0 0.6rem }
+.step :is(ol, ul) { display: grid; gap: 0.3rem; margin: 0 0 0.75rem; padding-inline-start: 1.6rem; overflow-wrap: anywhere }
+.step li::marker { font-weight: 700 }
+.kiln-outline { fill: none; stroke: #b9aa92; stroke-width: 2; stroke-dasharray: 3 8 }
+
+@media screen and (max-width: 560px) {
+  .step { grid-template-columns: minmax(0, 1fr); gap: 0.75rem }
+}
+
+@media print {
+  .sheet > :is(header, footer) button { display: none }
+  .sheet { display: block; width: auto; margin: 0; padding: 0; border: 0 }
+  .step { margin: 0.75rem 0 }
+  .step > svg { max-height: 6.8cm }
+
+  /* A dark kiln would soak the paper with ink. */
+  .guide .chamber { fill: white }
+  .guide .cutaway .post { fill: #d8c9b2 }
+}

@@ -2,6 +2,7 @@
 
 pub table Screen | label: Str {
   loading        | "Load"
+  guide          | "Guide"
   costs          | "Costs"
 }
 
