@@ -46,6 +46,19 @@ body { background: var(--paper) }
 .top-bar [role="tablist"] { align-self: stretch; border: 0; box-shadow: none }
 [role="tabpanel"] { padding: 0 }
 
+.notice {
+  display: flex;
+  align-items: center;
+  gap: 0.4rem;
+  max-width: none;
+  margin: 0 0 0 auto;
+  padding: 0.1rem 0.2rem 0.1rem 0.8rem;
+  font-size: 0.85rem;
+  background: var(--warning-soft);
+  border-radius: 1rem;
+}
+
+.notice + .tools { margin: 0 }
 .tools { display: flex; margin-inline-start: auto }
 
 .help ol { display: grid; gap: 0.3rem; padding-inline-start: 1.25rem }

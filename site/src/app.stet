@@ -7,11 +7,13 @@ import widgets/tooltips
 import ./state/commands
 import ./state/editor
 import ./state/screen { Screen }
+import ./state/setup
 import ./state/store
 import ./views/costs { Costs }
 import ./views/guide { Guide }
 import ./views/help { Help }
 import ./views/piece_form { PieceForm }
+import ./views/settings { Settings }
 import ./views/workbench { Workbench }
 
 view Page() {
@@ -23,6 +25,7 @@ view Page() {
           :loading => <Workbench/>
           :guide => <Guide/>
           :costs => <Costs/>
+          :studio => <Settings/>
         }
       </tabs.Panel>
     </main>
@@ -46,6 +49,7 @@ view TopBar() {
     >
       view label(tab) { {tab.label} }
     </tabs.Tabs>
+    <Notice/>
     <div class="tools">
       <button
         class="ghost icon"
@@ -70,4 +74,24 @@ view TopBar() {
       </button>
     </div>
   </header>
+}
+
+view Notice() {
+  if store.is_unreadable {
+    <p class="notice danger" role="alert">
+      "What was saved here couldn't be read, so this is the example. Restore a backup under Studio."
+    </p>
+  } else if store.current.is_example {
+    <p class="notice">
+      "This studio is an example."
+      <button class="link" on.click={setup.start_afresh()}>"Start with an empty cart"</button>
+      <button
+        class="ghost icon small"
+        aria-label="Hide this notice"
+        on.click={setup.keep_example()}
+      >
+        <Icon name={icons.x}/>
+      </button>
+    </p>
+  }
 }

@@ -7,3 +7,20 @@ test "a first visit shows the example, at the shelf with the very tall vase" {
   expect tab.is_visible(css(`#shelf-plan [aria-label^="Very tall vase"]`))
   expect tab.count(css(".cutaway .clay")) == 16
 }
+
+test "the example can be cleared away, and doesn't come back" {
+  tab = open_tab("/")
+  tab.click("Start with an empty cart")
+  tab.click("Delete them")
+  tab.reload()
+  expect tab.count(css(".clay")) == 0 and tab.count(css(".level")) == 1
+  expect not tab.is_visible("Start with an empty cart")
+}
+
+test "saved data that can't be read isn't passed off as the studio's own" {
+  tab = open_tab("/")
+  expect tab.count(css(".notice[role=alert]")) == 0
+  tab.store(:local, "studio", "\{")
+  tab.reload()
+  expect tab.has_text(css(".notice[role=alert]"), "couldn't be read")
+}

@@ -39,3 +39,19 @@ fieldset.forms {
 .forms label:hover { background: var(--secondary) }
 .forms label:has(:checked) { --glaze: #e58a68; color: var(--primary-text); background: var(--selected) }
 .forms label:has(:focus-visible) { outline: 2px solid var(--ring) }
+
+.kiln-form { max-width: none }
+.kiln-form h3 { margin: 0.75rem 0 0; font: 700 1.1rem var(--font-heading) }
+.kiln-form footer { align-items: center; justify-content: end }
+
+.post-rows {
+  display: grid;
+  grid-template-columns: repeat(auto-fill, minmax(14rem, 1fr));
+  gap: 0.5rem 1.5rem;
+  margin: 0;
+  padding: 0;
+  outline: none;
+}
+
+.post-rows li { display: flex; align-items: center; gap: 0.5rem }
+.post-rows input { width: 4rem; text-align: end }

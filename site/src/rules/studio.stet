@@ -105,3 +105,11 @@ pub fn Studio.fire(edit self, today: Date) {
   @load = shelving.emptied(@load, @load.plan.cone)
   @pieces.retain(piece => not fired.has(piece.id))
 }
+
+// Forgets every piece and past firing, and keeps the kiln with its lowest shelf in place.
+pub fn Studio.clear(edit self) {
+  bare = shelving.emptied(@load, @load.plan.cone)
+  lowest = bare.plan.shelves[..min(1, bare.plan.shelves.size)]
+  @load = shelving.with_shelves(bare, lowest) catch _ { bare }
+  (@pieces, @firings, @is_example) = ([], [], false)
+}

@@ -4,6 +4,7 @@ pub table Screen | label: Str {
   loading        | "Load"
   guide          | "Guide"
   costs          | "Costs"
+  studio         | "Studio"
 }
 
 pub var current = Screen.loading

@@ -1,0 +1,69 @@
+// What the page does with the studio as a whole: its kiln, its units, and its backups.
+import browser
+import json
+import widgets/dialog
+import widgets/toasts
+import ../rules/kiln { Kiln }
+import ../rules/shelving
+import ../rules/studio { Currency }
+import ../rules/units { Units }
+import ./shelves
+import ./store
+
+pub fn set_units(chosen: Units) { store.change(it => it.units = chosen) }
+
+pub fn set_currency(chosen: Currency) { store.change(it => it.currency = chosen) }
+
+pub fn set_kiln(kiln: Kiln) {
+  before = copy store.load
+  store.change(it => it.load = shelving.with_kiln(it.load, kiln))
+  removed = before.plan.shelves.size - store.load.plan.shelves.size
+  if removed > 0 {
+    toasts.show(
+      "Saved. {removed.with_noun("shelf", "shelves")} had to come out of the kiln.",
+      kind: :warning,
+    )
+  } else {
+    toasts.show("Saved.", kind: :success)
+  }
+
+  shelves.report_returned(before)
+}
+
+pub fn keep_example() { store.change(it => it.is_example = false) }
+
+pub action start_afresh() {
+  skip if running
+
+  detail = "This deletes every piece and past firing. The kiln, its shelves and its posts are kept."
+  if not await dialog.confirm(
+    "Start with an empty cart?",
+    detail: detail,
+    accept: "Delete them",
+    is_destructive: true,
+  ) {
+    return
+  }
+
+  store.change(it => it.clear())
+}
+
+pub fn download_backup() {
+  Files.download(File([json.encode(store.current)], "kiln-studio-{store.today}.json"))
+}
+
+pub action restore(file: File) {
+  skip if running
+
+  text = await Files.read_text(file) else ""
+  restored = studio.read(text) else return toasts.show(
+    "That isn't a backup from this page, or it's been damaged.",
+    kind: :error,
+  )
+
+  detail =
+    "It has {restored.pieces.size.with_noun("piece", "pieces")}, and will replace all that's here."
+  if not await dialog.confirm("Restore this backup?", detail: detail, accept: "Restore") { return }
+
+  store.change(it => it = copy restored)
+}

@@ -1,0 +1,147 @@
+// The screen that describes the studio's kiln and what it owns, and makes backups.
+import icons { Icon }
+import uploads
+import ../rules/kiln_entry { PostEntry }
+import ../rules/studio { Currency }
+import ../rules/units { Units }
+import ../state/setup
+import ../state/store
+
+pub view Settings() {
+  <div class="sheet">
+    <header>
+      <h2>"Your kiln"</h2>
+      <div class="row">
+        <select aria-label="Units" value={store.units} on.change={setup.set_units(value)}>
+          for choice in Units.all { <option value={choice.name}>{choice.label}</option> }
+        </select>
+        <select
+          aria-label="Currency"
+          value={store.current.currency}
+          on.change={setup.set_currency(value)}
+        >
+          for choice in Currency.all {
+            <option value={choice.name}>{choice.name.upper_ascii()}</option>
+          }
+        </select>
+      </div>
+    </header>
+    <KilnForm/>
+  </div>
+  <Backups/>
+}
+
+view KilnForm() {
+  live saved = kiln_entry.of(store.load.plan.kiln, store.units)
+  var typed = @saved
+  var mistake: Text? = none
+
+  // Undo, another tab or a change of units can alter the saved numbers under the form.
+  task follow_saved {
+    restart on @saved
+
+    (@typed, @mistake) = (@saved, none)
+  }
+
+  fn save() {
+    kiln = @typed.kiln(store.units) catch e {
+      @mistake = e.message
+      return
+    }
+
+    setup.set_kiln(kiln)
+    (@typed, @mistake) = (@saved, none)
+  }
+
+  symbol = store.units.symbol
+
+  <form class="kiln-form" on.submit={save()}>
+    <div class="fields">
+      <Field label="Inside height ({symbol})" text={edit @typed.height}/>
+      <Field label="Gap between pieces ({symbol})" text={edit @typed.gap}/>
+      <Field label="Headroom ({symbol})" text={edit @typed.headroom}/>
+    </div>
+    <h3>"Shelves that the studio owns"</h3>
+    <div class="fields">
+      <Field label="Round shelves" text={edit @typed.round_shelves}/>
+      <Field label="Half shelves" text={edit @typed.half_shelves}/>
+      <Field label="Diameter ({symbol})" text={edit @typed.shelf_diameter}/>
+      <Field label="Thickness ({symbol})" text={edit @typed.shelf_thickness}/>
+    </div>
+    <h3>"Posts that the studio owns"</h3>
+    <PostRows rows={edit @typed.posts}/>
+    if @mistake is some(message) { <p class="alert danger" role="alert">{message}</p> }
+    <footer>
+      if @typed != @saved {
+        <span class="warning">"Not saved yet"</span>
+      }
+      <button class="primary">"Save the kiln"</button>
+    </footer>
+  </form>
+}
+
+view Field(label: Str, edit text: Text) {
+  <label class="wider">{label} <input inputmode="decimal" value={edit @text}/></label>
+}
+
+view PostRows(edit rows: List<PostEntry>) {
+  <ul class="post-rows" tabindex="-1">
+    for i in 0..@rows.size {
+      <li>
+        <input
+          inputmode="numeric"
+          aria-label="Number of posts in row {i + 1}"
+          value={edit @rows[i].count}
+        />
+        "of"
+        <input
+          inputmode="decimal"
+          aria-label="Height of posts in row {i + 1}"
+          value={edit @rows[i].height}
+        />
+        {store.units.symbol}
+        <button
+          type="button"
+          class="ghost icon small"
+          aria-label="Remove row {i + 1}"
+          on.click={@rows.remove(i)}
+        >
+          <Icon name={icons.x}/>
+        </button>
+      </li>
+    }
+    <li>
+      <button type="button" on.click={@rows.push(PostEntry {})}>
+        <Icon name={icons.plus}/>"Add a height"
+      </button>
+    </li>
+  </ul>
+}
+
+view Backups() {
+  <div class="sheet">
+    <header>
+      <hgroup>
+        <h2>"Backups"</h2>
+        <p>
+          "Everything is kept in this browser, and nowhere else. A backup can take it to the next volunteer."
+        </p>
+      </hgroup>
+    </header>
+    <div class="row">
+      <button on.click={setup.download_backup()}>
+        <Icon name={icons.download}/>"Download a backup"
+      </button>
+      <uploads.FileButton
+        accept=".json"
+        multiple={false}
+        on.files={for file in value { setup.restore(file) }}
+      >
+        <Icon name={icons.upload}/>"Restore a backup"
+      </uploads.FileButton>
+      <button class="ghost end" on.click={setup.start_afresh()}>
+        "Delete all pieces and firings"
+      </button>
+    </div>
+  </div>
+}

@@ -1,0 +1,69 @@
+import test_tabs { BrowserTab, css, open_blank_tab, open_tab, role }
+import ../helpers { named, open_studio, studio_with }
+import ../rules/examples { mug, pot }
+
+with test_tabs
+
+fn open_settings() -> BrowserTab {
+  tab = open_studio(studio_with([pot(named("Cup", mug(1)), 3, -100, 0)], [named("Jar", mug(2))]))
+  tab.click(role(:tab, "Studio"))
+  tab
+}
+
+test "when a half shelf breaks, it comes out of the stack with its pieces" {
+  tab = open_settings()
+  tab.type("Half shelves", "1")
+  expect tab.is_visible("Not saved yet")
+  tab.click("Save the kiln")
+  expect tab.is_visible("Saved. 1 shelf had to come out of the kiln.")
+  expect tab.is_visible("Cup went back to the cart.") and not tab.is_visible("Not saved yet")
+  tab.click("Undo")
+  expect tab.value("Half shelves") == "3"
+}
+
+test "posts are added and removed, and a mistake saves nothing" {
+  tab = open_settings()
+  tab.click("Remove row 1")
+  tab.click("Add a height")
+  tab.type("Number of posts in row 4", "12")
+  tab.click("Save the kiln")
+  expect tab.is_visible("The height of a post has to be from 0.1 to 200 cm.")
+    and tab.is_disabled("Undo")
+  tab.type("Height of posts in row 4", "3")
+  tab.click("Save the kiln")
+  tab.click(role(:tab, "Load"))
+  expect tab.texts(css(".gauge"))[2..4] == ["3 cm 11 of 12", "5 cm 3 of 8"]
+}
+
+test "inches and pounds are used on every screen" {
+  tab = open_settings()
+  tab.type("Units", "Inches and °F")
+  tab.type("Currency", "GBP")
+  expect tab.value("Inside height (in)") == "23.62"
+  tab.click(role(:tab, "Costs"))
+  expect tab.texts(css(".total")) == ["1 piece, taking 55 in³ Total £40.00"]
+  tab.click(role(:tab, "Guide"))
+  expect tab.has_text(css("hgroup"), "2232 °F")
+  tab.click(role(:tab, "Load"))
+  expect tab.texts(css(".facts")) == ["Ann · 3.94 × 3.54 in"]
+}
+
+test "a backup takes the studio to another browser, and a damaged one is refused" {
+  tab = open_settings()
+  tab.click("Download a backup")
+  backup = tab.downloads()[0].text()
+
+  other = open_tab("/", browser: "laptop")
+  other.click(role(:tab, "Studio"))
+  other.add_file(
+    "bad.json",
+    "application/json",
+    backup.replace(`"half_shelves":3`, `"half_shelves":1`).bytes,
+  )
+  other.type(css("input[type=file]"), "bad.json")
+  expect other.is_visible("That isn't a backup from this page, or it's been damaged.")
+  other.add_file("good.json", "application/json", backup.bytes)
+  other.type(css("input[type=file]"), "good.json")
+  other.click("Restore")
+  expect other.stored(:local, "studio") == backup
+}
