@@ -12,6 +12,7 @@
   --paper: light-dark(#f7f1e8, #1b1715);
 }
 
+h2 { font-family: var(--font-heading); font-weight: 700 }
 body { background: var(--paper) }
 
 .top-bar {
@@ -67,4 +68,15 @@ body { background: var(--paper) }
   body { background: none }
   .app { display: block }
   .app .top-bar { display: none }
+}
+
+@media (max-width: 999px) {
+  .top-bar { flex-wrap: wrap; gap: 0 1.5rem; padding-top: 0.4rem }
+  .top-bar .notice { order: 2; flex-basis: 100%; margin: 0.4rem 0 }
+  .top-bar .notice .icon, .top-bar .notice + .tools { margin-inline-start: auto }
+}
+
+@media (max-width: 680px) {
+  .top-bar [role="tablist"] { order: 1; flex-basis: 100% }
+  .top-bar [role="tab"] { flex: 1; justify-content: center }
 }

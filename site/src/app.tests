@@ -1,4 +1,4 @@
-import test_tabs { css, open_tab }
+import test_tabs { css, open_tab, role }
 
 with test_tabs
 
@@ -23,4 +23,18 @@ test "saved data that can't be read isn't passed off as the studio's own" {
   tab.store(:local, "studio", "\{")
   tab.reload()
   expect tab.has_text(css(".notice[role=alert]"), "couldn't be read")
+}
+
+test "every screen fits a phone" {
+  tab = open_tab("/")
+  tab.resize(360, 740)
+  for screen in ["Guide", "Costs", "Studio", "Load"] {
+    tab.click(role(:tab, screen))
+    expect not tab.overflows_horizontally(css("html"))
+  }
+}
+
+test "nothing that a person does at random makes the page panic" {
+  set_time_limit(120s)
+  open_tab("/").run_random_steps(120)
 }

@@ -32,6 +32,9 @@
 .waiting:hover { background: var(--secondary) }
 .waiting > div { display: grid; flex: 1; min-width: 0 }
 .waiting :is(strong, .facts) { overflow: hidden; text-overflow: ellipsis; white-space: nowrap }
+.waiting .title { display: flex; align-items: center; gap: 0.15rem; min-width: 0 }
+.waiting .title button { flex: none; margin-block: -0.4rem; color: var(--muted-foreground) }
+.waiting .title svg { width: 0.8rem; height: 0.8rem }
 .thumbnail { flex: none; width: 2.75rem; height: 2.75rem }
 
 .tags { display: flex; gap: 0.6rem; color: var(--muted-foreground); white-space: nowrap }

@@ -36,6 +36,7 @@
 .element { stroke: #f0782e; stroke-width: 7; stroke-linecap: round; opacity: 0.75 }
 .slab { fill: #f6f0e4; stroke: #b9aa92; stroke-width: 2 }
 .shade { fill: #5b3d24; fill-opacity: 0.11; stroke: #8d7960; stroke-width: 1.5; stroke-dasharray: 7 6 }
+.passing { fill: #b9aa92; fill-opacity: 0.3; stroke: #b9aa92; stroke-width: 2 }
 .post { fill: #b9a385; stroke: #6f5b43; stroke-width: 2 }
 .bore { fill: #6f5b43 }
 

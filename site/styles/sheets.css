@@ -35,6 +35,7 @@
   background: var(--glaze);
 }
 
+.shares { --background: var(--card) }
 .member { display: inline-flex; align-items: center; gap: 0.5rem }
 
 .swatch {
@@ -51,7 +52,7 @@
   justify-content: space-between;
   max-width: none;
   margin: 0;
-  padding: 0.6rem 0.75rem 0;
+  padding-top: 0.6rem;
   color: var(--muted-foreground);
 }
 

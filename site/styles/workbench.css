@@ -28,6 +28,7 @@
 
 .shelf-picker li {
   gap: 0;
+  min-height: 0;
   padding: 0;
   background: var(--card);
   border: 1px solid var(--border);
@@ -48,6 +49,8 @@
   font-weight: 600;
   background: none;
 }
+
+.shelf-picker .sortable-handle { width: 1.5rem; min-width: 0; margin: 0; opacity: 0.7 }
 
 .shape-icon { width: 1rem; height: 1rem; fill: currentColor }
 .shape-icon circle { fill: none; stroke: currentColor; opacity: 0.5 }
@@ -96,7 +99,8 @@
 }
 
 .firing { display: grid; grid-template-columns: 1fr auto; gap: 0.5rem }
-.firing label { grid-column: 1 / -1; grid-template-columns: auto 1fr; align-items: center; gap: 0.6rem }
+.firing select { flex: 1 }
+.firing label { display: flex; grid-column: 1 / -1; white-space: nowrap; align-items: center; gap: 0.6rem }
 
 .bench { outline: none }
 .bench > .empty { margin: auto 0 }
@@ -126,3 +130,25 @@
 
 .carried { position: fixed; z-index: 10; translate: -50% -50%; pointer-events: none; filter: drop-shadow(0 4px 5px #0005) }
 .carried .thumbnail { width: 4rem; height: 4rem }
+
+/* Where three columns won't fit, the page scrolls, and the shelf comes first. */
+@media (max-width: 999px), (max-height: 559px) {
+  .workbench {
+    grid-template: "bench bench" auto "cart side" auto / minmax(0, 1fr) minmax(0, 1fr);
+    height: auto;
+  }
+
+  .bench { grid-area: bench; padding: 0.75rem }
+  .cart { grid-area: cart }
+  .side { grid-area: side }
+  .cart, .side { border-top: 1px solid var(--border); border-inline: 0 }
+  #shelf-plan { flex: none; max-height: max(18rem, 55dvh); aspect-ratio: 1 }
+  .side .cutaway { max-height: 24rem }
+}
+
+@media (max-width: 680px) {
+  .workbench { grid-template: "bench" "cart" "side" / minmax(0, 1fr) }
+  .cart-lists { flex: none; max-height: 24rem }
+  .inspector { height: 5.25rem; font-size: 0.85rem }
+  .inspector .thumbnail { display: none }
+}

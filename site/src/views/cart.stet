@@ -69,7 +69,16 @@ view Waiting(piece: Piece) {
   >
     <pots.Thumbnail piece={piece}/>
     <div>
-      <strong>{piece.name}</strong>
+      <span class="title">
+        <strong>{piece.name}</strong>
+        <button
+          class="ghost icon small"
+          aria-label="Edit {piece.name}"
+          on.click={editor.begin_correcting(piece)}
+        >
+          <Icon name={icons.pencil}/>
+        </button>
+      </span>
       <small class="facts muted">"{piece.owner} · {wording.size(piece, store.units)}"</small>
       <small class="tags">
         <span class="wait" class.long={days >= long_wait}>
@@ -80,13 +89,6 @@ view Waiting(piece: Piece) {
         }
       </small>
     </div>
-    <button
-      class="ghost icon small"
-      aria-label="Edit {piece.name}"
-      on.click={editor.begin_correcting(piece)}
-    >
-      <Icon name={icons.pencil}/>
-    </button>
     if piece.cone == store.load.plan.cone {
       <button class="small" aria-label="Load {piece.name}" on.click={pieces.load_piece(piece)}>
         "Load"

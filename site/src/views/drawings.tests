@@ -29,3 +29,12 @@ test "the cutaway draws each shelf at its height, and each piece at its size" {
   expect attributes(tab, ".level.chosen .clay", ["transform"])
     == ["translate(40 -400) scale(1.2 4)"]
 }
+
+test "a vase shows beside the half shelves that it rises past, and a mug doesn't" {
+  tab = open_studio(
+    studio_with([pot(round_piece(1, 120, 400), 1, 100, 70), pot(mug(2), 1, 100, -70)], [])
+  )
+  expect tab.count(css(".passing")) == 0
+  tab.click("Shelf 4")
+  expect attributes(tab, ".passing", ["x", "y", "width"]) == ["40", "10", "120"]
+}

@@ -52,3 +52,9 @@ test "an empty kiln has nothing to print" {
   tab.click(role(:tab, "Guide"))
   expect tab.is_disabled("Print")
 }
+
+test "printing from the loading screen prints the guide" {
+  tab = open_studio(studio_with([pot(mug(1), 0, 0, 0)], []))
+  tab.set_printing(true)
+  expect tab.is_visible("Loading guide")
+}

@@ -1,12 +1,16 @@
 // A shelf seen from above, with the posts that stand on it.
 import ../frames
 import ../rules/kiln { Kiln, Shape }
-import ../rules/plan { Plan }
+import ../rules/plan { Plan, Pot }
+import ./pots
 
 pub fn label_size(kiln: Kiln) -> Int { kiln.shelf_diameter / 36 }
 
 pub view Bare(plan: Plan, level: Size) {
   <path class="slab" d={slab(plan.kiln, plan.shelves[level].shape)}/>
+  for pot in plan.pots.filter(pot => rises_past(plan, pot, level)) key pot.piece.id {
+    <pots.Outline class="passing" footprint={pot.footprint()} inset={0}/>
+  }
   for upper, above in plan.shelves {
     if not plan.stands_on(upper, level) { continue }
     if above.shape != :round and plan.shelves[level].shape == :round {
@@ -19,9 +23,17 @@ pub view Bare(plan: Plan, level: Size) {
   }
 }
 
+// A tall piece on a lower shelf shows beside a half shelf, as it would to someone looking in.
+fn rises_past(plan: Plan, pot: Pot, level: Size) -> Bool {
+  base = plan.surface(pot.level)
+  pot.level != level
+    and base <= plan.surface(level)
+    and base + pot.piece.height > plan.underside(level)
+}
+
 fn slab(kiln: Kiln, shape: Shape) -> Text {
   (r, seam) = (kiln.shelf_radius(), kiln.seam())
-  end = F64(r * r - seam * seam).sqrt().to_fixed(1)
+  end = F64(r * r - seam * seam).sqrt().to_fixed(4)
   match shape {
     :round => "M0 {-r}A{r} {r} 0 0 0 0 {r}A{r} {r} 0 0 0 0 {-r}Z"
     :left => "M{-seam} -{end}A{r} {r} 0 0 0 {-seam} {end}Z"
