@@ -9,7 +9,7 @@ import ./safety
 pub type Load { pub readonly plan: Plan }
   claim safety.is_safe(@plan)
 
-pub fn Load.empty(kiln: Kiln, cone: Cone) -> Load { Load { plan: Plan { kiln, cone } } }
+pub fn Load.empty(take kiln: Kiln, cone: Cone) -> Load { Load { plan: Plan { kiln, cone } } }
 
 pub fn Load.checked(take plan: Plan) -> Load {
   claim succeeds == safety.is_safe(plan)

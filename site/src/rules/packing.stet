@@ -1,5 +1,6 @@
-// Packs the whole kiln. It tries several ways of shelving it, and keeps the one that's fairest to
-// the queue. This is a rule of thumb, and a person can often squeeze in more.
+// Packs the whole kiln. It tries several ways of shelving it, and keeps the one that ends the
+// most waiting. This is a rule of thumb, and a person can often squeeze in more.
+import time { Date }
 import ./kiln { Kiln, Shape }
 import ./load { Load }
 import ./loading
@@ -12,28 +13,63 @@ import ./suggestions
 const most_rounds = 8
 const most_halves = 8
 
-// About how much of a shelf, in percent, the boxes around its pieces can cover.
+// About how much of the shelves' area, and of the kiln's volume, the boxes around the pieces can
+// take up. These are percentages.
 const usual_cover = 75
+const usual_fill = 50
 
-pub fn pack(kiln: Kiln, cone: Cone, pieces: [Piece]) -> Load {
-  queue = longest_waiting_first(pieces.filter(piece => piece.cone == cone))
-  var best = Load.empty(kiln, cone)
-  for shapes in layouts(kiln) {
-    if best.plan.pots.size == queue.size { break }
-    shelves = List.filled_by(shapes.size, i => Shelf { id: i + 1, shape: shapes[i], leg: [1] })
-    bare = restack(Plan { kiln, cone, shelves }) catch _ { continue }
-    packed = filled(bare, queue)
-    if who_gets_in(packed, queue) > who_gets_in(best, queue) { best = packed }
+// This many pieces from further back in the queue may have shelves raised for them.
+const most_latecomers = 10
+
+// Pieces go in from the tallest down, so that like heights share a shelf. But a platter may then
+// find no whole shelf left, so it's worth trying the flat, wide pieces first too.
+type Order = tallest_first | platters_first
+
+// It only tops up the load that it's given, if starting over would do worse.
+pub fn pack(load: Load, pieces: [Piece], today: Date) -> Load {
+  (kiln, cone) = (load.plan.kiln, load.plan.cone)
+  queue =
+    longest_waiting_first(pieces.filter(piece => piece.cone == cone and fits_alone(kiln, piece)))
+  var best = topped_up(copy load, queue)
+  for order in Order.all {
+    packed = topped_up(best_shelving(kiln, cone, queue, order, today), queue)
+    if worth(packed, today) >= worth(best, today) { best = packed }
   }
 
   without_bare_shelves(best)
 }
 
-// Lists are compared from the front, so the fairer of two loads is the one that takes the longest
-// waiting piece that the other leaves out.
-fn who_gets_in(load: Load, queue: [Piece]) -> List<Bool> {
-  queue.map(piece => load.plan.pots.any(pot => pot.piece.id == piece.id))
+fn best_shelving(kiln: Kiln, cone: Cone, queue: [Piece], order: Order, today: Date) -> Load {
+  var best = Load.empty(copy kiln, cone)
+  for shapes in layouts(kiln) {
+    if best.plan.pots.size == queue.size { break }
+    bare = shelved(kiln, cone, shapes) catch _ { continue }
+    front = queue[..likely_to_fit(bare.plan, queue)]
+    best = outdo(worth(best, today), bare, front, order, today) else continue
+  }
+
+  best
 }
+
+fn shelved(kiln: Kiln, cone: Cone, shapes: [Shape]) -> Load {
+  // Any leg will do here, since restacking replaces it.
+  shelves = List.filled_by(shapes.size, i => Shelf { id: i + 1, shape: shapes[i], leg: [1] })
+  restack(Plan { kiln: copy kiln, cone, shelves })
+}
+
+fn fits_alone(kiln: Kiln, piece: Piece) -> Bool {
+  shape = if kiln.round_shelves > 0 { Shape.round } else { :left }
+  _ = loading.place_on(shelved(kiln, piece.cone, [shape]), piece, 0) catch _ { return false }
+  true
+}
+
+fn is_in(load: Load, piece: Piece) -> Bool { load.plan.pots.any(pot => pot.piece.id == piece.id) }
+
+// Urgency grows faster than the wait does, so a big piece can't be passed over for small ones
+// forever.
+fn urgency(piece: Piece, today: Date) -> Int { (piece.days_waited(today) + 7).pow(2) }
+
+fn worth(load: Load, today: Date) -> Int { load.plan.pots.sum(pot => urgency(pot.piece, today)) }
 
 // The ways to shelve the kiln, with the fewest shelves first. The halves make one tower, which
 // leaves the other side open for tall pieces, or else they make two.
@@ -52,15 +88,35 @@ fn layouts(kiln: Kiln) -> List<List<Shape>> {
   found.sorted_by(shapes => shapes.size)
 }
 
-// The pieces at the front of the queue go in tallest first, so that like heights share a shelf.
-// The rest then take what gaps are left, in their turn.
-fn filled(take load: Load, queue: [Piece]) -> Load {
-  front = likely_to_fit(load.plan, queue)
-  for piece in queue[..front].sorted_by(piece => -piece.height) + queue[front..] {
-    if suggestions.gap_for(load, piece) is some(pot) and load.add(pot) { continue }
-    for level in reverse 0..load.plan.shelves.size {
-      load = loading.place_on(load, piece, level) catch _ { continue }
-      break
+// Loads the pieces, and gives up as soon as the load can't be worth more than `target`.
+fn outdo(target: Int, take load: Load, pieces: [Piece], order: Order, today: Date) -> Load? {
+  var within_reach = pieces.sum(piece => urgency(piece, today))
+  for piece in pieces.sorted_by(piece => (not goes_first(piece, order), -piece.height)) {
+    if within_reach <= target { return none }
+    load = with_piece(load, piece, from_bottom: goes_first(piece, order))
+    if not is_in(load, piece) { within_reach -= urgency(piece, today) }
+  }
+
+  if within_reach > target { load } else { none }
+}
+
+fn goes_first(piece: Piece, order: Order) -> Bool {
+  order == :platters_first and max(piece.width, piece.depth) > 5 * piece.height
+}
+
+fn with_piece(take load: Load, piece: Piece, from_bottom: Bool = false) -> Load {
+  if not from_bottom and suggestions.gap_for(load, piece) is some(pot) and load.add(pot) {
+    return load
+  }
+
+  count = load.plan.shelves.size
+  for step in 0..count {
+    return loading.place_on(
+      load,
+      piece,
+      if from_bottom { step } else { count - 1 - step },
+    ) catch _ {
+      continue
     }
   }
 
@@ -70,12 +126,22 @@ fn filled(take load: Load, queue: [Piece]) -> Load {
 fn likely_to_fit(plan: Plan, queue: [Piece]) -> Size {
   half_area = plan.kiln.shelf_radius().pow(2) * 157 / 100
   var area_left = (2 * plan.rounds_used() + plan.halves_used()) * half_area * usual_cover / 100
+  var space_left = 2 * half_area * plan.kiln.height * usual_fill / 100
   for count, piece in queue {
     area_left -= piece.width * piece.depth
-    if area_left < 0 { return count }
+    space_left -= piece.space()
+    if count > 0 and (area_left < 0 or space_left < 0) { return count }
   }
 
   queue.size
+}
+
+// The rest of the queue takes what room is left, in its turn.
+fn topped_up(take load: Load, queue: [Piece]) -> Load {
+  rest = queue.filter(piece => not is_in(load, piece))
+  for piece in rest[..min(rest.size, most_latecomers)] { load = with_piece(load, piece) }
+  for pot in suggestions.suggest(load, rest) { _ = load.add(pot) }
+  load
 }
 
 fn without_bare_shelves(load: Load) -> Load {

@@ -1,32 +1,47 @@
 import ./examples { day, mug, round_piece, small_kiln }
+import ./sample
 
+fn packed(kiln: Kiln, cart: [Piece]) -> Load { pack(Load.empty(kiln, :cone_6), cart, day(28)) }
 fn ids(load: Load) -> List<Int> { load.plan.pots.map(pot => pot.piece.id).sorted() }
 fn shapes(load: Load) -> List<Shape> { load.plan.shelves.map(shelf => shelf.shape) }
 
 test "a few mugs take one shelf, and a piece for another cone stays out" {
-  load = pack(small_kiln(), :cone_6, [mug(1), mug(2), Piece { ..mug(3), cone: :cone_04 }])
+  load = packed(small_kiln(), [mug(1), mug(2), Piece { ..mug(3), cone: :cone_04 }])
   expect ids(load) == [1, 2] and load.plan.shelves.size == 1
-  expect pack(small_kiln(), :cone_6, []).plan.shelves.is_empty()
+  expect packed(small_kiln(), []).plan.shelves.is_empty()
 }
 
 test "half shelves are built up beside a vase that's too tall to go under anything" {
-  load =
-    pack(small_kiln(), :cone_6, [round_piece(0, 150, 540)] + List.filled_by(18, i => mug(i + 1)))
+  load = packed(small_kiln(), [round_piece(0, 150, 540)] + List.filled_by(18, i => mug(i + 1)))
   expect load.plan.pots.size == 19
   expect shapes(load) == [:round, :left, :left]
 }
 
 test "when there's only room for three platters, the newest waits" {
   cart = List.filled_by(4, i => Piece { ..round_piece(i, 360, 40), arrived: day([5, 20, 1, 9][i]) })
-  expect ids(pack(small_kiln(), :cone_6, cart)) == [0, 2, 3]
+  expect ids(packed(small_kiln(), cart)) == [0, 2, 3]
 }
 
 test "a piece that can never fit doesn't hold up the queue" {
-  expect ids(pack(small_kiln(), :cone_6, [round_piece(1, 100, 900), mug(2)])) == [2]
+  expect ids(packed(small_kiln(), [round_piece(1, 100, 900), mug(2)])) == [2]
 }
 
 test "a studio with only half shelves fills both sides" {
   kiln = Kiln { ..small_kiln(), round_shelves: 0, half_shelves: 2 }
-  load = pack(kiln, :cone_6, [round_piece(1, 240, 500), round_piece(2, 240, 500)])
+  load = packed(kiln, [round_piece(1, 240, 500), round_piece(2, 240, 500)])
   expect ids(load) == [1, 2] and shapes(load) == [:left, :right]
+}
+
+test "a platter that has waited a month isn't crowded out by today's mugs" {
+  kiln = Kiln { ..small_kiln(), round_shelves: 2, half_shelves: 0 }
+  mugs = List.filled_by(30, i => Piece { ..mug(i + 1), arrived: day(28) })
+  load = packed(kiln, [round_piece(0, 360, 40)] + mugs)
+  expect ids(load).has(0) and load.plan.pots.size > 12
+}
+
+test "packing the example does better than filling its gaps, and packing again loses nothing" {
+  example = sample.studio(day(28))
+  once = pack(example.load, example.pieces, day(28))
+  expect once.plan.pots.size == 22
+  expect ids(pack(once, example.pieces, day(28))) == ids(once)
 }

@@ -58,7 +58,9 @@ fn nudged(take plan: Plan) -> Plan {
 pub fn with_kiln(load: Load, kiln: Kiln) -> Load {
   claim identical(result.plan.kiln, kiln)
 
-  restack(Plan { ..nudged(Plan { ..load.plan, kiln }), kiln }) catch _ { rebuilt(load.plan, kiln) }
+  restack(Plan { ..nudged(Plan { ..copy load.plan, kiln }), kiln }) catch _ {
+    rebuilt(load.plan, kiln)
+  }
 }
 
 // Starts from an empty kiln, and puts back each shelf and then each piece that still fits.
@@ -72,7 +74,7 @@ fn rebuilt(old_plan: Plan, kiln: Kiln) -> Load {
     load = restack(taller) catch _ { continue }
   }
 
-  for pot in old_plan.pots.sorted_by(pot => pot.piece.arrived) {
+  for pot in (copy old_plan.pots).sorted_by(pot => pot.piece.arrived) {
     moved = follow(pot, old_plan.shelves, load.plan.shelves) else continue
     load = loading.place_near(load, moved) catch _ { continue }
   }

@@ -30,11 +30,13 @@ pub fn empty() {
   _ = rearrange(load => shelving.emptied(load, load.plan.cone))
 }
 
-pub fn pack() {
-  store.change(
-    studio => studio.load =
-      packing.pack(studio.load.plan.kiln, studio.load.plan.cone, studio.pieces)
-  )
+pub action pack() {
+  skip if running
+
+  // A long cart takes a second or two, so the button is given time to show that it's busy.
+  await sleep(50ms)
+  day = store.today
+  store.change(studio => studio.load = packing.pack(studio.load, studio.pieces, day))
   left_out = store.cart.count(piece => piece.cone == store.load.plan.cone)
   packed = "Packed {store.load.plan.pots.size.with_noun("piece", "pieces")}"
   toasts.show(

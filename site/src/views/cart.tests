@@ -1,4 +1,4 @@
-import test_tabs { BrowserTab, css, open_tab }
+import test_tabs { BrowserTab, css, wait }
 import ../helpers { named, open_studio, studio_with }
 import ../rules/examples { day, mug, pot, round_piece }
 import ../rules/piece { Piece }
@@ -65,6 +65,7 @@ test "a new temperature empties the kiln, and brings its own pieces to the front
 test "packing takes every piece for this firing, and emptying puts them back" {
   tab = open_cart()
   tab.click("Pack it for me")
+  wait(1s)
   expect tab.is_visible("Packed 4 pieces.") and names(tab) == ["Raku"]
   tab.click("Empty")
   expect names(tab).size == 5 and tab.is_disabled("Empty")

@@ -14,8 +14,9 @@ pub view Firing() {
     </label>
     <button
       class="primary"
-      data-tip="Plans every shelf afresh, taking the longest waits first"
+      data-tip="Plans every shelf afresh, favoring the longest waits"
       disabled={not store.current.pieces.any(piece => piece.cone == plan.cone)}
+      aria-busy={shelves.pack.running}
       on.click={shelves.pack()}
     >
       <Icon name={icons.layers}/>"Pack it for me"

@@ -20,7 +20,7 @@ pub view ShelfPlan(plan: Plan, level: Size) {
     role="group"
     aria-label="Shelf {level + 1} from above"
   >
-    <g on.click={selection.clear_piece()}>
+    <g role="presentation" on.click={selection.clear_piece()}>
       <shelf.Wall kiln={plan.kiln}/>
       <shelf.Bare plan={plan} level={level}/>
     </g>

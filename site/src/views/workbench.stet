@@ -50,6 +50,9 @@ view WholeKiln() {
   plan = if carrying.outcome is some(:accepted(load)) { load.plan } else { store.load.plan }
   chosen: Size? = if carrying.aim is :shelf(level) { level } else { selection.level }
 
-  <Cutaway id="cutaway" plan={plan} chosen={chosen} on.click={show_shelf_at(event)}/>
+  // The click is only a shortcut, since the row of shelves does the same from the keyboard.
+  <div role="presentation" on.click={show_shelf_at(event)}>
+    <Cutaway id="cutaway" plan={plan} chosen={chosen}/>
+  </div>
   <Stock plan={plan}/>
 }
