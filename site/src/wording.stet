@@ -17,6 +17,7 @@ pub fn refusal(fault: Fault) -> Text {
     :under_low_shelf => "The shelf above is too low."
     :loaded_twice => "That piece is in the kiln already."
     :no_room => "There's no room for it on that shelf."
+    :no_room_anywhere => "No shelf has room for it. Try adding a shelf, or taking something out."
     :touches(neighbor) => "It would be too close to {neighbor}."
   }
 }

@@ -15,6 +15,7 @@ pub type Fault =
   | under_low_shelf
   | loaded_twice
   | no_room
+  | no_room_anywhere
   | touches(neighbor: Text)
 
 pub fn in_plan(plan: Plan) -> Fault? {

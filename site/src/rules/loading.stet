@@ -82,7 +82,7 @@ pub fn place_anywhere(load: Load, piece: Piece, first: Size) -> Load {
       return place_on(load, piece, level) catch _ { continue }
     }
 
-    fail fault
+    fail if fault == :no_room { Fault.no_room_anywhere } else { fault }
   }
 }
 

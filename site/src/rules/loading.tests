@@ -37,5 +37,5 @@ test "a shelf refuses a piece that's too wide for it, or for another cone" {
 
 test "a piece that's too wide for the chosen shelf goes on another" {
   expect place_anywhere(Load.checked(tower()), round_piece(1, 300, 30), 3).plan.pot(1)?.level == 1
-  expect place_anywhere(Load.checked(tower()), round_piece(1, 501, 30), 3) fails :no_room
+  expect place_anywhere(Load.checked(tower()), round_piece(1, 501, 30), 3) fails :no_room_anywhere
 }

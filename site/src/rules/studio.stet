@@ -38,6 +38,12 @@ fn Studio.is_consistent(self) -> Bool {
   Set.of(@pieces.map(piece => piece.id)).size == @pieces.size
     and @pieces.all(piece => piece.id < @next_id)
     and @load.plan.pots.all(pot => @pieces.has(pot.piece))
+    and @firings.all(firing => firing.adds_up())
+}
+
+fn Firing.adds_up(self) -> Bool {
+  @shares.all(share => share.space > 0 and 0 <= share.cents <= @cost)
+    and @shares.sum(share => share.cents) == @cost
 }
 
 pub fn Studio.piece(self, id: Int) -> Piece? { @pieces.first_where(piece => piece.id == id) }

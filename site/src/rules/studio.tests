@@ -1,5 +1,7 @@
 import json
-import ./examples { day, mug, pot, round_piece, tower }
+import ./examples { day, mug, pot, round_piece, stock, tower }
+import ./kiln { Kiln, Shape }
+import ./suggestions
 
 // Ann's first mug is in the kiln, and her second is on the cart.
 fn two_mugs() -> Studio {
@@ -41,4 +43,62 @@ test "a studio reads back as it was saved, unless its ids have been tampered wit
   saved = json.encode(two_mugs())
   expect read(saved) == two_mugs()
   expect read(saved.replace(`"next_id":3`, `"next_id":2`)) is none
+}
+
+test "a past firing whose shares don't add up can't be read" {
+  var studio = two_mugs()
+  studio.fire(day(9))
+  saved = json.encode(studio)
+  expect read(saved) == studio and read(saved.replace(`"cents":4000`, `"cents":3999`)) is none
+}
+
+type Id = Int where 1 <= it <= 6
+type Across = Int where -250 <= it <= 250
+type Measure = Int where 20 <= it <= 400
+
+type Step =
+  | add(Measure, Measure)
+  | drop(Id, Id, Across, Across)
+  | correct(Id, Measure, Measure)
+  | delete(Id)
+  | fill_gaps
+  | add_shelf(Shape)
+  | remove_shelf(Id)
+  | lose_posts(Id)
+  | fire
+
+fn Step.take_in(self, edit studio: Studio) {
+  match self {
+    :add(width, height) => studio.add(round_piece(0, width, height), 2)
+    :drop(id, level, x, y) => {
+      studio.load =
+        loading.place_near(studio.load, pot(studio.piece(id) else return, level - 1, x, y))
+    }
+    :correct(id, width, height) => studio.correct(round_piece(id, width, height))
+    :delete(id) => studio.delete(id)
+    :fill_gaps => {
+      gaps = suggestions.suggest(studio.load, studio.cart())
+      studio.load = loading.place_all(studio.load, gaps) catch _ {
+        panic("a suggestion was refused")
+      }
+    }
+    :add_shelf(shape) => studio.load = shelving.add_shelf(studio.load, shape)
+    :remove_shelf(id) => studio.load = shelving.remove_shelf(studio.load, id)
+    :lose_posts(count) => {
+      kiln = Kiln { ..studio.load.plan.kiln, posts: [stock(50, count), stock(100, 2 * count)] }
+      studio.load = shelving.with_kiln(studio.load, kiln)
+    }
+    :fire => studio.fire(day(28))
+  }
+}
+
+test "after any steps, each piece is in one place, and the studio can be saved and read" (
+  steps: List<Step>,
+) {
+  var studio = two_mugs()
+  for step in steps {
+    step.take_in(edit studio) catch _ { continue }
+    expect studio.cart().size + studio.load.plan.pots.size == studio.pieces.size
+    expect read(json.encode(studio)) == studio
+  }
 }

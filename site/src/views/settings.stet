@@ -7,6 +7,18 @@ import ../rules/units { Units }
 import ../state/setup
 import ../state/store
 
+// The form's state is kept out here, so that it survives a look at another screen.
+live saved = kiln_entry.of(store.load.plan.kiln, store.units)
+var typed = @saved
+var mistake: Text? = none
+
+// Undo, another tab or a change of units can alter the saved numbers under the form.
+task follow_saved {
+  restart on @saved
+
+  (@typed, @mistake) = (@saved, none)
+}
+
 pub view Settings() {
   <div class="sheet">
     <header>
@@ -32,17 +44,6 @@ pub view Settings() {
 }
 
 view KilnForm() {
-  live saved = kiln_entry.of(store.load.plan.kiln, store.units)
-  var typed = @saved
-  var mistake: Text? = none
-
-  // Undo, another tab or a change of units can alter the saved numbers under the form.
-  task follow_saved {
-    restart on @saved
-
-    (@typed, @mistake) = (@saved, none)
-  }
-
   fn save() {
     kiln = @typed.kiln(store.units) catch e {
       @mistake = e.message

@@ -67,3 +67,13 @@ test "a backup takes the studio to another browser, and a damaged one is refused
   other.click("Restore")
   expect other.stored(:local, "studio") == backup
 }
+
+test "what's typed but not saved survives a change on another screen" {
+  tab = open_settings()
+  tab.type("Round shelves", "7")
+  tab.click(role(:tab, "Load"))
+  tab.click("Load Jar")
+  expect tab.texts(css(".gauge"))[0] == "Round 2 of 3"
+  tab.click(role(:tab, "Studio"))
+  expect tab.value("Round shelves") == "7" and tab.is_visible("Not saved yet")
+}
