@@ -1,7 +1,8 @@
 import test_tabs { BrowserTab, css, open_tab, role, wait }
-import ../helpers { center_of, named, open_studio, studio_with }
+import ../helpers { attributes, center_of, named, open_studio, studio_with }
 import ../rules/examples { mug, pot, round_piece }
 import ../rules/piece { Piece }
+import ../rules/plan { Pot }
 
 with test_tabs
 
@@ -115,4 +116,13 @@ test "a piece that another tab deletes during the drag isn't loaded" {
   other.click("Delete")
   tab.pointer_up()
   expect tab.count(css(".pot")) == 1 and tab.count(css(".waiting")) == 1
+}
+
+test "a tray that's been turned stays turned while it's dragged" {
+  tray = Piece { ..round_piece(1, 200, 30), form: :tray, depth: 80 }
+  tab = open_studio(studio_with([Pot { ..pot(tray, 1, 100, 0), is_turned: true }], []))
+  pick_from_shelf(tab, 100.0, 0.0)
+  carry_to(tab, 80.0, 40.0)
+  tab.pointer_up()
+  expect attributes(tab, ".pot .clay", ["x", "y", "width", "height"]) == ["40", "-60", "80", "200"]
 }

@@ -30,6 +30,8 @@ test "the shares follow the cost, and add up to it" {
     == ["Ann 2 1.80 L 26.9% $12.09", "Bo 1 4.00 L 59.7% $26.87", "Cy 1 0.90 L 13.4% $6.04"]
   expect tab.texts(css(".total")) == ["4 pieces, taking 6.70 L Total $45.00"]
   expect tab.texts(css(".share-bar span")) == ["Bo", "Ann", "Cy"]
+  widths = tab.bounding_boxes(css(".share-bar span")).map(box => box.width)
+  expect widths.map(width => (100.0 * width / widths.sum()).to_fixed(0)) == ["60", "27", "13"]
 }
 
 test "a cost that isn't one leaves the shares as they were" {

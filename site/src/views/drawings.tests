@@ -38,3 +38,30 @@ test "a vase shows beside the half shelves that it rises past, and a mug doesn't
   tab.click("Shelf 4")
   expect attributes(tab, ".passing", ["x", "y", "width"]) == ["40", "10", "120"]
 }
+
+test "the cutaway shows a turned tray end on, and the taller of two posts underneath" {
+  tray = Piece { ..round_piece(1, 200, 30), form: :tray, depth: 80 }
+  tab = open_studio(
+    studio_with(
+      [Pot { ..pot(tray, 1, 100, 0), is_turned: true }, pot(round_piece(2, 100, 230), 0, 0, 0)],
+      [],
+    )
+  )
+  expect attributes(tab, ".level.chosen .clay", ["transform"])
+    == ["translate(60 -30) scale(0.8 0.3)"]
+  expect tab.count(css(".level.chosen .post[y='20'][height='100']")) == 3
+  expect tab.count(css(".level.chosen .post[y='120'][height='150']")) == 3
+}
+
+test "a half shelf is drawn on its own side, in both views" {
+  tab = open_studio(studio_with([], []))
+  tab.click("Add shelf")
+  tab.click("Add a right half shelf")
+  for (number, from) in [(4, -250), (5, 5)] {
+    tab.click("Shelf {number}")
+    expect attributes(tab, ".level.chosen .slab", ["x", "width"]) == ["{from}", "245"]
+    (kiln, slab) =
+      (tab.bounding_box(css("#shelf-plan")), tab.bounding_box(css("#shelf-plan .slab")))
+    expect (slab.x + slab.width / 2.0 < kiln.x + kiln.width / 2.0) == (from < 0)
+  }
+}

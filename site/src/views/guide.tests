@@ -58,3 +58,11 @@ test "printing from the loading screen prints the guide" {
   tab.set_printing(true)
   expect tab.is_visible("Loading guide")
 }
+
+test "a right half stands on the round shelf, and not on the left half before it" {
+  tab = open_studio(studio_with([pot(mug(1), 0, 0, 0)], []))
+  tab.click("Add shelf")
+  tab.click("Add a right half shelf")
+  tab.click(role(:tab, "Guide"))
+  expect tab.texts(css(".setting"))[4].ends_with("which stand on shelf 2.")
+}
