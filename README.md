@@ -52,7 +52,7 @@ check, and that it passes exactly the plans that keep the rules.
 - That the posts give the lowest stack. That's compared with trying every choice, for three shelves.
   The search stops after 4,000 tries, so a tall stack that's short of posts may be refused needlessly.
 - That packing does well. It's a rule of thumb, and a person can often squeeze in more.
-- That a member who takes more space never pays less.
+- That the bill is given just the pieces in the kiln, and that more space never costs less.
 - All that the page draws, prints and saves, and its forms, units, dragging and Undo.
 
 ## What we decided where the brief was silent

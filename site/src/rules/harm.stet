@@ -3,7 +3,6 @@
 import ./footprint { Footprint, Length }
 import ./load { Load }
 import ./plan { Plan, Pot }
-import ./safety
 
 // How far a coordinate is outside the stretch that runs `half` either way from `middle`.
 spec fn overshoot(coordinate: Int, middle: Int, half: Int) -> Int {
@@ -42,7 +41,6 @@ pub proof fn pieces_never_touch(load: Load, first: Size, second: Size, x: Int, y
 
   plan = load.plan
   (a, b) = (plan.pots[first], plan.pots[second])
-  prove safety.belongs(plan, a) and safety.belongs(plan, b) and safety.are_apart(plan, b, a)
   if a.level == b.level {
     no_common_point(b.footprint(), a.footprint(), plan.kiln.gap, x, y)
   } else {
@@ -77,6 +75,8 @@ proof fn no_common_point(a: Footprint, b: Footprint, gap: Length, x: Int, y: Int
     triangle(ax, ay, a.radius, bx, by, b.radius)
     squares_grow(across, ax + bx)
     squares_grow(down, ay + by)
+
+    // A common point would put the cores within the two radii, but they're a gap further apart.
     squares_grow(a.radius + b.radius, a.radius + b.radius + gap)
   }
 }

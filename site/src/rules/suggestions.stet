@@ -20,7 +20,6 @@ pub fn suggest(load: Load, cart: [Piece]) -> List<Pot> {
 
   var filled = copy load, suggested = List<Pot>()
   for piece in longest_waiting_first(cart) {
-    invariant identical(filled.plan, Plan { ..plan, pots: filled.plan.pots })
     invariant filled.plan.pots == plan.pots + suggested and safety.are_all_apart(plan, suggested)
 
     if piece.cone != load.plan.cone { continue }
