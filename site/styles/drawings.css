@@ -37,6 +37,8 @@
 .slab { fill: #f6f0e4; stroke: #b9aa92; stroke-width: 2 }
 .shade { fill: #5b3d24; fill-opacity: 0.11; stroke: #8d7960; stroke-width: 1.5; stroke-dasharray: 7 6 }
 .passing { fill: #b9aa92; fill-opacity: 0.3; stroke: #b9aa92; stroke-width: 2 }
+.from-below .label { fill: #8a7a64 }
+#shelf-plan .from-below .label { fill: #e9d7b9 }
 .post { fill: #b9a385; stroke: #6f5b43; stroke-width: 2 }
 .bore { fill: #6f5b43 }
 

@@ -24,7 +24,7 @@
 
 .shelf-picker { display: flex; align-items: start; justify-content: space-between; gap: 0.5rem }
 .shelf-picker > button { flex: none }
-.shelf-picker ul { gap: 0.3rem }
+.shelf-picker ul { gap: 0.3rem; min-height: 0 }
 
 .shelf-picker li {
   gap: 0;
@@ -35,13 +35,13 @@
   border-radius: var(--radius);
 }
 
-.shelf-picker li:has([aria-pressed="true"]) {
+.shelf-picker li:has(.plain[aria-pressed="true"]) {
   color: var(--primary-text);
   background: var(--selected);
   border-color: var(--primary);
 }
 
-.shelf-picker [aria-pressed] {
+.shelf-picker .plain {
   display: flex;
   align-items: center;
   gap: 0.35rem;
@@ -50,7 +50,7 @@
   background: none;
 }
 
-.shelf-picker .sortable-handle { width: 1.5rem; min-width: 0; margin: 0; opacity: 0.7 }
+.shelf-picker .sortable-handle { margin: 0 -0.2rem }
 
 .shape-icon { width: 1rem; height: 1rem; fill: currentColor }
 .shape-icon circle { fill: none; stroke: currentColor; opacity: 0.5 }

@@ -19,7 +19,7 @@ pub view Inspector(plan: Plan) {
       <Chosen plan={plan} pot={pot}/>
     } else {
       <p class="muted">
-        "Drag pieces from the cart onto the shelf, and the posts adjust themselves. A dashed green outline is a suggestion: click it to load it."
+        "Drag pieces here from the cart, and the posts adjust. Click a dashed green outline to take a suggestion."
       </p>
     }
   </div>

@@ -9,7 +9,10 @@ pub fn label_size(kiln: Kiln) -> Int { kiln.shelf_diameter / 36 }
 pub view Bare(plan: Plan, level: Size) {
   <path class="slab" d={slab(plan.kiln, plan.shelves[level].shape)}/>
   for pot in plan.pots.filter(pot => rises_past(plan, pot, level)) key pot.piece.id {
-    <pots.Outline class="passing" footprint={pot.footprint()} inset={0}/>
+    <g class="from-below">
+      <pots.Outline class="passing" footprint={pot.footprint()} inset={0}/>
+      <pots.Label pot={pot} size={label_size(plan.kiln)}/>
+    </g>
   }
   for upper, above in plan.shelves {
     if not plan.stands_on(upper, level) { continue }
