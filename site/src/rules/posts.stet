@@ -108,6 +108,12 @@ type Search {
 }
 
 fn choose_legs(plan: Plan) -> List<Leg>? {
+  search = try searched(plan)
+  (try search.best).map(pick => search.choices[pick].leg)
+}
+
+// This is none if a piece is taller than any leg.
+fn searched(plan: Plan) -> Search? {
   choices = all_choices(plan.kiln)
   var lowest = List<Int>()
   for need in room_needed(plan) {
@@ -126,7 +132,7 @@ fn choose_legs(plan: Plan) -> List<Leg>? {
   }
 
   search.explore(plan, 0)
-  (try search.best).map(pick => choices[pick].leg)
+  search
 }
 
 // Tries each leg for the next shelf in the order, and drops any branch that can't beat the best.
@@ -136,17 +142,57 @@ fn Search.explore(edit self, plan: Plan, done: Size) {
     return
   }
 
+  least = @least_total(plan, done) else return
   corners = plan.shelves[level].shape.corners
   for pick in @choices.partition_point(choice => choice.height < @lowest[level])..@choices.size {
+    if least >= @best_total { break }
+    if not @is_worth_trying(plan, done, pick) { continue }
+
     @tries += 1
     (@picks[level], @heights[level]) = (pick, @choices[pick].height)
     is_hopeless = @heights.sum() >= @best_total or not fits_under_lid(plan, @heights, @tallest)
     if is_hopeless or @tries > most_tries { break }
 
     for box in @choices[pick].boxes { @posts_left[box] -= corners }
-    if @posts_left.all(count => count >= 0) { @explore(plan, done + 1) }
+    @explore(plan, done + 1)
     for box in @choices[pick].boxes { @posts_left[box] += corners }
   }
 
   @heights[level] = @lowest[level]
+}
+
+// No stack that goes on from here has less than this in legs. Each shelf that has yet to choose
+// needs a set of posts to itself, and at best the shelves that need the least get the shortest
+// sets. This is none if there aren't enough sets to go round.
+fn Search.least_total(self, plan: Plan, done: Size) -> Int? {
+  waiting = @order[done..]
+  corners = try waiting.map(level => plan.shelves[level].shape.corners).min()
+  var sets = List<Int>()
+  for choice in @choices {
+    if choice.boxes is [box] { sets.grow_by(@posts_left[box] / corners, choice.height) }
+  }
+
+  var total = @heights.sum()
+  for rank, level in waiting.reversed() { total += max(0, (try sets.get(rank)) - @lowest[level]) }
+  total
+}
+
+// A leg isn't worth a try if its posts have run out, or if some other stack would be as good.
+fn Search.is_worth_trying(self, plan: Plan, done: Size, pick: Size) -> Bool {
+  (level, choice) = (@order[done], @choices[pick])
+  shape = plan.shelves[level].shape
+  is_in_stock = choice.boxes.all(
+    box => @posts_left[box] >= shape.corners * choice.boxes.count(other => other == box)
+  )
+
+  has_needless_post = choice.leg.size == 2 and choice.leg[0] >= @lowest[level]
+  if not is_in_stock or has_needless_post { return false }
+
+  // Two shelves of one shape can swap legs without raising the stack. If an earlier one could have
+  // had this leg, then that way round has been tried already.
+  not @order[..done].any(earlier => {
+    plan.shelves[earlier].shape == shape
+      and pick < @picks[earlier]
+      and choice.height >= @lowest[earlier]
+  })
 }

@@ -1,5 +1,8 @@
-import ./examples { mug, pot, round_piece, shelf, small_kiln, stock, tower }
+import random { Rng }
+import ./examples { day, mug, pot, round_piece, shelf, small_kiln, stock, tower }
 import ./faults
+import ./kiln { Shape }
+import ./sample
 
 fn legs(load: Load) -> List<Leg> { load.plan.shelves.map(shelf => shelf.leg) }
 
@@ -82,4 +85,127 @@ test "the stack is as low as trying every leg makes it" (
   plan.pots = List.filled_by(3, i => pot(round_piece(i, 100, heights[i]), i, -100, 0))
   found: Int? = total_height(restack(plan).plan) catch _ { none }
   expect found == lowest_by_trying_all(plan, 0)
+}
+
+fn example_kiln() -> Kiln { sample.studio(day(28)).load.plan.kiln }
+
+// Each shelf is given as its shape and the height of its pieces, or 0 if it's bare. A round shelf
+// has a piece on either side, so both towers have to clear them.
+fn stack(kiln: Kiln, levels: [(Shape, Int)]) -> Plan {
+  var plan = Plan { kiln, cone: :cone_6 }
+  for level, (shape, height) in levels {
+    plan.shelves.push(shelf(level, shape, [1]))
+    for (side, x) in [(Shape.left, -100), (:right, 100)] {
+      if height == 0 or not shape.overlaps(side) { continue }
+      plan.pots.push(pot(round_piece(plan.pots.size, 100, height), level, x, 0))
+    }
+  }
+
+  plan
+}
+
+// Four to eight shelves, of which no more than four are round and no more than four are halves.
+fn ordinary_levels(edit rng: Rng) -> List<(Shape, Int)> {
+  round_count = 1 + rng.below(4)
+  half_count = max(4 - round_count, min(4, rng.below(7)))
+  tallest = [50, 90, 150][rng.below(3)]
+  var levels = List<(Shape, Int)>()
+  for level in 0..round_count + half_count {
+    shape = if level < round_count { Shape.round } else { [Shape.left, :right][rng.below(2)] }
+    levels.push((shape, if rng.below(5) == 0 { 0 } else { 15 + rng.below(tallest) }))
+  }
+
+  levels
+}
+
+// A stack that's partly built, with the height of the top shelf on each side.
+data Partial { posts_left: List<Int>, left: Int = 0, right: Int = 0 }
+
+// The slow way for a tall stack, which shares nothing with the search. It goes up from the floor,
+// tries every leg on every stack so far, and only merges stacks that have come to the same thing.
+fn lowest_by_building_all(kiln: Kiln, levels: [(Shape, Int)]) -> Int? {
+  var totals = Map<Partial, Int>()
+  totals[Partial { posts_left: kiln.posts.map(box => Int(box.count)) }] = 0
+  for level, (shape, height) in levels {
+    under = levels[..level].last_where(((other, _)) => other == :round or other == shape)?.1 else 0
+    var next = Map<Partial, Int>()
+    for boxes in every_leg(kiln.posts.size) {
+      leg = boxes.sum(box => Int(kiln.posts[box].height))
+      if under > 0 and leg < under + kiln.headroom { continue }
+      for below, total in totals {
+        built = below.with_shelf(shape, boxes, leg + kiln.shelf_thickness) else continue
+        surface = if shape == :right { built.right } else { built.left }
+        if surface + height + kiln.headroom > kiln.height { continue }
+        next[built] = min(total + leg, next.get(built) else Int.max_value())
+      }
+    }
+
+    totals = next
+  }
+
+  totals.values().min()
+}
+
+fn every_leg(box_count: Size) -> List<List<Int>> {
+  var found = List<List<Int>>()
+  for first in 0..box_count {
+    found.push([first])
+    for second in first..box_count { found.push([first, second]) }
+  }
+
+  found
+}
+
+fn Partial.with_shelf(self, shape: Shape, boxes: [Int], rise: Int) -> Partial? {
+  corners = if shape == :round { 4 } else { 3 }
+  if boxes.any(box => @posts_left[box] < corners * boxes.count(other => other == box)) {
+    return none
+  }
+
+  var built = copy self
+  for box in boxes { built.posts_left[box] -= corners }
+  if shape != :right { built.left += rise }
+  if shape != :left { built.right += rise }
+  built
+}
+
+fn lowest_by_search(kiln: Kiln, levels: [(Shape, Int)]) -> Int? {
+  total_height(restack(stack(kiln, levels)).plan) catch _ { none }
+}
+
+test "four to eight shelves are as low as building every stack makes them" (
+  seed: Int,
+  counts: [Few; 5],
+  has_example_posts: Bool,
+) {
+  set_time_limit(120s)
+  var kiln = example_kiln(), rng = random.new(seed)
+  if not has_example_posts {
+    kiln.posts = List.filled_by(5, i => stock([13, 25, 76, 102, 178][i], counts[i] + 3))
+  }
+
+  levels = ordinary_levels(edit rng)
+  expect lowest_by_search(kiln, levels) == lowest_by_building_all(kiln, levels)
+}
+
+test "with the example's posts, the search for four to eight shelves ends before its limit" {
+  var rng = random.new(1)
+  kiln = example_kiln()
+  for _ in 0..2000 {
+    expect (searched(stack(kiln, ordinary_levels(edit rng)))?.tries else 0) <= most_tries
+  }
+}
+
+test "stacks on which the search once ran out of tries get their lowest posts" {
+  seven: List<(Shape, Int)> = [
+    (:round, 41), (:round, 58), (:round, 0), (:round, 69), (:left, 65), (:right, 56), (:right, 91),
+  ]
+  eight: List<(Shape, Int)> = [
+    (:round, 38), (:round, 0), (:round, 101), (:round, 104), (:left, 55), (:right, 17), (:left, 0),
+    (:right, 0),
+  ]
+
+  // The first was refused, and the second got 825.
+  expect lowest_by_search(example_kiln(), seven) == 625
+  expect lowest_by_search(example_kiln(), eight) == 725
 }
