@@ -15,6 +15,49 @@ spec fn has_point(footprint: Footprint, x: Int, y: Int) -> Bool {
   across * across + down * down <= footprint.radius * footprint.radius
 }
 
+// Whether the point is under the piece itself, going only by its form and its measurements. This
+// works in half millimeters, so an odd size is exact.
+spec fn is_under_piece(pot: Pot, x: Int, y: Int) -> Bool {
+  piece = pot.piece
+  (along, athwart) = if pot.is_turned {
+    (y - pot.at.y, x - pot.at.x)
+  } else {
+    (x - pot.at.x, y - pot.at.y)
+  }
+
+  ends = if piece.form is :tray | :sculpture { 0 } else { min(piece.width, piece.depth) }
+  across = overshoot(2 * along, 0, piece.width - ends)
+  down = overshoot(2 * athwart, 0, piece.depth - ends)
+  across * across + down * down <= ends * ends
+}
+
+// No part of a piece sticks out of its footprint, not even a sculpture's corner. So what's proved
+// of footprints below is true of the pieces.
+pub proof fn footprint_holds_piece(pot: Pot, x: Int, y: Int) {
+  require is_under_piece(pot, x, y)
+  claim has_point(pot.footprint(), x, y)
+
+  (piece, outline) = (pot.piece, pot.footprint())
+  (width, depth) = if pot.is_turned {
+    (piece.depth, piece.width)
+  } else {
+    (piece.width, piece.depth)
+  }
+
+  ends = if piece.form is :tray | :sculpture { 0 } else { min(width, depth) }
+  (ax, ay) =
+    (overshoot(2 * (x - pot.at.x), 0, width - ends), overshoot(2 * (y - pot.at.y), 0, depth - ends))
+  (bx, by) =
+    (overshoot(x, outline.x, outline.half_width), overshoot(y, outline.y, outline.half_depth))
+
+  // Rounding an odd size up adds a little to the radius, and takes no more than that from the core.
+  growth = 2 * outline.radius - ends
+  (dx, dy) = if width >= depth { (growth, 0) } else { (0, growth) }
+  triangle(ax, ay, ends, dx, dy, growth)
+  squares_grow(2 * bx, ax + dx)
+  squares_grow(2 * by, ay + dy)
+}
+
 // Whether the point is in the upright prism that just holds the pot.
 spec fn is_in_pot(plan: Plan, pot: Pot, x: Int, y: Int, z: Int) -> Bool {
   pot.level < plan.shelves.size

@@ -1,6 +1,6 @@
 import ./examples { mug, pot, round_piece, shelf, small_kiln, stock, tower }
 import ./faults { Fault }
-import ./piece { Piece }
+import ./piece { Form, Piece }
 
 fn fault_with(pots: List<Pot>) -> Fault? { faults.in_plan(Plan { ..tower(), pots }) }
 
@@ -58,4 +58,12 @@ test "a round shelf can't go above a half" {
 test "a saved plan that isn't safe can't be read" {
   expect Load.from_stand_in(tower()) is not none
   expect Load.from_stand_in(Plan { ..tower(), pots: [pot(mug(1), 0, 220, 0)] }) is none
+}
+
+test "a mug tucks in by the end of a teapot or a platter, but not by a sculpture's corner" {
+  faults_beside = [Form.teapot, :platter, :tray, :sculpture].map(form => {
+    fault_with([pot(Piece { ..mug(1), form, width: 200 }, 0, -50, -50), pot(mug(2), 0, 80, 30)])
+  })
+
+  expect faults_beside == [none, none, :touches("Piece 1"), :touches("Piece 1")]
 }

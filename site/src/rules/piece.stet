@@ -49,7 +49,7 @@ pub Piece is Json
 // The space that a piece is charged for, in cubic millimeters. It's the box that the piece would
 // fit in, which its owner can check with a ruler.
 pub fn Piece.space(self) -> Int {
-  claim result > 0
+  claim result == @width * @depth * @height and result > 0
 
   @width * @depth * @height
 }

@@ -17,6 +17,20 @@ pub data Pot { piece: Piece, level: Size, at: Point, is_turned: Bool = false }
 pub data Plan { kiln: Kiln, cone: Cone, shelves: List<Shelf> = [], pots: List<Pot> = [] }
 
 pub fn Pot.footprint(self) -> Footprint {
+  // It's centered on the pot's spot, and is the piece's size to the millimeter.
+  spec across = if @is_turned { @piece.depth } else { @piece.width }
+  spec down = if @is_turned { @piece.width } else { @piece.depth }
+  claim result.x == @at.x and result.y == @at.y
+  claim across <= 2 * (result.half_width + result.radius) <= across + 1
+  claim down <= 2 * (result.half_depth + result.radius) <= down + 1
+
+  // A tray or a sculpture keeps its corners, and any other piece is as round as its size allows.
+  claim if @piece.form is :tray | :sculpture {
+    result.radius == 0
+  } else {
+    result.half_width == 0 or result.half_depth == 0
+  }
+
   is_rounded = @piece.form.outline != :rectangle
   if @is_turned {
     around(@at, @piece.depth, @piece.width, is_rounded)
