@@ -85,11 +85,55 @@ pub proof fn pieces_never_touch(load: Load, first: Size, second: Size, x: Int, y
   plan = load.plan
   (a, b) = (plan.pots[first], plan.pots[second])
   if a.level == b.level {
-    no_common_point(b.footprint(), a.footprint(), plan.kiln.gap, x, y)
+    if has_point(a.footprint(), x, y) and has_point(b.footprint(), x, y) {
+      neighbors_keep_the_gap(load, first, second, (x, y), (x, y))
+    }
   } else {
     stays_between_sides(a.footprint(), x, y)
     stays_between_sides(b.footprint(), x, y)
   }
+}
+
+// Two pieces on one shelf are the whole gap apart, at their nearest points.
+pub proof fn neighbors_keep_the_gap(
+  load: Load,
+  first: Size,
+  second: Size,
+  a: (Int, Int),
+  b: (Int, Int),
+) {
+  require first < second < load.plan.pots.size
+  require load.plan.pots[first].level == load.plan.pots[second].level
+  require has_point(load.plan.pots[first].footprint(), a.0, a.1)
+  require has_point(load.plan.pots[second].footprint(), b.0, b.1)
+  claim (a.0 - b.0) * (a.0 - b.0) + (a.1 - b.1) * (a.1 - b.1)
+    >= load.plan.kiln.gap * load.plan.kiln.gap
+
+  gap_between(
+    load.plan.pots[second].footprint(),
+    load.plan.pots[first].footprint(),
+    load.plan.kiln.gap,
+    b,
+    a,
+  )
+}
+
+// No part of a piece hangs over the rim of its shelf, or over the straight edge of a half.
+pub proof fn nothing_overhangs(load: Load, index: Size, x: Int, y: Int) {
+  require index < load.plan.pots.size and has_point(load.plan.pots[index].footprint(), x, y)
+
+  spec kiln = load.plan.kiln
+  claim 4 * (x * x + y * y) <= kiln.shelf_diameter * kiln.shelf_diameter
+  claim match load.plan.shelves[load.plan.pots[index].level].shape {
+    :round => true
+    :left => 2 * x <= -kiln.gap
+    :right => 2 * x >= kiln.gap
+  }
+
+  outline = load.plan.pots[index].footprint()
+  stays_between_sides(outline, x, y)
+  stays_within(outline, kiln.shelf_radius(), x, y)
+  squares_grow(2 * kiln.shelf_radius(), kiln.shelf_diameter)
 }
 
 // No higher shelf comes down on a piece, and neither does the lid.
@@ -106,21 +150,37 @@ proof fn stays_between_sides(footprint: Footprint, x: Int, y: Int) {
   claim if has_point(footprint, x, y) { footprint.left() <= x <= footprint.right() }
 }
 
-proof fn no_common_point(a: Footprint, b: Footprint, gap: Length, x: Int, y: Int) {
-  require a.clears(b, gap)
-  claim not (has_point(a, x, y) and has_point(b, x, y))
+proof fn stays_within(footprint: Footprint, radius: Length, x: Int, y: Int) {
+  require footprint.is_within(radius) and has_point(footprint, x, y)
+  claim x * x + y * y <= radius * radius
 
-  if has_point(a, x, y) and has_point(b, x, y) {
-    (ax, ay) = (overshoot(x, a.x, a.half_width), overshoot(y, a.y, a.half_depth))
-    (bx, by) = (overshoot(x, b.x, b.half_width), overshoot(y, b.y, b.half_depth))
+  (across, down) =
+    (footprint.x.abs() + footprint.half_width, footprint.y.abs() + footprint.half_depth)
+  (dx, dy) = (
+    overshoot(x, footprint.x, footprint.half_width),
+    overshoot(y, footprint.y, footprint.half_depth),
+  )
+  triangle(across, down, radius - footprint.radius, dx, dy, footprint.radius)
+  squares_grow(max(x, -x), across + dx)
+  squares_grow(max(y, -y), down + dy)
+}
+
+proof fn gap_between(a: Footprint, b: Footprint, gap: Length, p: (Int, Int), q: (Int, Int)) {
+  require a.clears(b, gap) and has_point(a, p.0, p.1) and has_point(b, q.0, q.1)
+  claim (p.0 - q.0) * (p.0 - q.0) + (p.1 - q.1) * (p.1 - q.1) >= gap * gap
+
+  (dx, dy) = (max(p.0 - q.0, q.0 - p.0), max(p.1 - q.1, q.1 - p.1))
+  if dx * dx + dy * dy < gap * gap {
+    (ax, ay) = (overshoot(p.0, a.x, a.half_width), overshoot(p.1, a.y, a.half_depth))
+    (bx, by) = (overshoot(q.0, b.x, b.half_width), overshoot(q.1, b.y, b.half_depth))
     across = max(0, (a.x - b.x).abs() - a.half_width - b.half_width)
     down = max(0, (a.y - b.y).abs() - a.half_depth - b.half_depth)
-    triangle(ax, ay, a.radius, bx, by, b.radius)
-    squares_grow(across, ax + bx)
-    squares_grow(down, ay + by)
 
-    // A common point would put the cores within the two radii, but they're a gap further apart.
-    squares_grow(a.radius + b.radius, a.radius + b.radius + gap)
+    // Points that near would put the cores closer than the two radii and the gap.
+    triangle(ax, ay, a.radius, bx, by, b.radius)
+    triangle(ax + bx, ay + by, a.radius + b.radius, dx, dy, gap)
+    squares_grow(across, ax + bx + dx)
+    squares_grow(down, ay + by + dy)
   }
 }
 
@@ -128,6 +188,9 @@ proof fn no_common_point(a: Footprint, b: Footprint, gap: Length, x: Int, y: Int
 proof fn triangle(ax: Int, ay: Int, r: Int, bx: Int, by: Int, s: Int) {
   require r >= 0 and s >= 0 and ax * ax + ay * ay <= r * r and bx * bx + by * by <= s * s
   claim (ax + bx) * (ax + bx) + (ay + by) * (ay + by) <= (r + s) * (r + s)
+  claim if bx * bx + by * by < s * s {
+    (ax + bx) * (ax + bx) + (ay + by) * (ay + by) < (r + s) * (r + s)
+  }
 
   (dot, cross) = (ax * bx + ay * by, ax * by - ay * bx)
   prove dot * dot + cross * cross == (ax * ax + ay * ay) * (bx * bx + by * by)

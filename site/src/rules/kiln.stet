@@ -40,13 +40,33 @@ pub fn Kiln.posts_owned(self, height: Int) -> Int {
   @posts.sum(stock => if stock.height == height { stock.count } else { 0 })
 }
 
-pub fn Kiln.shelf_radius(self) -> Length { @shelf_diameter / 2 }
+pub fn Kiln.shelf_radius(self) -> Length {
+  claim @shelf_diameter - 1 <= 2 * result <= @shelf_diameter
+
+  @shelf_diameter / 2
+}
 
 // A half shelf stops this far short of the middle, which keeps the pieces on two halves apart.
-pub fn Kiln.seam(self) -> Length { (@gap + 1) / 2 }
+pub fn Kiln.seam(self) -> Length {
+  claim @gap <= 2 * result <= @gap + 1
+
+  (@gap + 1) / 2
+}
 
 // Whether a shelf of this shape is under every part of the footprint.
 pub fn Kiln.holds(self, shape: Shape, footprint: Footprint) -> Bool {
+  // The core's far corner, with the radius beyond it, is inside the rim. harm.stet goes on from
+  // here.
+  spec across = max(footprint.x, -footprint.x) + footprint.half_width
+  spec down = max(footprint.y, -footprint.y) + footprint.half_depth
+  spec room = @shelf_diameter / 2 - footprint.radius
+  spec reach = footprint.half_width + footprint.radius + @seam()
+  claim result
+    == (room >= 0
+      and across * across + down * down <= room * room
+      and (shape != :left or footprint.x <= -reach)
+      and (shape != :right or footprint.x >= reach))
+
   footprint.is_within(@shelf_radius()) and match shape {
     :round => true
     :left => footprint.right() <= -@seam()
@@ -65,6 +85,17 @@ pub fn Kiln.covers(self, shape: Shape, footprint: Footprint) -> Bool {
 
 // Where the posts stand that hold up a shelf of this shape.
 pub fn Kiln.post_spots(self, shape: Shape) -> List<Footprint> {
+  claim result.size == if shape == :round { 4 } else { 3 }
+  claim every post in result {
+    post.radius == 18 and post.half_width == 0 and post.half_depth == 0
+  }
+
+  // Each is wholly under its shelf, and no two are in each other's way.
+  claim every post in result { @holds(shape, post) }
+  claim every later in 0..result.size {
+    every earlier in 0..later { result[later].clears(result[earlier], 1) }
+  }
+
   rim = @shelf_radius() - post_inset
   edge = @seam() + post_radius
   match shape {
