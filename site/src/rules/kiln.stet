@@ -33,10 +33,14 @@ pub table Shape | label: Str   | corners: Int {
 
 // Whether shelves of these shapes would be one above the other, and not side by side.
 pub fn Shape.overlaps(self, other: Shape) -> Bool {
+  claim result == ((self, other) is not ((:left, :right) | (:right, :left)))
+
   self == :round or other == :round or self == other
 }
 
 pub fn Kiln.posts_owned(self, height: Int) -> Int {
+  claim result == @posts.filter(stock => stock.height == height).sum(stock => Int(stock.count))
+
   @posts.sum(stock => if stock.height == height { stock.count } else { 0 })
 }
 

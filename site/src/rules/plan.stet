@@ -39,9 +39,17 @@ pub fn Pot.footprint(self) -> Footprint {
   }
 }
 
-pub fn Shelf.leg_height(self) -> Int { @leg.sum(post => Int(post)) }
+pub fn Shelf.leg_height(self) -> Int {
+  claim result == if @leg.size == 1 { Int(@leg[0]) } else { @leg[0] + @leg[1] }
+
+  @leg.sum(post => Int(post))
+}
 
 pub fn Shelf.posts_used(self, height: Int) -> Int {
+  spec in_each_leg = (if @leg[0] == height { 1 } else { 0 })
+    + (if @leg.size == 2 and @leg[1] == height { 1 } else { 0 })
+  claim result == if @shape == :round { 4 * in_each_leg } else { 3 * in_each_leg }
+
   @shape.corners * @leg.count(post => post == height)
 }
 
@@ -65,16 +73,46 @@ pub fn Plan.underside(self, level: Size) -> Int {
 pub fn Plan.stands_on(self, upper: Size, lower: Size) -> Bool {
   require upper < @shelves.size and lower < @shelves.size
 
+  // It's the nearest shelf below that isn't a half on the other side.
+  claim result
+    == (lower < upper
+      and @shelves[lower].shape.overlaps(@shelves[upper].shape)
+      and every between in lower + 1..upper {
+        not @shelves[between].shape.overlaps(@shelves[upper].shape)
+      })
+
   shape = @shelves[upper].shape
   lower < upper
     and @shelves[lower].shape.overlaps(shape)
     and not @shelves[lower + 1..upper].any(between => between.shape.overlaps(shape))
 }
 
-pub fn Plan.posts_used(self, height: Int) -> Int { @shelves.sum(shelf => shelf.posts_used(height)) }
+// The height of each post that holds the shelf up.
+spec fn posts_under(shelf: Shelf) -> [Int] {
+  leg = shelf.leg.map(post => Int(post))
+  if shelf.shape == :round { leg + leg + leg + leg } else { leg + leg + leg }
+}
 
-pub fn Plan.rounds_used(self) -> Int { @shelves.count(shelf => shelf.shape == :round) }
-pub fn Plan.halves_used(self) -> Int { @shelves.count(shelf => shelf.shape != :round) }
+pub fn Plan.posts_used(self, height: Int) -> Int {
+  claim result == @shelves.flat_map(shelf => posts_under(shelf)).count_of(height)
+
+  @shelves.sum(shelf => shelf.posts_used(height))
+}
+
+pub fn Plan.rounds_used(self) -> Int {
+  // Every shelf is counted, as one kind or the other.
+  claim result + @halves_used() == @shelves.size
+
+  @shelves.count(shelf => shelf.shape == :round)
+}
+
+pub fn Plan.halves_used(self) -> Int {
+  claim result
+    == @shelves.count(shelf => shelf.shape == :left)
+      + @shelves.count(shelf => shelf.shape == :right)
+
+  @shelves.count(shelf => shelf.shape != :round)
+}
 
 pub fn Plan.pots_on(self, level: Int) -> List<Pot> { @pots.filter(pot => pot.level == level) }
 pub fn Plan.pot(self, id: Int) -> Pot? { @pots.first_where(pot => pot.piece.id == id) }
