@@ -3,6 +3,7 @@
 import ./footprint { Footprint, Length }
 import ./load { Load }
 import ./plan { Plan, Pot }
+import ./stack { footing, later_is_higher }
 
 // How far a coordinate is outside the stretch that runs `half` either way from `middle`.
 spec fn overshoot(coordinate: Int, middle: Int, half: Int) -> Int {
@@ -76,6 +77,13 @@ spec fn is_in_shelf(plan: Plan, level: Size, x: Int, z: Int) -> Bool {
     }
 }
 
+// Whether the point is in one of the posts that hold up this shelf.
+spec fn is_in_post(plan: Plan, level: Size, x: Int, y: Int, z: Int) -> Bool {
+  level < plan.shelves.size
+    and footing(plan, level) < z <= plan.underside(level)
+    and any post in plan.kiln.post_spots(plan.shelves[level].shape) { has_point(post, x, y) }
+}
+
 // No two pieces touch, even if they're on different shelves. Their glazes would fuse.
 pub proof fn pieces_never_touch(load: Load, first: Size, second: Size, x: Int, y: Int, z: Int) {
   require first < second < load.plan.pots.size
@@ -136,14 +144,73 @@ pub proof fn nothing_overhangs(load: Load, index: Size, x: Int, y: Int) {
   squares_grow(2 * kiln.shelf_radius(), kiln.shelf_diameter)
 }
 
-// No higher shelf comes down on a piece, and neither does the lid.
+// No shelf cuts into a piece, and neither does the lid. It could even grow by its headroom.
 pub proof fn nothing_is_crushed(load: Load, index: Size, level: Size, x: Int, y: Int, z: Int) {
-  require index < load.plan.pots.size and load.plan.pots[index].level < level
+  require index < load.plan.pots.size
   require is_in_pot(load.plan, load.plan.pots[index], x, y, z)
-  claim not is_in_shelf(load.plan, level, x, z)
-  claim z < load.plan.kiln.height
+  claim every growth in 0..load.plan.kiln.headroom {
+    not is_in_shelf(load.plan, level, x, z + growth)
+  }
 
-  stays_between_sides(load.plan.pots[index].footprint(), x, y)
+  claim z + load.plan.kiln.headroom <= load.plan.kiln.height
+
+  (plan, pot) = (load.plan, load.plan.pots[index])
+  stays_between_sides(pot.footprint(), x, y)
+  if level < pot.level and plan.shelves[level].shape.overlaps(plan.shelves[pot.level].shape) {
+    later_is_higher(plan, level, pot.level)
+  }
+}
+
+// No post touches a piece, whichever shelf it holds up, and however far the piece rises.
+pub proof fn no_post_touches_a_piece(load: Load, index: Size, level: Size, x: Int, y: Int, z: Int) {
+  require index < load.plan.pots.size and level < load.plan.shelves.size
+  require is_in_pot(load.plan, load.plan.pots[index], x, y, z)
+  claim not is_in_post(load.plan, level, x, y, z)
+
+  (plan, pot) = (load.plan, load.plan.pots[index])
+  shape = plan.shelves[level].shape
+  if not shape.overlaps(plan.shelves[pot.level].shape) {
+    stays_between_sides(pot.footprint(), x, y)
+    prove every post in plan.kiln.post_spots(shape) { not has_point(post, x, y) } by {
+      stays_between_sides(post, x, y)
+    }
+  } else if level < pot.level {
+    later_is_higher(plan, level, pot.level)
+  } else if level > pot.level and footing(plan, level) < z {
+    higher_posts_are_clear(load, index, level)
+    prove every post in plan.kiln.post_spots(shape) { not has_point(post, x, y) } by {
+      if has_point(post, x, y) {
+        gap_between(pot.footprint(), post, plan.kiln.gap, (x, y), (x, y))
+      }
+    }
+  }
+}
+
+// A tower of halves has its posts in line, so a piece that clears the lowest clears them all.
+proof fn higher_posts_are_clear(load: Load, index: Size, upper: Size) {
+  require index < load.plan.pots.size
+    and load.plan.pots[index].level < upper < load.plan.shelves.size
+  require load.plan.shelves[load.plan.pots[index].level].shape.overlaps(
+    load.plan.shelves[upper].shape
+  )
+  require footing(load.plan, upper)
+    < load.plan.surface(load.plan.pots[index].level) + load.plan.pots[index].piece.height
+  claim every post in load.plan.kiln.post_spots(load.plan.shelves[upper].shape) {
+    load.plan.pots[index].footprint().clears(post, load.plan.kiln.gap)
+  }
+
+  decreases upper
+
+  (plan, pot) = (load.plan, load.plan.pots[index])
+  shape = plan.shelves[upper].shape
+  if plan.shelves[..upper].find_last_where(shelf => shelf.shape.overlaps(shape)) is some(lower) {
+    prove plan.stands_on(upper, lower)
+    if lower > pot.level {
+      later_is_higher(plan, lower, upper)
+      prove plan.shelves[lower].shape == shape
+      higher_posts_are_clear(load, index, lower)
+    }
+  }
 }
 
 proof fn stays_between_sides(footprint: Footprint, x: Int, y: Int) {
