@@ -1,11 +1,13 @@
 // What the volunteer does with a piece. Each function returns a new load, with its posts picked
 // afresh, or fails with the reason that it can't be done.
+import ./changes { is_placed, now_has }
 import ./faults { Fault }
 import ./footprint { Point }
 import ./load { Load }
 import ./piece { Piece }
 import ./plan { Pot }
 import ./posts { restack }
+import ./safety
 import ./spots
 
 // A pot that's put down in a bad spot slides to a free one, if there's one this near.
@@ -23,6 +25,15 @@ pub fn place(load: Load, pot: Pot) -> Load {
     }
   }
 
+  claim if succeeds { is_placed(load.plan, result.plan, pot) }
+
+  // A good spot is never refused.
+  spec is_free = every other in load.plan.pots {
+    other.piece.id == pot.piece.id or safety.are_apart(load.plan, pot, other)
+  }
+
+  claim if is_free and safety.belongs(load.plan, pot) { never fails }
+
   others = load.plan.pots.filter(other => other.piece.id != pot.piece.id)
 
   // This names the neighbor that's in the way. Lack of headroom is left for new posts to mend.
@@ -38,7 +49,13 @@ pub fn place(load: Load, pot: Pot) -> Load {
 
 // Like `place`, but forgives a near miss.
 pub fn place_near(load: Load, pot: Pot) -> Load {
-  claim if succeeds { identical(result.plan.kiln, load.plan.kiln) }
+  // It lands on the same shelf, turned the same way, and no more than 6 cm from where it was aimed.
+  claim if succeeds {
+    result.plan.pots.last() is some(landed)
+      and is_placed(load.plan, result.plan, landed)
+      and identical(landed, Pot { ..pot, at: landed.at })
+      and is_near(landed.at, pot.at)
+  }
 
   if pot.level >= load.plan.shelves.size { fail Fault.off_shelf }
 
@@ -50,6 +67,10 @@ pub fn place_near(load: Load, pot: Pot) -> Load {
   }
 }
 
+spec fn is_near(a: Point, b: Point) -> Bool {
+  (a.x - b.x) * (a.x - b.x) + (a.y - b.y) * (a.y - b.y) <= 60 * 60
+}
+
 fn slide(pot: Pot, room: spots.Room) -> Pot? {
   slid = try room.nearest(pot)
   distance = (slid.at.x - pot.at.x).pow(2) + (slid.at.y - pot.at.y).pow(2)
@@ -58,6 +79,13 @@ fn slide(pot: Pot, room: spots.Room) -> Pot? {
 
 // Finds a spot for the piece on this shelf, and only raises the shelves above if it has to.
 pub fn place_on(load: Load, piece: Piece, level: Size) -> Load {
+  claim if succeeds {
+    result.plan.pots.last() is some(landed)
+      and is_placed(load.plan, result.plan, landed)
+      and identical(landed.piece, piece)
+      and landed.level == level
+  }
+
   if piece.cone != load.plan.cone { fail Fault.wrong_cone }
   if level >= load.plan.shelves.size { fail Fault.off_shelf }
 
@@ -67,7 +95,7 @@ pub fn place_on(load: Load, piece: Piece, level: Size) -> Load {
 }
 
 pub fn take_out(load: Load, id: Int) -> Load {
-  claim result.plan.pots == load.plan.pots.filter(pot => pot.piece.id != id)
+  claim now_has(load.plan, result.plan, load.plan.pots.filter(pot => pot.piece.id != id))
 
   var lighter = copy load
   lighter.remove(id)
@@ -77,6 +105,12 @@ pub fn take_out(load: Load, id: Int) -> Load {
 // Tries the shelf at `first`, and then the others from the top down, since raising a high shelf
 // disturbs the least. If none will do, it fails with the first shelf's reason.
 pub fn place_anywhere(load: Load, piece: Piece, first: Size) -> Load {
+  claim if succeeds {
+    result.plan.pots.last() is some(landed)
+      and is_placed(load.plan, result.plan, landed)
+      and identical(landed.piece, piece)
+  }
+
   place_on(load, piece, first) catch fault {
     for level in reverse 0..load.plan.shelves.size {
       return place_on(load, piece, level) catch _ { continue }
@@ -87,6 +121,16 @@ pub fn place_anywhere(load: Load, piece: Piece, first: Size) -> Load {
 }
 
 pub fn place_all(load: Load, pots: [Pot]) -> Load {
+  claim if succeeds { now_has(load.plan, result.plan, load.plan.pots + pots) }
+
+  // Pots that keep the promises which suggestions make are never refused.
+  spec each_fits = every pot in pots {
+    safety.belongs(load.plan, pot)
+      and every other in load.plan.pots { safety.are_apart(load.plan, pot, other) }
+  }
+
+  claim if each_fits and safety.are_all_apart(load.plan, pots) { never fails }
+
   var plan = copy load.plan
   plan.pots.extend(pots)
   restack(plan)

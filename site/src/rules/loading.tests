@@ -1,4 +1,6 @@
 import ./examples { mug, pot, round_piece, tower }
+import ./piece { Form }
+import ./plan { Plan }
 
 test "the shelf above rises for a tall piece, and comes down when it's taken out" {
   load = place(
@@ -32,10 +34,33 @@ test "a shelf refuses a piece that's too wide for it, or for another cone" {
   load = Load.checked(tower())
   expect place_on(load, round_piece(1, 300, 30), 3) fails :no_room
   expect place_on(load, Piece { ..mug(1), cone: :cone_10 }, 0) fails :wrong_cone
+  expect place_on(load, mug(1), 4) fails :off_shelf
   expect place_on(load, round_piece(1, 300, 30), 0).plan.pots.size == 1
 }
 
 test "a piece that's too wide for the chosen shelf goes on another" {
   expect place_anywhere(Load.checked(tower()), round_piece(1, 300, 30), 3).plan.pot(1)?.level == 1
   expect place_anywhere(Load.checked(tower()), round_piece(1, 501, 30), 3) fails :no_room_anywhere
+}
+
+type Measure = Int where 20 <= it <= 140
+type Row = Int where -200 <= it <= 200
+type Level = Int where 0 <= it <= 3
+
+test "a drop on a free spot lands exactly there, all along a row" (
+  form: Form,
+  sizes: [Measure; 3],
+  is_turned: Bool,
+  level: Level,
+  y: Row,
+) {
+  platter = Piece { ..round_piece(1, 161, 30), form: :platter, depth: 75 }
+  load = Load.checked(Plan { ..tower(), pots: [pot(platter, level, -100, 45)] })
+  piece = Piece { ..round_piece(2, sizes[0], sizes[1]), form, depth: sizes[2] }
+  for x in -250..=250 {
+    aimed = Pot { ..pot(piece, level, x, y), is_turned }
+    if faults.in_pot(load.plan, aimed, load.plan.pots) is none {
+      expect place_near(load, aimed).plan.pot(2) == aimed
+    }
+  }
 }

@@ -1,4 +1,5 @@
 // Picks the posts for every shelf. The search only proposes, and Load.checked has the last word.
+import ./changes
 import ./faults { Fault }
 import ./kiln { Kiln }
 import ./load { Load }
@@ -14,6 +15,7 @@ pub fn restack(take plan: Plan) -> Load {
   claim if safety.is_safe(plan) { never fails }
   claim if succeeds {
     identical(result.plan, Plan { ..plan, shelves: result.plan.shelves })
+      and changes.are_same_shelves(plan.shelves, result.plan.shelves)
   }
 
   var proposed = copy plan

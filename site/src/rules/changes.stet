@@ -1,0 +1,26 @@
+// What a change to a load has to leave alone. These definitions are only for the prover.
+import ./plan { Plan, Pot, Shelf }
+
+// A load is only safe by the kiln, the stock and the cone that it carries, so they mustn't drift.
+pub spec fn is_same_firing(before: Plan, after: Plan) -> Bool {
+  identical(after.kiln, before.kiln) and after.cone == before.cone
+}
+
+// They're the same shelves in the same order, though their posts may differ.
+pub spec fn are_same_shelves(before: [Shelf], after: [Shelf]) -> Bool {
+  after.size == before.size and every level in 0..before.size {
+    after[level].id == before[level].id and after[level].shape == before[level].shape
+  }
+}
+
+// The kiln now has just these pots, and nothing else has changed but the posts.
+pub spec fn now_has(before: Plan, after: Plan, pots: [Pot]) -> Bool {
+  is_same_firing(before, after)
+    and are_same_shelves(before.shelves, after.shelves)
+    and after.pots == pots
+}
+
+// The pot has come in, or has moved there, and every other pot is where it was.
+pub spec fn is_placed(before: Plan, after: Plan, pot: Pot) -> Bool {
+  now_has(before, after, before.pots.filter(other => other.piece.id != pot.piece.id) + [pot])
+}
