@@ -1,4 +1,5 @@
 // What a change to a load has to leave alone. These definitions are only for the prover.
+import ./piece { Piece }
 import ./plan { Plan, Pot, Shelf }
 
 // A load is only safe by the kiln, the stock and the cone that it carries, so they mustn't drift.
@@ -23,4 +24,23 @@ pub spec fn now_has(before: Plan, after: Plan, pots: [Pot]) -> Bool {
 // The pot has come in, or has moved there, and every other pot is where it was.
 pub spec fn is_placed(before: Plan, after: Plan, pot: Pot) -> Bool {
   now_has(before, after, before.pots.filter(other => other.piece.id != pot.piece.id) + [pot])
+}
+
+// Every piece in the kiln was in it before, just as it is now, or is one of these.
+pub spec fn only_adds(before: Plan, after: Plan, pieces: [Piece]) -> Bool {
+  every pot in after.pots {
+    pieces.has(pot.piece) or any earlier in before.pots { earlier.piece == pot.piece }
+  }
+}
+
+// Every piece in the kiln was in it before, on the very same shelf, wherever that shelf has gone.
+pub spec fn stay_on_their_shelves(before: Plan, after: Plan) -> Bool {
+  every pot in after.pots {
+    any earlier in before.pots {
+      earlier.piece == pot.piece
+        and earlier.level < before.shelves.size
+        and pot.level < after.shelves.size
+        and after.shelves[pot.level].id == before.shelves[earlier.level].id
+    }
+  }
 }

@@ -1,6 +1,7 @@
 // Packs the whole kiln. It tries several ways of shelving it, and keeps the one that ends the
 // most waiting. This is a rule of thumb, and a person can often squeeze in more.
 import time { Date }
+import ./changes { is_same_firing, only_adds }
 import ./kiln { Kiln, Shape }
 import ./load { Load }
 import ./loading
@@ -27,6 +28,8 @@ type Order = tallest_first | platters_first
 
 // It only tops up the load that it's given, if starting over would do worse.
 pub fn pack(load: Load, pieces: [Piece], today: Date) -> Load {
+  claim is_same_firing(load.plan, result.plan) and only_adds(load.plan, result.plan, pieces)
+
   (kiln, cone) = (load.plan.kiln, load.plan.cone)
   queue =
     longest_waiting_first(pieces.filter(piece => piece.cone == cone and fits_alone(kiln, piece)))
@@ -40,6 +43,9 @@ pub fn pack(load: Load, pieces: [Piece], today: Date) -> Load {
 }
 
 fn best_shelving(kiln: Kiln, cone: Cone, queue: [Piece], order: Order, today: Date) -> Load {
+  claim identical(result.plan.kiln, kiln) and result.plan.cone == cone
+  claim every pot in result.plan.pots { queue.has(pot.piece) }
+
   var best = Load.empty(copy kiln, cone)
   for shapes in layouts(kiln) {
     if best.plan.pots.size == queue.size { break }
@@ -90,6 +96,10 @@ fn layouts(kiln: Kiln) -> List<List<Shape>> {
 
 // Loads the pieces, and gives up as soon as the load can't be worth more than `target`.
 fn outdo(target: Int, take load: Load, pieces: [Piece], order: Order, today: Date) -> Load? {
+  claim if result is some(packed) {
+    is_same_firing((old load).plan, packed.plan) and only_adds((old load).plan, packed.plan, pieces)
+  }
+
   var within_reach = pieces.sum(piece => urgency(piece, today))
   for piece in pieces.sorted_by(piece => (not goes_first(piece, order), -piece.height)) {
     if within_reach <= target { return none }
@@ -105,6 +115,9 @@ fn goes_first(piece: Piece, order: Order) -> Bool {
 }
 
 fn with_piece(take load: Load, piece: Piece, from_bottom: Bool = false) -> Load {
+  claim is_same_firing((old load).plan, result.plan)
+    and only_adds((old load).plan, result.plan, [piece])
+
   if not from_bottom and suggestions.gap_for(load, piece) is some(pot) and load.add(pot) {
     return load
   }
@@ -138,6 +151,9 @@ fn likely_to_fit(plan: Plan, queue: [Piece]) -> Size {
 
 // The rest of the queue takes what room is left, in its turn.
 fn topped_up(take load: Load, queue: [Piece]) -> Load {
+  claim is_same_firing((old load).plan, result.plan)
+    and only_adds((old load).plan, result.plan, queue)
+
   rest = queue.filter(piece => not is_in(load, piece))
   for piece in rest[..min(rest.size, most_latecomers)] { load = with_piece(load, piece) }
   for pot in suggestions.suggest(load, rest) { _ = load.add(pot) }

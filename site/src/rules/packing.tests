@@ -45,3 +45,26 @@ test "packing the example does better than filling its gaps, and packing again l
   expect once.plan.pots.size == 22
   expect ids(pack(once, example.pieces, day(28))) == ids(once)
 }
+
+type Measure = Int where 20 <= it <= 260
+type Day = Int where 1 <= it <= 28
+
+// The wait that a load ends, with a long wait counting for more than two short ones.
+fn relief(load: Load) -> Int {
+  load.plan.pots.sum(pot => (28 - pot.piece.arrived.day + 7).pow(2))
+}
+
+test "packing leaves no bare shelf, and packing again never does worse" (
+  sizes: [(Measure, Measure, Day); 10],
+) {
+  set_time_limit(120s)
+  cart = List.filled_by(10, i => Piece {
+    ..round_piece(i, sizes[i].0, sizes[i].1),
+    arrived: day(sizes[i].2),
+  })
+
+  once = packed(small_kiln(), cart)
+  expect not once.plan.pots.is_empty()
+  for level in 0..once.plan.shelves.size { expect not once.plan.pots_on(level).is_empty() }
+  expect relief(pack(once, cart, day(28))) >= relief(once)
+}

@@ -1,5 +1,6 @@
 // What the volunteer does with the shelves and the kiln. Posts may then land where pieces stand, so
 // those pieces are nudged aside, and any that have nowhere to go are left out of the new load.
+import ./changes { are_same_shelves, is_same_firing, only_adds, stay_on_their_shelves }
 import ./kiln { Kiln, Shape }
 import ./load { Load }
 import ./loading
@@ -10,6 +11,16 @@ import ./spots
 
 // A half goes on top of its side, and a round shelf goes on the other round ones, under any halves.
 pub fn add_shelf(load: Load, shape: Shape) -> Load {
+  claim if succeeds {
+    is_same_firing(load.plan, result.plan) and stay_on_their_shelves(load.plan, result.plan)
+  }
+
+  claim if succeeds {
+    result.plan.shelves.size == load.plan.shelves.size + 1 and any shelf in result.plan.shelves {
+      shelf.id == next_shelf_id(load) and shelf.shape == shape
+    }
+  }
+
   var shelves = copy load.plan.shelves
   level = if shape == :round { load.plan.rounds_used() } else { shelves.size }
 
@@ -23,11 +34,23 @@ pub fn next_shelf_id(load: Load) -> Int {
 }
 
 pub fn remove_shelf(load: Load, id: Int) -> Load {
+  claim if succeeds {
+    is_same_firing(load.plan, result.plan)
+      and are_same_shelves(load.plan.shelves.filter(shelf => shelf.id != id), result.plan.shelves)
+      and stay_on_their_shelves(load.plan, result.plan)
+  }
+
   with_shelves(load, load.plan.shelves.filter(shelf => shelf.id != id))
 }
 
 // Restacks the kiln with these shelves, from the bottom up. Each piece goes with its shelf.
 pub fn with_shelves(load: Load, take shelves: List<Shelf>) -> Load {
+  claim if succeeds {
+    is_same_firing(load.plan, result.plan)
+      and are_same_shelves(shelves, result.plan.shelves)
+      and stay_on_their_shelves(load.plan, result.plan)
+  }
+
   pots = load.plan.pots.filter_map(pot => follow(pot, load.plan.shelves, shelves))
   restack(nudged(Plan { ..copy load.plan, shelves, pots }))
 }
@@ -38,6 +61,11 @@ fn follow(pot: Pot, before: [Shelf], after: [Shelf]) -> Pot? {
 
 // The pots that are still in good spots keep them, and the others take the nearest that are free.
 fn nudged(take plan: Plan) -> Plan {
+  claim identical(result, Plan { ..old plan, pots: result.pots })
+  claim every pot in result.pots {
+    any earlier in (old plan).pots { earlier.piece == pot.piece and earlier.level == pot.level }
+  }
+
   var displaced = List<Pot>()
   for pot in replace(edit plan.pots, []) {
     if spots.on_shelf(plan, pot).nearest(pot) == pot {
@@ -56,7 +84,8 @@ fn nudged(take plan: Plan) -> Plan {
 
 // The kiln is what it is, so this is never refused. It keeps as much of the load as it can.
 pub fn with_kiln(load: Load, kiln: Kiln) -> Load {
-  claim identical(result.plan.kiln, kiln)
+  claim identical(result.plan.kiln, kiln) and result.plan.cone == load.plan.cone
+  claim only_adds(load.plan, result.plan, [])
 
   restack(Plan { ..nudged(Plan { ..copy load.plan, kiln }), kiln }) catch _ {
     rebuilt(load.plan, kiln)
@@ -65,7 +94,8 @@ pub fn with_kiln(load: Load, kiln: Kiln) -> Load {
 
 // Starts from an empty kiln, and puts back each shelf and then each piece that still fits.
 fn rebuilt(old_plan: Plan, kiln: Kiln) -> Load {
-  claim identical(result.plan.kiln, kiln)
+  claim identical(result.plan.kiln, kiln) and result.plan.cone == old_plan.cone
+  claim only_adds(old_plan, result.plan, [])
 
   var load = Load.empty(kiln, old_plan.cone)
   for shelf in old_plan.shelves {
@@ -85,6 +115,8 @@ fn rebuilt(old_plan: Plan, kiln: Kiln) -> Load {
 // Empties the shelves, and leaves them in the kiln for a firing to this cone.
 pub fn emptied(load: Load, cone: Cone) -> Load {
   claim result.plan.pots.is_empty() and result.plan.cone == cone
+  claim identical(result.plan.kiln, load.plan.kiln)
+  claim are_same_shelves(load.plan.shelves, result.plan.shelves)
 
   restack(Plan { ..copy load.plan, cone, pots: [] }) catch _ {
     panic("bare shelves can keep their posts")

@@ -1,6 +1,7 @@
-import ./examples { mug, pot, round_piece, shelf, small_kiln, stock, tower }
+import ./examples { day, mug, pot, round_piece, shelf, small_kiln, stock, tower }
 import ./faults
 import ./footprint { Point }
+import ./piece { Piece }
 
 fn one_shelf(pots: List<Pot>) -> Load {
   Load.checked(Plan { kiln: small_kiln(), cone: :cone_6, shelves: [shelf(1, :round, [25])], pots })
@@ -50,4 +51,21 @@ test "when the tall posts are gone, so is the piece that needed them" {
 test "any kiln at all can take the place of this one" (kiln: Kiln) {
   load = Load.checked(Plan { ..tower(), pots: [pot(mug(1), 0, 0, 0), pot(mug(2), 3, -100, 0)] })
   expect faults.in_plan(with_kiln(load, kiln).plan) is none
+}
+
+test "saving the same kiln, or swapping two shelves, moves no piece that needn't move" {
+  pots = [pot(mug(1), 0, 142, 0), pot(mug(2), 2, -100, 31), pot(round_piece(3, 100, 40), 3, -55, 0)]
+  load = Load.checked(Plan { ..tower(), pots })
+  expect with_kiln(load, small_kiln()).plan.pots == pots
+
+  var swapped = copy load.plan.shelves
+  swapped.swap(2, 3)
+  expect with_shelves(load, swapped).plan.pots
+    == [pots[0], Pot { ..pots[1], level: 3 }, Pot { ..pots[2], level: 2 }]
+}
+
+test "when a smaller kiln has room for one of two pieces, it keeps the one that has waited longer" {
+  (newer, older) = (Piece { ..round_piece(1, 100, 200), arrived: day(9) }, round_piece(2, 100, 200))
+  load = loading.place(add_shelf(one_shelf([pot(newer, 0, 0, 0)]), :round), pot(older, 1, 0, 0))
+  expect with_kiln(load, Kiln { ..small_kiln(), height: 400 }).plan.pots == [pot(older, 1, 0, 0)]
 }
