@@ -5,9 +5,38 @@ pub type Cents = Int where 0 <= it <= 10_000_000
 
 pub data Share { key owner: Text, pieces: Int, space: Int, cents: Int }
 
+// What it takes for a bill to be right for these pieces, in whatever order they come.
+pub spec fn is_fair(bill: [Share], cost: Cents, pieces: [Piece]) -> Bool {
+  whole = pieces.sum(piece => volume(piece))
+  (pieces.is_empty() or bill.sum(share => share.cents) == cost)
+    and (every piece in pieces { bill.any(share => share.owner == piece.owner) })
+    and bill.all_distinct(share => share.owner)
+    and every share in bill {
+      share.pieces == pieces.count(piece => piece.owner == share.owner)
+        and share.space == volume_of(share.owner, pieces)
+        and share.space > 0
+        and share.cents >= 0
+        and -whole < share.cents * whole - cost * share.space < whole
+    }
+}
+
+spec fn volume(piece: Piece) -> Int { piece.width * piece.depth * piece.height }
+
+spec fn volume_of(owner: Str, pieces: [Piece]) -> Int {
+  pieces.sum(piece => if piece.owner == owner { volume(piece) } else { 0 })
+}
+
+// Whoever takes more space never pays less.
+pub spec fn rises_with_space(bill: [Share]) -> Bool {
+  every a in bill {
+    every b in bill { a.space <= b.space or a.cents >= b.cents }
+  }
+}
+
 // One share for each member who has a piece in the firing, in the order of their first pieces.
 pub fn divide(cost: Cents, pieces: [Piece]) -> List<Share> {
   spec whole = result.sum(share => share.space)
+  claim is_fair(result, cost, pieces) and rises_with_space(result)
   claim pieces.is_empty() or result.sum(share => share.cents) == cost
 
   // Each member is billed once, and only for their own pieces.
@@ -28,6 +57,8 @@ pub fn divide(cost: Cents, pieces: [Piece]) -> List<Share> {
   owners = owners_of(pieces)
   spaces = owners.map(owner => space_of(owner, pieces))
   amounts = split(cost, spaces)
+  proof owners_have_it_all(owners, pieces)
+  prove spaces == owners.map(owner => volume_of(owner, pieces))
   List.filled_by(owners.size, i => Share {
     owner: owners[i],
     pieces: pieces.count(piece => piece.owner == owners[i]),
@@ -36,7 +67,31 @@ pub fn divide(cost: Cents, pieces: [Piece]) -> List<Share> {
   })
 }
 
+// The members' spaces add up to the space of all the pieces.
+proof fn owners_have_it_all(owners: [Text], pieces: [Piece]) {
+  require every piece in pieces { owners.count_of(piece.owner) == 1 }
+  claim owners.sum(owner => volume_of(owner, pieces)) == pieces.sum(piece => volume(piece))
+
+  if pieces.last() is some(last) {
+    owners_have_it_all(owners, pieces[..pieces.size - 1])
+    one_more_piece(owners, pieces)
+  }
+}
+
+proof fn one_more_piece(owners: [Text], pieces: [Piece]) {
+  require pieces.size > 0
+
+  spec last = pieces[pieces.size - 1]
+  claim owners.sum(owner => volume_of(owner, pieces))
+    == owners.sum(owner => volume_of(owner, pieces[..pieces.size - 1]))
+      + owners.count_of(last.owner) * volume(last)
+
+  if owners.size > 0 { one_more_piece(owners[..owners.size - 1], pieces) }
+}
+
 pub fn space_of(owner: Str, pieces: [Piece]) -> Int {
+  claim result == volume_of(owner, pieces)
+
   pieces.sum(piece => if piece.owner == owner { piece.space() } else { 0 })
 }
 
@@ -61,6 +116,9 @@ fn split(cost: Cents, weights: [Int]) -> List<Int> {
   spec sum = weights.sum()
   claim result.size == weights.size and result.sum() == cost
   claim every i, cents in result { cents >= 0 and -sum < cents * sum - cost * weights[i] < sum }
+  claim every i, a in result {
+    every j, b in result { weights[i] <= weights[j] or a >= b }
+  }
 
   whole = weights.sum()
   var amounts = List<Int>(), shortfalls = List<Int>()
@@ -86,6 +144,11 @@ fn split(cost: Cents, weights: [Int]) -> List<Int> {
         and amounts[i] * whole + shortfalls[i] == cost * weights[i]
     }
 
+    // Nobody has had a spare cent while someone who was rounded down more goes without.
+    invariant every a in shortfalls {
+      every b in shortfalls { a <= b + whole }
+    }
+
     next = index_of_largest(shortfalls)
     amounts[next] += 1
     shortfalls[next] -= whole
@@ -97,6 +160,7 @@ fn split(cost: Cents, weights: [Int]) -> List<Int> {
 fn index_of_largest(numbers: [Int]) -> Size {
   proved require numbers.sum() > 0
   claim result < numbers.size and numbers[result] > 0
+  claim every number in numbers { number <= numbers[result] }
 
   largest = numbers.max() else panic("numbers with a sum above zero can't be missing")
   numbers.find(largest) else panic("the largest number is one of them")

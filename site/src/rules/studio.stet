@@ -66,6 +66,8 @@ pub fn Studio.members(self) -> List<Text> {
 
 pub fn Studio.shares(self) -> List<Share> {
   claim @load.plan.pots.is_empty() or result.sum(share => share.cents) == @cost
+  claim shares.is_fair(result, @cost, @load.plan.pots.map(pot => pot.piece))
+  claim shares.rises_with_space(result)
 
   // The order decides who gets a spare cent, so it mustn't depend on which piece was last moved.
   shares.divide(@cost, longest_waiting_first(@load.plan.pots.map(pot => pot.piece)))

@@ -39,6 +39,27 @@ test "a firing is billed once, and leaves the cart as it was" {
   ]
 }
 
+test "a spare cent goes to whoever has waited longest, whichever piece was loaded or moved last" {
+  pots = List.filled_by(3, i => {
+    piece = Piece { ..mug(i + 1), owner: ["Ann", "Bo", "Cy"][i], arrived: day([5, 2, 9][i]) }
+    pot(piece, 0, 110 * i - 110, 0)
+  })
+
+  var studio = Studio {
+    pieces: pots.map(pot => pot.piece),
+    load: Load.checked(tower()),
+    cost: 100,
+    next_id: 4,
+  }
+
+  studio.load = loading.place_all(studio.load, pots)
+  for moved in pots {
+    studio.load = loading.place(studio.load, moved)
+    expect studio.shares().map(share => "{share.owner} {share.cents}")
+      == ["Bo 34", "Ann 33", "Cy 33"]
+  }
+}
+
 test "a studio reads back as it was saved, unless its ids have been tampered with" {
   saved = json.encode(two_mugs())
   expect read(saved) == two_mugs()

@@ -34,6 +34,28 @@ test "the shares follow the cost, and add up to it" {
   expect widths.map(width => (100.0 * width / widths.sum()).to_fixed(0)) == ["60", "27", "13"]
 }
 
+test "the guide prints the same bill, and so does the record once the price has changed" {
+  tab = open_costs()
+  bill: List<Text> = [
+    "Ann 2 1.80 L 26.9% $10.75",
+    "Bo 1 4.00 L 59.7% $23.88",
+    "Cy 1 0.90 L 13.4% $5.37",
+  ]
+  tab.click(role(:tab, "Guide"))
+  tab.set_printing(true)
+  expect tab.texts(css(".bill tbody tr:has(.member)")) == bill
+  tab.set_printing(false)
+
+  tab.click(role(:tab, "Costs"))
+  tab.click("Mark as fired")
+  tab.click("It's fired")
+  set_cost(tab, "99")
+  tab.reload()
+  tab.click(role(:tab, "Costs"))
+  tab.click(css("summary"))
+  expect tab.texts(css("details tbody tr:has(.member)")) == bill
+}
+
 test "a cost that isn't one leaves the shares as they were" {
   tab = open_costs()
   for typed in ["-5", "lots", "", "100001"] {
