@@ -11,7 +11,7 @@ import ./rules/studio { Studio }
 // posts are picked afresh for these pots. A firing costs $40.
 pub fn studio_with(pots: List<Pot>, cart: List<Piece>) -> Studio {
   load = posts.restack(Plan { ..tower(), pots })
-  Studio { pieces: pots.map(pot => pot.piece) + cart, load, cost: 4000, next_id: 100 }
+  Studio(pots.map(pot => pot.piece) + cart, load, cost: 4000, next_id: 100)
 }
 
 pub fn open_studio(saved: Studio) -> BrowserTab {

@@ -20,7 +20,7 @@ fn busy_studio() -> Studio {
     posts: [25, 50, 75, 100, 125, 150, 200].map(height => stock(height, 12)),
   }
 
-  busy.load = shelving.with_kiln(busy.load, kiln)
+  busy.set_kiln(kiln)
   for i in 0..200 {
     piece = round_piece(0, 70 + i * 37 % 110, 30 + i * 53 % 130)
     busy.add(

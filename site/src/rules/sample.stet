@@ -92,7 +92,10 @@ pub fn studio(today: Date) -> Studio {
     panic("the example doesn't fit its own kiln")
   }
 
-  Studio { pieces, load, cost: 4850, next_id: pieces.size + 1, is_example: true }
+  next_id = pieces.size + 1
+  var example = Studio(pieces, load, cost: 4850, next_id: next_id)
+  example.is_example = true
+  example
 }
 
 fn Example.piece(self, today: Date) -> Piece {

@@ -2,8 +2,10 @@
 import json { Json }
 import time { Date }
 import unicode
+import ./kiln { Kiln }
 import ./load { Load }
 import ./loading
+import ./packing
 import ./piece { Cone, Piece, longest_waiting_first }
 import ./plan { Pot }
 import ./shares { Cents, Share }
@@ -12,39 +14,55 @@ import ./units { Units }
 
 pub type Currency = usd | cad | aud | eur | gbp
 
-pub data Firing { day: Date, cone: Cone, cost: Cents, shares: List<Share> }
+pub type Firing {
+  pub readonly day: Date,
+  pub readonly cone: Cone,
+  pub readonly cost: Cents,
+  pub readonly shares: List<Share>,
+}
+  claim every share in @shares { share.space > 0 and 0 <= share.cents <= @cost }
+  claim @shares.sum(share => share.cents) == @cost
+
+pub Firing is Json
+
+// A change was worked out from a studio that has since been changed, as another tab can do.
+pub data Outdated {}
 
 // `pieces` has those in the kiln too, so no change to the load can lose one.
-pub data Studio {
-  pieces: List<Piece>,
-  load: Load,
-  cost: Cents,
+pub type Studio {
+  pub readonly pieces: List<Piece>,
+  pub readonly load: Load,
+  pub cost: Cents,
   next_id: Int where 1 <= it <= 1_000_000_000 = 1,
-  firings: List<Firing> = [],
-  units: Units = :centimeters,
-  currency: Currency = :usd,
-  is_example: Bool = false,
+  pub readonly firings: List<Firing> = [],
+  pub units: Units = :centimeters,
+  pub currency: Currency = :usd,
+  pub is_example: Bool = false,
 }
+  // Each piece has an id of its own, and a piece in the kiln is the same as its entry in `pieces`.
+  claim have_own_ids(@pieces)
+  claim every piece in @pieces { piece.id < @next_id }
+  // allow(slow-guard): a kiln holds a few dozen pieces.
+  claim every pot in @load.plan.pots { @pieces.has(pot.piece) }
 
 pub Studio is Json
 
-// Reads what was saved, which may have been damaged or edited by hand since.
-pub fn read(text: Str) -> Studio? {
-  studio = try json.try_decode<Studio>(text)
-  if studio.is_consistent() { studio } else { none }
+fn have_own_ids(pieces: [Piece]) -> Bool {
+  every later in 0..pieces.size {
+    every earlier in 0..later { pieces[earlier].id != pieces[later].id }
+  }
 }
 
-fn Studio.is_consistent(self) -> Bool {
-  Set.of(@pieces.map(piece => piece.id)).size == @pieces.size
-    and @pieces.all(piece => piece.id < @next_id)
-    and @load.plan.pots.all(pot => @pieces.has(pot.piece))
-    and @firings.all(firing => firing.adds_up())
+pub fn Studio.new(take pieces: List<Piece>, take load: Load, cost: Cents, next_id: Int) -> Studio {
+  require have_own_ids(pieces) and pieces.all(piece => piece.id < next_id)
+  require load.plan.pots.all(pot => pieces.has(pot.piece))
+
+  Studio { pieces, load, cost, next_id }
 }
 
-fn Firing.adds_up(self) -> Bool {
-  @shares.all(share => share.space > 0 and 0 <= share.cents <= @cost)
-    and @shares.sum(share => share.cents) == @cost
-}
+// Reads what was saved, which may have been damaged or edited by hand since. Decoding tests the
+// claims of the studio and of its firings.
+pub fn read(text: Str) -> Studio? { json.try_decode<Studio>(text) }
 
 pub fn Studio.piece(self, id: Int) -> Piece? { @pieces.first_where(piece => piece.id == id) }
 
@@ -72,6 +90,21 @@ pub fn Studio.shares(self) -> List<Share> {
   // The order decides who gets a spare cent, so it mustn't depend on which piece was last moved.
   shares.divide(@cost, longest_waiting_first(@load.plan.pots.map(pot => pot.piece)))
 }
+
+// Takes the load, unless it has a piece that has been corrected, deleted or fired since.
+pub fn Studio.set_load(edit self, take load: Load) {
+  claim succeeds == every pot in load.plan.pots { (old @pieces).has(pot.piece) }
+  claim identical(self, if succeeds { Studio { ..old self, load } } else { old self })
+
+  if not load.plan.pots.all(pot => @pieces.has(pot.piece)) { fail Outdated {} }
+  @load = load
+}
+
+pub fn Studio.take_out(edit self, id: Int) { @load = loading.take_out(@load, id) }
+
+pub fn Studio.set_kiln(edit self, kiln: Kiln) { @load = shelving.with_kiln(@load, kiln) }
+
+pub fn Studio.pack(edit self, today: Date) { @load = packing.pack(@load, @pieces, today) }
 
 // Adds this many like pieces, and gives each an id of its own. "ann " is billed with "Ann".
 pub fn Studio.add(edit self, piece: Piece, count: Int) {

@@ -73,6 +73,36 @@ test "a past firing whose shares don't add up can't be read" {
   expect read(saved) == studio and read(saved.replace(`"cents":4000`, `"cents":3999`)) is none
 }
 
+// The first release saved this, before the rules were claims of the type.
+const first_release: [u8] = embed "first_release.json"
+
+test "what the first release saved is still read, and is written the same" {
+  saved = first_release.utf8_lossy().trim()
+  expect read(saved).map(studio => json.encode(studio)) == saved
+}
+
+test "a studio whose pieces or bills have been tampered with can't be read" {
+  for (honest, tampered) in [
+    (`"id":3,"name"`, `"id":2,"name"`),
+    (`"pieces":[{"id":2,`, `"pieces":[{"id":1,`),
+    (
+      `"piece":{"id":2,"name":"Piece 2","owner":"Ann"`,
+      `"piece":{"id":2,"name":"Piece 2","owner":"Bo"`,
+    ),
+    (`"space":900000`, `"space":0`),
+    (`"cents":4000}`, `"cents":4001},{"owner":"Bo","pieces":1,"space":1,"cents":-1}`),
+  ] {
+    expect read(first_release.utf8_lossy().replace(honest, tampered)) is none
+  }
+}
+
+test "a load is refused if one of its pieces has been corrected since" {
+  var studio = two_mugs()
+  stale = loading.place(studio.load, pot(mug(2), 0, 110, 0))
+  studio.correct(round_piece(2, 100, 80))
+  expect studio.set_load(stale) fails Outdated {}
+}
+
 type Id = Int where 1 <= it <= 6
 type Across = Int where -250 <= it <= 250
 type Measure = Int where 20 <= it <= 400

@@ -4,7 +4,7 @@ import csv
 import locale
 import widgets/dialog
 import widgets/toasts
-import ../rules/studio { Firing }
+import ../rules/studio { Firing, Outdated }
 import ./store
 
 pub type Amount = Decimal(2) where 0 <= it <= 100_000, "Give a cost from 0 to 100,000."
@@ -28,15 +28,18 @@ pub action mark_fired() {
     return
   }
 
-  if store.current != agreed {
+  // This is compared inside the change, which sees the newest save even if this tab hasn't yet.
+  day = store.today
+  store.change(studio => {
+    if studio != agreed { fail Outdated {} }
+    studio.fire(day)
+  }) catch _ {
     return toasts.show(
       "The load was changed in another tab, so look it over again.",
       kind: :warning,
     )
   }
 
-  day = store.today
-  store.change(studio => studio.fire(day))
   toasts.show("The firing is recorded, and the kiln is empty.", kind: :success)
 }
 

@@ -1,3 +1,4 @@
+import json
 import test_tabs { css, open_tab, role }
 import ../helpers { center_of, named, open_studio, studio_with }
 import ../rules/examples { mug, pot, round_piece }
@@ -27,6 +28,17 @@ test "two tabs both keep their changes, and neither can undo past the other's" {
   second.click("Load Jar")
   expect first.count(css(".cutaway .clay")) == 2 and second.count(css(".cutaway .clay")) == 2
   expect first.is_disabled("Undo") and second.is_enabled("Undo")
+}
+
+test "a piece that another tab has only just changed isn't loaded as it used to be" {
+  newest = studio_with([], each([], [named("Cup", round_piece(1, 100, 140))]))
+  tab = open_studio(studio_with([], [named("Cup", mug(1))]))
+  tab.store(:local, "studio", json.encode(newest), is_heard: false)
+  tab.click("Load Cup")
+  expect tab.is_visible("That piece was changed in another tab, so look it over again.")
+  tab.reload()
+  expect tab.count(css(".notice[role=alert]")) == 0
+  expect tab.stored(:local, "studio") == json.encode(newest)
 }
 
 test "the keys climb the shelves and take a piece out, but not while typing" {

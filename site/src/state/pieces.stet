@@ -32,9 +32,7 @@ pub fn accept_all() {
   _ = shelves.rearrange(load => loading.place_all(load, pots))
 }
 
-pub fn take_out(id: Int) {
-  store.change(studio => studio.load = loading.take_out(studio.load, id))
-}
+pub fn take_out(id: Int) { store.change(studio => studio.take_out(id)) }
 
 pub fn nudge(pot: Pot, across: Int, down: Int) {
   move(Pot { ..pot, at: Point { x: pot.at.x + across, y: pot.at.y + down } })

@@ -4,7 +4,6 @@ import json
 import widgets/dialog
 import widgets/toasts
 import ../rules/kiln { Kiln }
-import ../rules/shelving
 import ../rules/studio { Currency }
 import ../rules/units { Units }
 import ./shelves
@@ -16,7 +15,7 @@ pub fn set_currency(chosen: Currency) { store.change(it => it.currency = chosen)
 
 pub fn set_kiln(kiln: Kiln) {
   before = copy store.load
-  store.change(it => it.load = shelving.with_kiln(it.load, kiln))
+  store.change(it => it.set_kiln(kiln))
   removed = before.plan.shelves.size - store.load.plan.shelves.size
   if removed > 0 {
     toasts.show(

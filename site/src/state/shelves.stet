@@ -4,10 +4,10 @@ import widgets/toasts
 import ../rules/faults { Fault }
 import ../rules/kiln { Shape }
 import ../rules/load { Load }
-import ../rules/packing
 import ../rules/piece { Cone }
 import ../rules/plan { Shelf }
 import ../rules/shelving
+import ../rules/studio { Outdated }
 import ../wording
 import ./selection
 import ./store
@@ -36,7 +36,7 @@ pub action pack() {
   // A long cart takes a second or two, so the button is given time to show that it's busy.
   await sleep(50ms)
   day = store.today
-  store.change(studio => studio.load = packing.pack(studio.load, studio.pieces, day))
+  store.change(studio => studio.pack(day))
   left_out = store.cart.count(piece => piece.cone == store.load.plan.cone)
   packed = "Packed {store.load.plan.pots.size.with_noun("piece", "pieces")}"
   toasts.show(
@@ -47,8 +47,13 @@ pub action pack() {
 // Changes the load, and says why not if that's refused, or else which pieces had to come out.
 pub fn rearrange(make_load: pure fn(Load) -> Load fails Fault) -> Bool {
   before = copy store.load
-  store.change(studio => studio.load = make_load(studio.load)) catch fault {
-    toasts.show(wording.refusal(fault), kind: :warning)
+  store.change(studio => studio.set_load(make_load(studio.load))) catch e {
+    reason = match e {
+      Fault(fault) => wording.refusal(fault)
+      Outdated(_) => "That piece was changed in another tab, so look it over again."
+    }
+
+    toasts.show(reason, kind: :warning)
     return false
   }
 

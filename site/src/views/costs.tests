@@ -1,3 +1,4 @@
+import json
 import test_tabs { BrowserTab, css, open_tab, role }
 import ../helpers { open_studio, studio_with }
 import ../rules/examples { mug, pot, round_piece }
@@ -109,4 +110,14 @@ test "a load that another tab changes while the question is open isn't recorded"
   tab.click("It's fired")
   expect tab.is_visible("The load was changed in another tab, so look it over again.")
   expect not tab.is_visible("Past firings")
+}
+
+test "nor is one that another tab has changed so lately that this one hasn't heard" {
+  tab = open_costs()
+  tab.click("Mark as fired")
+  newest = json.encode(studio_with([pot(mug(9), 0, 0, 0)], []))
+  tab.store(:local, "studio", newest, is_heard: false)
+  tab.click("It's fired")
+  expect tab.stored(:local, "studio") == newest
+  expect tab.is_visible("The load was changed in another tab, so look it over again.")
 }
