@@ -2,6 +2,7 @@
 import json { Json }
 import time { Date }
 import unicode
+import ./changes { is_same_firing }
 import ./kiln { Kiln }
 import ./load { Load }
 import ./loading
@@ -44,6 +45,13 @@ pub type Studio {
   claim every piece in @pieces { piece.id < @next_id }
   // allow(slow-guard): a kiln holds a few dozen pieces.
   claim every pot in @load.plan.pots { @pieces.has(pot.piece) }
+  // A past firing is never rewritten, and only new settings or a new load can change the kiln.
+  claim every method except [clear] { (old @firings).is_prefix_of(@firings) }
+  claim every method except [set_kiln, set_load] { is_same_firing((old @load).plan, @load.plan) }
+  // No member comes to be spelled in two ways, and so billed as two.
+  claim every method {
+    if has_one_spelling(old @pieces) { has_one_spelling(@pieces) }
+  }
 
 pub Studio is Json
 
@@ -68,10 +76,23 @@ pub fn Studio.piece(self, id: Int) -> Piece? { @pieces.first_where(piece => piec
 
 // The pieces that are waiting, with the longest wait first.
 pub fn Studio.cart(self) -> List<Piece> {
+  // Each piece is on the cart or in the kiln, and never both.
+  claim is_permutation(result, @pieces.filter(piece => not is_loaded(self, piece)))
+  claim every i in 1..result.size {
+    result[i - 1].arrived.day_number() <= result[i].arrived.day_number()
+  }
+
   longest_waiting_first(@pieces.filter(piece => @load.plan.pot(piece.id) is none))
 }
 
+spec fn is_loaded(studio: Studio, piece: Piece) -> Bool {
+  any pot in studio.load.plan.pots { pot.piece == piece }
+}
+
 pub fn Studio.members(self) -> List<Text> {
+  // The owners of today's pieces come first, so their spelling wins over a past firing's.
+  claim shares.owners_of(@pieces).is_prefix_of(result)
+
   var names = shares.owners_of(@pieces)
   for firing in @firings {
     for share in firing.shares {
@@ -100,19 +121,56 @@ pub fn Studio.set_load(edit self, take load: Load) {
   @load = load
 }
 
-pub fn Studio.take_out(edit self, id: Int) { @load = loading.take_out(@load, id) }
+pub fn Studio.take_out(edit self, id: Int) {
+  claim identical(self, Studio { ..old self, load: @load })
+  claim @load.plan.pots == (old @load).plan.pots.filter(pot => pot.piece.id != id)
 
-pub fn Studio.set_kiln(edit self, kiln: Kiln) { @load = shelving.with_kiln(@load, kiln) }
+  @load = loading.take_out(@load, id)
+}
 
-pub fn Studio.pack(edit self, today: Date) { @load = packing.pack(@load, @pieces, today) }
+pub fn Studio.set_kiln(edit self, kiln: Kiln) {
+  claim identical(self, Studio { ..old self, load: @load })
+  claim identical(@load.plan.kiln, kiln) and @load.plan.cone == (old @load).plan.cone
+
+  @load = shelving.with_kiln(@load, kiln)
+}
+
+pub fn Studio.pack(edit self, today: Date) {
+  claim identical(self, Studio { ..old self, load: @load })
+
+  @load = packing.pack(@load, @pieces, today)
+}
 
 // Adds this many like pieces, and gives each an id of its own. "ann " is billed with "Ann".
 pub fn Studio.add(edit self, piece: Piece, count: Int) {
+  claim identical(self, Studio { ..old self, pieces: @pieces, next_id: @next_id })
+  claim (old @pieces).is_prefix_of(@pieces) and @pieces.size == (old @pieces).size + max(0, count)
+  claim every added in @pieces[(old @pieces).size..] {
+    added == Piece { ..piece, id: added.id, name: added.name, owner: added.owner }
+      and is_same_member(added.owner, piece.owner)
+  }
+
   owner = known_spelling(piece.owner, @members())
+  prove if has_one_spelling(@pieces) {
+    every other in @pieces {
+      other.owner == owner or not is_same_member(other.owner, owner)
+    }
+  }
+
   for number in 1..=count {
     name = if count == 1 { "{piece.name}" } else { "{piece.name} {number}" }
     @next_id += 1
     @pieces.push(Piece { ..piece, id: @next_id - 1, name, owner })
+  }
+}
+
+spec fn is_same_member(a: Str, b: Str) -> Bool {
+  a == b or unicode.name_key(a) == unicode.name_key(b)
+}
+
+spec fn has_one_spelling(pieces: [Piece]) -> Bool {
+  every a in pieces {
+    every b in pieces { a.owner == b.owner or not is_same_member(a.owner, b.owner) }
   }
 }
 
@@ -122,6 +180,22 @@ fn known_spelling(typed: Str, names: [Text]) -> Text {
 
 // A piece that's in the kiln stays there if it still fits, and otherwise goes back to the cart.
 pub fn Studio.correct(edit self, piece: Piece) {
+  claim identical(self, Studio { ..old self, pieces: @pieces, load: @load })
+  claim @pieces.size == (old @pieces).size
+  claim every i, before in old @pieces {
+    if before.id == piece.id {
+      @pieces[i] == Piece { ..piece, owner: @pieces[i].owner }
+        and is_same_member(@pieces[i].owner, piece.owner)
+    } else {
+      @pieces[i] == before
+    }
+  }
+
+  // No other piece comes, goes or moves, and one that was on the cart stays there.
+  claim @load.plan.pots.filter(pot => pot.piece.id != piece.id)
+    == (old @load).plan.pots.filter(pot => pot.piece.id != piece.id)
+  claim if (old @load).plan.pot(piece.id) is none { identical(@load, old @load) }
+
   index = @pieces.find_where(other => other.id == piece.id) else return
   others = @pieces.filter(other => other.id != piece.id)
   corrected = Piece { ..piece, owner: known_spelling(piece.owner, shares.owners_of(others)) }
@@ -133,15 +207,37 @@ pub fn Studio.correct(edit self, piece: Piece) {
 }
 
 pub fn Studio.delete(edit self, id: Int) {
+  claim identical(self, Studio { ..old self, pieces: @pieces, load: @load })
+  claim @pieces == (old @pieces).filter(piece => piece.id != id)
+  claim @load.plan.pots == (old @load).plan.pots.filter(pot => pot.piece.id != id)
+
   @load = loading.take_out(@load, id)
   @pieces.retain(piece => piece.id != id)
 }
 
 // Records the shares, and clears the fired pieces away. The shelves stay in for the next load.
 pub fn Studio.fire(edit self, today: Date) {
+  spec plan = (old @load).plan
+  claim if plan.pots.is_empty() { identical(self, old self) }
+  claim identical(self, Studio { ..old self, pieces: @pieces, load: @load, firings: @firings })
+
+  // The record is of the very bill that was shown.
+  claim if not plan.pots.is_empty() {
+    @firings.size == (old @firings).size + 1
+      and @firings.last() is some(firing)
+      and (firing.day, firing.cone, firing.cost) == (today, plan.cone, @cost)
+      and firing.shares == (old self).shares()
+  }
+
+  // What was billed is gone, so it can't be billed again, and the cart is as it was.
+  claim @load.plan.pots.is_empty()
+  claim @pieces == (old @pieces).filter(piece => not is_loaded(old self, piece))
+
   fired = @load.plan.pots.map(pot => pot.piece.id)
   if fired.is_empty() { return }
 
+  // Ids are unique, so going by id clears away just the pieces that are in the kiln.
+  prove every piece in @pieces { fired.has(piece.id) == is_loaded(self, piece) }
   @firings.push(Firing { day: today, cone: @load.plan.cone, cost: @cost, shares: @shares() })
   @load = shelving.emptied(@load, @load.plan.cone)
   @pieces.retain(piece => not fired.has(piece.id))
@@ -149,6 +245,8 @@ pub fn Studio.fire(edit self, today: Date) {
 
 // Forgets every piece and past firing, and keeps the kiln with its lowest shelf in place.
 pub fn Studio.clear(edit self) {
+  claim @pieces.is_empty() and @firings.is_empty() and not @is_example
+
   bare = shelving.emptied(@load, @load.plan.cone)
   lowest = bare.plan.shelves[..min(1, bare.plan.shelves.size)]
   @load = shelving.with_shelves(bare, lowest) catch _ { bare }
