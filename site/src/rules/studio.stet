@@ -2,7 +2,6 @@
 import json { Json }
 import time { Date }
 import unicode
-import ./changes { is_same_firing }
 import ./kiln { Kiln }
 import ./load { Load }
 import ./loading
@@ -45,9 +44,11 @@ pub type Studio {
   claim every piece in @pieces { piece.id < @next_id }
   // allow(slow-guard): a kiln holds a few dozen pieces.
   claim every pot in @load.plan.pots { @pieces.has(pot.piece) }
-  // A past firing is never rewritten, and only new settings or a new load can change the kiln.
+  // A past firing is never rewritten.
   claim every method except [clear] { (old @firings).is_prefix_of(@firings) }
-  claim every method except [set_kiln, set_load] { is_same_firing((old @load).plan, @load.plan) }
+  // Only the studio's settings change its kiln and stock, and only a new load changes the cone.
+  claim every method except [set_kiln] { identical(@load.plan.kiln, (old @load).plan.kiln) }
+  claim every method except [set_load] { @load.plan.cone == (old @load).plan.cone }
   // No member comes to be spelled in two ways, and so billed as two.
   claim every method {
     if has_one_spelling(old @pieces) { has_one_spelling(@pieces) }
@@ -71,6 +72,9 @@ pub fn Studio.new(take pieces: List<Piece>, take load: Load, cost: Cents, next_i
 // Reads what was saved, which may have been damaged or edited by hand since. Decoding tests the
 // claims of the studio and of its firings.
 pub fn read(text: Str) -> Studio? { json.try_decode<Studio>(text) }
+
+// Whatever is saved can be read at the next visit.
+pub proof fn reads_back(studio: Studio) { claim read(json.encode(studio)) == studio }
 
 pub fn Studio.piece(self, id: Int) -> Piece? { @pieces.first_where(piece => piece.id == id) }
 
@@ -114,6 +118,7 @@ pub fn Studio.shares(self) -> List<Share> {
 
 // Takes the load, unless it has a piece that has been corrected, deleted or fired since.
 pub fn Studio.set_load(edit self, take load: Load) {
+  proved require identical(load.plan.kiln, @load.plan.kiln)
   claim succeeds == every pot in load.plan.pots { (old @pieces).has(pot.piece) }
   claim identical(self, if succeeds { Studio { ..old self, load } } else { old self })
 
