@@ -54,7 +54,7 @@ fn relief(load: Load) -> Int {
   load.plan.pots.sum(pot => (28 - pot.piece.arrived.day + 7).pow(2))
 }
 
-test "packing leaves no bare shelf, and packing again never does worse" (
+test "packing leaves no bare shelf that it could do without, and packing again never does worse" (
   sizes: [(Measure, Measure, Day); 10],
 ) {
   set_time_limit(120s)
@@ -65,6 +65,23 @@ test "packing leaves no bare shelf, and packing again never does worse" (
 
   once = packed(small_kiln(), cart)
   expect not once.plan.pots.is_empty()
-  for level in 0..once.plan.shelves.size { expect not once.plan.pots_on(level).is_empty() }
   expect relief(pack(once, cart, day(28))) >= relief(once)
+
+  var used = List<Shelf>()
+  for level, shelf in once.plan.shelves {
+    if not once.plan.pots_on(level).is_empty() { used.push(shelf) }
+  }
+
+  kept = shelving.with_shelves(once, used).plan.pots.size catch _ { 0 }
+  expect used == once.plan.shelves or kept < once.plan.pots.size
+}
+
+test "a bare round shelf stays in if there aren't the tall posts for two halves without it" {
+  sizes = [
+    (145, 141), (147, 41), (147, 141), (71, 42), (151, 142), (20, 41), (203, 41), (61, 42),
+    (247, 206), (151, 156),
+  ]
+  load = packed(small_kiln(), List.filled_by(10, i => round_piece(i, sizes[i].0, sizes[i].1)))
+  expect shapes(load) == [:round, :round, :left, :right]
+  expect load.plan.pots.size == 10 and load.plan.pots_on(1).is_empty()
 }

@@ -2,6 +2,8 @@ import random { Rng }
 import ./examples { day, mug, pot, round_piece, shelf, small_kiln, stock, tower }
 import ./faults
 import ./kiln { Shape }
+import ./packing
+import ./piece { Piece }
 import ./sample
 
 fn legs(load: Load) -> List<Leg> { load.plan.shelves.map(shelf => shelf.leg) }
@@ -193,6 +195,24 @@ test "with the example's posts, the search for four to eight shelves ends before
   kiln = example_kiln()
   for _ in 0..2000 {
     expect (searched(stack(kiln, ordinary_levels(edit rng)))?.tries else 0) <= most_tries
+  }
+}
+
+test "nor does it reach its limit on a kiln that's been packed, with any one piece taken out" (
+  seed: Int,
+) {
+  set_time_limit(120s)
+  var rng = random.new(seed), cart = List<Piece>()
+  tallest = [40, 80, 140][rng.below(3)]
+  for id in 0..30 {
+    cart.push(round_piece(id, 120 + rng.below(130), 20 + rng.below(tallest)))
+  }
+
+  plan = packing.pack(Load.empty(example_kiln(), :cone_6), cart, day(28)).plan
+  expect plan.shelves.size >= 4
+  for out in plan.pots {
+    lighter = Plan { ..copy plan, pots: plan.pots.filter(pot => pot != out) }
+    expect searched(lighter) is some(search) and search.tries <= most_tries
   }
 }
 

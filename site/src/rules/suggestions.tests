@@ -1,5 +1,9 @@
 import ./examples { day, mug, pot, round_piece, shelf, small_kiln, tower }
+import ./faults
+import ./loading
+import ./piece { Form }
 import ./plan { Plan }
+import ./posts
 
 fn places(pots: [Pot]) -> List<(Int, Int)> { pots.map(pot => (pot.piece.id, Int(pot.level))) }
 
@@ -27,4 +31,60 @@ test "nothing is suggested twice, or for a kiln with no shelves" {
   load = Load.checked(Plan { ..tower(), pots: [pot(mug(1), 0, 0, 0)] })
   expect places(suggest(load, [mug(1), mug(2), mug(2)])) == [(2, 0)]
   expect suggest(Load.empty(small_kiln(), :cone_6), [mug(1)]).is_empty()
+}
+
+data Waiting {
+  form: Form,
+  width: Int where 60 <= it <= 300,
+  depth: Int where 60 <= it <= 300,
+  height: Int where 20 <= it <= 200,
+  since: Int where 1 <= it <= 4,
+}
+
+fn cart_of(waiting: [Waiting]) -> List<Piece> {
+  List.filled_by(waiting.size, id => Piece {
+    ..round_piece(id, waiting[id].width, waiting[id].height),
+    form: waiting[id].form,
+    depth: waiting[id].depth,
+    arrived: day(waiting[id].since),
+  })
+}
+
+fn fits_on_grid(plan: Plan, piece: Piece, others: [Pot]) -> Bool {
+  for level in 0..plan.shelves.size {
+    for x in -240..=240 by 20 {
+      for y in -240..=240 by 20 {
+        for is_turned in [false, true] {
+          tried = Pot { ..pot(piece, level, x, y), is_turned }
+          if faults.in_pot(plan, tried, others) is none { return true }
+        }
+      }
+    }
+  }
+
+  false
+}
+
+test "a piece is passed over only if those that have waited longer leave it no gap" (
+  waiting: [Waiting; 12],
+) {
+  set_time_limit(120s)
+  cart = cart_of(waiting)
+  suggested = suggest(Load.checked(tower()), cart.reversed())
+  for piece in cart {
+    if suggested.any(pot => pot.piece.id == piece.id) { continue }
+    ahead = suggested.filter(pot => (pot.piece.arrived, pot.piece.id) < (piece.arrived, piece.id))
+    expect not fits_on_grid(tower(), piece, ahead)
+  }
+}
+
+fn total_legs(load: Load) -> Int { load.plan.shelves.sum(shelf => shelf.leg_height()) }
+
+test "suggestions can be taken in any order, and add nothing to the posts" (waiting: [Waiting; 8]) {
+  start = posts.restack(Plan { ..tower(), pots: [pot(mug(99), 0, 0, 0)] })
+  var load = copy start
+  for taken in suggest(start, cart_of(waiting)).reversed() {
+    load = loading.place(load, taken)
+    expect total_legs(load) == total_legs(start)
+  }
 }

@@ -1,7 +1,7 @@
 import test_tabs { css }
 import ../helpers { attributes, named, open_studio, studio_with }
 import ../rules/examples { mug, pot, round_piece }
-import ../rules/piece { Piece }
+import ../rules/piece { Form, Piece }
 import ../rules/plan { Pot }
 
 with test_tabs
@@ -63,5 +63,14 @@ test "a half shelf is drawn on its own side, in both views" {
     (kiln, slab) =
       (tab.bounding_box(css("#shelf-plan")), tab.bounding_box(css("#shelf-plan .slab")))
     expect (slab.x + slab.width / 2.0 < kiln.x + kiln.width / 2.0) == (from < 0)
+  }
+}
+
+test "a platter and a teapot are drawn with round ends, and a sculpture with its corners" {
+  for (form, radius) in [(Form.platter, "40"), (:teapot, "40"), (:sculpture, "2")] {
+    piece = Piece { ..mug(1), form, width: 200, depth: 80 }
+    tab = open_studio(studio_with([pot(piece, 1, 0, 0)], []))
+    expect attributes(tab, "#shelf-plan .clay", ["width", "height", "rx"]) == ["200", "80", radius]
+    tab.close()
   }
 }
