@@ -141,7 +141,6 @@ pub proof fn nothing_overhangs(load: Load, index: Size, x: Int, y: Int) {
   outline = load.plan.pots[index].footprint()
   stays_between_sides(outline, x, y)
   stays_within(outline, kiln.shelf_radius(), x, y)
-  squares_grow(2 * kiln.shelf_radius(), kiln.shelf_diameter)
 }
 
 // No shelf cuts into a piece, and neither does the lid. It could even grow by its headroom.
@@ -204,7 +203,10 @@ proof fn higher_posts_are_clear(load: Load, index: Size, upper: Size) {
   (plan, pot) = (load.plan, load.plan.pots[index])
   shape = plan.shelves[upper].shape
   if plan.shelves[..upper].find_last_where(shelf => shelf.shape.overlaps(shape)) is some(lower) {
+    // If this is the piece's own shelf, the rules keep the piece clear of the posts on it.
     prove plan.stands_on(upper, lower)
+
+    // Otherwise the piece rises past it, so it's a half, with its posts in the same spots.
     if lower > pot.level {
       later_is_higher(plan, lower, upper)
       prove plan.shelves[lower].shape == shape
