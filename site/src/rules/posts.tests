@@ -229,3 +229,9 @@ test "stacks on which the search once ran out of tries get their lowest posts" {
   expect lowest_by_search(example_kiln(), seven) == 625
   expect lowest_by_search(example_kiln(), eight) == 725
 }
+
+test "the short posts go to whichever side has the piece that nearly reaches the lid" {
+  kiln = Kiln { ..example_kiln(), posts: [stock(25, 4), stock(50, 3), stock(100, 3)] }
+  expect legs(restack(stack(kiln, [(:round, 0), (:left, 0), (:right, 583)]))) == [[25], [100], [50]]
+  expect legs(restack(stack(kiln, [(:round, 0), (:left, 583), (:right, 0)]))) == [[25], [50], [100]]
+}

@@ -15,6 +15,14 @@ test "Undo brings back a shelf with its pieces, and Redo takes it away again" {
   expect tab.count(css(".level")) == 3 and tab.is_disabled("Redo")
 }
 
+test "the last hundred changes can be undone, and no more" {
+  set_time_limit(120s)
+  tab = open_studio(studio_with([pot(named("Cup", mug(1)), 1, 60, 0)], []))
+  for _ in 0..101 { tab.press_in(role(:button, "Cup"), "shift+right") }
+  for _ in 0..100 { tab.click("Undo") }
+  expect center_of(tab, "Cup") == ["61", "0"] and tab.is_disabled("Undo")
+}
+
 test "a refused change isn't a step to undo" {
   tab = open_studio(studio_with([], [named("Giant", round_piece(1, 100, 900))]))
   tab.click("Load Giant")

@@ -103,6 +103,16 @@ test "a firing is recorded once it's confirmed, and its shares can be downloaded
   expect tab.texts(css(".waiting strong")) == ["Piece 5"]
 }
 
+test "the spreadsheet keeps the zeros of a share's cents" {
+  tab = open_costs()
+  set_cost(tab, "67.07")
+  tab.click("Mark as fired")
+  tab.click("It's fired")
+  tab.click("Download as a spreadsheet")
+  rows = tab.downloads()[0].text().replace("\"", "").lines()[1..]
+  expect rows.map(row => "{row.cut_last(',').1 else ""}") == ["9.01", "18.02", "40.04"]
+}
+
 test "a load that another tab changes while the question is open isn't recorded" {
   tab = open_costs()
   tab.click("Mark as fired")

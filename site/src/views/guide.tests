@@ -65,4 +65,5 @@ test "a right half stands on the round shelf, and not on the left half before it
   tab.click("Add a right half shelf")
   tab.click(role(:tab, "Guide"))
   expect tab.texts(css(".setting"))[4].ends_with("which stand on shelf 2.")
+  expect tab.texts(css(".gather li"))[..2] == ["2 round shelves", "3 half shelves"]
 }

@@ -1,6 +1,8 @@
 import test_tabs { BrowserTab, css, open_blank_tab, open_tab, role }
 import ../helpers { named, open_studio, studio_with }
-import ../rules/examples { mug, pot }
+import ../rules/examples { mug, pot, small_kiln }
+import ../rules/kiln { Kiln }
+import ../rules/studio
 
 with test_tabs
 
@@ -33,6 +35,33 @@ test "posts are added and removed, and a mistake saves nothing" {
   tab.click("Save the kiln")
   tab.click(role(:tab, "Load"))
   expect tab.texts(css(".gauge"))[2..4] == ["3 cm 11 of 12", "5 cm 3 of 8"]
+}
+
+test "each field sets its own measure of the kiln" {
+  tab = open_settings()
+  for (label, typed) in [
+    ("Inside height (cm)", "71"),
+    ("Gap between pieces (cm)", "1.2"),
+    ("Headroom (cm)", "0.7"),
+    ("Round shelves", "5"),
+    ("Half shelves", "6"),
+    ("Diameter (cm)", "53"),
+    ("Thickness (cm)", "1.9"),
+  ] {
+    tab.type(label, typed)
+  }
+
+  tab.click("Save the kiln")
+  expect studio.read(tab.stored(:local, "studio") else "")?.load.plan.kiln == Kiln {
+    height: 710,
+    shelf_diameter: 530,
+    shelf_thickness: 19,
+    round_shelves: 5,
+    half_shelves: 6,
+    posts: small_kiln().posts,
+    gap: 12,
+    headroom: 7,
+  }
 }
 
 test "inches and pounds are used on every screen" {
