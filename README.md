@@ -28,32 +28,73 @@ Everything can be done from the keyboard, and `?` lists the keys.
 
 ## The rules, and how we know
 
-**Proved, for every input** (the rules are stated in `site/src/rules/safety.stet`)
+**Proved, for every input.** The files named here are in `site/src/rules/`.
+
+The load (`safety.stet`)
 
 - A suggested piece is for the firing's cone. It lies on its shelf, keeps the gap from its
   neighbors, the posts and the other suggestions, and has its headroom under every shelf above it
-  and under the lid.
+  and under the lid. Taking one suggestion, or all of them, is never refused for want of room.
 - The same holds for every piece in the kiln, however it got there, and no piece is in it twice.
 - The stack never uses more round shelves, half shelves, or posts of any height than the studio owns.
-- No two pieces' outlines touch, even on different shelves, and no higher shelf cuts into one.
-- The shares of a load add up to its cost, to the cent. Each member with a piece in it gets one
-  share, which is never negative, and is less than a cent from their exact part by space.
 
-Loads and suggestions keep these rules because they're checked on every change. Searches propose
-spots and posts, and a check accepts or refuses them. What's proved is that nothing gets past that
-check, and that it passes exactly the plans that keep the rules.
+The sums that those rules are stated in (`harm.stet`, `stack.stet`, `plan.stet` and `kiln.stet`)
+
+- A piece's outline holds the whole piece, with the corners of a tray or a sculpture, and is at most
+  a millimeter wider or deeper.
+- No outline touches another, a post, a shelf other than its own, or the lid, whatever their
+  levels. None overhangs its shelf, and neighbors are the whole gap apart. This is proved of points
+  a millimeter apart, without the rules' own tests for overlap.
+- Each shelf is one leg above the shelf that it stands on, or the floor. Its four or three posts are
+  wholly under it, and each post and shelf is counted against the stock.
+
+Changes to the load (`changes.stet`)
+
+- A drop that's accepted puts that piece on that shelf, within 6 cm of where it was aimed, and moves
+  no other piece.
+- Loading, taking out, reshelving and packing keep the kiln, its stock and the cone, and bring in no
+  piece but those that they're given. A piece that stays in through a reshelving is on the same shelf.
+
+The bill (`shares.stet`)
+
+- The bill is for just the pieces in the kiln, and adds up to the cost, to the cent. Each member
+  with a piece in it gets one share, and nobody else does. A share is never negative, and is less
+  than a cent from their exact part by width × depth × height. More space never costs less.
+- Marking a load as fired records that very bill, and clears away just those pieces.
+
+The studio (`studio.stet`)
+
+- A piece in the kiln is the same as its entry in the studio's list, and the cart is the rest of the
+  list, by wait. Every past firing adds up. A studio that's saved reads back the same.
+- Adding, correcting or deleting a piece changes no other piece, and never spells one member's name
+  in two ways among the unfired pieces.
+- Only the settings change the kiln or its stock, and only deleting everything drops a past firing.
+  Undo and restoring a backup are outside this, since they replace the whole studio.
+
+**Checked as it runs**
+
+- Searches propose spots and posts, and a check accepts or refuses them on every change. What's
+  proved is that nothing gets past that check, and that it passes exactly the plans that keep the
+  rules. A dragged or loaded piece is also refused if another tab has changed it meanwhile.
+- Saved data and backups are checked against the rules above when they're read, apart from the
+  spelling of names. A past bill is only checked to add up, since its pieces are gone.
+- The example is checked as it's built.
+
+The proofs are about calls that return. That the page doesn't panic is only tested.
 
 **Only tested**
 
-- The sums that the rules are stated in: a piece's outline and space, a shelf's height, where its
-  posts stand, and how many it uses.
-- That a spot is found when there is one, and that the longest wait gets the first choice of gaps.
-  The search goes along rows 2 mm apart, so it can miss a very tight fit.
-- That the posts give the lowest stack. That's compared with trying every choice, for three shelves.
-  The search stops after 4,000 tries, so a tall stack that's short of posts may be refused needlessly.
+- That a spot is found when there is one, that a drop on a free spot stays there, that reshelving
+  keeps the pieces that it can, and that the longest wait gets the first choice of gaps. The search
+  goes along rows 2 mm apart, so it can miss a very tight fit.
+- That the legs add up to the least that the posts allow. That's compared with trying every choice,
+  for three to eight shelves. The search stops after 4,000 tries, which none of 2,000 stacks of four
+  to eight shelves reaches with the example's posts. With more shelves, or rarely with other posts,
+  it can run out, and then a stack may be higher than it need be, or be refused needlessly.
 - That packing does well. It's a rule of thumb, and a person can often squeeze in more.
-- That the bill is given just the pieces in the kiln, and that more space never costs less.
-- All that the page draws, prints and saves, and its forms, units, dragging and Undo.
+- Just where under a shelf its posts stand, and who gets a spare cent.
+- All that the page draws, prints and stores, including that it shows the bill which was proved, and
+  its forms, units, dragging and Undo.
 
 ## What we decided where the brief was silent
 
