@@ -50,10 +50,11 @@ The sums that those rules are stated in (`harm.stet`, `stack.stet`, `plan.stet` 
 
 Changes to the load (`changes.stet`)
 
-- A drop that's accepted puts that piece on that shelf, within 6 cm of where it was aimed, and moves
-  no other piece.
-- Loading, taking out, reshelving and packing keep the kiln, its stock and the cone, and bring in no
-  piece but those that they're given. A piece that stays in through a reshelving is on the same shelf.
+- Placing a piece, unless it's refused, puts that piece on that shelf and moves no other. If it was
+  aimed at a spot, it lands within 6 cm of it. Turning the pointer into that spot is only tested.
+- Loading, taking out, packing, and adding, removing or reordering shelves keep the kiln, its stock
+  and the cone, and bring in no piece but those that they're given. When shelves are added, removed
+  or reordered, a piece that stays in stays on its shelf.
 
 The bill (`shares.stet`)
 
