@@ -60,3 +60,14 @@ test "the keys climb the shelves and take a piece out, but not while typing" {
   tab.press("?")
   expect tab.is_visible("Take the chosen piece out")
 }
+
+test "Undo doesn't erase a piece that another tab added while this one wasn't listening" {
+  tab = open_studio(studio_with([], [named("Cup", mug(1))]))
+  tab.click("Load Cup")
+  newest = json.encode(studio_with([], [named("Cup", mug(1)), named("Jar", mug(2))]))
+  tab.store(:local, "studio", newest, is_heard: false)
+  tab.click("Undo")
+  expect tab.texts(css(".waiting strong")) == ["Cup", "Jar"]
+  expect tab.stored(:local, "studio") == newest
+  expect tab.is_disabled("Undo") and tab.is_disabled("Redo")
+}

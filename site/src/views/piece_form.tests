@@ -90,3 +90,16 @@ test "a piece that another tab has deleted isn't brought back by an open form" {
   first.click("Save")
   expect first.is_visible("This piece has been fired or deleted in another tab.")
 }
+
+test "an open form doesn't put back the cone that another tab has corrected" {
+  first = open_studio(studio_with([], [named("Cup", mug(1))]))
+  second = open_tab("/")
+  first.click("Edit Cup")
+  second.click("Edit Cup")
+  second.type("Fires to", "Cone 04 · 1063 °C")
+  second.click("Save")
+  first.type("Name", "Blue cup")
+  first.click("Save")
+  expect second.texts(css(".waiting .badge")) == ["Cone 04"]
+  expect first.is_visible("This piece has been changed in another tab. Cancel, and open it again.")
+}
