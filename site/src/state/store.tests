@@ -1,0 +1,98 @@
+import json
+import test_tabs { BrowserTab, css, role, wait }
+import ../helpers { named, open_studio, studio_with }
+import ../rules/examples { day, mug, pot, small_kiln }
+import ../rules/kiln { Kiln }
+import ../rules/loading
+import ../rules/piece { Piece }
+import ../rules/shelving
+
+with test_tabs
+
+// The kinds of change, apart from the two that ask before they replace everything.
+type Change =
+  | undo
+  | redo
+  | load
+  | move
+  | pack
+  | remove_shelf
+  | reorder_shelves
+  | correct_piece
+  | delete_piece
+  | set_kiln
+  | set_cost
+  | fire
+
+// Makes the change, and runs `interrupt` just before the step that saves it.
+fn Change.make(self, tab: BrowserTab, interrupt: fn()) {
+  match self {
+    :undo => tab.click("Load Jar")
+    :redo => for label in ["Load Jar", "Undo"] { tab.click(label) }
+    :load | :move | :pack | :remove_shelf => {}
+    :reorder_shelves => {
+      tab.press_in(css(".shelf-picker li:nth-child(1) button:not([aria-label^=Shelf])"), "space")
+      tab.press("right")
+    }
+    :correct_piece => {
+      tab.click("Edit Bowl")
+      tab.type("Name", "Blue bowl")
+    }
+    :delete_piece => tab.click("Edit Jar")
+    :set_kiln => {
+      tab.click(role(:tab, "Studio"))
+      tab.type("Round shelves", "5")
+    }
+    :set_cost => {
+      tab.click(role(:tab, "Costs"))
+      tab.type("Cost of the firing", "55")
+    }
+    :fire => {
+      tab.click(role(:tab, "Costs"))
+      tab.click("Mark as fired")
+    }
+  }
+
+  interrupt()
+  match self {
+    :undo => tab.press("ctrl+z")
+    :redo => tab.press("ctrl+shift+z")
+    :load => tab.click("Load Jar")
+    :move => tab.press_in(role(:button, "Cup"), "right")
+    :pack => tab.click("Pack it for me")
+    :remove_shelf => tab.click("Remove shelf")
+    :reorder_shelves => tab.press("space")
+    :correct_piece => tab.click("Save")
+    :delete_piece => tab.click("Delete")
+    :set_kiln => tab.click("Save the kiln")
+    :set_cost => tab.press("enter")
+    :fire => tab.click("It's fired")
+  }
+
+  wait(1s)
+}
+
+test "no change erases what another tab has saved, whether or not this one has heard of it" {
+  set_time_limit(120s)
+  (change, is_heard) = (each(Change.all), each(true, false))
+  cup = pot(named("Cup", mug(1)), 1, 100, 0)
+  start = studio_with([cup, pot(mug(4), 0, 0, 0)], [named("Jar", mug(2)), named("Bowl", mug(3))])
+
+  var theirs = copy start
+  theirs.take_out(1)
+  theirs.fire(day(9))
+  theirs.add(named("Vase", mug(0)), 1)
+  theirs.correct(Piece { ..named("Bowl", mug(3)), cone: :cone_04 })
+  theirs.set_kiln(Kiln { ..small_kiln(), height: 590 })
+  theirs.set_load(loading.place(shelving.add_shelf(theirs.load, :left), cup))
+
+  tab = open_studio(start)
+  change.make(tab, () => tab.store(:local, "studio", json.encode(theirs), is_heard: is_heard))
+  kept = studio.read(tab.stored(:local, "studio") else "") else panic("a save can be read")
+  expect kept.firings.size == 1 and kept.pieces.any(piece => piece.name == "Vase")
+  expect kept.piece(3)?.cone == :cone_04
+  expect kept.load.plan.kiln.height == 590
+
+  // Packing is meant to choose the shelves afresh.
+  expect change == :pack or kept.load.plan.halves_used() == 3
+}
