@@ -5,7 +5,8 @@ import ../rules/piece { Piece }
 import ./shelves
 import ./store
 
-pub type Subject = new_piece | existing(id: Int)
+// An existing piece is held as it was when its form opened.
+pub type Subject = new_piece | existing(Piece)
 
 pub var subject: Subject? = none
 
@@ -13,12 +14,10 @@ pub var subject: Subject? = none
 var unfinished: Entry? = none
 
 pub fn begin_new() { @subject = :new_piece }
-pub fn begin_correcting(piece: Piece) { @subject = :existing(piece.id) }
+pub fn begin_correcting(piece: Piece) { @subject = :existing(piece) }
 
 pub fn first_entry() -> Entry {
-  if @subject is some(:existing(id)) and store.current.piece(id) is some(piece) {
-    return entry.of(piece, store.units)
-  }
+  if @subject is some(:existing(piece)) { return entry.of(piece, store.units) }
 
   @unfinished else Entry { cone: store.load.plan.cone, arrived: store.today }
 }
@@ -42,14 +41,18 @@ pub fn add(typed: Entry) fails Mistake {
   )
 }
 
-pub fn correct(id: Int, typed: Entry) fails Mistake {
-  piece = typed.piece(id, store.units, store.today)
-  if store.current.piece(id) is none {
-    fail Mistake { message: "This piece has been fired or deleted in another tab." }
-  }
-
+pub fn correct(opened: Piece, typed: Entry) fails Mistake {
+  piece = typed.piece(opened.id, store.units, store.today)
   before = copy store.load
-  store.change(studio => studio.correct(piece))
+  store.change(studio => {
+    newest = studio.piece(opened.id) else fail Mistake { message: "This piece has been fired or deleted in another tab." }
+    if newest != opened {
+      fail Mistake { message: "This piece has been changed in another tab. Cancel, and open it again." }
+    }
+
+    studio.correct(piece)
+  })
+
   shelves.report_returned(before)
 }
 

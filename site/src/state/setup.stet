@@ -4,7 +4,7 @@ import json
 import widgets/dialog
 import widgets/toasts
 import ../rules/kiln { Kiln }
-import ../rules/studio { Currency }
+import ../rules/studio { Currency, Outdated }
 import ../rules/units { Units }
 import ./shelves
 import ./store
@@ -13,9 +13,17 @@ pub fn set_units(chosen: Units) { store.change(it => it.units = chosen) }
 
 pub fn set_currency(chosen: Currency) { store.change(it => it.currency = chosen) }
 
-pub fn set_kiln(kiln: Kiln) {
+// Returns false, and says why, if it would undo what another tab has saved.
+pub fn set_kiln(kiln: Kiln) -> Bool {
   before = copy store.load
-  store.change(it => it.set_kiln(kiln))
+  store.change(it => {
+    if it.load.plan.kiln != before.plan.kiln { fail Outdated {} }
+    it.set_kiln(kiln)
+  }) catch _ {
+    toasts.show("The kiln was changed in another tab, so look it over again.", kind: :warning)
+    return false
+  }
+
   removed = before.plan.shelves.size - store.load.plan.shelves.size
   if removed > 0 {
     toasts.show(
@@ -27,6 +35,7 @@ pub fn set_kiln(kiln: Kiln) {
   }
 
   shelves.report_returned(before)
+  true
 }
 
 pub fn keep_example() { store.change(it => it.is_example = false) }

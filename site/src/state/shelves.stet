@@ -1,11 +1,11 @@
 // What the page does when the volunteer changes the shelves.
 import locale
+import extra/sortable
 import widgets/toasts
 import ../rules/faults { Fault }
 import ../rules/kiln { Shape }
 import ../rules/load { Load }
 import ../rules/piece { Cone }
-import ../rules/plan { Shelf }
 import ../rules/shelving
 import ../rules/studio { Outdated }
 import ../wording
@@ -19,7 +19,13 @@ pub fn add(shape: Shape) {
 
 pub fn remove(id: Int) { _ = rearrange(load => shelving.remove_shelf(load, id)) }
 
-pub fn reorder(shelves: List<Shelf>) { _ = rearrange(load => shelving.with_shelves(load, shelves)) }
+pub fn reorder(move: sortable.Move<Int>) {
+  _ = rearrange(load => {
+    var order = copy load.plan.shelves
+    move.apply(edit order, shelf => shelf.id)
+    shelving.with_shelves(load, order)
+  })
+}
 
 // One firing has one temperature, so changing it empties the kiln.
 pub fn set_cone(cone: Cone) {

@@ -3,8 +3,9 @@ import locale
 import storage
 import time { Date }
 import extra/undo
+import widgets/toasts
 import ../rules/sample
-import ../rules/studio { Studio }
+import ../rules/studio { Outdated, Studio }
 
 var first_visit = sample.studio(local_day())
 var history = undo.History<Studio>.new(max_steps: 100)
@@ -46,10 +47,21 @@ pub fn change<E>(make_change: pure fn(edit Studio) fails E) fails E {
 
 pub fn step_back() {
   var restored = copy @saved.value
-  if @history.undo(edit restored) { @saved.set(restored) }
+  if @history.undo(edit restored) { put_back(restored) }
 }
 
 pub fn step_forward() {
   var restored = copy @saved.value
-  if @history.redo(edit restored) { @saved.set(restored) }
+  if @history.redo(edit restored) { put_back(restored) }
+}
+
+// The history is only cleared once this tab hears of another's change, which may not be yet.
+fn put_back(restored: Studio) {
+  seen = copy @saved.value
+  @saved.change(newest => {
+    if newest != seen { fail Outdated {} }
+    newest = copy restored
+  }) catch _ {
+    toasts.show("The studio was changed in another tab, so look it over again.", kind: :warning)
+  }
 }

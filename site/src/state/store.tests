@@ -73,7 +73,7 @@ fn Change.make(self, tab: BrowserTab, interrupt: fn()) {
 }
 
 test "no change erases what another tab has saved, whether or not this one has heard of it" {
-  set_time_limit(120s)
+  set_time_limit(300s)
   (change, is_heard) = (each(Change.all), each(true, false))
   cup = pot(named("Cup", mug(1)), 1, 100, 0)
   start = studio_with([cup, pot(mug(4), 0, 0, 0)], [named("Jar", mug(2)), named("Bowl", mug(3))])

@@ -17,7 +17,7 @@ pub view PieceForm(subject: Subject) {
     @mistake = none
     match subject {
       :new_piece => editor.add(@typed)
-      :existing(id) => editor.correct(id, @typed)
+      :existing(piece) => editor.correct(piece, @typed)
     } catch e {
       @mistake = e.message
     }
@@ -47,12 +47,12 @@ pub view PieceForm(subject: Subject) {
       <Fields typed={edit @typed} is_new={subject == :new_piece}/>
       if @mistake is some(message) { <p class="alert danger" role="alert">{message}</p> }
       <footer>
-        if subject is :existing(id) {
+        if subject is :existing(piece) {
           <button
             type="button"
             class="ghost delete"
             on.click={
-              editor.delete(id)
+              editor.delete(piece.id)
               editor.finish()
             }
           >

@@ -50,8 +50,7 @@ view KilnForm() {
       return
     }
 
-    setup.set_kiln(kiln)
-    (@typed, @mistake) = (@saved, none)
+    if setup.set_kiln(kiln) { (@typed, @mistake) = (@saved, none) }
   }
 
   symbol = store.units.symbol

@@ -10,12 +10,6 @@ import ../state/store
 import ../wording
 
 pub view ShelfPicker() {
-  fn reorder(move: sortable.Move<Int>) {
-    var order = copy store.load.plan.shelves
-    move.apply(edit order, shelf => shelf.id)
-    shelves.reorder(order)
-  }
-
   plan = store.load.plan
 
   <div class="shelf-picker">
@@ -25,7 +19,7 @@ pub view ShelfPicker() {
       name={shelf => "shelf {level_of(store.load.plan, shelf) + 1}"}
       label="Shelves, from the bottom up"
       flow={:across}
-      on.move={reorder(value)}
+      on.move={shelves.reorder(value)}
     >
       view row(shelf) {
         level = level_of(plan, shelf)
