@@ -1,6 +1,7 @@
 import test_tabs { BrowserTab, css, open_tab, role }
 import ../helpers { named, open_studio, studio_with }
 import ../rules/examples { mug, pot }
+import ../rules/units { Units }
 
 with test_tabs
 
@@ -102,4 +103,19 @@ test "an open form doesn't put back the cone that another tab has corrected" {
   first.click("Save")
   expect second.texts(css(".waiting .badge")) == ["Cone 04"]
   expect first.is_visible("This piece has been changed in another tab. Cancel, and open it again.")
+}
+
+fn set_units(tab: BrowserTab, chosen: Units) {
+  tab.click(role(:tab, "Studio"))
+  tab.type("Units", chosen.label)
+  tab.click(role(:tab, "Load"))
+}
+
+test "renaming a cup doesn't resize it, though another tab has changed to inches" {
+  first = open_studio(studio_with([], [named("Cup", mug(1))]))
+  first.click("Edit Cup")
+  set_units(open_tab("/"), :inches)
+  first.type("Name", "Blue cup")
+  first.click("Save")
+  expect first.texts(css(".facts")) == ["Ann · 3.94 × 3.54 in"]
 }
