@@ -1,6 +1,7 @@
 import test_tabs { BrowserTab, css, open_tab, role }
 import ../helpers { named, open_studio, studio_with }
 import ../rules/examples { mug, pot }
+import ../rules/studio
 import ../rules/units { Units }
 
 with test_tabs
@@ -118,4 +119,30 @@ test "renaming a cup doesn't resize it, though another tab has changed to inches
   first.type("Name", "Blue cup")
   first.click("Save")
   expect first.texts(css(".facts")) == ["Ann · 3.94 × 3.54 in"]
+}
+
+test "a size means what its label said when it was typed, however the units then change" {
+  set_time_limit(120s)
+  (before, after, millimeters) =
+    each((Units.centimeters, Units.inches, 100), (:inches, :centimeters, 254))
+  (button, is_in_this_tab) = each(("Add piece", true), ("Add piece", false), ("Edit Cup", false))
+  tab = open_studio(studio_with([], [named("Cup", mug(1))]))
+  set_units(tab, before)
+  tab.click(button)
+  tab.type("Owner", "Bo")
+  tab.press("tab")
+  for field in ["Width", "Height"] { tab.type("{field} ({before.symbol})", "10") }
+  if is_in_this_tab {
+    tab.press("escape")
+    set_units(tab, after)
+    tab.click(button)
+  } else {
+    set_units(open_tab("/"), after)
+  }
+
+  is_labeled = tab.is_visible("Width ({before.symbol})")
+  tab.click("Save")
+  saved = studio.read(tab.stored(:local, "studio") else "")?.pieces.last()
+  expect saved?.width == millimeters and saved?.height == millimeters
+  expect is_labeled
 }
