@@ -14,6 +14,8 @@ pub data Entry {
   width: Text = "",
   depth: Text = "",
   height: Text = "",
+  // The sizes stay in the units that they were typed in, even if the studio changes its own.
+  units: Units,
   cone: Cone,
   arrived: Date?,
   count: Text = "1",
@@ -30,19 +32,20 @@ pub fn of(piece: Piece, units: Units) -> Entry {
     width: units.number(piece.width),
     depth: units.number(piece.depth),
     height: units.number(piece.height),
+    units,
     cone: piece.cone,
     arrived: piece.arrived,
   }
 }
 
 // A piece that's left unnamed is called after its form.
-pub fn Entry.piece(self, id: Int, units: Units, today: Date) -> Piece {
+pub fn Entry.piece(self, id: Int, today: Date) -> Piece {
   (name, owner) = (unicode.trim(@name), unicode.trim(@owner))
   if owner.is_empty() { fail Mistake { message: "Say whose piece it is." } }
 
-  width = read_length(@width, "width", units)
-  depth = if @form.outline == :round { width } else { read_length(@depth, "depth", units) }
-  height = read_length(@height, "height", units)
+  width = read_length(@width, "width", @units)
+  depth = if @form.outline == :round { width } else { read_length(@depth, "depth", @units) }
+  height = read_length(@height, "height", @units)
   arrived = @arrived else fail Mistake { message: "Give the day that it was left on the cart." }
   if arrived > today {
     fail Mistake { message: "It can't have been waiting since a day that's still to come." }

@@ -6,24 +6,22 @@ test "a form that's saved untouched changes nothing, in either units" (
   units: Units,
 ) {
   tray = Piece { ..mug(7), form: :tray, width, depth }
-  expect of(tray, units).piece(7, units, day(1)) == tray
+  expect of(tray, units).piece(7, day(1)) == tray
 }
 
 test "a round piece is as deep as it's wide, whatever was typed for another form" {
   entry = Entry { ..of(mug(1), :centimeters), width: "12", depth: "nonsense" }
-  expect entry.piece(1, :centimeters, day(1)).depth == 120
+  expect entry.piece(1, day(1)).depth == 120
 }
 
 test "a teapot, a platter, a tray and a sculpture keep a depth of their own" {
   typed = Entry { ..of(mug(1), :centimeters), width: "12", depth: "7" }
-  deep = Form.all.filter(form => Entry { ..typed, form }.piece(1, :centimeters, day(1)).depth == 70)
+  deep = Form.all.filter(form => Entry { ..typed, form }.piece(1, day(1)).depth == 70)
   expect deep == [:teapot, :platter, :tray, :sculpture]
 }
 
 test "a piece needs the day that it was left" {
-  expect Entry { ..of(mug(1), :centimeters), arrived: none }.piece(
-    1,
-    :centimeters,
-    day(1),
-  ) fails Mistake { message: "Give the day that it was left on the cart." }
+  expect Entry { ..of(mug(1), :centimeters), arrived: none }.piece(1, day(1)) fails Mistake {
+    message: "Give the day that it was left on the cart.",
+  }
 }

@@ -19,7 +19,7 @@ pub fn begin_correcting(piece: Piece) { @subject = :existing(piece) }
 pub fn first_entry() -> Entry {
   if @subject is some(:existing(piece)) { return entry.of(piece, store.units) }
 
-  @unfinished else Entry { cone: store.load.plan.cone, arrived: store.today }
+  @unfinished else Entry { units: store.units, cone: store.load.plan.cone, arrived: store.today }
 }
 
 pub fn close(typed: Entry) {
@@ -33,7 +33,7 @@ pub fn close(typed: Entry) {
 pub fn finish() { (@subject, @unfinished) = (none, none) }
 
 pub fn add(typed: Entry) fails Mistake {
-  (piece, count) = (typed.piece(0, store.units, store.today), typed.copies())
+  (piece, count) = (typed.piece(0, store.today), typed.copies())
   store.change(studio => studio.add(piece, count))
   toasts.show(
     "Added {if count == 1 { piece.name } else { "{count} pieces" }} to the cart.",
@@ -42,7 +42,7 @@ pub fn add(typed: Entry) fails Mistake {
 }
 
 pub fn correct(opened: Piece, typed: Entry) fails Mistake {
-  piece = typed.piece(opened.id, store.units, store.today)
+  piece = typed.piece(opened.id, store.today)
   before = copy store.load
   store.change(studio => {
     newest = studio.piece(opened.id) else fail Mistake { message: "This piece has been fired or deleted in another tab." }

@@ -31,6 +31,7 @@ pub view PieceForm(subject: Subject) {
     @typed = Entry {
       owner: @typed.owner,
       form: @typed.form,
+      units: @typed.units,
       cone: @typed.cone,
       arrived: @typed.arrived,
     }
@@ -90,7 +91,7 @@ view Forms(edit chosen: Form) {
 view Fields(edit typed: Entry, is_new: Bool) {
   live owners = store.members.filter(member => text_search.contains(member, @typed.owner.trim()))
 
-  symbol = store.units.symbol
+  symbol = @typed.units.symbol
 
   <div class="fields">
     <label>
