@@ -146,3 +146,13 @@ test "a size means what its label said when it was typed, however the units then
   expect saved?.width == millimeters and saved?.height == millimeters
   expect is_labeled
 }
+
+test "a correction survives Escape, and says that it isn't saved" {
+  tab = open_studio(studio_with([], [named("Cup", mug(1))]))
+  tab.click("Edit Cup")
+  expect not tab.is_visible("Not saved yet")
+  tab.type("Height (cm)", "30")
+  tab.press("escape")
+  tab.click("Edit Cup")
+  expect tab.value("Height (cm)") == "30" and tab.is_visible("Not saved yet")
+}

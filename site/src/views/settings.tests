@@ -106,3 +106,10 @@ test "what's typed but not saved survives a change on another screen" {
   tab.click(role(:tab, "Studio"))
   expect tab.value("Round shelves") == "7" and tab.is_visible("Not saved yet")
 }
+
+test "what's typed but not saved survives a change of units" {
+  tab = open_settings()
+  tab.type("Round shelves", "7")
+  tab.type("Units", "Inches and °F")
+  expect tab.value("Round shelves") == "7" and tab.is_visible("Not saved yet")
+}
