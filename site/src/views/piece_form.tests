@@ -156,3 +156,43 @@ test "a correction survives Escape, and says that it isn't saved" {
   tab.click("Edit Cup")
   expect tab.value("Height (cm)") == "30" and tab.is_visible("Not saved yet")
 }
+
+test "any one field survives Escape and a look at another piece, until its form is canceled" {
+  set_time_limit(120s)
+  button = each("Add piece", "Edit Cup")
+  tab = open_studio(studio_with([], [named("Cup", mug(1)), named("Jar", mug(2))]))
+  for (field, text) in [
+    ("Name", "Jug"),
+    ("Owner", "Bo"),
+    ("Width (cm)", "7"),
+    ("Height (cm)", "8"),
+    ("Fires to", "Cone 04 · 1063 °C"),
+    ("Waiting since", "2027-02-20"),
+  ] {
+    tab.click(button)
+    tab.type(field, text)
+    typed = tab.value(field)
+    tab.press_in("Cancel", "escape")
+
+    tab.click("Edit Jar")
+    expect tab.value(field) != typed
+    tab.click("Cancel")
+
+    for is_kept in [true, false] {
+      tab.click(button)
+      expect (tab.value(field) == typed) == is_kept
+      tab.click("Cancel")
+    }
+  }
+}
+
+test "the owner and day that were only carried over aren't kept for the next time" {
+  tab = open_studio(studio_with([], []))
+  tab.click("Add piece")
+  fill_in(tab, "Bo", "8", "9")
+  tab.type("Waiting since", "2027-02-20")
+  tab.click("Save and add another")
+  tab.press("escape")
+  tab.click("Add piece")
+  expect tab.value("Owner") == "" and tab.value("Waiting since") == "2027-03-01"
+}

@@ -113,3 +113,40 @@ test "what's typed but not saved survives a change of units" {
   tab.type("Units", "Inches and °F")
   expect tab.value("Round shelves") == "7" and tab.is_visible("Not saved yet")
 }
+
+test "every field that's been typed in keeps its meaning through Undo and a change of units" {
+  tab = open_settings()
+  tab.type("Headroom (cm)", "0.5")
+  tab.click("Save the kiln")
+  fields = [
+    ("Inside height (cm)", "76.2", "30"),
+    ("Gap between pieces (cm)", "a finger", "a finger"),
+    ("Headroom (cm)", "1.3", "0.5"),
+    ("Round shelves", "5", "5"),
+    ("Half shelves", "6", "6"),
+    ("Diameter (cm)", "50.8", "20"),
+    ("Thickness (cm)", "2.5", "1"),
+    ("Number of posts in row 2", "11", "11"),
+    ("Height of posts in row 2", "7.6", "3"),
+  ]
+  for (label, typed, _) in fields { tab.type(label, typed) }
+
+  tab.click("Undo")
+  for (label, typed, _) in fields { expect tab.value(label) == typed }
+  tab.type("Units", "Inches and °F")
+  for (label, _, in_inches) in fields {
+    expect tab.value(label.replace("(cm)", "(in)")) == in_inches
+  }
+}
+
+test "the fields that haven't been typed in follow another tab's changes, and both are saved" {
+  (tab, other) = (open_settings(), open_tab("/"))
+  tab.type("Round shelves", "7")
+  other.click(role(:tab, "Studio"))
+  other.type("Inside height (cm)", "55")
+  other.type("Number of posts in row 1", "2")
+  other.click("Save the kiln")
+  tab.click("Save the kiln")
+  labels = ["Round shelves", "Inside height (cm)", "Number of posts in row 1"]
+  expect labels.map(label => other.value(label)) == ["7", "55", "2"]
+}
