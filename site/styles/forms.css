@@ -2,7 +2,7 @@
 
 dialog.piece-form { width: min(36rem, 100vw - 1.5rem); max-width: none }
 .piece-form form { gap: 0.75rem }
-.piece-form footer { flex-wrap: wrap }
+.piece-form footer { flex-wrap: wrap; align-items: center }
 .piece-form .delete { margin-inline-end: auto; color: var(--destructive) }
 
 .fields { display: flex; flex-wrap: wrap; gap: 0.75rem }

@@ -14,6 +14,7 @@ pub data KilnEntry {
   posts: List<PostEntry>,
   gap: Text,
   headroom: Text,
+  units: Units,
 }
 
 pub fn of(kiln: Kiln, units: Units) -> KilnEntry {
@@ -29,19 +30,54 @@ pub fn of(kiln: Kiln, units: Units) -> KilnEntry {
     }),
     gap: units.number(kiln.gap),
     headroom: units.number(kiln.headroom),
+    units,
   }
 }
 
-pub fn KilnEntry.kiln(self, units: Units) -> Kiln {
+// Follows a change in what's saved, from `before` to `after`, but keeps each field that's been
+// typed in.
+pub fn KilnEntry.following(self, before: KilnEntry, after: KilnEntry) -> KilnEntry {
+  (typed, was) = (@in_units(after.units), before.in_units(after.units))
+  KilnEntry {
+    height: latest(typed.height, was.height, after.height),
+    shelf_diameter: latest(typed.shelf_diameter, was.shelf_diameter, after.shelf_diameter),
+    shelf_thickness: latest(typed.shelf_thickness, was.shelf_thickness, after.shelf_thickness),
+    round_shelves: latest(typed.round_shelves, was.round_shelves, after.round_shelves),
+    half_shelves: latest(typed.half_shelves, was.half_shelves, after.half_shelves),
+    posts: latest(typed.posts, was.posts, after.posts),
+    gap: latest(typed.gap, was.gap, after.gap),
+    headroom: latest(typed.headroom, was.headroom, after.headroom),
+    units: after.units,
+  }
+}
+
+fn latest<T: Equal + Copy>(typed: T, before: T, after: T) -> T {
+  if typed == before { after } else { typed }
+}
+
+fn KilnEntry.in_units(self, units: Units) -> KilnEntry {
+  KilnEntry {
+    ..self,
+    height: @units.convert(@height, units),
+    shelf_diameter: @units.convert(@shelf_diameter, units),
+    shelf_thickness: @units.convert(@shelf_thickness, units),
+    posts: @posts.map(row => PostEntry { ..row, height: @units.convert(row.height, units) }),
+    gap: @units.convert(@gap, units),
+    headroom: @units.convert(@headroom, units),
+    units,
+  }
+}
+
+pub fn KilnEntry.kiln(self) -> Kiln {
   Kiln {
-    height: read_length(@height, "inside height", units, least: 100),
-    shelf_diameter: read_length(@shelf_diameter, "shelf diameter", units, least: 250, most: 1200),
-    shelf_thickness: read_length(@shelf_thickness, "shelf thickness", units, least: 5, most: 60),
+    height: read_length(@height, "inside height", @units, least: 100),
+    shelf_diameter: read_length(@shelf_diameter, "shelf diameter", @units, least: 250, most: 1200),
+    shelf_thickness: read_length(@shelf_thickness, "shelf thickness", @units, least: 5, most: 60),
     round_shelves: read_count(@round_shelves, "number of round shelves", 0, 99),
     half_shelves: read_count(@half_shelves, "number of half shelves", 0, 99),
-    posts: read_posts(@posts, units),
-    gap: read_length(@gap, "gap between pieces", units, most: 50),
-    headroom: read_length(@headroom, "headroom", units, most: 100),
+    posts: read_posts(@posts, @units),
+    gap: read_length(@gap, "gap between pieces", @units, most: 50),
+    headroom: read_length(@headroom, "headroom", @units, most: 100),
   }
 }
 

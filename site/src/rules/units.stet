@@ -36,6 +36,11 @@ pub fn Units.number(self, millimeters: Int) -> Text {
   amount.to_fixed(2)
 }
 
+// Text that isn't a length is left as it was typed.
+pub fn Units.convert(self, typed: Str, into: Units) -> Text {
+  if into != self and @read(typed) is some(length) { into.number(length) } else { typed }
+}
+
 pub fn Units.length(self, millimeters: Int) -> Text { "{@number(millimeters)} {@symbol}" }
 
 pub fn Units.volume(self, cubic_millimeters: Int) -> Text {

@@ -10,27 +10,26 @@ pub type Subject = new_piece | existing(Piece)
 
 pub var subject: Subject? = none
 
-// A new piece's form keeps what was typed if it's closed, since a stray click can close it.
-var unfinished: Entry? = none
+// A form keeps what was typed if it's closed, since a stray click can close it.
+pub var drafts = Map<Subject, Entry>()
 
 pub fn begin_new() { @subject = :new_piece }
 pub fn begin_correcting(piece: Piece) { @subject = :existing(piece) }
 
-pub fn first_entry() -> Entry {
-  if @subject is some(:existing(piece)) { return entry.of(piece, store.units) }
-
-  @unfinished else Entry { units: store.units, cone: store.load.plan.cone, arrived: store.today }
-}
-
-pub fn close(typed: Entry) {
-  if @subject == :new_piece {
-    @unfinished = if typed.width.is_blank() and typed.name.is_blank() { none } else { typed }
+pub fn fresh_entry(opened: Subject) -> Entry {
+  match opened {
+    :new_piece => Entry { units: store.units, cone: store.load.plan.cone, arrived: store.today }
+    :existing(piece) => entry.of(piece, store.units)
   }
-
-  @subject = none
 }
 
-pub fn finish() { (@subject, @unfinished) = (none, none) }
+pub fn set_aside(typed: Entry) {
+  if @subject.take() is some(closed) { @drafts[closed] = typed }
+}
+
+pub fn finish() {
+  if @subject.take() is some(closed) { _ = @drafts.swap_remove(closed) }
+}
 
 pub fn add(typed: Entry) fails Mistake {
   (piece, count) = (typed.piece(0, store.today), typed.copies())

@@ -10,7 +10,8 @@ import ./firing { ConeOptions }
 import ./pots
 
 pub view PieceForm(subject: Subject) {
-  var typed = editor.first_entry()
+  var untouched = editor.fresh_entry(subject)
+  var typed = editor.drafts.get(subject) else @untouched
   var mistake: Text? = none
 
   fn save() -> Bool {
@@ -36,12 +37,17 @@ pub view PieceForm(subject: Subject) {
       arrived: @typed.arrived,
     }
 
+    @untouched = @typed
     Window.focus("piece-name")
+  }
+
+  fn close() {
+    if @typed == @untouched { editor.finish() } else { editor.set_aside(@typed) }
   }
 
   title = if subject == :new_piece { "Add a piece" } else { "Edit this piece" }
 
-  <dialog.Dialog class="piece-form" aria-label={title} on.close={editor.close(@typed)}>
+  <dialog.Dialog class="piece-form" aria-label={title} on.close={close()}>
     <h2>{title}</h2>
     <form on.submit={if save() { editor.finish() }}>
       <Forms chosen={edit @typed.form}/>
@@ -59,6 +65,7 @@ pub view PieceForm(subject: Subject) {
           >
             "Delete"
           </button>
+          if @typed != @untouched { <span class="warning">"Not saved yet"</span> }
         }
         <button type="button" class="ghost" on.click={editor.finish()}>"Cancel"</button>
         if subject == :new_piece {

@@ -9,6 +9,7 @@ import ../state/store
 
 // The form's state is kept out here, so that it survives a look at another screen.
 live saved = kiln_entry.of(store.load.plan.kiln, store.units)
+var followed = @saved
 var typed = @saved
 var mistake: Text? = none
 
@@ -16,7 +17,8 @@ var mistake: Text? = none
 task follow_saved {
   restart on @saved
 
-  (@typed, @mistake) = (@saved, none)
+  @typed = @typed.following(@followed, @saved)
+  (@followed, @mistake) = (@saved, none)
 }
 
 pub view Settings() {
@@ -45,7 +47,7 @@ pub view Settings() {
 
 view KilnForm() {
   fn save() {
-    kiln = @typed.kiln(store.units) catch e {
+    kiln = @typed.kiln() catch e {
       @mistake = e.message
       return
     }
