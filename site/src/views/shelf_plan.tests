@@ -52,3 +52,19 @@ test "a kiln with no shelves says what to do" {
   tab.click("Load Cup")
   expect tab.is_visible("Add a shelf first.")
 }
+
+fn open_three_trays() -> BrowserTab {
+  trays = List.filled_by(3, i => {
+    tray = Piece { ..named("Tray {i + 1}", round_piece(i + 1, 60, 30)), form: :tray, depth: 40 }
+    pot(tray, 1, 100, 100 * i - 100)
+  })
+
+  open_studio(studio_with(trays, []))
+}
+
+test "the keyboard can edit a piece that isn't the last on its shelf" {
+  tab = open_three_trays()
+  tab.press_in(role(:button, "Tray 2"), "enter")
+  for _ in 0..3 { tab.press("tab") }
+  expect tab.texts(css(".inspector strong")) == ["Tray 2"] and tab.is_focused("Edit Tray 2")
+}
