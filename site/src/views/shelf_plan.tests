@@ -68,3 +68,19 @@ test "the keyboard can edit a piece that isn't the last on its shelf" {
   for _ in 0..3 { tab.press("tab") }
   expect tab.texts(css(".inspector strong")) == ["Tray 2"] and tab.is_focused("Edit Tray 2")
 }
+
+test "from any piece, the keyboard reaches every button that the bar has for it" {
+  tab = open_three_trays()
+  for name in ["Tray 1", "Tray 2", "Tray 3"] {
+    for key in ["enter", "space"] {
+      tab.press_in(role(:button, name), key)
+      for number in 1..=tab.count(css(".inspector > button")) {
+        tab.press("tab")
+        expect tab.is_focused(css(".inspector > button:nth-of-type({number})"))
+        expect tab.texts(css(".inspector strong")) == [name]
+      }
+
+      expect tab.is_focused("Take out")
+    }
+  }
+}
