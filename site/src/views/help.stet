@@ -13,7 +13,7 @@ pub view Help() {
       <li>"Print the guide, fire the kiln, and mark it as fired under Costs."</li>
     </ol>
     <p class="muted">
-      "The arrow keys move the piece that has the focus, and Shift makes the steps finer."
+      "The arrow keys move the piece that has the focus, and Shift makes the steps finer. Enter goes to its buttons."
     </p>
     <shortcuts.Sheet commands={commands.all}/>
     <footer><button on.click={commands.close_help()}>"Close"</button></footer>

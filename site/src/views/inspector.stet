@@ -12,7 +12,7 @@ import ./carried
 import ./pots
 
 pub view Inspector(plan: Plan) {
-  <div class="inspector">
+  <div id="inspector" class="inspector" role="group" aria-label="The chosen piece" tabindex="-1">
     if carrying.held is some(piece) {
       <carried.Forecast id={piece.id}/>
     } else if selection.pot is some(pot) {

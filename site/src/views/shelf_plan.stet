@@ -60,6 +60,8 @@ view Placed(pot: Pot, size: Int) {
       "ArrowRight" => pieces.nudge(pot, step, 0)
       "ArrowUp" => pieces.nudge(pot, 0, -step)
       "ArrowDown" => pieces.nudge(pot, 0, step)
+      // Tab would choose every piece that it passed on its way to the bar.
+      "Enter" | " " => Window.focus("inspector")
       else => return
     }
 
