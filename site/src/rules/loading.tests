@@ -1,4 +1,5 @@
-import ./examples { mug, pot, round_piece, tower }
+import ./examples { mug, pot, round_piece, shelf, tower }
+import ./footprint { Length }
 import ./piece { Form }
 import ./plan { Plan }
 
@@ -63,4 +64,18 @@ test "a drop on a free spot lands exactly there, all along a row" (
       expect place_near(load, aimed).plan.pot(2) == aimed
     }
   }
+}
+
+// A round shelf with a half on each side above it. Each half has a piece of the given height.
+fn two_halves(left: Length, right: Length) -> Load {
+  restack(Plan {
+    ..tower(),
+    shelves: [shelf(1, :round, [25]), shelf(2, :left, [50]), shelf(3, :right, [50])],
+    pots: [pot(round_piece(1, 240, left), 1, -125, 0), pot(round_piece(2, 240, right), 2, 125, 0)],
+  })
+}
+
+test "a bowl goes under the right half when the left one can't be raised" {
+  load = place_anywhere(two_halves(470, 100), round_piece(3, 160, 90), 0)
+  expect load.plan.shelves.map(shelf => shelf.leg) == [[25], [50], [100]]
 }
