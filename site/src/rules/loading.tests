@@ -79,3 +79,28 @@ test "a bowl goes under the right half when the left one can't be raised" {
   load = place_anywhere(two_halves(470, 100), round_piece(3, 160, 90), 0)
   expect load.plan.shelves.map(shelf => shelf.leg) == [[25], [50], [100]]
 }
+
+fn can_be_dropped(load: Load, piece: Piece) -> Bool {
+  for x in -240..=240 by 20 {
+    for y in -240..=240 by 20 {
+      for is_turned in [false, true] {
+        _ = place(load, Pot { ..pot(piece, 0, x, y), is_turned }) catch _ { continue }
+        return true
+      }
+    }
+  }
+
+  false
+}
+
+test "a shelf takes any piece that could be dropped somewhere on it" (
+  form: Form,
+  sizes: [Measure; 3],
+) {
+  set_time_limit(120s)
+  piece = Piece { ..round_piece(3, 2 * sizes[0], sizes[1]), form, depth: sizes[2] }
+  for load in [two_halves(470, 100), two_halves(100, 470), two_halves(100, 100)] {
+    is_taken = (place_on(load, piece, 0).plan.pot(3) is not none) catch _ { false }
+    expect is_taken or not can_be_dropped(load, piece)
+  }
+}
