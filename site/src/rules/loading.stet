@@ -91,7 +91,21 @@ pub fn place_on(load: Load, piece: Piece, level: Size) -> Load {
 
   start = Pot { piece, level, at: Point { x: 0, y: 0 } }
   if spots.in_gap(load.plan, start)?.snuggest(start) is some(pot) { return place(load, pot) }
-  place(load, spots.on_shelf(load.plan, start).snuggest(start) else fail Fault.no_room)
+
+  anywhere = spots.on_shelf(load.plan, start).snuggest(start) else fail Fault.no_room
+  place(load, anywhere) catch fault {
+    // If a half shelf over that spot can't be raised, the one on the other side may be.
+    for upper, shelf in load.plan.shelves {
+      if load.plan.stands_on(upper, level)
+          and load.plan.kiln.covers(shelf.shape, anywhere.footprint()) {
+        room = spots.on_shelf(load.plan, start).beside(load.plan.kiln, shelf.shape)
+        aside = room?.snuggest(start) else continue
+        return place(load, aside) catch _ { continue }
+      }
+    }
+
+    fail fault
+  }
 }
 
 pub fn take_out(load: Load, id: Int) -> Load {

@@ -1,5 +1,6 @@
 // Finds free spots on a shelf. What it finds is only a proposal, which a Load then checks.
 import ./footprint { Footprint, Point }
+import ./kiln { Kiln, Shape }
 import ./plan { Plan, Pot }
 
 // The search goes along rows that are this far apart.
@@ -39,17 +40,23 @@ pub fn in_gap(plan: Plan, pot: Pot) -> Room? {
   if reach > plan.kiln.height { return none }
 
   var room = on_shelf(plan, pot)
-  margin = plan.kiln.gap - plan.kiln.seam()
   for upper in pot.level + 1..plan.shelves.size {
-    if reach <= plan.underside(upper) { continue }
-    match plan.shelves[upper].shape {
-      :round => return none
-      :left => room.left = max(room.left, margin)
-      :right => room.right = min(room.right, -margin)
+    if reach > plan.underside(upper) {
+      room = try room.beside(plan.kiln, plan.shelves[upper].shape)
     }
   }
 
   room
+}
+
+// The part of the room that a shelf of this shape wouldn't cover.
+pub fn Room.beside(take self, kiln: Kiln, shape: Shape) -> Room? {
+  margin = kiln.gap - kiln.seam()
+  match shape {
+    :round => none
+    :left => Room { ..self, left: max(@left, margin) }
+    :right => Room { ..self, right: min(@right, -margin) }
+  }
 }
 
 // Moves the pot to the free spot that's nearest to where it is.
