@@ -2,9 +2,11 @@ import random { Rng }
 import ./examples { day, mug, pot, round_piece, shelf, small_kiln, stock, tower }
 import ./faults
 import ./kiln { Shape }
+import ./loading
 import ./packing
 import ./piece { Piece }
 import ./sample
+import ./suggestions
 
 fn legs(load: Load) -> List<Leg> { load.plan.shelves.map(shelf => shelf.leg) }
 
@@ -234,4 +236,38 @@ test "the short posts go to whichever side has the piece that nearly reaches the
   kiln = Kiln { ..example_kiln(), posts: [stock(25, 4), stock(50, 3), stock(100, 3)] }
   expect legs(restack(stack(kiln, [(:round, 0), (:left, 0), (:right, 583)]))) == [[25], [100], [50]]
   expect legs(restack(stack(kiln, [(:round, 0), (:left, 583), (:right, 0)]))) == [[25], [50], [100]]
+}
+
+// Six posts of each usual height, from half an inch to ten inches.
+fn kiln_with_post_kit() -> Kiln {
+  posts = [13, 25, 38, 51, 76, 102, 127, 152, 203, 254].map(height => stock(height, 6))
+  Kiln { ..example_kiln(), half_shelves: 12, posts }
+}
+
+// Round shelves, and then halves on alternate sides, with pieces of these heights.
+fn twin_towers(round_count: Size, heights: [Int]) -> List<(Shape, Int)> {
+  List.filled_by(heights.size, level => {
+    (
+      if level < round_count { Shape.round } else { [Shape.left, :right][level % 2] },
+      heights[level],
+    )
+  })
+}
+
+test "taking a piece out doesn't make the stack taller" {
+  levels = twin_towers(1, [60, 110, 20, 60, 120, 30, 60, 130, 90, 80])
+  load = restack(stack(kiln_with_post_kit(), levels))
+  expect total_height(loading.take_out(load, 10).plan) <= total_height(load.plan)
+}
+
+test "taking a suggestion changes no shelf's posts" {
+  set_time_limit(120s)
+  var rng = random.new(1)
+  kiln = example_kiln()
+  for _ in 0..3000 {
+    load = restack(stack(kiln, ordinary_levels(edit rng))) catch _ { continue }
+    for suggested in suggestions.suggest(load, [round_piece(99, 100, 20 + rng.below(150))]) {
+      expect legs(loading.place(load, suggested)) == legs(load)
+    }
+  }
 }
