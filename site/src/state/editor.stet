@@ -44,9 +44,12 @@ pub fn correct(opened: Piece, typed: Entry) fails Mistake {
   piece = typed.piece(opened.id, store.today)
   before = copy store.load
   store.change(studio => {
-    newest = studio.piece(opened.id) else fail Mistake { message: "This piece has been fired or deleted in another tab." }
+    newest = studio.piece(opened.id)
+      else fail Mistake { message: "This piece has been fired or deleted in another tab." }
     if newest != opened {
-      fail Mistake { message: "This piece has been changed in another tab. Cancel, and open it again." }
+      fail Mistake {
+        message: "This piece has been changed in another tab. Cancel, and open it again.",
+      }
     }
 
     studio.correct(piece)
