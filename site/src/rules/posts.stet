@@ -18,6 +18,13 @@ pub fn restack(take plan: Plan) -> Load {
       and changes.are_same_shelves(plan.shelves, result.plan.shelves)
   }
 
+  // Posts that will do are only ever changed for less in all.
+  claim if succeeds and safety.is_safe(plan) {
+    result.plan.shelves == plan.shelves
+      or result.plan.shelves.sum(shelf => shelf.leg_height())
+        < plan.shelves.sum(shelf => shelf.leg_height())
+  }
+
   var proposed = copy plan
   if choose_legs(plan) is some(legs) {
     for level, leg in legs { proposed.shelves[level].leg = leg }
