@@ -30,10 +30,18 @@ pub fn restack(take plan: Plan) -> Load {
     for level, leg in legs { proposed.shelves[level].leg = leg }
   }
 
-  Load.checked(proposed) catch _ {
-    Load.checked(plan) catch fault { fail blame(plan, fault) }
+  restacked = Load.checked(proposed) catch _ {
+    return Load.checked(plan) catch fault { fail blame(plan, fault) }
   }
+
+  if total_legs(restacked.plan) < total_legs(plan) or restacked.plan.shelves == plan.shelves {
+    return restacked
+  }
+
+  Load.checked(plan) catch _ { restacked }
 }
+
+fn total_legs(plan: Plan) -> Int { plan.shelves.sum(shelf => shelf.leg_height()) }
 
 // When no posts would do, the fault that the old posts have isn't the one to report.
 fn blame(plan: Plan, fault: Fault) -> Fault {
