@@ -271,3 +271,8 @@ test "taking a suggestion changes no shelf's posts" {
     }
   }
 }
+
+test "ten shelves that a kit of posts can hold up aren't refused" {
+  levels = twin_towers(2, [1, 55, 26, 103, 69, 9, 4, 1, 121, 109])
+  expect restack(stack(kiln_with_post_kit(), levels)) succeeds
+}
