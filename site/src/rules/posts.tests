@@ -276,3 +276,40 @@ test "ten shelves that a kit of posts can hold up aren't refused" {
   levels = twin_towers(2, [1, 55, 26, 103, 69, 9, 4, 1, 121, 109])
   expect restack(stack(kiln_with_post_kit(), levels)) succeeds
 }
+
+// A stack that's known to be possible, since its posts are dealt out first, and its pieces are then
+// made to fit under them. This is none if it comes out too tall, or the posts run out.
+fn dealt_stack(edit rng: Rng, kiln: Kiln, count: Size) -> Plan? {
+  var levels = twin_towers(rng.below(4), List.filled(count, 0)), plan = Plan { kiln, cone: :cone_6 }
+  for level, (shape, _) in levels {
+    spare = kiln.posts[1..8].filter(box => plan.posts_used(box.height) + shape.corners <= box.count)
+    if spare.is_empty() { return none }
+    plan.shelves.push(shelf(level, shape, [spare[rng.below(spare.size)].height]))
+  }
+
+  for level in 0..count {
+    var room = min(150, kiln.height - plan.surface(level))
+    for upper, above in plan.shelves {
+      if plan.stands_on(upper, level) { room = min(room, above.leg_height()) }
+    }
+
+    levels[level].1 = max(1, room - kiln.headroom - rng.below(40))
+  }
+
+  plan.pots = stack(kiln, levels).pots
+  if faults.in_plan(plan) is none { plan } else { none }
+}
+
+test "with a kit of posts, stacks of six to twelve shelves that can be built get posts as low" {
+  set_time_limit(120s)
+  var rng = random.new(1), possible = 0
+  kiln = kiln_with_post_kit()
+  for round in 0..2100 {
+    dealt = dealt_stack(edit rng, kiln, 6 + round % 7) else continue
+    possible += 1
+    unposted = Plan { ..copy dealt, shelves: dealt.shelves.map(it => shelf(it.id, it.shape, [1])) }
+    expect total_height(restack(unposted).plan) <= total_height(dealt)
+  }
+
+  expect possible > 1000
+}
