@@ -1,13 +1,13 @@
 // Picks the posts for every shelf. The search only proposes, and Load.checked has the last word.
 import ./changes
 import ./faults { Fault }
-import ./kiln { Kiln }
+import ./kiln { Kiln, Shape }
 import ./load { Load }
 import ./plan { Leg, Plan }
 import ./safety
 
 // The search settles for the best that it has found after this many tries, so a drag stays smooth.
-const most_tries = 4000
+const most_tries = 20_000
 
 // Gives the plan the lowest stack that the studio's posts allow. A shelf's posts depend on the
 // tallest piece that's under it, so they change whenever a piece comes, goes or moves.
@@ -110,7 +110,8 @@ fn all_choices(kiln: Kiln) -> List<Choice> {
 
 type Search {
   choices: List<Choice>,
-  // The shelves that need the tallest posts choose first, since they have the fewest choices.
+  // Round shelves choose first, and then those that need the tallest posts, since they have the
+  // fewest choices.
   order: List<Size>,
   tallest: List<Int>,
   // The least that each shelf's legs could be, if there were posts to spare.
@@ -120,7 +121,8 @@ type Search {
   picks: List<Size>,
   posts_left: List<Int>,
   best: List<Size>? = none,
-  best_total: Int = Int.max_value(),
+  // What a stack's legs have to add up to less than, to be the best so far.
+  best_total: Int,
   tries: Int = 0,
 }
 
@@ -138,18 +140,34 @@ fn searched(plan: Plan) -> Search? {
   }
 
   levels = List.filled_by(lowest.size, level => Size(level))
+  tallest = tallest_pieces(plan)
   var search = Search {
     choices,
-    order: levels.sorted_by(level => -lowest[level]),
-    tallest: tallest_pieces(plan),
+    order: levels.sorted_by(level => (plan.shelves[level].shape != :round, -lowest[level])),
+    tallest,
     lowest,
     heights: lowest,
     picks: List.filled(lowest.size, Size(0)),
     posts_left: plan.kiln.posts.map(stock => Int(stock.count)),
+    best_total: most_total(plan, lowest, tallest) + 1,
   }
 
   search.explore(plan, 0)
   search
+}
+
+// No stack with more than this in legs fits under the lid, since each side can only rise so far.
+fn most_total(plan: Plan, lowest: [Int], tallest: [Int]) -> Int {
+  var total = lowest.sum()
+  for side in [Shape.left, :right] {
+    top = plan.shelves.find_last_where(shelf => shelf.shape.overlaps(side)) else continue
+    total += plan.kiln.height - plan.kiln.headroom - tallest[top]
+    for level, shelf in plan.shelves {
+      if shelf.shape.overlaps(side) { total -= lowest[level] + plan.kiln.shelf_thickness }
+    }
+  }
+
+  total
 }
 
 // Tries each leg for the next shelf in the order, and drops any branch that can't beat the best.
@@ -179,8 +197,8 @@ fn Search.explore(edit self, plan: Plan, done: Size) {
 }
 
 // No stack that goes on from here has less than this in legs. Each shelf that has yet to choose
-// needs a set of posts to itself, and at best the shelves that need the least get the shortest
-// sets. This is none if there aren't enough sets to go round.
+// needs one set of posts that's tall enough, or else two sets. At best the shelves that need the
+// least get the shortest sets. This is none if there aren't enough sets to go round.
 fn Search.least_total(self, plan: Plan, done: Size) -> Int? {
   waiting = @order[done..]
   corners = try waiting.map(level => plan.shelves[level].shape.corners).min()
@@ -189,9 +207,20 @@ fn Search.least_total(self, plan: Plan, done: Size) -> Int? {
     if choice.boxes is [box] { sets.grow_by(@posts_left[box] / corners, choice.height) }
   }
 
-  var total = @heights.sum()
-  for rank, level in waiting.reversed() { total += max(0, (try sets.get(rank)) - @lowest[level]) }
-  total
+  needs = waiting.map(level => @lowest[level]).sorted()
+  var total = @heights.sum(), singles = 0, legs = 0
+  for index, height in sets {
+    if height >= needs[singles] { singles += 1 }
+    pairs = (index + 1 - singles) / 2
+    if singles + pairs == legs { continue }
+
+    // The shorter sets couldn't make this many legs, so one is at least this high.
+    total += max(0, height - needs[legs])
+    legs += 1
+    if legs == needs.size { return total }
+  }
+
+  none
 }
 
 // A leg isn't worth a try if its posts have run out, or if some other stack would be as good.

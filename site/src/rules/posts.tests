@@ -192,15 +192,15 @@ test "four to eight shelves are as low as building every stack makes them" (
   expect lowest_by_search(kiln, levels) == lowest_by_building_all(kiln, levels)
 }
 
-test "with the example's posts, the search for four to eight shelves ends before its limit" {
+test "with the example's posts, the search for four to eight shelves ends within 4,000 tries" {
   var rng = random.new(1)
   kiln = example_kiln()
   for _ in 0..2000 {
-    expect (searched(stack(kiln, ordinary_levels(edit rng)))?.tries else 0) <= most_tries
+    expect (searched(stack(kiln, ordinary_levels(edit rng)))?.tries else 0) <= 4000
   }
 }
 
-test "nor does it reach its limit on a kiln that's been packed, with any one piece taken out" (
+test "nor does it take more on a kiln that's been packed, with any one piece taken out" (
   seed: Int,
 ) {
   set_time_limit(120s)
@@ -214,7 +214,7 @@ test "nor does it reach its limit on a kiln that's been packed, with any one pie
   expect plan.shelves.size >= 4
   for out in plan.pots {
     lighter = Plan { ..copy plan, pots: plan.pots.filter(pot => pot != out) }
-    expect searched(lighter) is some(search) and search.tries <= most_tries
+    expect searched(lighter) is some(search) and search.tries <= 4000
   }
 }
 
