@@ -1,3 +1,4 @@
+import random
 import ./examples { day, mug, round_piece, small_kiln }
 import ./sample
 
@@ -84,4 +85,17 @@ test "a bare round shelf stays in if there aren't the tall posts for two halves 
   load = packed(small_kiln(), List.filled_by(10, i => round_piece(i, sizes[i].0, sizes[i].1)))
   expect shapes(load) == [:round, :round, :left, :right]
   expect load.plan.pots.size == 10 and load.plan.pots_on(1).is_empty()
+}
+
+fn drawn_cart(seed: Int) -> List<Piece> {
+  var rng = random.new(seed)
+  List.filled_by(4 + rng.below(25), id => Piece {
+    ..round_piece(id, 60 + rng.below(240), 20 + rng.below(300)),
+    arrived: day(1 + rng.below(28)),
+  })
+}
+
+test "the gap that opens when a bare shelf comes out is filled too" {
+  cart = drawn_cart(122)
+  expect suggestions.suggest(packed(small_kiln(), cart), cart).size == 0
 }
