@@ -99,3 +99,11 @@ test "the gap that opens when a bare shelf comes out is filled too" {
   cart = drawn_cart(122)
   expect suggestions.suggest(packed(small_kiln(), cart), cart).size == 0
 }
+
+test "packing leaves no piece on the cart that there's a gap for" {
+  set_time_limit(120s)
+  for seed in 0..200 {
+    cart = drawn_cart(seed)
+    expect suggestions.suggest(packed(sample.studio(day(28)).load.plan.kiln, cart), cart).size == 0
+  }
+}
