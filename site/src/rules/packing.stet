@@ -39,7 +39,8 @@ pub fn pack(load: Load, pieces: [Piece], today: Date) -> Load {
     if worth(packed, today) >= worth(best, today) { best = packed }
   }
 
-  without_bare_shelves(best)
+  // Taking out a bare shelf can open a gap.
+  with_gaps_filled(without_bare_shelves(best), queue)
 }
 
 fn best_shelving(kiln: Kiln, cone: Cone, queue: [Piece], order: Order, today: Date) -> Load {
@@ -156,7 +157,14 @@ fn topped_up(take load: Load, queue: [Piece]) -> Load {
 
   rest = queue.filter(piece => not is_in(load, piece))
   for piece in rest[..min(rest.size, most_latecomers)] { load = with_piece(load, piece) }
-  for pot in suggestions.suggest(load, rest) { _ = load.add(pot) }
+  with_gaps_filled(load, rest)
+}
+
+fn with_gaps_filled(take load: Load, pieces: [Piece]) -> Load {
+  claim is_same_firing((old load).plan, result.plan)
+    and only_adds((old load).plan, result.plan, pieces)
+
+  for pot in suggestions.suggest(load, pieces) { _ = load.add(pot) }
   load
 }
 
