@@ -153,3 +153,17 @@ test "after any steps, each piece is in one place, and the studio can be saved a
     expect read(json.encode(studio)) == studio
   }
 }
+
+test "a stray space in a name doesn't make a second member" {
+  var studio = two_mugs()
+  for owner in ["Bo Lee", "Bo  Lee"] { studio.add(Piece { ..mug(0), owner }, 1) }
+  studio.pack(day(9))
+  expect studio.shares().map(share => share.owner) == ["Ann", "Bo Lee"]
+}
+
+test "a member whose name is corrected after a firing is still one member" {
+  var studio = two_mugs()
+  studio.fire(day(9))
+  studio.correct(Piece { ..mug(2), owner: "ANN" })
+  expect studio.members() == ["ANN"]
+}
