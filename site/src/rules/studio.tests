@@ -167,3 +167,39 @@ test "a member whose name is corrected after a firing is still one member" {
   studio.correct(Piece { ..mug(2), owner: "ANN" })
   expect studio.members() == ["ANN"]
 }
+
+table Spelling | typed: Str | person: Int {
+  plain        | "Bo Lee"   | 1
+  lower        | "bo lee"   | 1
+  spaced       | "Bo   Lee" | 1
+  tabbed       | "BO\tLEE"  | 1
+  joined       | "Bolee"    | 2
+  ann          | "Ann"      | 3
+  capitals     | "ANN"      | 3
+}
+
+type Naming = add(Spelling) | correct(Id, Spelling) | fire
+
+fn person(name: Str) -> Int? { Spelling.all.first_where(it => it.typed == name)?.person }
+
+test "however names are typed, corrected and fired, each person is one member" (
+  steps: [Naming; 8],
+) {
+  var studio = two_mugs()
+  for step in steps {
+    match step {
+      :add(name) => studio.add(Piece { ..mug(0), owner: name.typed }, 1)
+      :correct(id, name) => studio.correct(Piece { ..mug(id), owner: name.typed })
+      :fire => {
+        studio.pack(day(9))
+        studio.fire(day(9))
+      }
+    }
+
+    people = studio.members().map(name => person(name))
+    billed = studio.firings.flat_map(firing => firing.shares.map(share => share.owner))
+    for name in studio.pieces.map(piece => piece.owner) + billed {
+      expect people.count(other => other == person(name)) == 1
+    }
+  }
+}
