@@ -98,10 +98,11 @@ pub fn Studio.members(self) -> List<Text> {
   claim shares.owners_of(@pieces).is_prefix_of(result)
 
   var names = shares.owners_of(@pieces)
-  for firing in @firings {
-    for share in firing.shares {
-      if not names.has(share.owner) { names.push(share.owner) }
-    }
+  var keys = Set.of(names.map(name => member_key(name)))
+  for name in Set.of(@firings.flat_map(firing => firing.shares.map(share => share.owner))) {
+    if keys.has(member_key(name)) { continue }
+    keys.add(member_key(name))
+    names.push(name)
   }
 
   names
@@ -169,9 +170,10 @@ pub fn Studio.add(edit self, piece: Piece, count: Int) {
   }
 }
 
-spec fn is_same_member(a: Str, b: Str) -> Bool {
-  a == b or unicode.name_key(a) == unicode.name_key(b)
-}
+// Names that differ only in case or spacing are one member's.
+fn member_key(name: Str) -> Text { unicode.name_key(name.words().list().join(" ")) }
+
+spec fn is_same_member(a: Str, b: Str) -> Bool { a == b or member_key(a) == member_key(b) }
 
 spec fn has_one_spelling(pieces: [Piece]) -> Bool {
   every a in pieces {
@@ -179,8 +181,8 @@ spec fn has_one_spelling(pieces: [Piece]) -> Bool {
   }
 }
 
-fn known_spelling(typed: Str, names: [Text]) -> Text {
-  names.first_where(name => unicode.name_key(name) == unicode.name_key(typed)) else "{typed}"
+pub fn known_spelling(typed: Str, names: [Text]) -> Text {
+  names.first_where(name => member_key(name) == member_key(typed)) else "{typed}"
 }
 
 // A piece that's in the kiln stays there if it still fits, and otherwise goes back to the cart.

@@ -4,7 +4,7 @@ import csv
 import locale
 import widgets/dialog
 import widgets/toasts
-import ../rules/studio { Firing, Outdated }
+import ../rules/studio { Firing, Outdated, known_spelling }
 import ./store
 
 pub type Amount = Decimal(2) where 0 <= it <= 100_000, "Give a cost from 0 to 100,000."
@@ -44,10 +44,10 @@ pub action mark_fired() {
 }
 
 pub fn download_history() {
-  Files.download(File(["\u{feff}{spreadsheet(store.current.firings)}"], "kiln-firings.csv"))
+  Files.download(File(["\u{feff}{spreadsheet(store.current.firings, store.members)}"], "kiln-firings.csv"))
 }
 
-fn spreadsheet(firings: [Firing]) -> Text {
+fn spreadsheet(firings: [Firing], members: [Text]) -> Text {
   var writer = csv.Writer.for_people(',', [:general, :words, :words, :general, :general])
   writer.write_row(["Date", "Firing", "Member", "Pieces", "Share"])
   for firing in firings {
@@ -56,7 +56,7 @@ fn spreadsheet(firings: [Firing]) -> Text {
       writer.write_row([
         "{firing.day}",
         "Cone {firing.cone.number}",
-        share.owner,
+        known_spelling(share.owner, members),
         "{share.pieces}",
         amount,
       ])

@@ -2,6 +2,7 @@
 import ../rules/footprint { Footprint }
 import ../rules/piece { Form, Piece }
 import ../rules/plan { Pot }
+import ../rules/studio { known_spelling }
 import ../state/store
 
 const glazes = 10
@@ -11,8 +12,9 @@ pub fn glaze(members: [Text], owner: Str) -> Int {
   (members.find_where(member => member == owner) else 0) % glazes
 }
 
+// A past firing may have spelled the name in another way.
 pub view Swatch(owner: Str) {
-  <span class="swatch glaze-{glaze(store.members, owner)}"></span>
+  <span class="swatch glaze-{glaze(store.members, known_spelling(owner, store.members))}"></span>
 }
 
 // Each profile fills a box of 100 by 100.
