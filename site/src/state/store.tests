@@ -1,5 +1,5 @@
 import json
-import test_tabs { BrowserTab, css, role, wait }
+import test_tabs { BrowserTab, css, open_blank_tab, role, wait }
 import ../helpers { named, open_studio, studio_with }
 import ../rules/examples { day, mug, pot, small_kiln }
 import ../rules/kiln { Kiln }
@@ -95,4 +95,22 @@ test "no change erases what another tab has saved, whether or not this one has h
 
   // Packing is meant to choose the shelves afresh.
   expect change == :pack or kept.load.plan.halves_used() == 3
+}
+
+// The page's clock starts at 09:00 UTC on March 1, which is 14:45 in Kathmandu.
+fn open_until_past_midnight() -> BrowserTab {
+  tab = open_blank_tab()
+  tab.set_time_zone("Asia/Kathmandu")
+  tab.store(:local, "studio", json.encode(studio_with([pot(mug(1), 0, 0, 0)], [mug(2)])))
+  tab.visit("/")
+  wait(9h + 15m + 5s)
+  tab
+}
+
+test "a firing is recorded on the day that it's marked, though the page has been open overnight" {
+  tab = open_until_past_midnight()
+  tab.click(role(:tab, "Costs"))
+  tab.click("Mark as fired")
+  tab.click("It's fired")
+  expect tab.texts(css("summary")) == ["Mar 2, 2027 · cone 6 · $40.00"]
 }
