@@ -114,3 +114,20 @@ test "a firing is recorded on the day that it's marked, though the page has been
   tab.click("It's fired")
   expect tab.texts(css("summary")) == ["Mar 2, 2027 · cone 6 · $40.00"]
 }
+
+test "within seconds of a new day, every date that the page shows or saves has moved on" {
+  tab = open_until_past_midnight()
+  expect tab.texts(css(".wait")) == ["29 days"]
+  tab.click("Add piece")
+  expect tab.value("Waiting since") == "2027-03-02"
+  tab.click("Cancel")
+  tab.click("Edit Piece 2")
+  tab.type("Waiting since", "2027-03-02")
+  tab.click("Save")
+  expect tab.texts(css(".wait")) == ["today"]
+  tab.click(role(:tab, "Guide"))
+  expect tab.has_text(css("hgroup"), "Mar 2, 2027")
+  tab.click(role(:tab, "Studio"))
+  tab.click("Download a backup")
+  expect tab.downloads()[0].name == "kiln-studio-2027-03-02.json"
+}
