@@ -44,7 +44,9 @@ pub action mark_fired() {
 }
 
 pub fn download_history() {
-  Files.download(File(["\u{feff}{spreadsheet(store.current.firings, store.members)}"], "kiln-firings.csv"))
+  Files.download(
+    File(["\u{feff}{spreadsheet(store.current.firings, store.members)}"], "kiln-firings.csv")
+  )
 }
 
 fn spreadsheet(firings: [Firing], members: [Text]) -> Text {

@@ -27,11 +27,13 @@ pub live can_redo = @history.can_redo()
 
 fn local_day() -> Date { locale.local_date(Clock.now()) else time.date(Clock.now()) }
 
-// The page may be left open beside the kiln for days.
+// The page may be left open beside the kiln for days. A timer can stand still while the device
+// sleeps, so this one is short enough to catch up before anyone acts on the old date.
 task follow_calendar {
   loop {
-    await sleep(10m)
-    @today = local_day()
+    await sleep(3s)
+    day = local_day()
+    if day != @today { @today = day }
   }
 }
 

@@ -108,6 +108,7 @@ fn open_until_past_midnight() -> BrowserTab {
 }
 
 test "a firing is recorded on the day that it's marked, though the page has been open overnight" {
+  set_time_limit(120s)
   tab = open_until_past_midnight()
   tab.click(role(:tab, "Costs"))
   tab.click("Mark as fired")
@@ -116,6 +117,7 @@ test "a firing is recorded on the day that it's marked, though the page has been
 }
 
 test "within seconds of a new day, every date that the page shows or saves has moved on" {
+  set_time_limit(120s)
   tab = open_until_past_midnight()
   expect tab.texts(css(".wait")) == ["29 days"]
   tab.click("Add piece")
