@@ -126,6 +126,26 @@ pub proof fn neighbors_keep_the_gap(
   )
 }
 
+// So are two pieces on different shelves, wherever they're side by side, as a tall vase is with the
+// pieces on the halves that it rises past.
+pub proof fn other_shelves_keep_the_gap(
+  load: Load,
+  first: Size,
+  second: Size,
+  a: (Int, Int),
+  b: (Int, Int),
+  z: Int,
+) {
+  require first < load.plan.pots.size and second < load.plan.pots.size
+  require load.plan.pots[first].level != load.plan.pots[second].level
+  require is_in_pot(load.plan, load.plan.pots[first], a.0, a.1, z)
+  require is_in_pot(load.plan, load.plan.pots[second], b.0, b.1, z)
+  claim max(a.0 - b.0, b.0 - a.0) >= load.plan.kiln.gap
+
+  stays_between_sides(load.plan.pots[first].footprint(), a.0, a.1)
+  stays_between_sides(load.plan.pots[second].footprint(), b.0, b.1)
+}
+
 // No part of a piece hangs over the rim of its shelf, or over the straight edge of a half.
 pub proof fn nothing_overhangs(load: Load, index: Size, x: Int, y: Int) {
   require index < load.plan.pots.size and has_point(load.plan.pots[index].footprint(), x, y)
