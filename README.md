@@ -11,6 +11,15 @@ It's written in Stet, whose pages are experimental. It has only been tried in Ch
     stet test           # runs the tests, some of them in Chromium
     stet release        # writes the site to site/dist
 
+## Questions for the owner
+
+- Should a past firing keep its currency? Today, changing the studio's turns a past $40 into £40.
+- Are ten cones enough? A piece for cone 7 or cone 03, say, can't be entered as such.
+- Should a member be renamed in one step? Today, while they have two unfired pieces, a correction to
+  the case or spacing of their name is ignored.
+- Should the page offer a save that it can't read as a download? Today it shows the example, and the
+  next change moves the old text to the browser's key `studio.unread`, which no screen shows.
+
 ## Using it
 
 A first visit shows an example studio, which one click clears away.
@@ -24,7 +33,10 @@ A first visit shows an example studio, which one click clears away.
 4. **Costs.** Set the price, and mark the load as fired. Past firings download as a spreadsheet.
 
 The last 100 changes can be undone, until the page is reloaded or another tab changes something.
-Everything can be done from the keyboard, and `?` lists the keys.
+A form keeps what's typed in it until it's saved or canceled, or the page is reloaded.
+
+The page can be used from the keyboard, and `?` lists the keys. Enter on a piece goes to its buttons.
+The arrow keys slide a piece but can't lift it over another, so take that one out first.
 
 ## The rules, and how we know
 
@@ -55,6 +67,7 @@ Changes to the load (`changes.stet`)
 - Loading, taking out, packing, and adding, removing or reordering shelves keep the kiln, its stock
   and the cone, and bring in no piece but those that they're given. When shelves are added, removed
   or reordered, a piece that stays in stays on its shelf.
+- Picking the posts leaves them as they are if they still do, unless others add up to less.
 
 The bill (`shares.stet`)
 
@@ -68,7 +81,7 @@ The studio (`studio.stet`)
 - A piece in the kiln is the same as its entry in the studio's list, and the cart is the rest of the
   list, by wait. Every past firing adds up. A studio that's saved reads back the same.
 - Adding, correcting or deleting a piece changes no other piece, and never spells one member's name
-  in two ways among the unfired pieces.
+  in two ways among the unfired pieces. Which names are one member's is only tested.
 - Only the settings change the kiln or its stock, and only deleting everything drops a past firing.
   Undo and restoring a backup are outside this, since they replace the whole studio.
 
@@ -76,7 +89,9 @@ The studio (`studio.stet`)
 
 - Searches propose spots and posts, and a check accepts or refuses them on every change. What's
   proved is that nothing gets past that check, and that it passes exactly the plans that keep the
-  rules. A dragged or loaded piece is also refused if another tab has changed it meanwhile.
+  rules.
+- Loading or correcting a piece, saving the kiln, marking a load as fired, Undo and Redo are refused
+  if another tab has meanwhile changed what they'd replace.
 - Saved data and backups are checked against the rules above when they're read, apart from the
   spelling of names. A past bill is only checked to add up, since its pieces are gone.
 - The example is checked as it's built.
@@ -89,13 +104,14 @@ The proofs are about calls that return. That the page doesn't panic is only test
   keeps the pieces that it can, and that the longest wait gets the first choice of gaps. The search
   goes along rows 2 mm apart, so it can miss a very tight fit.
 - That the legs add up to the least that the posts allow. That's compared with trying every choice,
-  for three to eight shelves. The search stops after 4,000 tries, which none of 2,000 stacks of four
-  to eight shelves reaches with the example's posts. With more shelves, or rarely with other posts,
-  it can run out, and then a stack may be higher than it need be, or be refused needlessly.
-- That packing does well. It's a rule of thumb, and a person can often squeeze in more.
+  for three to eight shelves. With ten heights of post, the search also builds each of some 1,700
+  stacks of six to twelve shelves that are known to be possible. It stops after 20,000 tries, and if
+  it runs out, a stack may be higher than it need be, or be refused needlessly.
+- That packing does well, and leaves no gap that a waiting piece would be suggested for. It's a rule
+  of thumb, and a person can often squeeze in more.
 - Just where under a shelf its posts stand, and who gets a spare cent.
 - All that the page draws, prints and stores, including that it shows the bill which was proved, and
-  its forms, units, dragging and Undo.
+  its forms, units, dates, dragging and Undo, and that no change erases another tab's work.
 
 ## What we decided where the brief was silent
 
@@ -103,7 +119,8 @@ The proofs are about calls that return. That the page doesn't panic is only test
   Changing the firing's cone empties the kiln.
 - Space is a piece's own width × depth × height, so a mug doesn't pay for the air under a tall
   neighbor's shelf. Spare cents go to the shares that were rounded down the most, and then to
-  whoever has waited longest. Names that differ only in case are one member.
+  whoever has waited longest. Names that differ only in case or spacing are one member, and the
+  spreadsheet uses their present spelling throughout.
 - Round shelves go at the bottom, and each side has its own tower of halves above them. A round
   shelf takes four posts and a half takes three, so that they stand in line. The lowest shelf is on
   posts too. Two posts may be stacked, and a post is taken to be 36 mm across.
