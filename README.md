@@ -11,15 +11,6 @@ It's written in Stet, whose pages are experimental. It has only been tried in Ch
     stet test           # runs the tests, some of them in Chromium
     stet release        # writes the site to site/dist
 
-## Questions for the owner
-
-- Should a past firing keep its currency? Today, changing the studio's turns a past $40 into £40.
-- Are ten cones enough? A piece for cone 7 or cone 03, say, can't be entered as such.
-- Should a member be renamed in one step? Today, while they have two unfired pieces, a correction to
-  the case or spacing of their name is ignored.
-- Should the page offer a save that it can't read as a download? Today it shows the example, and the
-  next change moves the old text to the browser's key `studio.unread`, which no screen shows.
-
 ## Using it
 
 A first visit shows an example studio, which one click clears away.
@@ -33,7 +24,8 @@ A first visit shows an example studio, which one click clears away.
 4. **Costs.** Set the price, and mark the load as fired. Past firings download as a spreadsheet.
 
 The last 100 changes can be undone, until the page is reloaded or another tab changes something.
-A form keeps what's typed in it until it's saved or canceled, or the page is reloaded.
+A form keeps what's typed in it until it's saved or canceled. There are two limits: a form that
+isn't saved doesn't survive a reload, and a browser that's killed may lose its last minute of saves.
 
 The page can be used from the keyboard, and `?` lists the keys. Enter on a piece goes to its buttons.
 The arrow keys slide a piece but can't lift it over another, so take that one out first.
@@ -115,8 +107,8 @@ The proofs are about calls that return. That the page doesn't panic is only test
 
 ## What we decided where the brief was silent
 
-- A firing temperature is an Orton cone, and has to match exactly, for a piece loaded by hand too.
-  Changing the firing's cone empties the kiln.
+- A firing temperature is a whole Orton cone from 022 to 10. It has to match exactly, for a piece
+  loaded by hand too, and 01 isn't 1. Changing the firing's cone empties the kiln.
 - Space is a piece's own width × depth × height, so a mug doesn't pay for the air under a tall
   neighbor's shelf. Spare cents go to the shares that were rounded down the most, and then to
   whoever has waited longest. Names that differ only in case or spacing are one member, and the
