@@ -6,13 +6,35 @@ import ./footprint { Length }
 // Potters name a temperature by the cone that bends at it. These are Orton's self-supporting cones,
 // heated at 60 °C an hour. A leading zero counts downward, so cone 06 is far cooler than cone 6.
 pub table Cone | number: Str | celsius: Int | fahrenheit: Int {
+  cone_022     | "022"       | 586          | 1087
+  cone_021     | "021"       | 600          | 1112
+  cone_020     | "020"       | 626          | 1159
+  cone_019     | "019"       | 678          | 1252
   cone_018     | "018"       | 715          | 1319
+  cone_017     | "017"       | 738          | 1360
+  cone_016     | "016"       | 772          | 1422
+  cone_015     | "015"       | 791          | 1456
+  cone_014     | "014"       | 807          | 1485
+  cone_013     | "013"       | 837          | 1539
+  cone_012     | "012"       | 861          | 1582
+  cone_011     | "011"       | 875          | 1607
+  cone_010     | "010"       | 903          | 1657
+  cone_09      | "09"        | 920          | 1688
   cone_08      | "08"        | 942          | 1728
+  cone_07      | "07"        | 976          | 1789
   cone_06      | "06"        | 998          | 1828
   cone_05      | "05"        | 1031         | 1888
   cone_04      | "04"        | 1063         | 1945
+  cone_03      | "03"        | 1086         | 1987
+  cone_02      | "02"        | 1102         | 2016
+  cone_01      | "01"        | 1119         | 2046
+  cone_1       | "1"         | 1137         | 2079
+  cone_2       | "2"         | 1142         | 2088
+  cone_3       | "3"         | 1152         | 2106
+  cone_4       | "4"         | 1162         | 2124
   cone_5       | "5"         | 1186         | 2167
   cone_6       | "6"         | 1222         | 2232
+  cone_7       | "7"         | 1239         | 2262
   cone_8       | "8"         | 1249         | 2280
   cone_9       | "9"         | 1260         | 2300
   cone_10      | "10"        | 1285         | 2345
