@@ -1,6 +1,6 @@
 // What the page tests share.
 import json
-import test_tabs { BrowserTab, css, open_blank_tab }
+import test_tabs { BrowserTab, css, open_blank_tab, role }
 import ./rules/examples { tower }
 import ./rules/piece { Piece }
 import ./rules/plan { Plan, Pot }
@@ -32,3 +32,30 @@ pub fn attributes(tab: BrowserTab, selector: Str, names: [Str]) -> List<Text> {
 pub fn center_of(tab: BrowserTab, name: Str) -> List<Text> {
   attributes(tab, ".pot[aria-label='{name}'] .label", ["x", "y"])
 }
+
+pub fn set_cost(tab: BrowserTab, typed: Str) {
+  tab.click(role(:tab, "Costs"))
+  tab.type("Cost of the firing", typed)
+  tab.press("enter")
+}
+
+pub fn mark_fired(tab: BrowserTab) {
+  tab.click(role(:tab, "Costs"))
+  tab.click("Mark as fired")
+  tab.click("It's fired")
+}
+
+// Fills in the form for this many mugs, and presses Save.
+pub fn add_mugs(tab: BrowserTab, name: Str, count: Int) {
+  tab.click(role(:tab, "Load"))
+  tab.click("Add piece")
+  tab.type("Name", name)
+  tab.type("Owner", "Bo")
+  tab.press("tab")
+  tab.type("Width (cm)", "10")
+  tab.type("Height (cm)", "9")
+  tab.type("How many", "{count}")
+  tab.click("Save")
+}
+
+pub fn last_download(tab: BrowserTab) -> Text { tab.downloads().last()?.text() else "" }

@@ -1,6 +1,6 @@
 import json
-import test_tabs { BrowserTab, css, open_blank_tab, role, wait }
-import ../helpers { named, open_studio, studio_with }
+import test_tabs { BrowserTab, css, open_blank_tab, open_tab, role, wait }
+import ../helpers { add_mugs, last_download, mark_fired, named, open_studio, set_cost, studio_with }
 import ../rules/examples { day, mug, pot, small_kiln }
 import ../rules/kiln { Kiln }
 import ../rules/loading
@@ -95,6 +95,41 @@ test "no change erases what another tab has saved, whether or not this one has h
 
   // Packing is meant to choose the shelves afresh.
   expect change == :pack or kept.load.plan.halves_used() == 3
+}
+
+fn warns_of_loss(tab: BrowserTab) -> Bool {
+  tab.texts(role(:alert)).any(text => text.contains("will be lost when the page closes"))
+}
+
+test "with storage full, nothing is said to be saved, and every screen warns until it is" {
+  set_time_limit(120s)
+  tab = open_tab("/")
+  tab.set_storage_full(true)
+  mark_fired(tab)
+  expect not tab.screen().contains("The firing is recorded")
+  tab.click(role(:tab, "Studio"))
+  tab.click("Save the kiln")
+  expect not tab.screen().contains("Saved.")
+  add_mugs(tab, "Jug", 1)
+  expect not tab.screen().contains("Added") and tab.is_visible("Load Jug")
+
+  for screen in ["Load", "Guide", "Costs", "Studio"] {
+    tab.click(role(:tab, screen))
+    expect warns_of_loss(tab)
+    tab.click("Back them up")
+    backup = studio.read(last_download(tab)) else panic("a backup can be read")
+    expect backup.firings.map(firing => firing.cost) == [4850]
+    expect backup.pieces.last()?.name == "Jug"
+  }
+
+  tab.set_storage_full(false)
+  set_cost(tab, "50")
+  expect not warns_of_loss(tab)
+  tab.reload()
+  expect tab.is_visible("Load Jug")
+  tab.click(role(:tab, "Costs"))
+  expect tab.texts(css("summary")) == ["Mar 1, 2027 · cone 6 · $48.50"]
+  expect tab.value("Cost of the firing") == "50.00"
 }
 
 // The page's clock starts at 09:00 UTC on March 1, which is 14:45 in Kathmandu.

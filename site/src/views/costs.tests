@@ -1,6 +1,6 @@
 import json
 import test_tabs { BrowserTab, css, open_tab, role }
-import ../helpers { open_studio, studio_with }
+import ../helpers { open_studio, set_cost, studio_with }
 import ../rules/examples { day, mug, pot, round_piece }
 import ../rules/piece { Piece }
 
@@ -17,11 +17,6 @@ fn open_costs() -> BrowserTab {
   tab = open_studio(studio_with(pots, [Piece { ..mug(5), owner: "Dee" }]))
   tab.click(role(:tab, "Costs"))
   tab
-}
-
-fn set_cost(tab: BrowserTab, typed: Str) {
-  tab.type("Cost of the firing", typed)
-  tab.press("enter")
 }
 
 test "the shares follow the cost, and add up to it" {
