@@ -5,6 +5,7 @@ import ../rules/examples { day, mug, pot, small_kiln }
 import ../rules/kiln { Kiln }
 import ../rules/loading
 import ../rules/piece { Piece }
+import ../rules/plan { Pot }
 import ../rules/shelving
 
 with test_tabs
@@ -18,6 +19,7 @@ type Change =
   | pack
   | remove_shelf
   | reorder_shelves
+  | add_piece
   | correct_piece
   | delete_piece
   | set_kiln
@@ -29,7 +31,7 @@ fn Change.make(self, tab: BrowserTab, interrupt: fn()) {
   match self {
     :undo => tab.click("Load Jar")
     :redo => for label in ["Load Jar", "Undo"] { tab.click(label) }
-    :load | :move | :pack | :remove_shelf => {}
+    :load | :move | :pack | :remove_shelf | :add_piece => {}
     :reorder_shelves => {
       tab.press_in(css(".shelf-picker li:nth-child(1) button:not([aria-label^=Shelf])"), "space")
       tab.press("right")
@@ -62,6 +64,7 @@ fn Change.make(self, tab: BrowserTab, interrupt: fn()) {
     :pack => tab.click("Pack it for me")
     :remove_shelf => tab.click("Remove shelf")
     :reorder_shelves => tab.press("space")
+    :add_piece => add_mugs(tab, "Jug", 1)
     :correct_piece => tab.click("Save")
     :delete_piece => tab.click("Delete")
     :set_kiln => tab.click("Save the kiln")
@@ -72,21 +75,24 @@ fn Change.make(self, tab: BrowserTab, interrupt: fn()) {
   wait(1s)
 }
 
+fn cup() -> Pot { pot(named("Cup", mug(1)), 1, 100, 0) }
+
+fn four_pieces() -> Studio {
+  studio_with([cup(), pot(mug(4), 0, 0, 0)], [named("Jar", mug(2)), named("Bowl", mug(3))])
+}
+
 test "no change erases what another tab has saved, whether or not this one has heard of it" {
   set_time_limit(300s)
   (change, is_heard) = (each(Change.all), each(true, false))
-  cup = pot(named("Cup", mug(1)), 1, 100, 0)
-  start = studio_with([cup, pot(mug(4), 0, 0, 0)], [named("Jar", mug(2)), named("Bowl", mug(3))])
-
-  var theirs = copy start
+  var theirs = four_pieces()
   theirs.take_out(1)
   theirs.fire(day(9))
   theirs.add(named("Vase", mug(0)), 1)
   theirs.correct(Piece { ..named("Bowl", mug(3)), cone: :cone_04 })
   theirs.set_kiln(Kiln { ..small_kiln(), height: 590 })
-  theirs.set_load(loading.place(shelving.add_shelf(theirs.load, :left), cup))
+  theirs.set_load(loading.place(shelving.add_shelf(theirs.load, :left), cup()))
 
-  tab = open_studio(start)
+  tab = open_studio(four_pieces())
   change.make(tab, () => tab.store(:local, "studio", json.encode(theirs), is_heard: is_heard))
   kept = studio.read(tab.stored(:local, "studio") else "") else panic("a save can be read")
   expect kept.firings.size == 1 and kept.pieces.any(piece => piece.name == "Vase")
@@ -130,6 +136,50 @@ test "with storage full, nothing is said to be saved, and every screen warns unt
   tab.click(role(:tab, "Costs"))
   expect tab.texts(css("summary")) == ["Mar 1, 2027 · cone 6 · $48.50"]
   expect tab.value("Cost of the firing") == "50.00"
+}
+
+test "any change that isn't stored brings only warnings, and is in the backup and the next save" {
+  set_time_limit(300s)
+  change = each(Change.all)
+  tab = open_studio(four_pieces())
+  var before = ""
+  change.make(tab, () => {
+    before = tab.stored(:local, "studio") else ""
+    tab.set_storage_full(true)
+  })
+
+  expect tab.count(css("[data-kind]")) == tab.count(css("[data-kind=warning]"))
+  expect warns_of_loss(tab) and tab.stored(:local, "studio") == before
+  tab.click("Back them up")
+  var changed = studio.read(last_download(tab)) else panic("a backup can be read")
+  expect studio.read(before) != changed
+
+  tab.set_storage_full(false)
+  set_cost(tab, "12")
+  changed.cost = 1200
+  expect not warns_of_loss(tab) and studio.read(tab.stored(:local, "studio") else "") == changed
+}
+
+test "changes that weren't stored don't erase another tab's later work, and the warning stays" {
+  set_time_limit(120s)
+  tab = open_studio(four_pieces())
+  tab.set_storage_full(true)
+  tab.click("Load Jar")
+  tab.set_storage_full(false)
+  mark_fired(open_tab("/"))
+  theirs = tab.stored(:local, "studio")
+  add_mugs(tab, "Jug", 1)
+  expect tab.stored(:local, "studio") == theirs
+  expect warns_of_loss(tab) and not tab.screen().contains("Added")
+}
+
+test "the example isn't said to be saved while a save that can't be read is in its place" {
+  tab = open_tab("/")
+  tab.store(:local, "studio", "\{")
+  tab.reload()
+  tab.click(role(:tab, "Studio"))
+  tab.click("Save the kiln")
+  expect tab.is_visible("Saved.") == (tab.stored(:local, "studio") != "\{")
 }
 
 // The page's clock starts at 09:00 UTC on March 1, which is 14:45 in Kathmandu.
