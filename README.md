@@ -27,6 +27,11 @@ The last 100 changes can be undone, until the page is reloaded or another tab ch
 A form keeps what's typed in it until it's saved or canceled. There are two limits: a form that
 isn't saved doesn't survive a reload, and a browser that's killed may lose its last minute of saves.
 
+If a change can't be stored, as when the browser's storage is full, it still shows, but no message
+reports success. Every screen then warns that changes will be lost, and offers a backup that has
+them, until a save succeeds. If another tab saves meanwhile, this one won't save over its work, so
+the warning stays until the page is reloaded.
+
 The page can be used from the keyboard, and `?` lists the keys. Enter on a piece goes to its buttons.
 The arrow keys slide a piece but can't lift it over another, so take that one out first.
 
@@ -103,7 +108,8 @@ The proofs are about calls that return. That the page doesn't panic is only test
   of thumb, and a person can often squeeze in more.
 - Just where under a shelf its posts stand, and who gets a spare cent.
 - All that the page draws, prints and stores, including that it shows the bill which was proved, and
-  its forms, units, dates, dragging and Undo, and that no change erases another tab's work.
+  its forms, units, dates, dragging and Undo, that no change erases another tab's work, and that
+  nothing is said to be saved when it isn't.
 
 ## What we decided where the brief was silent
 

@@ -62,12 +62,26 @@ body { background: var(--paper) }
 .notice + .tools { margin: 0 }
 .tools { display: flex; margin-inline-start: auto }
 
+.unsaved {
+  display: flex;
+  flex-wrap: wrap;
+  align-items: center;
+  justify-content: center;
+  gap: 0.4rem 1rem;
+  max-width: none;
+  margin: 0;
+  padding: 0.5rem 1rem;
+  font-weight: 550;
+  background: var(--danger-soft);
+  border-bottom: 1px solid var(--border);
+}
+
 .help ol { display: grid; gap: 0.3rem; padding-inline-start: 1.25rem }
 
 @media print {
   body { background: none }
   .app { display: block }
-  .app .top-bar { display: none }
+  .app :is(.top-bar, .unsaved) { display: none }
 }
 
 @media (max-width: 999px) {

@@ -18,7 +18,10 @@ import ./views/workbench { Workbench }
 
 view Page() {
   <div class="app" on.keydown={commands.press(event)}>
-    <TopBar/>
+    <div>
+      <TopBar/>
+      if store.has_unsaved_changes { <UnsavedWarning/> }
+    </div>
     <main>
       <tabs.Panel id="screens">
         match screen.current {
@@ -74,6 +77,15 @@ view TopBar() {
       </button>
     </div>
   </header>
+}
+
+view UnsavedWarning() {
+  <p class="unsaved" role="alert">
+    "Your changes couldn't be stored in this browser, and will be lost when the page closes."
+    <button class="small" on.click={setup.download_backup()}>
+      <Icon name={icons.download}/>"Back them up"
+    </button>
+  </p>
 }
 
 view Notice() {

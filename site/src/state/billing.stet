@@ -40,7 +40,7 @@ pub action mark_fired() {
     )
   }
 
-  toasts.show("The firing is recorded, and the kiln is empty.", kind: :success)
+  store.report("The firing is recorded, and the kiln is empty.", kind: :success)
 }
 
 pub fn download_history() {

@@ -1,5 +1,4 @@
 // The form in which a piece is added or corrected.
-import widgets/toasts
 import ../rules/entry { Entry, Mistake }
 import ../rules/piece { Piece }
 import ./shelves
@@ -34,7 +33,7 @@ pub fn finish() {
 pub fn add(typed: Entry) fails Mistake {
   (piece, count) = (typed.piece(0, store.today), typed.copies())
   store.change(studio => studio.add(piece, count))
-  toasts.show(
+  store.report(
     "Added {if count == 1 { piece.name } else { "{count} pieces" }} to the cart.",
     kind: :success,
   )
@@ -60,6 +59,6 @@ pub fn correct(opened: Piece, typed: Entry) fails Mistake {
 
 pub fn delete(id: Int) {
   name = store.current.piece(id)?.name else return
-  toasts.show("Deleted {name}.")
   store.change(studio => studio.delete(id))
+  store.report("Deleted {name}.")
 }

@@ -26,12 +26,10 @@ pub fn set_kiln(kiln: Kiln) -> Bool {
 
   removed = before.plan.shelves.size - store.load.plan.shelves.size
   if removed > 0 {
-    toasts.show(
-      "Saved. {removed.with_noun("shelf", "shelves")} had to come out of the kiln.",
-      kind: :warning,
-    )
+    loss = "{removed.with_noun("shelf", "shelves")} had to come out of the kiln."
+    toasts.show(if store.is_stored { "Saved. {loss}" } else { loss }, kind: :warning)
   } else {
-    toasts.show("Saved.", kind: :success)
+    store.report("Saved.", kind: :success)
   }
 
   shelves.report_returned(before)

@@ -45,7 +45,7 @@ pub action pack() {
   store.change(studio => studio.pack(day))
   left_out = store.cart.count(piece => piece.cone == store.load.plan.cone)
   packed = "Packed {store.load.plan.pots.size.with_noun("piece", "pieces")}"
-  toasts.show(
+  store.report(
     if left_out == 0 { "{packed}." } else { "{packed}, and left {left_out} on the cart." }
   )
 }
@@ -72,5 +72,5 @@ pub fn report_returned(before: Load) {
   if names.is_empty() { return }
 
   pieces = if names.size <= 3 { locale.list(names) } else { "{names.size} pieces" }
-  toasts.show("{pieces} went back to the cart.")
+  toasts.show("{pieces} went back to the cart.", kind: if store.is_stored { :info } else { :warning })
 }

@@ -3,7 +3,7 @@ import locale
 import storage
 import time { Date }
 import extra/undo
-import widgets/toasts
+import widgets/toasts { Kind }
 import ../rules/sample
 import ../rules/studio { Outdated, Studio }
 
@@ -11,8 +11,13 @@ var first_visit = sample.studio(local_day())
 var history = undo.History<Studio>.new(max_steps: 100)
 
 // Undoing past another tab's change would erase it, so that clears the history.
-live saved =
-  storage.slot("studio", @first_visit, from_text: studio.read, on.outside_change: @history.clear())
+live saved = storage.slot(
+  "studio",
+  @first_visit,
+  from_text: studio.read,
+  shows_notice: false,
+  on.outside_change: @history.clear(),
+)
 
 pub var today = local_day()
 
@@ -22,6 +27,11 @@ pub live units = @current.units
 pub live cart = @current.cart()
 pub live members = @current.members()
 pub live is_unreadable = @saved.is_unreadable
+pub live has_unsaved_changes = @saved.has_failed
+
+// Whether a reload would bring back the studio that's showing.
+pub live is_stored = not @has_unsaved_changes and not @is_unreadable
+
 pub live can_undo = @history.can_undo()
 pub live can_redo = @history.can_redo()
 
@@ -45,6 +55,15 @@ pub fn change<E>(make_change: pure fn(edit Studio) fails E) fails E {
   })
 
   if before != @saved.value { @history.record(before) }
+}
+
+// Says that the latest change is done, but only if it was stored.
+pub fn report(done: Str, kind: Kind = :info) {
+  if not @is_stored {
+    return toasts.show("That change wasn't stored.", kind: :warning)
+  }
+
+  toasts.show(done, kind: kind)
 }
 
 pub fn step_back() {

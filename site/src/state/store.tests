@@ -160,6 +160,15 @@ test "any change that isn't stored brings only warnings, and is in the backup an
   expect not warns_of_loss(tab) and studio.read(tab.stored(:local, "studio") else "") == changed
 }
 
+test "a shelf that has to come out is still mentioned while storage is full" {
+  tab = open_studio(four_pieces())
+  tab.set_storage_full(true)
+  tab.click(role(:tab, "Studio"))
+  tab.type("Half shelves", "1")
+  tab.click("Save the kiln")
+  expect tab.is_visible("1 shelf had to come out of the kiln.")
+}
+
 test "changes that weren't stored don't erase another tab's later work, and the warning stays" {
   set_time_limit(120s)
   tab = open_studio(four_pieces())

@@ -126,7 +126,7 @@ view Backups() {
       <hgroup>
         <h2>"Backups"</h2>
         <p>
-          "Everything is kept in this browser, and nowhere else. A backup can take it to the next volunteer."
+          "This page saves to this browser, and nowhere else. A backup can take it to the next volunteer."
         </p>
       </hgroup>
     </header>
