@@ -1,6 +1,6 @@
 import json
-import test_tabs { BrowserTab, css, open_tab, role }
-import ../helpers { open_studio, set_cost, studio_with }
+import test_tabs { BrowserTab, css, open_tab, role, wait }
+import ../helpers { last_download, mark_fired, open_studio, set_cost, studio_with }
 import ../rules/examples { day, mug, pot, round_piece }
 import ../rules/piece { Piece }
 
@@ -138,4 +138,44 @@ test "a member whose name is corrected keeps one color, and one name in the spre
   tab.click("Download as a spreadsheet")
   expect tab.downloads()[0].text().replace("\"", "").lines()[1..]
     == ["2027-02-09,Cone 6,ANN,1,40.00"]
+}
+
+fn set_currency(tab: BrowserTab, code: Str) {
+  tab.click(role(:tab, "Studio"))
+  tab.type("Currency", code)
+  tab.click(role(:tab, "Costs"))
+}
+
+fn spreadsheet_rows(tab: BrowserTab) -> List<Text> {
+  tab.click("Download as a spreadsheet")
+  last_download(tab).replace("\u{feff}", "").replace("\"", "").lines().map(row => "{row}")
+}
+
+test "each firing keeps the currency that it was marked in" {
+  set_time_limit(120s)
+  tab = open_tab("/")
+  mark_fired(tab)
+  set_currency(tab, "GBP")
+  expect tab.texts(css("summary")) == ["Mar 1, 2027 · cone 6 · $48.50"]
+  tab.click(css("summary"))
+  expect tab.texts(css("details tbody tr"))
+    .any(row => row.starts_with("Odette") and row.ends_with("$17.57"))
+
+  set_cost(tab, "30")
+  tab.click(role(:tab, "Load"))
+  tab.click("Pack it for me")
+  wait(1s)
+  mark_fired(tab)
+  both: List<Text> = ["Mar 1, 2027 · cone 6 · £30.00", "Mar 1, 2027 · cone 6 · $48.50"]
+  expect tab.texts(css("summary")) == both
+  tab.reload()
+  tab.click(role(:tab, "Costs"))
+  expect tab.texts(css("summary")) == both
+
+  // The example has six members.
+  rows = spreadsheet_rows(tab)
+  expect rows[0] == "Date,Firing,Member,Pieces,Share,Currency"
+  expect rows.first_where(row => row.contains("Odette")) == "2027-03-01,Cone 6,Odette,2,17.57,USD"
+  expect rows[1..7].all(row => row.ends_with(",USD"))
+  expect rows.size > 7 and rows[7..].all(row => row.ends_with(",GBP"))
 }
