@@ -59,3 +59,10 @@ pub fn add_mugs(tab: BrowserTab, name: Str, count: Int) {
 }
 
 pub fn last_download(tab: BrowserTab) -> Text { tab.downloads().last()?.text() else "" }
+
+pub fn restore(tab: BrowserTab, backup: Str) {
+  tab.click(role(:tab, "Studio"))
+  tab.add_file("backup.json", "application/json", backup.bytes)
+  tab.type(css("input[type=file]"), "backup.json")
+  tab.click("Restore")
+}

@@ -1,6 +1,6 @@
 import json
 import test_tabs { BrowserTab, css, open_tab, role, wait }
-import ../helpers { last_download, mark_fired, open_studio, set_cost, studio_with }
+import ../helpers { last_download, mark_fired, open_studio, restore, set_cost, studio_with }
 import ../rules/examples { day, mug, pot, round_piece }
 import ../rules/piece { Piece }
 
@@ -178,4 +178,45 @@ test "each firing keeps the currency that it was marked in" {
   expect rows.first_where(row => row.contains("Odette")) == "2027-03-01,Cone 6,Odette,2,17.57,USD"
   expect rows[1..7].all(row => row.ends_with(",USD"))
   expect rows.size > 7 and rows[7..].all(row => row.ends_with(",GBP"))
+}
+
+// It has one past firing of 40.00, which is all Ann's, and no currency but the studio's.
+const first_release: [u8] = embed "../rules/first_release.json"
+
+type Origin = marked_here | older_save | older_backup
+
+test "wherever a past firing is shown, it has its own currency, whatever the studio's becomes" {
+  set_time_limit(120s)
+  origin = each(Origin.all)
+  (code, amount) = each(
+    ("USD", "$40.00"),
+    ("CAD", "CA$40.00"),
+    ("AUD", "A$40.00"),
+    ("EUR", "€40.00"),
+    ("GBP", "£40.00"),
+  )
+
+  older = first_release.utf8_lossy().replace("usd", code.lower_ascii())
+  tab = open_studio(studio_with([pot(mug(1), 0, 0, 0)], []))
+  match origin {
+    :marked_here => {
+      set_currency(tab, code)
+      mark_fired(tab)
+    }
+    :older_save => {
+      tab.store(:local, "studio", older)
+      tab.reload()
+    }
+    :older_backup => restore(tab, older)
+  }
+
+  for later in [code, "CAD", "USD"] {
+    set_currency(tab, later)
+    tab.reload()
+    tab.click(role(:tab, "Costs"))
+    tab.click(css("summary"))
+    expect tab.texts(css("summary"))[0].ends_with(" {amount}")
+    expect tab.texts(css("details strong")) == [amount, "Total {amount}"]
+    expect spreadsheet_rows(tab)[1].ends_with(",Ann,1,40.00,{code}")
+  }
 }
