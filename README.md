@@ -22,6 +22,8 @@ A first visit shows an example studio, which one click clears away.
    top round shelf, and build half shelves up beside it. Or press "Pack it for me".
 3. **Guide.** Print what to gather, each shelf in turn, and the shares.
 4. **Costs.** Set the price, and mark the load as fired. Past firings download as a spreadsheet.
+   Each keeps the currency that it was marked in, and nothing is converted. Those in an older save
+   or backup take the currency that it was saved with.
 
 The last 100 changes can be undone, until the page is reloaded or another tab changes something.
 A form keeps what's typed in it until it's saved or canceled. There are two limits: a form that
@@ -71,7 +73,8 @@ The bill (`shares.stet`)
 - The bill is for just the pieces in the kiln, and adds up to the cost, to the cent. Each member
   with a piece in it gets one share, and nobody else does. A share is never negative, and is less
   than a cent from their exact part by width × depth × height. More space never costs less.
-- Marking a load as fired records that very bill, and clears away just those pieces.
+- Marking a load as fired records that very bill, in the studio's currency, and clears
+  away just those pieces.
 
 The studio (`studio.stet`)
 
@@ -79,8 +82,9 @@ The studio (`studio.stet`)
   list, by wait. Every past firing adds up. A studio that's saved reads back the same.
 - Adding, correcting or deleting a piece changes no other piece, and never spells one member's name
   in two ways among the unfired pieces. Which names are one member's is only tested.
-- Only the settings change the kiln or its stock, and only deleting everything drops a past firing.
-  Undo and restoring a backup are outside this, since they replace the whole studio.
+- Only the settings change the kiln or its stock. A past firing's amounts and currency never change,
+  and only deleting everything drops one. Undo and restoring a backup are outside this, since they
+  replace the whole studio.
 
 **Checked as it runs**
 

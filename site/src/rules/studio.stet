@@ -14,10 +14,14 @@ import ./units { Units }
 
 pub type Currency = usd | cad | aud | eur | gbp
 
+pub fn Currency.code(self) -> Text { @name.upper_ascii() }
+
 pub type Firing {
   pub readonly day: Date,
   pub readonly cone: Cone,
   pub readonly cost: Cents,
+  // A firing in an older save has none until the studio's changes, so ask `Studio.currency_of`.
+  currency: Currency?,
   pub readonly shares: List<Share>,
 }
   claim every share in @shares { share.space > 0 and 0 <= share.cents <= @cost }
@@ -36,7 +40,7 @@ pub type Studio {
   next_id: Int where 1 <= it <= 1_000_000_000 = 1,
   pub readonly firings: List<Firing> = [],
   pub units: Units = :centimeters,
-  pub currency: Currency = :usd,
+  pub readonly currency: Currency = :usd,
   pub is_example: Bool = false,
 }
   // Each piece has an id of its own, and a piece in the kiln is the same as its entry in `pieces`.
@@ -44,8 +48,14 @@ pub type Studio {
   claim every piece in @pieces { piece.id < @next_id }
   // allow(slow-guard): a kiln holds a few dozen pieces.
   claim every pot in @load.plan.pots { @pieces.has(pot.piece) }
-  // A past firing is never rewritten.
-  claim every method except [clear] { (old @firings).is_prefix_of(@firings) }
+  // A past firing is never rewritten, and nor is the currency that it's shown in.
+  claim every method except [clear, set_currency] { (old @firings).is_prefix_of(@firings) }
+  claim every method except [clear] {
+    (old @firings).size <= @firings.size and every i, was in old @firings {
+      @firings[i] == Firing { ..was, currency: @firings[i].currency }
+        and (@firings[i].currency else @currency) == (was.currency else old @currency)
+    }
+  }
   // Only the studio's settings change its kiln and stock, and only a new load changes the cone.
   claim every method except [set_kiln] { identical(@load.plan.kiln, (old @load).plan.kiln) }
   claim every method except [set_load] { @load.plan.cone == (old @load).plan.cone }
@@ -115,6 +125,17 @@ pub fn Studio.shares(self) -> List<Share> {
 
   // The order decides who gets a spare cent, so it mustn't depend on which piece was last moved.
   shares.divide(@cost, longest_waiting_first(@load.plan.pots.map(pot => pot.piece)))
+}
+
+pub fn Studio.currency_of(self, firing: Firing) -> Currency { firing.currency else @currency }
+
+// This is for the firings to come. Those from an older save keep the one that they were saved with.
+pub fn Studio.set_currency(edit self, currency: Currency) {
+  claim identical(self, Studio { ..old self, firings: @firings, currency })
+  claim @firings.size == (old @firings).size
+
+  @firings = @firings.map(firing => Firing { ..firing, currency: @currency_of(firing) })
+  @currency = currency
 }
 
 // Takes the load, unless it has a piece that has been corrected, deleted or fired since.
@@ -233,6 +254,7 @@ pub fn Studio.fire(edit self, today: Date) {
     @firings.size == (old @firings).size + 1
       and @firings.last() is some(firing)
       and (firing.day, firing.cone, firing.cost) == (today, plan.cone, @cost)
+      and firing.currency == @currency
       and firing.shares == (old self).shares()
   }
 
@@ -245,7 +267,14 @@ pub fn Studio.fire(edit self, today: Date) {
 
   // Ids are unique, so going by id clears away just the pieces that are in the kiln.
   prove every piece in @pieces { fired.has(piece.id) == is_loaded(self, piece) }
-  @firings.push(Firing { day: today, cone: @load.plan.cone, cost: @cost, shares: @shares() })
+  @firings.push(Firing {
+    day: today,
+    cone: @load.plan.cone,
+    cost: @cost,
+    currency: @currency,
+    shares: @shares(),
+  })
+
   @load = shelving.emptied(@load, @load.plan.cone)
   @pieces.retain(piece => not fired.has(piece.id))
 }

@@ -34,6 +34,7 @@ test "a firing is billed once, and leaves the cart as it was" {
       day: day(9),
       cone: :cone_6,
       cost: 4000,
+      currency: :usd,
       shares: [Share { owner: "Ann", pieces: 1, space: 900_000, cents: 4000 }],
     },
   ]

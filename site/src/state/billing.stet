@@ -4,7 +4,7 @@ import csv
 import locale
 import widgets/dialog
 import widgets/toasts
-import ../rules/studio { Firing, Outdated, known_spelling }
+import ../rules/studio { Currency, Outdated, Studio, known_spelling }
 import ./store
 
 pub type Amount = Decimal(2) where 0 <= it <= 100_000, "Give a cost from 0 to 100,000."
@@ -12,9 +12,7 @@ pub type Amount = Decimal(2) where 0 <= it <= 100_000, "Give a cost from 0 to 10
 pub live shares = store.current.shares()
 pub live cost = Amount.units(store.current.cost)
 
-pub fn money(cents: Int) -> Text {
-  locale.money_minor(cents, store.current.currency.name.upper_ascii())
-}
+pub fn money(cents: Int, currency: Currency) -> Text { locale.money_minor(cents, currency.code()) }
 
 pub fn set_cost(amount: Amount) { store.change(studio => studio.cost = amount.units) }
 
@@ -23,7 +21,8 @@ pub action mark_fired() {
 
   agreed = copy store.current
   pieces = agreed.load.plan.pots.size.with_noun("piece", "pieces")
-  detail = "This records the shares of {money(agreed.cost)}, and clears {pieces} out of the kiln."
+  total = money(agreed.cost, agreed.currency)
+  detail = "This records the shares of {total}, and clears {pieces} out of the kiln."
   if not await dialog.confirm("Mark this load as fired?", detail: detail, accept: "It's fired") {
     return
   }
@@ -44,15 +43,13 @@ pub action mark_fired() {
 }
 
 pub fn download_history() {
-  Files.download(
-    File(["\u{feff}{spreadsheet(store.current.firings, store.members)}"], "kiln-firings.csv")
-  )
+  Files.download(File(["\u{feff}{spreadsheet(store.current, store.members)}"], "kiln-firings.csv"))
 }
 
-fn spreadsheet(firings: [Firing], members: [Text]) -> Text {
-  var writer = csv.Writer.for_people(',', [:general, :words, :words, :general, :general])
-  writer.write_row(["Date", "Firing", "Member", "Pieces", "Share"])
-  for firing in firings {
+fn spreadsheet(records: Studio, members: [Text]) -> Text {
+  var writer = csv.Writer.for_people(',', [:general, :words, :words, :general, :general, :words])
+  writer.write_row(["Date", "Firing", "Member", "Pieces", "Share", "Currency"])
+  for firing in records.firings {
     for share in firing.shares {
       amount = "{share.cents / 100}.{(share.cents % 100).zero_pad(2)}"
       writer.write_row([
@@ -61,6 +58,7 @@ fn spreadsheet(firings: [Firing], members: [Text]) -> Text {
         known_spelling(share.owner, members),
         "{share.pieces}",
         amount,
+        records.currency_of(firing).code(),
       ])
     }
   }

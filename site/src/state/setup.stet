@@ -11,7 +11,7 @@ import ./store
 
 pub fn set_units(chosen: Units) { store.change(it => it.units = chosen) }
 
-pub fn set_currency(chosen: Currency) { store.change(it => it.currency = chosen) }
+pub fn set_currency(chosen: Currency) { store.change(it => it.set_currency(chosen)) }
 
 // Returns false, and says why, if it would undo what another tab has saved.
 pub fn set_kiln(kiln: Kiln) -> Bool {

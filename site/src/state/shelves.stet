@@ -72,5 +72,8 @@ pub fn report_returned(before: Load) {
   if names.is_empty() { return }
 
   pieces = if names.size <= 3 { locale.list(names) } else { "{names.size} pieces" }
-  toasts.show("{pieces} went back to the cart.", kind: if store.is_stored { :info } else { :warning })
+  toasts.show(
+    "{pieces} went back to the cart.",
+    kind: if store.is_stored { :info } else { :warning },
+  )
 }

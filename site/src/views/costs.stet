@@ -31,7 +31,11 @@ pub view Costs() {
       <p class="empty">"The kiln is empty, so there's nothing to divide yet."</p>
     } else {
       <ShareBar bill={billing.shares}/>
-      <ShareTable bill={billing.shares} label="Shares of this firing"/>
+      <ShareTable
+        bill={billing.shares}
+        currency={store.current.currency}
+        label="Shares of this firing"
+      />
       <footer>
         <button class="primary" on.click={billing.mark_fired()}>
           <Icon name={icons.flame}/>"Mark as fired"
@@ -66,9 +70,10 @@ view History(firings: [Firing]) {
 
 view PastFiring(firing: Firing) {
   day = locale.date(firing.day)
+  currency = store.current.currency_of(firing)
 
   <details name="firing">
-    <summary>"{day} · cone {firing.cone.number} · {billing.money(firing.cost)}"</summary>
-    <ShareTable bill={firing.shares} label="Shares of the firing on {day}"/>
+    <summary>"{day} · cone {firing.cone.number} · {billing.money(firing.cost, currency)}"</summary>
+    <ShareTable bill={firing.shares} currency={currency} label="Shares of the firing on {day}"/>
   </details>
 }

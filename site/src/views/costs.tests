@@ -89,9 +89,9 @@ test "a firing is recorded once it's confirmed, and its shares can be downloaded
   expect tab.texts(css("summary")) == ["Mar 1, 2027 · cone 6 · $40.00"]
   tab.click("Download as a spreadsheet")
   expect tab.downloads()[0].text().replace("\"", "").lines()[1..] == [
-    "2027-03-01,Cone 6,Cy,1,5.37",
-    "2027-03-01,Cone 6,Ann,2,10.75",
-    "2027-03-01,Cone 6,Bo,1,23.88",
+    "2027-03-01,Cone 6,Cy,1,5.37,USD",
+    "2027-03-01,Cone 6,Ann,2,10.75,USD",
+    "2027-03-01,Cone 6,Bo,1,23.88,USD",
   ]
 
   tab.click(role(:tab, "Load"))
@@ -105,7 +105,7 @@ test "the spreadsheet keeps the zeros of a share's cents" {
   tab.click("It's fired")
   tab.click("Download as a spreadsheet")
   rows = tab.downloads()[0].text().replace("\"", "").lines()[1..]
-  expect rows.map(row => "{row.cut_last(',').1 else ""}") == ["9.01", "18.02", "40.04"]
+  expect rows.map(row => "{row.split(',').list()[4]}") == ["9.01", "18.02", "40.04"]
 }
 
 test "a load that another tab changes while the question is open isn't recorded" {
@@ -137,7 +137,7 @@ test "a member whose name is corrected keeps one color, and one name in the spre
   expect tab.count(css("details .swatch.glaze-1")) == 1
   tab.click("Download as a spreadsheet")
   expect tab.downloads()[0].text().replace("\"", "").lines()[1..]
-    == ["2027-02-09,Cone 6,ANN,1,40.00"]
+    == ["2027-02-09,Cone 6,ANN,1,40.00,USD"]
 }
 
 fn set_currency(tab: BrowserTab, code: Str) {

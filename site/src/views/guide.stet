@@ -36,7 +36,11 @@ pub view Guide() {
       for level in 0..plan.shelves.size { <Step plan={plan} level={level}/> }
       <section class="bill">
         <h3>"Each member's share"</h3>
-        <ShareTable bill={billing.shares} label="Shares of this firing"/>
+        <ShareTable
+          bill={billing.shares}
+          currency={store.current.currency}
+          label="Shares of this firing"
+        />
       </section>
     }
   </div>

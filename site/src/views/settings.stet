@@ -35,7 +35,7 @@ pub view Settings() {
           on.change={setup.set_currency(value)}
         >
           for choice in Currency.all {
-            <option value={choice.name}>{choice.name.upper_ascii()}</option>
+            <option value={choice.name}>{choice.code()}</option>
           }
         </select>
       </div>

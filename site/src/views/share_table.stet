@@ -2,6 +2,7 @@
 import fields
 import extra/data_table
 import ../rules/shares { Share }
+import ../rules/studio { Currency }
 import ../state/billing
 import ../state/store
 import ./pots
@@ -20,7 +21,7 @@ fn lines(bill: [Share]) -> List<Line> {
   })
 }
 
-pub view ShareTable(bill: List<Share>, label: Str) {
+pub view ShareTable(bill: List<Share>, currency: Currency, label: Str) {
   live columns = [
     data_table.column("member", "Member"),
     data_table.column("pieces", "Pieces", numeric: true),
@@ -43,14 +44,14 @@ pub view ShareTable(bill: List<Share>, label: Str) {
           "member" => <span class="member"><pots.Swatch owner={line.member}/>{line.member}</span>
           "space" => "{store.units.volume(line.space)}"
           "percent" => "{line.percent.to_fixed(1)}%"
-          "cents" => <strong>{billing.money(line.cents)}</strong>
+          "cents" => <strong>{billing.money(line.cents, currency)}</strong>
           else => "{line.pieces}"
         }
       }
     </data_table.Table>
     <p class="total">
       "{bill.sum(share => share.pieces).with_noun("piece", "pieces")}, taking {store.units.volume(bill.sum(share => share.space))} "
-      <strong>"Total {billing.money(bill.sum(share => share.cents))}"</strong>
+      <strong>"Total {billing.money(bill.sum(share => share.cents), currency)}"</strong>
     </p>
   </div>
 }
