@@ -1,6 +1,6 @@
 import json
 import test_tabs { BrowserTab, css, open_blank_tab, open_tab, role, wait }
-import ../helpers { last_download, restore, studio_with }
+import ../helpers { last_download, restore, set_cost, studio_with }
 import ../rules/examples { mug }
 
 with test_tabs
@@ -53,4 +53,76 @@ test "the warning's download is exactly the text that can't be read" {
   tab = open_saved(cut_save(5))
   tab.click(css(".notice[role=alert] button", text: "Download it"))
   expect last_download(tab) == cut_save(5)
+}
+
+type Cut = Int where 1 <= it <= 3
+
+type Step =
+  | open_damaged(Cut)
+  | damage_in_another_tab(Cut)
+  | change
+  | reload
+  | fill_storage
+  | make_room
+  | discard
+
+// Takes the steps, and then makes a change with room to store it.
+fn expect_latest_on_offer(steps: [Step]) {
+  tab = open_saved(good_save())
+  var latest: Text? = none
+  for i, step in steps + [Step.make_room, :change] {
+    match step {
+      :open_damaged(cut) | :damage_in_another_tab(cut) => {
+        latest = cut_save(cut)
+        tab.store(:local, "studio", cut_save(cut))
+        if step is :open_damaged(_) { tab.reload() }
+      }
+      :change => set_cost(tab, "{i}")
+      :reload => tab.reload()
+      :fill_storage | :make_room => tab.set_storage_full(step == :fill_storage)
+      :discard => if latest.take() is not none {
+        tab.click("Download a backup")
+        before = last_download(tab)
+        discard(tab, "Discard")
+        tab.click("Download a backup")
+        expect last_download(tab) == before
+      }
+    }
+
+    expect offered(tab) == latest
+  }
+
+  tab.reload()
+  expect offered(tab) == latest
+}
+
+test "whatever happens, the offer is the latest unreadable save that hasn't been discarded" (
+  steps: [Step; 8],
+) {
+  set_time_limit(120s)
+  expect_latest_on_offer(steps)
+}
+
+test "the latest is offered even if it's the same as an earlier one" {
+  set_time_limit(120s)
+  expect_latest_on_offer(
+    [1, 2, 1, 3, 2].flat_map(cut => [Step.open_damaged(cut), :change]) + [Step.discard]
+  )
+}
+
+test "the latest is offered after ten others" {
+  set_time_limit(120s)
+  tab = open_saved(good_save())
+  for cut in 1..=11 {
+    tab.store(:local, "studio", cut_save(cut))
+    set_cost(tab, "{cut}")
+  }
+
+  expect offered(tab) == cut_save(11)
+}
+
+test "a save that's discarded before anything has been stored over it doesn't come back" {
+  set_time_limit(120s)
+  between = each(List<Step>(), [:fill_storage], [:fill_storage, :change])
+  expect_latest_on_offer([Step.open_damaged(1)] + between + [Step.discard])
 }
