@@ -34,6 +34,10 @@ reports success. Every screen then warns that changes will be lost, and offers a
 them, until a save succeeds. If another tab saves meanwhile, this one won't save over its work, so
 the warning stays until the page is reloaded.
 
+If the save can't be read, the page warns and shows the example. Its exact text can be downloaded
+from the warning, and under Studio until it's discarded. If that happens again, the latest is the one
+on offer, and discarding it deletes the earlier ones too.
+
 The page can be used from the keyboard, and `?` lists the keys. Enter on a piece goes to its buttons.
 The arrow keys slide a piece but can't lift it over another, so take that one out first.
 

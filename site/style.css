@@ -47,12 +47,12 @@ body { background: var(--paper) }
 .top-bar [role="tablist"] { align-self: stretch; border: 0; box-shadow: none }
 [role="tabpanel"] { padding: 0 }
 
-.notice {
-  display: flex;
-  align-items: center;
+.notice { display: flex; align-items: center; max-width: none; margin: 0 }
+.notice.alert { flex-wrap: wrap; justify-content: center; gap: 0.4rem 1rem; font-weight: 550; border-radius: 0 }
+
+.top-bar .notice {
   gap: 0.4rem;
-  max-width: none;
-  margin: 0 0 0 auto;
+  margin-inline-start: auto;
   padding: 0.1rem 0.2rem 0.1rem 0.8rem;
   font-size: 0.85rem;
   background: var(--warning-soft);
@@ -62,26 +62,12 @@ body { background: var(--paper) }
 .notice + .tools { margin: 0 }
 .tools { display: flex; margin-inline-start: auto }
 
-.unsaved {
-  display: flex;
-  flex-wrap: wrap;
-  align-items: center;
-  justify-content: center;
-  gap: 0.4rem 1rem;
-  max-width: none;
-  margin: 0;
-  padding: 0.5rem 1rem;
-  font-weight: 550;
-  background: var(--danger-soft);
-  border-bottom: 1px solid var(--border);
-}
-
 .help ol { display: grid; gap: 0.3rem; padding-inline-start: 1.25rem }
 
 @media print {
   body { background: none }
   .app { display: block }
-  .app :is(.top-bar, .unsaved) { display: none }
+  .app :is(.top-bar, .notice) { display: none }
 }
 
 @media (max-width: 999px) {

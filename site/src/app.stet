@@ -9,6 +9,7 @@ import ./state/editor
 import ./state/screen { Screen }
 import ./state/setup
 import ./state/store
+import ./state/unreadable
 import ./views/costs { Costs }
 import ./views/guide { Guide }
 import ./views/help { Help }
@@ -20,7 +21,7 @@ view Page() {
   <div class="app" on.keydown={commands.press(event)}>
     <div>
       <TopBar/>
-      if store.has_unsaved_changes { <UnsavedWarning/> }
+      <Warnings/>
     </div>
     <main>
       <tabs.Panel id="screens">
@@ -79,21 +80,29 @@ view TopBar() {
   </header>
 }
 
-view UnsavedWarning() {
-  <p class="unsaved" role="alert">
-    "Your changes couldn't be stored in this browser, and will be lost when the page closes."
-    <button class="small" on.click={setup.download_backup()}>
-      <Icon name={icons.download}/>"Back them up"
-    </button>
-  </p>
+view Warnings() {
+  if store.is_unreadable {
+    <p class="notice alert danger" role="alert">
+      "What was saved here couldn't be read"
+      if store.current.is_example { ", so this is the example" }
+      ". Restore a backup under Studio."
+      <button class="small" on.click={unreadable.download()}>
+        <Icon name={icons.download}/>"Download the unreadable text"
+      </button>
+    </p>
+  }
+  if store.has_unsaved_changes {
+    <p class="notice alert danger" role="alert">
+      "Your changes couldn't be stored in this browser, and will be lost when the page closes."
+      <button class="small" on.click={setup.download_backup()}>
+        <Icon name={icons.download}/>"Back them up"
+      </button>
+    </p>
+  }
 }
 
 view Notice() {
-  if store.is_unreadable {
-    <p class="notice danger" role="alert">
-      "What was saved here couldn't be read, so this is the example. Restore a backup under Studio."
-    </p>
-  } else if store.current.is_example {
+  if store.current.is_example and not store.is_unreadable {
     <p class="notice">
       "This studio is an example."
       <button class="link" on.click={setup.start_afresh()}>"Start with an empty cart"</button>

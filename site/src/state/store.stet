@@ -7,12 +7,14 @@ import widgets/toasts { Kind }
 import ../rules/sample
 import ../rules/studio { Outdated, Studio }
 
+pub const key = "studio"
+
 var first_visit = sample.studio(local_day())
 var history = undo.History<Studio>.new(max_steps: 100)
 
 // Undoing past another tab's change would erase it, so that clears the history.
 live saved = storage.slot(
-  "studio",
+  key,
   @first_visit,
   from_text: studio.read,
   shows_notice: false,
@@ -64,6 +66,13 @@ pub fn report(done: Str, kind: Kind = :info) {
   }
 
   toasts.show(done, kind: kind)
+}
+
+// Deletes the saved text before it saves, since there may be no room for the slot to keep a copy.
+pub fn save_afresh() {
+  kept = copy @saved.value
+  _ = Storage.set(:local, key, none)
+  @saved.set(kept)
 }
 
 pub fn step_back() {

@@ -1,6 +1,6 @@
 import json
 import test_tabs { BrowserTab, css, open_blank_tab, open_tab, role, wait }
-import ../helpers { last_download, restore, set_cost, studio_with }
+import ../helpers { last_download, restore, studio_with }
 import ../rules/examples { mug }
 
 with test_tabs
@@ -24,7 +24,7 @@ fn offered(tab: BrowserTab) -> Text? {
   last_download(tab)
 }
 
-fn discard(tab: BrowserTab, answer: Str) {
+fn answer_discard(tab: BrowserTab, answer: Str) {
   tab.click(role(:tab, "Studio"))
   tab.click("Discard it")
   tab.click(answer)
@@ -40,10 +40,10 @@ test "a save that can't be read stays on offer until it's discarded" {
   restore(tab, good_save())
   tab.reload()
   expect offered(tab) == cut_save(5)
-  discard(tab, "Cancel")
+  answer_discard(tab, "Cancel")
   expect offered(tab) == cut_save(5)
 
-  discard(tab, "Discard")
+  answer_discard(tab, "Discard")
   expect offered(tab) is none
   tab.reload()
   expect offered(tab) is none and tab.stored(:local, "studio") == good_save()
@@ -51,7 +51,7 @@ test "a save that can't be read stays on offer until it's discarded" {
 
 test "the warning's download is exactly the text that can't be read" {
   tab = open_saved(cut_save(5))
-  tab.click(css(".notice[role=alert] button", text: "Download it"))
+  tab.click(css(".notice[role=alert] button", text: "Download the unreadable text"))
   expect last_download(tab) == cut_save(5)
 }
 
@@ -66,6 +66,12 @@ type Step =
   | make_room
   | discard
 
+fn change_kiln(tab: BrowserTab, number: Int) {
+  tab.click(role(:tab, "Studio"))
+  tab.type("Round shelves", "{5 + number}")
+  tab.click("Save the kiln")
+}
+
 // Takes the steps, and then makes a change with room to store it.
 fn expect_latest_on_offer(steps: [Step]) {
   tab = open_saved(good_save())
@@ -77,13 +83,13 @@ fn expect_latest_on_offer(steps: [Step]) {
         tab.store(:local, "studio", cut_save(cut))
         if step is :open_damaged(_) { tab.reload() }
       }
-      :change => set_cost(tab, "{i}")
+      :change => change_kiln(tab, i)
       :reload => tab.reload()
       :fill_storage | :make_room => tab.set_storage_full(step == :fill_storage)
       :discard => if latest.take() is not none {
         tab.click("Download a backup")
         before = last_download(tab)
-        discard(tab, "Discard")
+        answer_discard(tab, "Discard")
         tab.click("Download a backup")
         expect last_download(tab) == before
       }
@@ -115,7 +121,7 @@ test "the latest is offered after ten others" {
   tab = open_saved(good_save())
   for cut in 1..=11 {
     tab.store(:local, "studio", cut_save(cut))
-    set_cost(tab, "{cut}")
+    change_kiln(tab, cut)
   }
 
   expect offered(tab) == cut_save(11)
@@ -125,4 +131,29 @@ test "a save that's discarded before anything has been stored over it doesn't co
   set_time_limit(120s)
   between = each(List<Step>(), [:fill_storage], [:fill_storage, :change])
   expect_latest_on_offer([Step.open_damaged(1)] + between + [Step.discard])
+}
+
+test "discarding a save that leaves no room for a change lets that change be stored" {
+  set_time_limit(120s)
+  tab = open_saved("x".repeat(4_000_000))
+
+  // Asking about the layout moves this to Chromium, whose storage has a real limit.
+  expect tab.bounding_box(css("main")).width > 0.0
+  change_kiln(tab, 1)
+  expect tab.is_visible("Back them up")
+  answer_discard(tab, "Discard")
+  expect not tab.is_visible("Back them up")
+  tab.reload()
+  expect offered(tab) is none and tab.value("Round shelves") == "6"
+}
+
+test "a discard is seen in other tabs, and spares a save that was damaged during its question" {
+  (tab, other) = (open_saved(cut_save(1)), open_tab("/"))
+  tab.click(role(:tab, "Studio"))
+  tab.click("Discard it")
+  tab.store(:local, "studio", cut_save(2), is_heard: false)
+  tab.click("Discard")
+  expect offered(tab) == cut_save(2) and offered(other) == cut_save(2)
+  answer_discard(tab, "Discard")
+  expect offered(other) is none
 }

@@ -6,6 +6,7 @@ import ../rules/studio { Currency }
 import ../rules/units { Units }
 import ../state/setup
 import ../state/store
+import ../state/unreadable
 
 // The form's state is kept out here, so that it survives a look at another screen.
 live saved = kiln_entry.of(store.load.plan.kiln, store.units)
@@ -43,6 +44,7 @@ pub view Settings() {
     <KilnForm/>
   </div>
   <Backups/>
+  if unreadable.is_on_offer { <UnreadableSave/> }
 }
 
 view KilnForm() {
@@ -144,6 +146,23 @@ view Backups() {
       <button class="ghost end" on.click={setup.start_afresh()}>
         "Delete all pieces and firings"
       </button>
+    </div>
+  </div>
+}
+
+view UnreadableSave() {
+  <div class="sheet">
+    <header>
+      <hgroup>
+        <h2>"A save that couldn't be read"</h2>
+        <p>"It may hold records that someone can rescue, so its exact text is kept for you."</p>
+      </hgroup>
+    </header>
+    <div class="row">
+      <button on.click={unreadable.download()}>
+        <Icon name={icons.download}/>"Download the unreadable save"
+      </button>
+      <button class="ghost end" on.click={unreadable.discard()}>"Discard it"</button>
     </div>
   </div>
 }
