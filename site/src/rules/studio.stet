@@ -7,7 +7,7 @@ import ./load { Load }
 import ./loading
 import ./packing
 import ./piece { Cone, Piece, longest_waiting_first }
-import ./plan { Pot }
+import ./plan { Plan, Pot }
 import ./shares { Cents, Share }
 import ./shelving
 import ./units { Units }
@@ -206,6 +206,19 @@ pub fn known_spelling(typed: Str, names: [Text]) -> Text {
   names.first_where(name => member_key(name) == member_key(typed)) else "{typed}"
 }
 
+// Whether the correction keeps the piece's member, and spells their name in another way.
+spec fn is_respelling(pieces: [Piece], piece: Piece) -> Bool {
+  any was in pieces {
+    was.id == piece.id and was.owner != piece.owner and is_same_member(was.owner, piece.owner)
+  }
+}
+
+// What a correction leaves of another piece.
+spec fn after_correcting(pieces: [Piece], piece: Piece, other: Piece) -> Piece {
+  is_theirs = is_respelling(pieces, piece) and is_same_member(other.owner, piece.owner)
+  if is_theirs { Piece { ..other, owner: piece.owner } } else { other }
+}
+
 // A piece that's in the kiln stays there if it still fits, and otherwise goes back to the cart.
 pub fn Studio.correct(edit self, piece: Piece) {
   claim identical(self, Studio { ..old self, pieces: @pieces, load: @load })
@@ -215,14 +228,28 @@ pub fn Studio.correct(edit self, piece: Piece) {
       @pieces[i] == Piece { ..piece, owner: @pieces[i].owner }
         and is_same_member(@pieces[i].owner, piece.owner)
     } else {
-      @pieces[i] == before
+      @pieces[i] == after_correcting(old @pieces, piece, before)
+    }
+  }
+
+  // A correction to a member's spelling is never ignored, on any piece of theirs.
+  claim if is_respelling(old @pieces, piece) {
+    every other in @pieces {
+      other.owner == piece.owner or not is_same_member(other.owner, piece.owner)
     }
   }
 
   // No other piece comes, goes or moves, and one that was on the cart stays there.
+  spec plan = (old @load).plan
+  spec pots =
+    plan.pots.map(pot => Pot { ..pot, piece: after_correcting(old @pieces, piece, pot.piece) })
   claim @load.plan.pots.filter(pot => pot.piece.id != piece.id)
-    == (old @load).plan.pots.filter(pot => pot.piece.id != piece.id)
-  claim if (old @load).plan.pot(piece.id) is none { identical(@load, old @load) }
+    == pots.filter(pot => pot.piece.id != piece.id)
+
+  // Nothing moves at all, not even a post, if it's on the cart or only its owner is respelled.
+  spec is_only_respelled = is_respelling(old @pieces, piece)
+    and any was in old @pieces { piece == Piece { ..was, owner: piece.owner } }
+  claim if plan.pot(piece.id) is none or is_only_respelled { @load.plan == Plan { ..plan, pots } }
 
   index = @pieces.find_where(other => other.id == piece.id) else return
   others = @pieces.filter(other => other.id != piece.id)
