@@ -84,8 +84,10 @@ The studio (`studio.stet`)
 
 - A piece in the kiln is the same as its entry in the studio's list, and the cart is the rest of the
   list, by wait. Every past firing adds up. A studio that's saved reads back the same.
-- Adding, correcting or deleting a piece changes no other piece, and never spells one member's name
-  in two ways among the unfired pieces. Which names are one member's is only tested.
+- When a correction changes just the case or spacing of that piece's own owner, all of that member's
+  unfired pieces take the new spelling. The respelling moves no piece or post.
+- Otherwise, adding, correcting or deleting a piece changes no other piece. None of them spells one
+  member's name in two ways among the unfired pieces. Which names are one member's is only tested.
 - Only the settings change the kiln or its stock. A past firing's amounts and currency never change,
   and only deleting everything drops one. Undo and restoring a backup are outside this, since they
   replace the whole studio.
@@ -127,6 +129,9 @@ The proofs are about calls that return. That the page doesn't panic is only test
   neighbor's shelf. Spare cents go to the shares that were rounded down the most, and then to
   whoever has waited longest. Names that differ only in case or spacing are one member, and the
   spreadsheet uses their present spelling throughout.
+- A piece that's added, or given to a different member, takes that member's known spelling, even one
+  from a past firing. A respelling is one step of Undo, and counts even if the same correction
+  changes something else, such as a size. There's no general rename.
 - Round shelves go at the bottom, and each side has its own tower of halves above them. A round
   shelf takes four posts and a half takes three, so that they stand in line. The lowest shelf is on
   posts too. Two posts may be stacked, and a post is taken to be 36 mm across.

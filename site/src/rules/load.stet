@@ -41,6 +41,11 @@ pub fn Load.remove(edit self, id: Int) {
   @plan.pots.retain(pot => pot.piece.id != id)
 }
 
+// Gives one member's pieces this spelling of their name, and moves nothing.
+pub fn Load.respell(edit self, spelling: Str) {
+  @plan.pots = @plan.pots.map(pot => Pot { ..pot, piece: pot.piece.respelled(spelling) })
+}
+
 // A load is saved as its plan, and is checked again when it's read.
 pub Load is StandIn {
   fn stand_in(self) -> Plan { @plan }

@@ -1,6 +1,7 @@
 // The pieces that members leave on the cart.
 import json { Json }
 import time { Date }
+import unicode
 import ./footprint { Length }
 
 // Potters name a temperature by the cone that bends at it. These are Orton's self-supporting cones,
@@ -74,6 +75,16 @@ pub fn Piece.space(self) -> Int {
   claim result == @width * @depth * @height and result > 0
 
   @width * @depth * @height
+}
+
+// Names that differ only in case or spacing are one member's.
+pub fn member_key(name: Str) -> Text { unicode.name_key(name.words().list().join(" ")) }
+
+pub fn Piece.belongs_to(self, name: Str) -> Bool { member_key(@owner) == member_key(name) }
+
+// The piece with this spelling of its owner, if it's that member's, and otherwise as it is.
+pub fn Piece.respelled(self, spelling: Str) -> Piece {
+  if @belongs_to(spelling) { Piece { ..self, owner: spelling } } else { self }
 }
 
 pub fn Piece.days_waited(self, today: Date) -> Int {

@@ -1,12 +1,11 @@
 // All that the page keeps: the pieces that haven't been fired, the load, and the past firings.
 import json { Json }
 import time { Date }
-import unicode
 import ./kiln { Kiln }
 import ./load { Load }
 import ./loading
 import ./packing
-import ./piece { Cone, Piece, longest_waiting_first }
+import ./piece { Cone, Piece, longest_waiting_first, member_key }
 import ./plan { Plan, Pot }
 import ./shares { Cents, Share }
 import ./shelving
@@ -191,9 +190,6 @@ pub fn Studio.add(edit self, piece: Piece, count: Int) {
   }
 }
 
-// Names that differ only in case or spacing are one member's.
-fn member_key(name: Str) -> Text { unicode.name_key(name.words().list().join(" ")) }
-
 spec fn is_same_member(a: Str, b: Str) -> Bool { a == b or member_key(a) == member_key(b) }
 
 spec fn has_one_spelling(pieces: [Piece]) -> Bool {
@@ -252,11 +248,49 @@ pub fn Studio.correct(edit self, piece: Piece) {
   claim if plan.pot(piece.id) is none or is_only_respelled { @load.plan == Plan { ..plan, pots } }
 
   index = @pieces.find_where(other => other.id == piece.id) else return
-  others = @pieces.filter(other => other.id != piece.id)
-  corrected = Piece { ..piece, owner: known_spelling(piece.owner, shares.owners_of(others)) }
-  @pieces[index] = corrected
+  if @pieces[index].owner != piece.owner and @pieces[index].belongs_to(piece.owner) {
+    prove is_respelling(@pieces, piece)
+    @respell(piece.owner)
+    prove every i, pot in @load.plan.pots { pot == pots[i] }
+    prove @load.plan.pots == pots
+    if @pieces[index] != piece { @replace_piece(index, piece) }
+  } else {
+    prove not is_respelling(@pieces, piece)
+    prove every i, pot in plan.pots { pot == pots[i] }
+    prove plan.pots == pots
+    others = @pieces.filter(other => other.id != piece.id)
+    owner = known_spelling(piece.owner, shares.owners_of(others) + @members())
+    @replace_piece(index, Piece { ..piece, owner })
+  }
+}
+
+fn Studio.respell(edit self, spelling: Str) {
+  @pieces = @pieces.map(piece => piece.respelled(spelling))
+  @load.respell(spelling)
+}
+
+fn Studio.replace_piece(edit self, index: Size, piece: Piece) {
+  proved require index < @pieces.size and @pieces[index].id == piece.id
+  proved require if has_one_spelling(@pieces) {
+    every other in @pieces {
+      other.id == piece.id
+        or other.owner == piece.owner
+        or not is_same_member(other.owner, piece.owner)
+    }
+  }
+
+  claim @pieces.size == (old @pieces).size
+  claim every i, before in old @pieces {
+    @pieces[i] == if i == index { piece } else { before }
+  }
+
+  claim @load.plan.pots.filter(pot => pot.piece.id != piece.id)
+    == (old @load).plan.pots.filter(pot => pot.piece.id != piece.id)
+  claim if (old @load).plan.pot(piece.id) is none { identical(@load, old @load) }
+
+  @pieces[index] = piece
   pot = @load.plan.pot(piece.id) else return
-  @load = loading.place_near(@load, Pot { ..pot, piece: corrected }) catch _ {
+  @load = loading.place_near(@load, Pot { ..pot, piece }) catch _ {
     loading.take_out(@load, piece.id)
   }
 }

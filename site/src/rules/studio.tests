@@ -204,3 +204,24 @@ test "however names are typed, corrected and fired, each person is one member" (
     }
   }
 }
+
+test "a piece that's given to a member from a past firing takes the known spelling" {
+  var studio = two_mugs()
+  studio.correct(Piece { ..mug(2), owner: "Bo" })
+  studio.fire(day(9))
+  studio.correct(Piece { ..mug(2), owner: "ANN" })
+  expect studio.piece(2)?.owner == "Ann"
+}
+
+test "respelling a loaded piece leaves posts that are higher than they need be" {
+  load = Load.checked(Plan { ..tower(), pots: [pot(mug(1), 0, 0, 0)] })
+  var studio = Studio { pieces: [mug(1), mug(2)], load, cost: 4000, next_id: 3 }
+  studio.correct(Piece { ..mug(1), owner: "ann" })
+  expect studio.load.plan.shelves == tower().shelves and studio.members() == ["ann"]
+}
+
+test "a respelling isn't ignored when the same correction changes a size" {
+  var studio = two_mugs()
+  studio.correct(Piece { ..round_piece(2, 100, 140), owner: "ANN" })
+  expect studio.pieces.map(piece => "{piece.owner} {piece.height}") == ["ANN 90", "ANN 140"]
+}

@@ -1,6 +1,6 @@
 // The form in which a piece is added or corrected.
 import ../rules/entry { Entry, Mistake }
-import ../rules/piece { Piece }
+import ../rules/piece { Piece, member_key }
 import ./shelves
 import ./store
 
@@ -10,7 +10,18 @@ pub type Subject = new_piece | existing(Piece)
 pub var subject: Subject? = none
 
 // A form keeps what was typed if it's closed, since a stray click can close it.
-pub var drafts = Map<Subject, Entry>()
+var drafts = Map<Subject, Draft>()
+
+// `owner` is how the piece's owner was spelled at the time.
+data Draft { typed: Entry, owner: Text }
+
+// A draft is still its piece's when a correction to another piece respells their owner.
+fn Subject.draft_key(self) -> Subject {
+  match self {
+    :new_piece => :new_piece
+    :existing(piece) => :existing(Piece { ..piece, owner: member_key(piece.owner) })
+  }
+}
 
 pub fn begin_new() { @subject = :new_piece }
 pub fn begin_correcting(piece: Piece) { @subject = :existing(piece) }
@@ -22,12 +33,20 @@ pub fn fresh_entry(opened: Subject) -> Entry {
   }
 }
 
+// An owner that wasn't typed in takes today's spelling, or saving would bring back the old one.
+pub fn draft(opened: Subject) -> Entry? {
+  kept = try @drafts.get(opened.draft_key())
+  if kept.typed.owner != kept.owner { return kept.typed }
+  Entry { ..kept.typed, owner: fresh_entry(opened).owner }
+}
+
 pub fn set_aside(typed: Entry) {
-  if @subject.take() is some(closed) { @drafts[closed] = typed }
+  closed = @subject.take() else return
+  @drafts[closed.draft_key()] = Draft { typed, owner: fresh_entry(closed).owner }
 }
 
 pub fn finish() {
-  if @subject.take() is some(closed) { _ = @drafts.swap_remove(closed) }
+  if @subject.take() is some(closed) { _ = @drafts.swap_remove(closed.draft_key()) }
 }
 
 pub fn add(typed: Entry) fails Mistake {

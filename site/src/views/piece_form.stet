@@ -11,7 +11,7 @@ import ./pots
 
 pub view PieceForm(subject: Subject) {
   var untouched = editor.fresh_entry(subject)
-  var typed = editor.drafts.get(subject) else @untouched
+  var typed = editor.draft(subject) else @untouched
   var mistake: Text? = none
 
   fn save() -> Bool {

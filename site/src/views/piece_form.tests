@@ -238,3 +238,26 @@ test "a correction to the case of a name respells all of that member's pieces, i
   give(tab, "Piece 4", "ANN LEE")
   expect owners(tab) == ["Ann Lee", "Ann Lee", "Ann Lee", "Ann Lee"]
 }
+
+test "a correction that's been set aside survives a respelling, and doesn't undo it" {
+  set_time_limit(120s)
+  tab = open_four_mugs()
+  tab.click("Edit Piece 3")
+  tab.type("Height (cm)", "30")
+  tab.press("escape")
+  give(tab, "Piece 2", "Ann Lee")
+  tab.click("Edit Piece 3")
+  expect tab.value("Height (cm)") == "30" and tab.value("Owner") == "Ann Lee"
+  tab.click("Cancel")
+  tab.click("Undo")
+  tab.click("Edit Piece 3")
+  expect tab.value("Height (cm)") == "9"
+}
+
+test "Enter saves a respelling, and doesn't pick the old spelling from the list" {
+  tab = open_four_mugs()
+  tab.click("Edit Piece 2")
+  tab.type("Owner", "Ann Lee")
+  tab.press("enter")
+  expect owners(tab) == ["Ann Lee", "Ann Lee", "Ann Lee", "Bo"]
+}
