@@ -1,5 +1,6 @@
-import test_tabs { BrowserTab, css, open_tab, role }
-import ../helpers { named, open_studio, studio_with }
+import json
+import test_tabs { BrowserTab, css, open_tab, role, wait }
+import ../helpers { add_mugs, mark_fired, named, open_studio, restore, studio_with }
 import ../rules/examples { mug, pot }
 import ../rules/piece { Piece }
 import ../rules/plan { Plan }
@@ -260,4 +261,30 @@ test "Enter saves a respelling, and doesn't pick the old spelling from the list"
   tab.type("Owner", "Ann Lee")
   tab.press("enter")
   expect owners(tab) == ["Ann Lee", "Ann Lee", "Ann Lee", "Bo"]
+}
+
+test "when the numbers for pieces run out, a whole addition is refused, and the rest still works" {
+  set_time_limit(120s)
+  refusal = "The studio doesn't have enough piece numbers left, so nothing was added."
+  backup = json.encode(studio_with([], [])).replace(`"next_id":100`, `"next_id":999999998`)
+  tab = open_tab("/")
+  restore(tab, backup)
+  add_mugs(tab, "Mug", 3)
+  expect tab.texts(css(".piece-form [role=alert]")) == [refusal]
+  expect tab.stored(:local, "studio") == backup
+  tab.type("How many", "2")
+  tab.click("Save")
+  add_mugs(tab, "Jug", 1)
+  expect tab.texts(css(".piece-form [role=alert]")) == [refusal]
+  tab.click("Cancel")
+  expect tab.texts(css(".waiting strong")) == ["Mug 1", "Mug 2"]
+
+  tab.click("Load Mug 1")
+  tab.click("Pack it for me")
+  wait(1s)
+  mark_fired(tab)
+  tab.reload()
+  tab.click(role(:tab, "Costs"))
+  tab.click(css("summary"))
+  expect tab.texts(css("details .total")) == ["2 pieces, taking 1.80 L Total $40.00"]
 }
