@@ -169,6 +169,7 @@ pub fn Studio.pack(edit self, today: Date) {
 
 // Adds this many like pieces, and gives each an id of its own. "ann " is billed with "Ann".
 pub fn Studio.add(edit self, piece: Piece, count: Int) {
+  claim never panics
   claim identical(self, Studio { ..old self, pieces: @pieces, next_id: @next_id })
   claim (old @pieces).is_prefix_of(@pieces) and @pieces.size == (old @pieces).size + max(0, count)
   claim every added in @pieces[(old @pieces).size..] {
