@@ -88,6 +88,8 @@ The studio (`studio.stet`)
   unfired pieces take the new spelling. The respelling moves no piece or post.
 - Otherwise, adding, correcting or deleting a piece changes no other piece. None of them spells one
   member's name in two ways among the unfired pieces. Which names are one member's is only tested.
+- Adding never panics. It's refused, whole and with nothing changed, just when it would take a
+  piece's number past 999,999,999.
 - Only the settings change the kiln or its stock. A past firing's amounts and currency never change,
   and only deleting everything drops one. Undo and restoring a backup are outside this, since they
   replace the whole studio.
@@ -103,7 +105,7 @@ The studio (`studio.stet`)
   spelling of names. A past bill is only checked to add up, since its pieces are gone.
 - The example is checked as it's built.
 
-The proofs are about calls that return. That the page doesn't panic is only tested.
+The proofs are about calls that return. That the rest of the page doesn't panic is only tested.
 
 **Only tested**
 

@@ -30,7 +30,13 @@ pub fn add_shelf(load: Load, shape: Shape) -> Load {
 }
 
 pub fn next_shelf_id(load: Load) -> Int {
-  (load.plan.shelves.map(shelf => shelf.id).max() else 0) + 1
+  ids = load.plan.shelves.map(shelf => shelf.id)
+  if (ids.max() else 0).checked_add(1) is some(next) { return next }
+
+  // A backup may have used the largest number, but it can't have used all the small ones too.
+  var free = 1
+  while ids.has(free) { free += 1 }
+  free
 }
 
 pub fn remove_shelf(load: Load, id: Int) -> Load {

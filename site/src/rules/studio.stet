@@ -31,6 +31,9 @@ pub Firing is Json
 // A change was worked out from a studio that has since been changed, as another tab can do.
 pub data Outdated {}
 
+// Too few ids are left for the pieces that were to be added.
+pub data OutOfIds {}
+
 // `pieces` has those in the kiln too, so no change to the load can lose one.
 pub type Studio {
   pub readonly pieces: List<Piece>,
@@ -171,11 +174,16 @@ pub fn Studio.pack(edit self, today: Date) {
 pub fn Studio.add(edit self, piece: Piece, count: Int) {
   claim never panics
   claim identical(self, Studio { ..old self, pieces: @pieces, next_id: @next_id })
-  claim (old @pieces).is_prefix_of(@pieces) and @pieces.size == (old @pieces).size + max(0, count)
+  claim fails == (old @next_id + count > 1_000_000_000)
+  claim if fails { identical(self, old self) }
+  claim (old @pieces).is_prefix_of(@pieces)
+  claim if succeeds { @pieces.size == (old @pieces).size + max(0, count) }
   claim every added in @pieces[(old @pieces).size..] {
     added == Piece { ..piece, id: added.id, name: added.name, owner: added.owner }
       and is_same_member(added.owner, piece.owner)
   }
+
+  if count > 1_000_000_000 - @next_id { fail OutOfIds {} }
 
   owner = known_spelling(piece.owner, @members())
   prove if has_one_spelling(@pieces) {

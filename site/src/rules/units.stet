@@ -43,10 +43,10 @@ pub fn Units.convert(self, typed: Str, into: Units) -> Text {
 
 pub fn Units.length(self, millimeters: Int) -> Text { "{@number(millimeters)} {@symbol}" }
 
-pub fn Units.volume(self, cubic_millimeters: Int) -> Text {
+pub fn Units.volume(self, cubic_millimeters: i128) -> Text {
   match self {
     :centimeters => "{(F64(cubic_millimeters) / 1_000_000.0).to_fixed(2)} L"
-    :inches => "{((cubic_millimeters + 8193) / 16_387).with_commas()} in³"
+    :inches => "{((cubic_millimeters + 8193) / 16_387).text().with_commas()} in³"
   }
 }
 

@@ -51,7 +51,12 @@ pub fn finish() {
 
 pub fn add(typed: Entry) fails Mistake {
   (piece, count) = (typed.piece(0, store.today), typed.copies())
-  store.change(studio => studio.add(piece, count))
+  store.change(studio => studio.add(piece, count)) catch _ {
+    fail Mistake {
+      message: "The studio doesn't have enough piece numbers left, so nothing was added.",
+    }
+  }
+
   store.report(
     "Added {if count == 1 { piece.name } else { "{count} pieces" }} to the cart.",
     kind: :success,

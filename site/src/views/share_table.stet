@@ -10,8 +10,16 @@ import ./pots
 data Line { member: Text, pieces: Int, space: Int, percent: F64, cents: Int }
 Line is fields.Fields
 
+// A backup's past bill can have any space and count of pieces, so their sums may not fit an Int.
+fn total_space(bill: [Share]) -> i128 { bill.sum(share => i128(share.space)) }
+
+fn total_pieces(bill: [Share]) -> Text {
+  count = bill.sum(share => i128(share.pieces))
+  "{count.text().with_commas()} {if count == 1 { "piece" } else { "pieces" }}"
+}
+
 fn lines(bill: [Share]) -> List<Line> {
-  whole = bill.sum(share => share.space)
+  whole = total_space(bill)
   bill.map(share => Line {
     member: share.owner,
     pieces: share.pieces,
@@ -50,7 +58,7 @@ pub view ShareTable(bill: List<Share>, currency: Currency, label: Str) {
       }
     </data_table.Table>
     <p class="total">
-      "{bill.sum(share => share.pieces).with_noun("piece", "pieces")}, taking {store.units.volume(bill.sum(share => share.space))} "
+      "{total_pieces(bill)}, taking {store.units.volume(total_space(bill))} "
       <strong>"Total {billing.money(bill.sum(share => share.cents), currency)}"</strong>
     </p>
   </div>
