@@ -77,19 +77,19 @@ The bill (`shares.stet`)
 - The bill is for just the pieces in the kiln, and adds up to the cost, to the cent. Each member
   with a piece in it gets one share, and nobody else does. A share is never negative, and is less
   than a cent from their exact part by width × depth × height. More space never costs less.
-- Marking a load as fired records that very bill, in the studio's currency, and clears
-  away just those pieces.
+- Marking a load as fired records that very bill, in the studio's currency, and clears away just
+  those pieces.
 
 The studio (`studio.stet`)
 
 - A piece in the kiln is the same as its entry in the studio's list, and the cart is the rest of the
   list, by wait. Every past firing adds up. A studio that's saved reads back the same.
 - When a correction changes just the case or spacing of that piece's own owner, all of that member's
-  unfired pieces take the new spelling. The respelling moves no piece or post.
+  unfired pieces take the new spelling. If nothing else is corrected, no piece or post moves.
 - Otherwise, adding, correcting or deleting a piece changes no other piece. None of them spells one
   member's name in two ways among the unfired pieces. Which names are one member's is only tested.
-- Adding never panics. It's refused, whole and with nothing changed, just when it would take a
-  piece's number past 999,999,999.
+- Adding pieces to the list never panics. It's refused, whole and with nothing changed, just when it
+  would take a piece's number past 999,999,999. Reading them from the form is only tested.
 - Only the settings change the kiln or its stock. A past firing's amounts and currency never change,
   and only deleting everything drops one. Undo and restoring a backup are outside this, since they
   replace the whole studio.
@@ -119,9 +119,10 @@ The proofs are about calls that return. That the rest of the page doesn't panic 
 - That packing does well, and leaves no gap that a waiting piece would be suggested for. It's a rule
   of thumb, and a person can often squeeze in more.
 - Just where under a shelf its posts stand, and who gets a spare cent.
-- All that the page draws, prints and stores, including that it shows the bill which was proved, and
-  its forms, units, dates, dragging and Undo, that no change erases another tab's work, and that
-  nothing is said to be saved when it isn't.
+- That older saves and backups open as they were, and that a save which can't be read stays on offer.
+- All that the page draws, prints and stores, including that it shows the bill and the currency which
+  were proved, and its forms, units, dates, dragging and Undo. That no change erases another tab's
+  work, and that nothing is said to be saved when it isn't.
 
 ## What we decided where the brief was silent
 

@@ -224,7 +224,8 @@ spec fn after_correcting(pieces: [Piece], piece: Piece, other: Piece) -> Piece {
   if is_theirs { Piece { ..other, owner: piece.owner } } else { other }
 }
 
-// A piece that's in the kiln stays there if it still fits, and otherwise goes back to the cart.
+// A piece that's in the kiln stays there if it still fits, and otherwise goes back to the cart. A
+// new spelling of its own owner goes to all of that member's pieces.
 pub fn Studio.correct(edit self, piece: Piece) {
   claim identical(self, Studio { ..old self, pieces: @pieces, load: @load })
   claim @pieces.size == (old @pieces).size
@@ -278,6 +279,7 @@ fn Studio.respell(edit self, spelling: Str) {
   @load.respell(spelling)
 }
 
+// The piece keeps its id, and mustn't bring in a second spelling of a member's name.
 fn Studio.replace_piece(edit self, index: Size, piece: Piece) {
   proved require index < @pieces.size and @pieces[index].id == piece.id
   proved require if has_one_spelling(@pieces) {
