@@ -25,6 +25,18 @@ A first visit shows an example studio, which one click clears away.
    Each keeps the currency that it was marked in, and nothing is converted. Those in an older save
    or backup take the currency that it was saved with.
 
+A firing is a **bisque** or a **glaze firing**, chosen beside its cone. Each kind remembers its own
+cone and cost. A piece needs one of the two next, at its cone, and is only suggested, packed or loaded
+if both match. One that needs a bisque also has a glaze cone, or no glaze firing.
+
+When a bisque is marked as fired, each piece with a glaze cone goes **out for glazing**, in a list
+under the cart. There it isn't waiting, and can be searched for, corrected or deleted. "Glazed" puts
+it back on the cart for its glaze firing, waiting since that day. Every other fired piece is cleared
+away. A past firing shows its kind, and the names that each member's pieces had that day.
+
+In a save or backup from before there were kinds, the load and every piece are of the glaze kind. The
+bisque starts at cone 04 with that save's cost, and its past firings have no kind or names.
+
 The last 100 changes can be undone, until the page is reloaded or another tab changes something.
 A form keeps what's typed in it until it's saved or canceled. There are two limits: a form that
 isn't saved doesn't survive a reload, and a browser that's killed may lose its last minute of saves.
@@ -127,7 +139,13 @@ The proofs are about calls that return. That the rest of the page doesn't panic 
 ## What we decided where the brief was silent
 
 - A firing temperature is a whole Orton cone from 022 to 10. It has to match exactly, for a piece
-  loaded by hand too, and 01 isn't 1. Changing the firing's cone empties the kiln.
+  loaded by hand too, and 01 isn't 1. Changing the firing's kind or cone empties the kiln.
+- A cost is a number from 0 to 100,000 with at most two decimals.
+- Choosing a kind in a piece's form leaves its cone as it is. A piece that's out for glazing always
+  has a glaze cone, so delete one that won't be glazed after all. It counts as unfired for the
+  spelling of names.
+- The list of pieces that are out is folded until it's opened or a search finds something in it. A
+  member's "All glazed" takes all of theirs, even those that the search hides.
 - Space is a piece's own width × depth × height, so a mug doesn't pay for the air under a tall
   neighbor's shelf. Spare cents go to the shares that were rounded down the most, and then to
   whoever has waited longest. Names that differ only in case or spacing are one member, and the
