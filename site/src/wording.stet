@@ -11,6 +11,8 @@ pub fn refusal(fault: Fault) -> Text {
     :too_few_halves => "The studio has no more half shelves."
     :too_few_posts => "The studio doesn't have the posts for that."
     :above_lid => "The stack would be too tall for the lid."
+    :out_for_glazing => "That piece is out for glazing."
+    :wrong_kind(needed) => "That piece needs a {needed.noun}."
     :wrong_cone => "That piece needs a different firing temperature."
     :off_shelf => "It would hang over the edge of the shelf."
     :on_post => "A post stands there."

@@ -2,9 +2,9 @@
 import ./piece { Piece }
 import ./plan { Plan, Pot, Shelf }
 
-// A load is only safe by the kiln, the stock and the cone that it carries, so they mustn't drift.
+// A load is only safe by the kiln, stock, kind and cone that it carries, so they mustn't drift.
 pub spec fn is_same_firing(before: Plan, after: Plan) -> Bool {
-  identical(after.kiln, before.kiln) and after.cone == before.cone
+  identical(after.kiln, before.kiln) and after.kind == before.kind and after.cone == before.cone
 }
 
 // They're the same shelves in the same order, though their posts may differ.

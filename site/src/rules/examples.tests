@@ -2,7 +2,7 @@
 import time { Date }
 import ./footprint { Length, Offset, Point }
 import ./kiln { Count, Kiln, PostStock, Shape }
-import ./piece { Piece }
+import ./piece { Cone, Piece }
 import ./plan { Leg, Plan, Pot, Shelf }
 
 // A day in February 2027.
@@ -25,6 +25,11 @@ pub fn round_piece(id: Int, width: Length, height: Length) -> Piece {
 }
 
 pub fn mug(id: Int) -> Piece { round_piece(id, 100, 90) }
+
+// A mug that needs a cone 04 bisque.
+pub fn raw_mug(id: Int, glaze_cone: Cone?) -> Piece {
+  Piece { ..mug(id), cone: :cone_04, stage: :raw(glaze_cone) }
+}
 
 // Its shelves have a radius of 250, so their posts are 220 from the middle.
 pub fn small_kiln() -> Kiln {

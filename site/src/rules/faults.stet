@@ -1,5 +1,6 @@
 // Finds what's wrong with a plan. Each check is proved to pass exactly when its rule holds, so it
 // neither lets a bad plan through nor turns a good one down.
+import ./piece { Kind, Piece }
 import ./plan { Plan, Pot }
 import ./safety
 
@@ -9,6 +10,8 @@ pub type Fault =
   | too_few_halves
   | too_few_posts
   | above_lid
+  | out_for_glazing
+  | wrong_kind(needed: Kind)
   | wrong_cone
   | off_shelf
   | on_post
@@ -64,11 +67,19 @@ fn has_enough_posts(plan: Plan) -> Bool {
   })
 }
 
+pub fn in_piece(plan: Plan, piece: Piece) -> Fault? {
+  claim (result is none) == safety.is_right_firing(plan, piece)
+
+  needed = piece.kind() else return :out_for_glazing
+  if needed != plan.kind { return :wrong_kind(needed) }
+  if piece.cone != plan.cone { :wrong_cone } else { none }
+}
+
 pub fn in_pot(plan: Plan, pot: Pot, others: [Pot]) -> Fault? {
   claim (result is none)
     == (safety.belongs(plan, pot) and every other in others { safety.are_apart(plan, pot, other) })
 
-  if pot.piece.cone != plan.cone { return :wrong_cone }
+  if in_piece(plan, pot.piece) is some(fault) { return fault }
   shelf = plan.shelves.get(pot.level) else return :off_shelf
   if not plan.kiln.holds(shelf.shape, pot.footprint()) { return :off_shelf }
   if is_on_post(plan, pot) { return :on_post }

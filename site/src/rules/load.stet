@@ -2,14 +2,16 @@
 // functions in this file can make or change one.
 import ./faults
 import ./kiln { Kiln }
-import ./piece { Cone }
+import ./piece { Cone, Kind }
 import ./plan { Plan, Pot }
 import ./safety
 
 pub type Load { pub readonly plan: Plan }
   claim safety.is_safe(@plan)
 
-pub fn Load.empty(take kiln: Kiln, cone: Cone) -> Load { Load { plan: Plan { kiln, cone } } }
+pub fn Load.empty(take kiln: Kiln, kind: Kind, cone: Cone) -> Load {
+  Load { plan: Plan { kiln, kind, cone } }
+}
 
 pub fn Load.checked(take plan: Plan) -> Load {
   claim succeeds == safety.is_safe(plan)

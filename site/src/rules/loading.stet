@@ -86,7 +86,7 @@ pub fn place_on(load: Load, piece: Piece, level: Size) -> Load {
       and landed.level == level
   }
 
-  if piece.cone != load.plan.cone { fail Fault.wrong_cone }
+  if faults.in_piece(load.plan, piece) is some(fault) { fail fault }
   if level >= load.plan.shelves.size { fail Fault.off_shelf }
 
   start = Pot { piece, level, at: Point { x: 0, y: 0 } }

@@ -5,7 +5,7 @@ import ./changes { is_same_firing, only_adds }
 import ./kiln { Kiln, Shape }
 import ./load { Load }
 import ./loading
-import ./piece { Cone, Piece, longest_waiting_first }
+import ./piece { Piece, longest_waiting_first }
 import ./plan { Plan, Shelf }
 import ./posts { restack }
 import ./shelving
@@ -30,12 +30,13 @@ type Order = tallest_first | platters_first
 pub fn pack(load: Load, pieces: [Piece], today: Date) -> Load {
   claim is_same_firing(load.plan, result.plan) and only_adds(load.plan, result.plan, pieces)
 
-  (kiln, cone) = (load.plan.kiln, load.plan.cone)
-  queue =
-    longest_waiting_first(pieces.filter(piece => piece.cone == cone and fits_alone(kiln, piece)))
+  empty = Load.empty(copy load.plan.kiln, load.plan.kind, load.plan.cone)
+  queue = longest_waiting_first(
+    pieces.filter(piece => load.plan.is_for(piece) and fits_alone(empty, piece))
+  )
   var best = topped_up(copy load, queue)
   for order in Order.all {
-    packed = topped_up(best_shelving(kiln, cone, queue, order, today), queue)
+    packed = topped_up(best_shelving(empty, queue, order, today), queue)
     if worth(packed, today) >= worth(best, today) { best = packed }
   }
 
@@ -43,14 +44,15 @@ pub fn pack(load: Load, pieces: [Piece], today: Date) -> Load {
   with_gaps_filled(without_bare_shelves(best), queue)
 }
 
-fn best_shelving(kiln: Kiln, cone: Cone, queue: [Piece], order: Order, today: Date) -> Load {
-  claim identical(result.plan.kiln, kiln) and result.plan.cone == cone
+fn best_shelving(empty: Load, queue: [Piece], order: Order, today: Date) -> Load {
+  proved require empty.plan.pots.is_empty()
+  claim is_same_firing(empty.plan, result.plan)
   claim every pot in result.plan.pots { queue.has(pot.piece) }
 
-  var best = Load.empty(copy kiln, cone)
-  for shapes in layouts(kiln) {
+  var best = copy empty
+  for shapes in layouts(empty.plan.kiln) {
     if best.plan.pots.size == queue.size { break }
-    bare = shelved(kiln, cone, shapes) catch _ { continue }
+    bare = shelved(empty, shapes) catch _ { continue }
     front = queue[..likely_to_fit(bare.plan, queue)]
     best = outdo(worth(best, today), bare, front, order, today) else continue
   }
@@ -58,15 +60,15 @@ fn best_shelving(kiln: Kiln, cone: Cone, queue: [Piece], order: Order, today: Da
   best
 }
 
-fn shelved(kiln: Kiln, cone: Cone, shapes: [Shape]) -> Load {
+fn shelved(empty: Load, shapes: [Shape]) -> Load {
   // Any leg will do here, since restacking replaces it.
   shelves = List.filled_by(shapes.size, i => Shelf { id: i + 1, shape: shapes[i], leg: [1] })
-  restack(Plan { kiln: copy kiln, cone, shelves })
+  restack(Plan { ..copy empty.plan, shelves })
 }
 
-fn fits_alone(kiln: Kiln, piece: Piece) -> Bool {
-  shape = if kiln.round_shelves > 0 { Shape.round } else { :left }
-  _ = loading.place_on(shelved(kiln, piece.cone, [shape]), piece, 0) catch _ { return false }
+fn fits_alone(empty: Load, piece: Piece) -> Bool {
+  shape = if empty.plan.kiln.round_shelves > 0 { Shape.round } else { :left }
+  _ = loading.place_on(shelved(empty, [shape]), piece, 0) catch _ { return false }
   true
 }
 

@@ -1,8 +1,12 @@
 import random
-import ./examples { day, mug, round_piece, small_kiln }
+import ./piece { Cone, Kind }
+import ./examples { raw_mug, day, mug, round_piece, small_kiln }
 import ./sample
 
-fn packed(kiln: Kiln, cart: [Piece]) -> Load { pack(Load.empty(kiln, :cone_6), cart, day(28)) }
+fn packed(kiln: Kiln, cart: [Piece]) -> Load {
+  pack(Load.empty(kiln, :glaze, :cone_6), cart, day(28))
+}
+
 fn ids(load: Load) -> List<Int> { load.plan.pots.map(pot => pot.piece.id).sorted() }
 fn shapes(load: Load) -> List<Shape> { load.plan.shelves.map(shelf => shelf.shape) }
 
@@ -105,5 +109,26 @@ test "packing leaves no piece on the cart that there's a gap for" {
   for seed in 0..200 {
     cart = drawn_cart(seed)
     expect suggestions.suggest(packed(sample.studio(day(28)).load.plan.kiln, cart), cart).size == 0
+  }
+}
+
+test "only a piece of the firing's kind and cone is suggested, packed or placed" {
+  (kind, cone, wanted) =
+    each((Kind.bisque, Cone.cone_04, 1), (:glaze, :cone_04, 2), (:glaze, :cone_6, 4))
+  pieces = [
+    raw_mug(1, :cone_6),
+    Piece { ..mug(2), cone: :cone_04 },
+    Piece { ..raw_mug(3, :cone_04), cone: :cone_06 },
+    mug(4),
+    Piece { ..mug(5), stage: :out },
+    Piece { ..mug(6), cone: :cone_04, stage: :out },
+  ]
+
+  load = shelving.add_shelf(Load.empty(small_kiln(), kind, cone), :round)
+  expect suggestions.suggest(load, pieces).map(pot => pot.piece.id) == [wanted]
+  expect pack(load, pieces, day(28)).plan.pots.map(pot => pot.piece.id) == [wanted]
+  for piece in pieces {
+    placed = some(loading.place_anywhere(load, piece, 0)) catch _ { none }
+    expect (placed is not none) == (piece.id == wanted)
   }
 }

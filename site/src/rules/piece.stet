@@ -55,6 +55,17 @@ pub table Form | label: Str     | outline: Outline {
   sculpture    | "Sculpture"    | :rectangle
 }
 
+pub table Kind | label: Str | noun: Str {
+  bisque       | "Bisque"   | "bisque"
+  glaze        | "Glaze"    | "glaze firing"
+}
+
+// Raw clay needs a bisque, and then a glaze firing if it has a glaze cone. Between the two it's out
+// with its owner for glazing.
+pub type Stage = raw(glaze_cone: Cone?) | out | glazed
+
+// `cone` is that of its next firing, and `arrived` is the day that it reached its stage. So for a
+// piece that's out, they're its glaze cone and the day of its bisque.
 pub data Piece {
   key id: Int,
   name: Text,
@@ -65,9 +76,22 @@ pub data Piece {
   height: Length,
   cone: Cone,
   arrived: Date,
+  // An older save has no stages, and all its pieces need a glaze firing.
+  stage: Stage = :glazed,
 }
 
 pub Piece is Json
+
+// The kind of firing that it's ready for, which is none while it's out for glazing.
+pub fn Piece.kind(self) -> Kind? {
+  match @stage {
+    :raw(_) => :bisque
+    :out => none
+    :glazed => :glaze
+  }
+}
+
+pub fn Piece.needs(self, kind: Kind, cone: Cone) -> Bool { @kind() == kind and @cone == cone }
 
 // The space that a piece is charged for, in cubic millimeters. It's the box that the piece would
 // fit in, which its owner can check with a ruler.

@@ -4,7 +4,7 @@
 // shelves, so a tall piece can stand on the top round shelf and rise past the halves beside it.
 import ./footprint { Footprint, Length, Point, around }
 import ./kiln { Kiln, Shape }
-import ./piece { Cone, Piece }
+import ./piece { Cone, Kind, Piece }
 
 // What stands at each corner of a shelf: the height of one post, or of two that are stacked.
 pub type Leg = List<Length> where 1 <= it.size <= 2
@@ -14,7 +14,16 @@ pub data Shelf { key id: Int, shape: Shape, leg: Leg }
 // A piece that has a place in the kiln. Its `level` is the index of its shelf.
 pub data Pot { piece: Piece, level: Size, at: Point, is_turned: Bool = false }
 
-pub data Plan { kiln: Kiln, cone: Cone, shelves: List<Shelf> = [], pots: List<Pot> = [] }
+pub data Plan {
+  kiln: Kiln,
+  // The load in an older save is a glaze firing.
+  kind: Kind = :glaze,
+  cone: Cone,
+  shelves: List<Shelf> = [],
+  pots: List<Pot> = [],
+}
+
+pub fn Plan.is_for(self, piece: Piece) -> Bool { piece.needs(@kind, @cone) }
 
 pub fn Pot.footprint(self) -> Footprint {
   // It's centered on the pot's spot, and is the piece's size to the millimeter.

@@ -210,7 +210,7 @@ test "nor does it take more on a kiln that's been packed, with any one piece tak
     cart.push(round_piece(id, 120 + rng.below(130), 20 + rng.below(tallest)))
   }
 
-  plan = packing.pack(Load.empty(example_kiln(), :cone_6), cart, day(28)).plan
+  plan = packing.pack(Load.empty(example_kiln(), :glaze, :cone_6), cart, day(28)).plan
   expect plan.shelves.size >= 4
   for out in plan.pots {
     lighter = Plan { ..copy plan, pots: plan.pots.filter(pot => pot != out) }

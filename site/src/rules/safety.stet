@@ -1,5 +1,6 @@
 // What makes a plan safe to fire. These definitions are only for the prover, and never run.
 // faults.stet has the code that's proved to agree with them.
+import ./piece { Piece }
 import ./plan { Plan, Pot }
 
 pub spec fn is_safe(plan: Plan) -> Bool {
@@ -33,9 +34,15 @@ pub spec fn is_under_lid(plan: Plan) -> Bool {
   }
 }
 
+// A bisque takes only raw clay, and a glaze firing only what's been glazed, each at its own cone.
+pub spec fn is_right_firing(plan: Plan, piece: Piece) -> Bool {
+  piece.cone == plan.cone
+    and if plan.kind == :bisque { piece.stage is :raw(_) } else { piece.stage == :glazed }
+}
+
 // All that a pot needs, apart from room among the other pots.
 pub spec fn belongs(plan: Plan, pot: Pot) -> Bool {
-  pot.piece.cone == plan.cone
+  is_right_firing(plan, pot.piece)
     and pot.level < plan.shelves.size
     and plan.kiln.holds(plan.shelves[pot.level].shape, pot.footprint())
     and clears_posts(plan, pot)

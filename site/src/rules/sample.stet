@@ -75,7 +75,7 @@ const studio_kiln = Kiln {
 }
 
 pub fn studio(today: Date) -> Studio {
-  var load = Load.empty(studio_kiln, :cone_6), pieces = List<Piece>()
+  var load = Load.empty(studio_kiln, :glaze, :cone_6), pieces = List<Piece>()
   {
     for shape in [Shape.round, :round, :round, :left, :left] {
       load = shelving.add_shelf(load, shape)

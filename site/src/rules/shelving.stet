@@ -4,7 +4,7 @@ import ./changes { are_same_shelves, is_same_firing, only_adds, stay_on_their_sh
 import ./kiln { Kiln, Shape }
 import ./load { Load }
 import ./loading
-import ./piece { Cone }
+import ./piece { Cone, Kind }
 import ./plan { Plan, Pot, Shelf }
 import ./posts { restack }
 import ./spots
@@ -90,7 +90,8 @@ fn nudged(take plan: Plan) -> Plan {
 
 // The kiln is what it is, so this is never refused. It keeps as much of the load as it can.
 pub fn with_kiln(load: Load, kiln: Kiln) -> Load {
-  claim identical(result.plan.kiln, kiln) and result.plan.cone == load.plan.cone
+  claim identical(result.plan.kiln, kiln)
+  claim result.plan.kind == load.plan.kind and result.plan.cone == load.plan.cone
   claim only_adds(load.plan, result.plan, [])
 
   restack(Plan { ..nudged(Plan { ..copy load.plan, kiln }), kiln }) catch _ {
@@ -100,10 +101,11 @@ pub fn with_kiln(load: Load, kiln: Kiln) -> Load {
 
 // Starts from an empty kiln, and puts back each shelf and then each piece that still fits.
 fn rebuilt(old_plan: Plan, kiln: Kiln) -> Load {
-  claim identical(result.plan.kiln, kiln) and result.plan.cone == old_plan.cone
+  claim identical(result.plan.kiln, kiln)
+  claim result.plan.kind == old_plan.kind and result.plan.cone == old_plan.cone
   claim only_adds(old_plan, result.plan, [])
 
-  var load = Load.empty(kiln, old_plan.cone)
+  var load = Load.empty(kiln, old_plan.kind, old_plan.cone)
   for shelf in old_plan.shelves {
     var taller = copy load.plan
     taller.shelves.push(shelf)
@@ -118,13 +120,13 @@ fn rebuilt(old_plan: Plan, kiln: Kiln) -> Load {
   load
 }
 
-// Empties the shelves, and leaves them in the kiln for a firing to this cone.
-pub fn emptied(load: Load, cone: Cone) -> Load {
-  claim result.plan.pots.is_empty() and result.plan.cone == cone
+// Empties the shelves, and leaves them in the kiln for a firing of this kind and cone.
+pub fn emptied(load: Load, kind: Kind, cone: Cone) -> Load {
+  claim result.plan.pots.is_empty() and result.plan.kind == kind and result.plan.cone == cone
   claim identical(result.plan.kiln, load.plan.kiln)
   claim are_same_shelves(load.plan.shelves, result.plan.shelves)
 
-  restack(Plan { ..copy load.plan, cone, pots: [] }) catch _ {
+  restack(Plan { ..copy load.plan, kind, cone, pots: [] }) catch _ {
     panic("bare shelves can keep their posts")
   }
 }

@@ -347,7 +347,7 @@ pub fn Studio.fire(edit self, today: Date) {
     shares: @shares(),
   })
 
-  @load = shelving.emptied(@load, @load.plan.cone)
+  @load = shelving.emptied(@load, @load.plan.kind, @load.plan.cone)
   @pieces.retain(piece => not fired.has(piece.id))
 }
 
@@ -355,7 +355,7 @@ pub fn Studio.fire(edit self, today: Date) {
 pub fn Studio.clear(edit self) {
   claim @pieces.is_empty() and @firings.is_empty() and not @is_example
 
-  bare = shelving.emptied(@load, @load.plan.cone)
+  bare = shelving.emptied(@load, @load.plan.kind, @load.plan.cone)
   lowest = bare.plan.shelves[..min(1, bare.plan.shelves.size)]
   @load = shelving.with_shelves(bare, lowest) catch _ { bare }
   (@pieces, @firings, @is_example) = ([], [], false)

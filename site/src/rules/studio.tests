@@ -77,9 +77,12 @@ test "a past firing whose shares don't add up can't be read" {
 // The first release saved this, before the rules were claims of the type.
 const first_release: [u8] = embed "first_release.json"
 
-test "what the first release saved is still read, and is written the same" {
+test "what the first release saved is still read, and gains only what has been added since" {
   saved = first_release.utf8_lossy().trim()
-  expect read(saved).map(studio => json.encode(studio)) == saved
+  expected = saved
+    .replace(`"2027-02-01"`, `"2027-02-01","stage":"glazed"`)
+    .replace(`"headroom":10}`, `"headroom":10},"kind":"glaze"`)
+  expect read(saved).map(studio => json.encode(studio)) == expected
 }
 
 test "a studio whose pieces or bills have been tampered with can't be read" {

@@ -10,7 +10,10 @@ import ./spots
 // another too, so any or all of them can be taken.
 pub fn suggest(load: Load, cart: [Piece]) -> List<Pot> {
   spec plan = load.plan
-  claim every pot in result { cart.has(pot.piece) and pot.piece.cone == plan.cone }
+  claim every pot in result {
+    cart.has(pot.piece) and safety.is_right_firing(plan, pot.piece)
+  }
+
   claim every pot in result { safety.belongs(plan, pot) }
   claim every pot in result {
     every other in plan.pots { safety.are_apart(plan, pot, other) }
@@ -22,7 +25,7 @@ pub fn suggest(load: Load, cart: [Piece]) -> List<Pot> {
   for piece in longest_waiting_first(cart) {
     invariant filled.plan.pots == plan.pots + suggested and safety.are_all_apart(plan, suggested)
 
-    if piece.cone != load.plan.cone { continue }
+    if not load.plan.is_for(piece) { continue }
     pot = gap_for(filled, piece) else continue
     if filled.add(pot) { suggested.push(pot) }
   }

@@ -30,7 +30,7 @@ test "each piece gets the lowest gap that it fits, and one that fits none is pas
 test "nothing is suggested twice, or for a kiln with no shelves" {
   load = Load.checked(Plan { ..tower(), pots: [pot(mug(1), 0, 0, 0)] })
   expect places(suggest(load, [mug(1), mug(2), mug(2)])) == [(2, 0)]
-  expect suggest(Load.empty(small_kiln(), :cone_6), [mug(1)]).is_empty()
+  expect suggest(Load.empty(small_kiln(), :glaze, :cone_6), [mug(1)]).is_empty()
 }
 
 data Waiting {

@@ -1,6 +1,6 @@
 import test_tabs { BrowserTab, css, open_tab, role, wait }
 import ../helpers { attributes, center_of, named, open_studio, studio_with }
-import ../rules/examples { mug, pot, round_piece }
+import ../rules/examples { mug, pot, raw_mug, round_piece }
 import ../rules/piece { Piece }
 import ../rules/plan { Pot }
 
@@ -125,4 +125,16 @@ test "a tray that's been turned stays turned while it's dragged" {
   carry_to(tab, 80.0, 40.0)
   tab.pointer_up()
   expect attributes(tab, ".pot .clay", ["x", "y", "width", "height"]) == ["40", "-60", "80", "200"]
+}
+
+test "raw clay is refused by a glaze firing to its own cone, since it needs a bisque" {
+  tab = open_studio(studio_with([], [named("A", raw_mug(1, :cone_6))]))
+  tab.type("Firing to", "Cone 04 · 1063 °C")
+  expect tab.texts(css(".waiting .badge")) == ["Cone 04 bisque"]
+  expect tab.is_disabled("Pack it for me") and not tab.is_visible("Load A")
+  pick_from_cart(tab, "A")
+  carry_to(tab, 100.0, 0.0)
+  expect forecast(tab) == "That piece needs a bisque."
+  tab.pointer_up()
+  expect tab.is_visible("That piece needs a bisque.") and tab.count(css(".pot")) == 0
 }

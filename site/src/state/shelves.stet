@@ -29,11 +29,13 @@ pub fn reorder(move: sortable.Move<Int>) {
 
 // One firing has one temperature, so changing it empties the kiln.
 pub fn set_cone(cone: Cone) {
-  if cone != store.load.plan.cone { _ = rearrange(load => shelving.emptied(load, cone)) }
+  if cone != store.load.plan.cone {
+    _ = rearrange(load => shelving.emptied(load, load.plan.kind, cone))
+  }
 }
 
 pub fn empty() {
-  _ = rearrange(load => shelving.emptied(load, load.plan.cone))
+  _ = rearrange(load => shelving.emptied(load, load.plan.kind, load.plan.cone))
 }
 
 pub action pack() {
@@ -43,7 +45,7 @@ pub action pack() {
   await sleep(50ms)
   day = store.today
   store.change(studio => studio.pack(day))
-  left_out = store.cart.count(piece => piece.cone == store.load.plan.cone)
+  left_out = store.cart.count(piece => store.load.plan.is_for(piece))
   packed = "Packed {store.load.plan.pots.size.with_noun("piece", "pieces")}"
   store.report(
     if left_out == 0 { "{packed}." } else { "{packed}, and left {left_out} on the cart." }

@@ -16,9 +16,10 @@ pub view Cart() {
   var search = ""
   live found =
     store.cart.filter(piece => text_search.contains("{piece.name} {piece.owner}", @search.trim()))
-  live cone = store.load.plan.cone
-  live matching = @found.filter(piece => piece.cone == @cone)
-  live others = @found.filter(piece => piece.cone != @cone)
+  live matching = @found.filter(piece => store.load.plan.is_for(piece))
+  live others = @found.filter(piece => not store.load.plan.is_for(piece))
+
+  plan = store.load.plan
 
   <section id="cart" class="cart" aria-label="The cart" tabindex="-1">
     <header>
@@ -37,8 +38,8 @@ pub view Cart() {
       } else if @found.is_empty() {
         <p class="empty">"Nothing on the cart matches that."</p>
       }
-      <Group title="For this firing, cone {@cone.number}" waiting={@matching}/>
-      <Group title="For other temperatures" waiting={@others}/>
+      <Group title="For this {plan.kind.noun}, cone {plan.cone.number}" waiting={@matching}/>
+      <Group title="For other firings" waiting={@others}/>
     </div>
     if not pieces.suggested.is_empty() {
       <footer>
@@ -89,12 +90,12 @@ view Waiting(piece: Piece) {
         }
       </small>
     </div>
-    if piece.cone == store.load.plan.cone {
+    if store.load.plan.is_for(piece) {
       <button class="small" aria-label="Load {piece.name}" on.click={pieces.load_piece(piece)}>
         "Load"
       </button>
-    } else {
-      <span class="badge">"Cone {piece.cone.number}"</span>
+    } else if piece.kind() is some(kind) {
+      <span class="badge">"Cone {piece.cone.number} {kind.name}"</span>
     }
   </li>
 }

@@ -15,7 +15,7 @@ pub view Firing() {
     <button
       class="primary"
       data-tip="Plans every shelf afresh, favoring the longest waits"
-      disabled={not store.current.pieces.any(piece => piece.cone == plan.cone)}
+      disabled={not store.current.pieces.any(piece => plan.is_for(piece))}
       aria-busy={shelves.pack.running}
       on.click={shelves.pack()}
     >

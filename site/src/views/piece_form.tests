@@ -28,8 +28,8 @@ test "a set of trays is added with its size, cone and day" {
   tab.type("How many", "2")
   tab.click("Save")
   expect tab.texts(css(".waiting")) == [
-    "Coaster 1 Bo · 10.5 × 9 × 1 cm 9 days Cone 04",
-    "Coaster 2 Bo · 10.5 × 9 × 1 cm 9 days Cone 04",
+    "Coaster 1 Bo · 10.5 × 9 × 1 cm 9 days Cone 04 glaze",
+    "Coaster 2 Bo · 10.5 × 9 × 1 cm 9 days Cone 04 glaze",
   ]
 }
 
@@ -105,7 +105,7 @@ test "an open form doesn't put back the cone that another tab has corrected" {
   second.click("Save")
   first.type("Name", "Blue cup")
   first.click("Save")
-  expect second.texts(css(".waiting .badge")) == ["Cone 04"]
+  expect second.texts(css(".waiting .badge")) == ["Cone 04 glaze"]
   expect first.is_visible("This piece has been changed in another tab. Cancel, and open it again.")
 }
 
