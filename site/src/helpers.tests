@@ -39,6 +39,19 @@ pub fn set_cost(tab: BrowserTab, typed: Str) {
   tab.press("enter")
 }
 
+pub fn set_kind(tab: BrowserTab, label: Str) {
+  tab.click(role(:tab, "Load"))
+  tab.type("Kind of firing", label)
+}
+
+// The cone and the cost that the page shows for the firing.
+pub fn cone_and_cost(tab: BrowserTab) -> Text {
+  tab.click(role(:tab, "Load"))
+  cone = tab.value("Firing to")
+  tab.click(role(:tab, "Costs"))
+  "{cone} {tab.value("Cost of the firing")}"
+}
+
 pub fn mark_fired(tab: BrowserTab) {
   tab.click(role(:tab, "Costs"))
   tab.click("Mark as fired")

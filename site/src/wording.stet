@@ -1,7 +1,7 @@
 // Phrases that several parts of the page share.
 import ./rules/faults { Fault }
 import ./rules/piece { Piece }
-import ./rules/plan { Leg }
+import ./rules/plan { Leg, Plan }
 import ./rules/units { Units }
 
 pub fn refusal(fault: Fault) -> Text {
@@ -23,6 +23,9 @@ pub fn refusal(fault: Fault) -> Text {
     :touches(neighbor) => "It would be too close to {neighbor}."
   }
 }
+
+// Such as "Cone 04 bisque".
+pub fn firing(plan: Plan) -> Text { "Cone {plan.cone.number} {plan.kind.noun}" }
 
 pub fn size(piece: Piece, units: Units) -> Text {
   width = units.number(piece.width)

@@ -99,8 +99,9 @@
 }
 
 .firing { display: grid; grid-template-columns: 1fr auto; gap: 0.5rem }
-.firing select { flex: 1 }
-.firing label { display: flex; grid-column: 1 / -1; white-space: nowrap; align-items: center; gap: 0.6rem }
+.firing .choices { display: grid; grid-column: 1 / -1; grid-template-columns: auto minmax(0, 1fr); gap: 0.4rem }
+.firing label { gap: 0.15rem; font-size: 0.8rem; white-space: nowrap }
+.firing select { width: 100%; min-width: 0 }
 
 .bench { outline: none }
 .bench > .empty { margin: auto 0 }

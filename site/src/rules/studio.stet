@@ -1,11 +1,12 @@
 // All that the page keeps: the pieces that haven't been fired, the load, and the past firings.
 import json { Json }
 import time { Date }
+import ./changes { is_same_firing }
 import ./kiln { Kiln }
 import ./load { Load }
 import ./loading
 import ./packing
-import ./piece { Cone, Piece, longest_waiting_first, member_key }
+import ./piece { Cone, Kind, Piece, longest_waiting_first, member_key }
 import ./plan { Plan, Pot }
 import ./shares { Cents, Share }
 import ./shelving
@@ -38,7 +39,11 @@ pub data OutOfIds {}
 pub type Studio {
   pub readonly pieces: List<Piece>,
   pub readonly load: Load,
-  pub cost: Cents,
+  pub readonly cost: Cents,
+  // The cone and cost of the kind that the load isn't. A new studio or an older save has no cost of
+  // its own for that until the load's changes, so ask `Studio.cost_of`.
+  other_cone: Cone = :cone_04,
+  other_cost: Cents? = none,
   next_id: Int where 1 <= it <= 1_000_000_000 = 1,
   pub readonly firings: List<Firing> = [],
   pub units: Units = :centimeters,
@@ -58,9 +63,16 @@ pub type Studio {
         and (@firings[i].currency else @currency) == (was.currency else old @currency)
     }
   }
-  // Only the studio's settings change its kiln and stock, and only a new load changes the cone.
+  // Only the studio's settings change its kiln and stock.
   claim every method except [set_kiln] { identical(@load.plan.kiln, (old @load).plan.kiln) }
-  claim every method except [set_load] { @load.plan.cone == (old @load).plan.cone }
+  // The kind, and each kind's cone and cost, stay as they are until they're chosen afresh.
+  claim every method except [set_kind] { @load.plan.kind == (old @load).plan.kind }
+  claim every method except [set_kind, set_cone] {
+    @load.plan.cone == (old @load).plan.cone and @other_cone == old @other_cone
+  }
+  claim every method except [set_kind, set_cost] {
+    @cost == old @cost and @other_cost == old @other_cost
+  }
   // No member comes to be spelled in two ways, and so billed as two.
   claim every method {
     if has_one_spelling(old @pieces) { has_one_spelling(@pieces) }
@@ -140,9 +152,72 @@ pub fn Studio.set_currency(edit self, currency: Currency) {
   @currency = currency
 }
 
+pub fn Studio.cone_of(self, kind: Kind) -> Cone {
+  if kind == @load.plan.kind { @load.plan.cone } else { @other_cone }
+}
+
+pub fn Studio.cost_of(self, kind: Kind) -> Cents {
+  if kind == @load.plan.kind { @cost } else { @other_cost else @cost }
+}
+
+// One firing has one kind and one cone, so changing either empties the kiln.
+pub fn Studio.set_kind(edit self, kind: Kind) {
+  claim @load.plan.kind == kind and @pieces == old @pieces
+  claim every asked: Kind {
+    @cone_of(asked) == (old self).cone_of(asked) and @cost_of(asked) == (old self).cost_of(asked)
+  }
+
+  claim if kind == (old @load).plan.kind {
+    identical(self, old self)
+  } else {
+    @load.plan.pots.is_empty()
+  }
+
+  if kind == @load.plan.kind { return }
+
+  (cone, cost) = (@cone_of(kind), @cost_of(kind))
+  (@other_cone, @other_cost) = (@load.plan.cone, @cost)
+  @cost = cost
+  @load = shelving.emptied(@load, kind, cone)
+}
+
+// This and `set_cost` name the kind that was meant, since another tab may have chosen the other.
+pub fn Studio.set_cone(edit self, kind: Kind, cone: Cone) {
+  claim identical(self, Studio { ..old self, load: @load, other_cone: @other_cone })
+  claim every asked: Kind {
+    @cone_of(asked) == if asked == kind { cone } else { (old self).cone_of(asked) }
+  }
+
+  claim if @load.plan.cone == (old @load).plan.cone {
+    identical(@load, old @load)
+  } else {
+    @load.plan.pots.is_empty()
+  }
+
+  if kind != @load.plan.kind {
+    @other_cone = cone
+  } else if cone != @load.plan.cone {
+    @load = shelving.emptied(@load, kind, cone)
+  }
+}
+
+pub fn Studio.set_cost(edit self, kind: Kind, cost: Cents) {
+  claim identical(self, Studio { ..old self, cost: @cost, other_cost: @other_cost })
+  claim every asked: Kind {
+    @cost_of(asked) == if asked == kind { cost } else { (old self).cost_of(asked) }
+  }
+
+  if kind != @load.plan.kind {
+    @other_cost = cost
+  } else if cost != @cost {
+    @other_cost = @other_cost else @cost
+    @cost = cost
+  }
+}
+
 // Takes the load, unless it has a piece that has been corrected, deleted or fired since.
 pub fn Studio.set_load(edit self, take load: Load) {
-  proved require identical(load.plan.kiln, @load.plan.kiln)
+  proved require is_same_firing(@load.plan, load.plan)
   claim succeeds == every pot in load.plan.pots { (old @pieces).has(pot.piece) }
   claim identical(self, if succeeds { Studio { ..old self, load } } else { old self })
 

@@ -82,6 +82,7 @@ test "what the first release saved is still read, and gains only what has been a
   expected = saved
     .replace(`"2027-02-01"`, `"2027-02-01","stage":"glazed"`)
     .replace(`"headroom":10}`, `"headroom":10},"kind":"glaze"`)
+    .replace(`"next_id"`, `"other_cone":"cone_04","next_id"`)
   expect read(saved).map(studio => json.encode(studio)) == expected
 }
 

@@ -14,7 +14,10 @@ pub live cost = Amount.units(store.current.cost)
 
 pub fn money(cents: Int, currency: Currency) -> Text { locale.money_minor(cents, currency.code()) }
 
-pub fn set_cost(amount: Amount) { store.change(studio => studio.cost = amount.units) }
+pub fn set_cost(amount: Amount) {
+  kind = store.load.plan.kind
+  store.change(studio => studio.set_cost(kind, amount.units))
+}
 
 pub action mark_fired() {
   skip if running
@@ -23,9 +26,8 @@ pub action mark_fired() {
   pieces = agreed.load.plan.pots.size.with_noun("piece", "pieces")
   total = money(agreed.cost, agreed.currency)
   detail = "This records the shares of {total}, and clears {pieces} out of the kiln."
-  if not await dialog.confirm("Mark this load as fired?", detail: detail, accept: "It's fired") {
-    return
-  }
+  question = "Mark this {agreed.load.plan.kind.noun} as fired?"
+  if not await dialog.confirm(question, detail: detail, accept: "It's fired") { return }
 
   // This is compared inside the change, which sees the newest save even if this tab hasn't yet.
   day = store.today

@@ -5,7 +5,7 @@ import widgets/toasts
 import ../rules/faults { Fault }
 import ../rules/kiln { Shape }
 import ../rules/load { Load }
-import ../rules/piece { Cone }
+import ../rules/piece { Cone, Kind }
 import ../rules/shelving
 import ../rules/studio { Outdated }
 import ../wording
@@ -27,11 +27,16 @@ pub fn reorder(move: sortable.Move<Int>) {
   })
 }
 
-// One firing has one temperature, so changing it empties the kiln.
+pub fn set_kind(kind: Kind) {
+  before = copy store.load
+  store.change(studio => studio.set_kind(kind))
+  report_returned(before)
+}
+
 pub fn set_cone(cone: Cone) {
-  if cone != store.load.plan.cone {
-    _ = rearrange(load => shelving.emptied(load, load.plan.kind, cone))
-  }
+  before = copy store.load
+  store.change(studio => studio.set_cone(before.plan.kind, cone))
+  report_returned(before)
 }
 
 pub fn empty() {

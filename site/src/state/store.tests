@@ -24,6 +24,8 @@ type Change =
   | delete_piece
   | set_kiln
   | set_cost
+  | set_kind
+  | set_cone
   | fire
 
 // Makes the change, and runs `interrupt` just before the step that saves it.
@@ -31,7 +33,7 @@ fn Change.make(self, tab: BrowserTab, interrupt: fn()) {
   match self {
     :undo => tab.click("Load Jar")
     :redo => for label in ["Load Jar", "Undo"] { tab.click(label) }
-    :load | :move | :pack | :remove_shelf | :add_piece => {}
+    :load | :move | :pack | :remove_shelf | :add_piece | :set_kind | :set_cone => {}
     :reorder_shelves => {
       tab.press_in(css(".shelf-picker li:nth-child(1) button:not([aria-label^=Shelf])"), "space")
       tab.press("right")
@@ -69,6 +71,8 @@ fn Change.make(self, tab: BrowserTab, interrupt: fn()) {
     :delete_piece => tab.click("Delete")
     :set_kiln => tab.click("Save the kiln")
     :set_cost => tab.press("enter")
+    :set_kind => tab.type("Kind of firing", "Bisque")
+    :set_cone => tab.type("Firing to", "Cone 10 · 1285 °C")
     :fire => tab.click("It's fired")
   }
 
@@ -156,7 +160,7 @@ test "any change that isn't stored brings only warnings, and is in the backup an
 
   tab.set_storage_full(false)
   set_cost(tab, "12")
-  changed.cost = 1200
+  changed.set_cost(changed.load.plan.kind, 1200)
   expect not warns_of_loss(tab) and studio.read(tab.stored(:local, "studio") else "") == changed
 }
 

@@ -12,7 +12,7 @@ pub view Costs() {
   <div class="sheet">
     <header>
       <hgroup>
-        <h2>"Who pays what"</h2>
+        <h2>"Who pays what for this {store.load.plan.kind.noun}"</h2>
         <p>
           "A piece's space is its width × depth × height. Spare cents go to the shares that were rounded down the most."
         </p>

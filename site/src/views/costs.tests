@@ -68,7 +68,7 @@ test "the largest piece at the largest cost is still billed to the cent" {
     ],
     [],
   )
-  studio.cost = 10_000_000
+  studio.set_cost(:glaze, 10_000_000)
   tab = open_studio(studio)
   tab.click(role(:tab, "Costs"))
   expect tab.texts(css("td strong")) == ["$0.00", "$100,000.00"]

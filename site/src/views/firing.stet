@@ -1,6 +1,6 @@
-// The firing's temperature, and the buttons that act on the whole kiln.
+// The firing's kind and cone, and the buttons that act on the whole kiln.
 import icons { Icon }
-import ../rules/piece { Cone }
+import ../rules/piece { Cone, Kind }
 import ../state/shelves
 import ../state/store
 
@@ -8,10 +8,16 @@ pub view Firing() {
   plan = store.load.plan
 
   <div class="firing">
-    <label>
-      "Firing to"
-      <select value={plan.cone} on.change={shelves.set_cone(value)}><ConeOptions/></select>
-    </label>
+    <div class="choices">
+      <label>
+        "Kind of firing"
+        <select value={plan.kind} on.change={shelves.set_kind(value)}><KindOptions/></select>
+      </label>
+      <label>
+        "Firing to"
+        <select value={plan.cone} on.change={shelves.set_cone(value)}><ConeOptions/></select>
+      </label>
+    </div>
     <button
       class="primary"
       data-tip="Plans every shelf afresh, favoring the longest waits"
@@ -23,6 +29,10 @@ pub view Firing() {
     </button>
     <button disabled={plan.pots.is_empty()} on.click={shelves.empty()}>"Empty"</button>
   </div>
+}
+
+pub view KindOptions() {
+  for kind in Kind.all { <option value={kind.name}>{kind.label}</option> }
 }
 
 pub view ConeOptions() {

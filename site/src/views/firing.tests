@@ -1,8 +1,10 @@
+import json
 import test_tabs { css, open_tab, role, wait }
-import ../helpers { named, open_studio }
-import ../rules/examples { day, mug }
+import ../helpers { cone_and_cost, named, open_studio, set_cost, set_kind, studio_with }
+import ../rules/examples { day, mug, pot, raw_mug }
 import ../rules/piece { Cone, Piece }
 import ../rules/sample
+import ../rules/studio
 
 with test_tabs
 
@@ -27,7 +29,7 @@ test "both lists have every cone from 022 to 10, coolest first, with its tempera
   tab.click(role(:tab, "Studio"))
   tab.type("Units", units)
   tab.click(role(:tab, "Load"))
-  expect tab.texts(css(".firing option")) == expected
+  expect tab.texts(css(".firing option[value^=cone]")) == expected
   tab.click("Add piece")
   expect tab.texts(css(".piece-form select option")) == expected
 }
@@ -56,4 +58,59 @@ test "a firing to cone 7 or 01 takes only that cone's mug, and 01 isn't 1" {
   tab.click("Download as a spreadsheet")
   expect tab.downloads()[0].text().replace("\"", "").lines()[1..]
     == ["2027-03-01,Cone 01,Ann,1,48.50,USD"]
+}
+
+test "each kind remembers its own cone and cost, and the bisque starts with the studio's cost" {
+  set_time_limit(120s)
+  tab = open_studio(studio_with([pot(named("Cup", mug(1)), 0, 0, 0)], []))
+  set_cost(tab, "55")
+  set_kind(tab, "Bisque")
+  expect tab.is_visible("Cup went back to the cart.") and tab.count(css(".cutaway .clay")) == 0
+  expect cone_and_cost(tab) == "cone_04 40.00"
+
+  set_cost(tab, "30")
+  tab.click(role(:tab, "Load"))
+  tab.type("Firing to", "Cone 06 · 998 °C")
+  set_kind(tab, "Glaze")
+  expect cone_and_cost(tab) == "cone_6 55.00"
+  tab.reload()
+  set_kind(tab, "Bisque")
+  expect cone_and_cost(tab) == "cone_06 30.00"
+}
+
+test "a cone or a cost goes to the kind that's shown, though another tab has just chosen a bisque" {
+  var theirs = studio_with([], [raw_mug(1, none)])
+  theirs.set_kind(:bisque)
+  theirs.pack(day(9))
+  (screen, field, typed, glaze) = each(
+    ("Load", "Firing to", "Cone 10 · 1285 °C", (Cone.cone_10, 4000)),
+    ("Costs", "Cost of the firing", "55", (Cone.cone_6, 5500)),
+  )
+
+  tab = open_studio(studio_with([], [raw_mug(1, none)]))
+  tab.click(role(:tab, screen))
+  tab.store(:local, "studio", json.encode(theirs), is_heard: false)
+  tab.type(field, typed)
+  tab.press("tab")
+  kept = studio.read(tab.stored(:local, "studio") else "") else panic("a save can be read")
+  expect kept.load == theirs.load and kept.cost == 4000
+  expect (kept.cone_of(:glaze), Int(kept.cost_of(:glaze))) == glaze
+}
+
+test "the guide, the bill and the question before firing name the kind" {
+  (label, noun, heading) = each(
+    ("Bisque", "bisque", "Cone 04 bisque, 1063 °C · 1 piece · Mar 1, 2027"),
+    ("Glaze", "glaze firing", "Cone 6 glaze firing, 1222 °C · 1 piece · Mar 1, 2027"),
+  )
+
+  tab = open_studio(studio_with([], [raw_mug(1, none), mug(2)]))
+  set_kind(tab, label)
+  tab.click("Fill the gaps with 1 piece")
+  tab.click(role(:tab, "Guide"))
+  expect tab.texts(css("hgroup p")) == [heading]
+  expect tab.is_visible("Each member's share of this {noun}")
+  tab.click(role(:tab, "Costs"))
+  expect tab.is_visible("Who pays what for this {noun}")
+  tab.click("Mark as fired")
+  expect tab.is_visible("Mark this {noun} as fired?")
 }

@@ -19,7 +19,7 @@ pub view Guide() {
       <hgroup>
         <h2>"Loading guide"</h2>
         <p>
-          "Cone {plan.cone.number}, {store.units.temperature(plan.cone)} · {plan.pots.size.with_noun("piece", "pieces")} · {locale.date(store.today)}"
+          "{wording.firing(plan)}, {store.units.temperature(plan.cone)} · {plan.pots.size.with_noun("piece", "pieces")} · {locale.date(store.today)}"
         </p>
       </hgroup>
       <button class="primary" disabled={plan.pots.is_empty()} on.click={Window.print()}>
@@ -35,7 +35,7 @@ pub view Guide() {
       </section>
       for level in 0..plan.shelves.size { <Step plan={plan} level={level}/> }
       <section class="bill">
-        <h3>"Each member's share"</h3>
+        <h3>"Each member's share of this {plan.kind.noun}"</h3>
         <ShareTable
           bill={billing.shares}
           currency={store.current.currency}

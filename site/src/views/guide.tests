@@ -17,7 +17,7 @@ fn open_guide() -> BrowserTab {
 
 test "the guide says what to gather, and what each shelf stands on" {
   tab = open_guide()
-  expect tab.texts(css("hgroup p")) == ["Cone 6, 1222 °C · 3 pieces · Mar 1, 2027"]
+  expect tab.texts(css("hgroup p")) == ["Cone 6 glaze firing, 1222 °C · 3 pieces · Mar 1, 2027"]
   expect tab.texts(css(".gather li")) == [
     "2 round shelves", "2 half shelves", "4 posts of 2.5 cm", "6 posts of 5 cm", "4 posts of 10 cm",
     "4 posts of 15 cm",
