@@ -2,7 +2,7 @@
 import time { Date }
 import unicode
 import ./footprint { Length, longest }
-import ./piece { Cone, Form, Piece }
+import ./piece { Cone, Form, Kind, Piece }
 import ./units { Units }
 
 const most_alike = 50
@@ -16,7 +16,10 @@ pub data Entry {
   height: Text = "",
   // The sizes stay in the units that they were typed in, even if the studio changes its own.
   units: Units,
+  kind: Kind,
   cone: Cone,
+  // This only counts if the kind is a bisque.
+  glaze_cone: Cone?,
   arrived: Date?,
   count: Text = "1",
 }
@@ -33,7 +36,9 @@ pub fn of(piece: Piece, units: Units) -> Entry {
     depth: units.number(piece.depth),
     height: units.number(piece.height),
     units,
+    kind: piece.kind() else :glaze,
     cone: piece.cone,
+    glaze_cone: if piece.stage is :raw(glaze_cone) { glaze_cone } else { piece.cone },
     arrived: piece.arrived,
   }
 }
@@ -61,6 +66,7 @@ pub fn Entry.piece(self, id: Int, today: Date) -> Piece {
     height,
     cone: @cone,
     arrived,
+    stage: if @kind == :bisque { :raw(@glaze_cone) } else { :glazed },
   }
 }
 

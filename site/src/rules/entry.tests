@@ -1,11 +1,15 @@
 import ./examples { day, mug }
+import ./piece { Stage }
 
 test "a form that's saved untouched changes nothing, in either units" (
   width: Length,
   depth: Length,
   units: Units,
+  cone: Cone,
+  stage: Stage,
 ) {
-  tray = Piece { ..mug(7), form: :tray, width, depth }
+  if stage == :out { return }
+  tray = Piece { ..mug(7), form: :tray, width, depth, cone, stage }
   expect of(tray, units).piece(7, day(1)) == tray
 }
 

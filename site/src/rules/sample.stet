@@ -4,7 +4,7 @@ import ./footprint { Length, Offset, Point }
 import ./kiln { Kiln, PostStock, Shape }
 import ./load { Load }
 import ./loading
-import ./piece { Cone, Form, Piece }
+import ./piece { Cone, Form, Piece, Stage }
 import ./plan { Pot }
 import ./shelving
 import ./studio { Studio }
@@ -38,6 +38,12 @@ table Example | owner: Str | form: Form | width: Length | depth: Length | height
   planter        | "Wendell" | :jar       | 200 | 200 | 180 | :cone_04 | 15
   garden_gnome   | "Odette"  | :sculpture | 130 | 120 | 260 | :cone_04 | 2
   tea_bowl       | "Yuki"    | :bowl      | 120 | 120 | 80  | :cone_10 | 20
+}
+
+table stage(example: Example) -> Stage {
+  :planter      => :raw(:cone_6)
+  :garden_gnome => :raw(none)
+  else          => :glazed
 }
 
 // The shelf, x and y of each piece that starts in the kiln.
@@ -110,5 +116,6 @@ fn Example.piece(self, today: Date) -> Piece {
     height: @height,
     cone: @cone,
     arrived: today.plus_days(-@days) else today,
+    stage: stage(self),
   }
 }

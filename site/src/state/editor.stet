@@ -28,7 +28,13 @@ pub fn begin_correcting(piece: Piece) { @subject = :existing(piece) }
 
 pub fn fresh_entry(opened: Subject) -> Entry {
   match opened {
-    :new_piece => Entry { units: store.units, cone: store.load.plan.cone, arrived: store.today }
+    :new_piece => Entry {
+      units: store.units,
+      kind: store.load.plan.kind,
+      cone: store.load.plan.cone,
+      glaze_cone: store.current.cone_of(:glaze),
+      arrived: store.today,
+    }
     :existing(piece) => entry.of(piece, store.units)
   }
 }

@@ -31,7 +31,7 @@ test "both lists have every cone from 022 to 10, coolest first, with its tempera
   tab.click(role(:tab, "Load"))
   expect tab.texts(css(".firing option[value^=cone]")) == expected
   tab.click("Add piece")
-  expect tab.texts(css(".piece-form select option")) == expected
+  expect tab.texts(css(".piece-form option[value^=cone]")) == expected
 }
 
 test "a firing to cone 7 or 01 takes only that cone's mug, and 01 isn't 1" {

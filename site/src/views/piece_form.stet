@@ -6,7 +6,7 @@ import ../rules/entry { Entry }
 import ../rules/piece { Form }
 import ../state/editor { Subject }
 import ../state/store
-import ./firing { ConeOptions }
+import ./firing { ConeOptions, KindOptions }
 import ./pots
 
 pub view PieceForm(subject: Subject) {
@@ -26,14 +26,16 @@ pub view PieceForm(subject: Subject) {
     @mistake is none
   }
 
-  // A member often leaves several pieces, so the owner, the cone and the day carry over.
+  // A member often leaves several pieces, so the owner, the firings and the day carry over.
   fn save_and_go_on() {
     if not save() { return }
     @typed = Entry {
       owner: @typed.owner,
       form: @typed.form,
       units: @typed.units,
+      kind: @typed.kind,
       cone: @typed.cone,
+      glaze_cone: @typed.glaze_cone,
       arrived: @typed.arrived,
     }
 
@@ -135,7 +137,19 @@ view Fields(edit typed: Entry, is_new: Bool) {
   </div>
   <small class="muted">"Measure at the widest, with any handle or spout."</small>
   <div class="fields">
+    <label>"Next firing" <select value={edit @typed.kind}><KindOptions/></select></label>
     <label class="wider">"Fires to" <select value={edit @typed.cone}><ConeOptions/></select></label>
+    if @typed.kind == :bisque {
+      <label class="wider">
+        "Glaze cone"
+        <select value={edit @typed.glaze_cone}>
+          <option value="">"No glaze firing"</option>
+          <ConeOptions/>
+        </select>
+      </label>
+    }
+  </div>
+  <div class="fields">
     <label class="wider">"Waiting since" <input type="date" value={edit @typed.arrived}/></label>
     if is_new {
       <label>"How many" <input inputmode="numeric" value={edit @typed.count}/></label>

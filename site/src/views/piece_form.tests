@@ -1,9 +1,9 @@
 import json
 import test_tabs { BrowserTab, css, open_tab, role, wait }
-import ../helpers { add_mugs, mark_fired, named, open_studio, restore, studio_with }
-import ../rules/examples { mug, pot }
+import ../helpers { add_mugs, mark_fired, named, open_studio, restore, set_kind, studio_with }
+import ../rules/examples { day, mug, pot, raw_mug }
 import ../rules/piece { Piece }
-import ../rules/plan { Plan }
+import ../rules/plan { Plan, Pot }
 import ../rules/studio { Studio }
 import ../rules/units { Units }
 
@@ -169,6 +169,7 @@ test "any one field survives Escape and a look at another piece, until its form 
     ("Owner", "Bo"),
     ("Width (cm)", "7"),
     ("Height (cm)", "8"),
+    ("Next firing", "Bisque"),
     ("Fires to", "Cone 04 · 1063 °C"),
     ("Waiting since", "2027-02-20"),
   ] {
@@ -287,4 +288,53 @@ test "when the numbers for pieces run out, a whole addition is refused, and the 
   tab.click(role(:tab, "Costs"))
   tab.click(css("summary"))
   expect tab.texts(css("details .total")) == ["2 pieces, taking 1.80 L Total $40.00"]
+}
+
+fn firings_in_form(tab: BrowserTab) -> List<Text> {
+  ["Next firing", "Fires to", "Glaze cone"].map(field => tab.value(field))
+}
+
+test "a new piece starts with the firing's kind and cone and the glaze cone, which all carry over" {
+  set_time_limit(120s)
+  tab = open_studio(studio_with([], []))
+  tab.type("Firing to", "Cone 10 · 1285 °C")
+  tab.click("Add piece")
+  expect tab.value("Next firing") == "glaze" and not tab.is_visible("Glaze cone")
+  tab.type("Next firing", "Bisque")
+  tab.type("Fires to", "Cone 06 · 998 °C")
+  expect firings_in_form(tab) == ["bisque", "cone_06", "cone_10"]
+  for (choice, kept) in [("Cone 018 · 715 °C", "cone_018"), ("No glaze firing", "")] {
+    fill_in(tab, "Bo", "10", "9")
+    tab.type("Glaze cone", choice)
+    tab.click("Save and add another")
+    expect firings_in_form(tab) == ["bisque", "cone_06", kept]
+  }
+
+  tab.click("Cancel")
+  expect stored_studio(tab).pieces.map(piece => (piece.cone, piece.stage))
+    == [(:cone_06, :raw(:cone_018)), (:cone_06, :raw(none))]
+
+  set_kind(tab, "Bisque")
+  tab.click("Add piece")
+  expect firings_in_form(tab) == ["bisque", "cone_04", "cone_10"]
+}
+
+test "a loaded mug stays put when its glaze cone changes, and comes out when its kind does" {
+  set_time_limit(120s)
+  var start = studio_with([], [named("Cup", raw_mug(1, :cone_6))])
+  start.set_kind(:bisque)
+  start.pack(day(9))
+  tab = open_studio(start)
+  tab.click(role(:button, "Cup"))
+  tab.click("Edit Cup")
+  tab.type("Glaze cone", "Cone 10 · 1285 °C")
+  tab.click("Save")
+  spot = Pot { ..start.load.plan.pots[0], piece: named("Cup", raw_mug(1, :cone_10)) }
+  expect stored_studio(tab).load.plan == Plan { ..start.load.plan, pots: [spot] }
+
+  tab.click("Edit Cup")
+  tab.type("Next firing", "Glaze")
+  tab.click("Save")
+  expect tab.is_visible("Cup went back to the cart.") and tab.count(css(".pot")) == 0
+  expect tab.texts(css(".waiting .badge")) == ["Cone 04 glaze"]
 }
