@@ -38,7 +38,7 @@ pub fn of(piece: Piece, units: Units) -> Entry {
     units,
     kind: piece.kind() else :glaze,
     cone: piece.cone,
-    glaze_cone: if piece.stage is :raw(glaze_cone) { glaze_cone } else { piece.cone },
+    glaze_cone: piece.glaze_cone(),
     arrived: piece.arrived,
   }
 }

@@ -93,6 +93,22 @@ pub fn Piece.kind(self) -> Kind? {
 
 pub fn Piece.needs(self, kind: Kind, cone: Cone) -> Bool { @kind() == kind and @cone == cone }
 
+pub fn Piece.glaze_cone(self) -> Cone? {
+  match @stage {
+    :raw(cone) => cone
+    :out | :glazed => @cone
+  }
+}
+
+// Whether its next firing is a bisque that a glaze firing is to follow.
+pub fn Piece.goes_out(self) -> Bool { @stage is :raw(some(_)) }
+
+// The piece once it has gone out for glazing. One with no glaze firing to come is left as it is.
+pub fn Piece.bisqued(self, day: Date) -> Piece {
+  :raw(some(cone)) = @stage else return self
+  Piece { ..self, stage: :out, cone, arrived: day }
+}
+
 // The space that a piece is charged for, in cubic millimeters. It's the box that the piece would
 // fit in, which its owner can check with a ruler.
 pub fn Piece.space(self) -> Int {

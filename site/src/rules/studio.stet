@@ -1,4 +1,4 @@
-// All that the page keeps: the pieces that haven't been fired, the load, and the past firings.
+// All that the page keeps: the pieces with a firing to come, the load, and the past firings.
 import json { Json }
 import time { Date }
 import ./changes { is_same_firing }
@@ -35,7 +35,7 @@ pub data Outdated {}
 // Too few ids are left for the pieces that were to be added.
 pub data OutOfIds {}
 
-// `pieces` has those in the kiln too, so no change to the load can lose one.
+// `pieces` has those in the kiln or out for glazing too, so no move between places can lose one.
 pub type Studio {
   pub readonly pieces: List<Piece>,
   pub readonly load: Load,
@@ -73,6 +73,10 @@ pub type Studio {
   claim every method except [set_kind, set_cost] {
     @cost == old @cost and @other_cost == old @other_cost
   }
+  // Nothing else loses or copies a piece, and `fire` says which ones it clears away.
+  claim every method except [add, delete, fire, clear] {
+    @pieces.size == (old @pieces).size and every i, was in old @pieces { @pieces[i].id == was.id }
+  }
   // No member comes to be spelled in two ways, and so billed as two.
   claim every method {
     if has_one_spelling(old @pieces) { has_one_spelling(@pieces) }
@@ -104,13 +108,24 @@ pub fn Studio.piece(self, id: Int) -> Piece? { @pieces.first_where(piece => piec
 
 // The pieces that are waiting, with the longest wait first.
 pub fn Studio.cart(self) -> List<Piece> {
-  // Each piece is on the cart or in the kiln, and never both.
-  claim is_permutation(result, @pieces.filter(piece => not is_loaded(self, piece)))
+  claim is_permutation(
+    result,
+    @pieces.filter(piece => piece.stage != :out and not is_loaded(self, piece)),
+  )
   claim every i in 1..result.size {
     result[i - 1].arrived.day_number() <= result[i].arrived.day_number()
   }
 
-  longest_waiting_first(@pieces.filter(piece => @load.plan.pot(piece.id) is none))
+  longest_waiting_first(
+    @pieces.filter(piece => piece.stage != :out and @load.plan.pot(piece.id) is none)
+  )
+}
+
+// The pieces that are out for glazing, with the earliest bisque first.
+pub fn Studio.out(self) -> List<Piece> {
+  claim is_permutation(result, @pieces.filter(piece => piece.stage == :out))
+
+  longest_waiting_first(@pieces.filter(piece => piece.stage == :out))
 }
 
 spec fn is_loaded(studio: Studio, piece: Piece) -> Bool {
@@ -390,7 +405,20 @@ pub fn Studio.delete(edit self, id: Int) {
   @pieces.retain(piece => piece.id != id)
 }
 
-// Records the shares, and clears the fired pieces away. The shelves stay in for the next load.
+spec fn is_kept(studio: Studio, piece: Piece) -> Bool {
+  not is_loaded(studio, piece) or piece.stage is :raw(some(_))
+}
+
+spec fn after_firing(studio: Studio, piece: Piece, today: Date) -> Piece {
+  if is_loaded(studio, piece) and piece.stage is :raw(some(cone)) {
+    Piece { ..piece, stage: :out, cone, arrived: today }
+  } else {
+    piece
+  }
+}
+
+// Records the shares, sends bisqued pieces out for glazing, and clears the other fired pieces away.
+// The shelves stay in for the next load.
 pub fn Studio.fire(edit self, today: Date) {
   spec plan = (old @load).plan
   claim if plan.pots.is_empty() { identical(self, old self) }
@@ -405,9 +433,11 @@ pub fn Studio.fire(edit self, today: Date) {
       and firing.shares == (old self).shares()
   }
 
-  // What was billed is gone, so it can't be billed again, and the cart is as it was.
+  // What was billed is gone or out, so it can't be billed again, and the rest is as it was.
   claim @load.plan.pots.is_empty()
-  claim @pieces == (old @pieces).filter(piece => not is_loaded(old self, piece))
+  claim @pieces == (old @pieces)
+    .filter(piece => is_kept(old self, piece))
+    .map(piece => after_firing(old self, piece, today))
 
   fired = @load.plan.pots.map(pot => pot.piece.id)
   if fired.is_empty() { return }
@@ -423,7 +453,26 @@ pub fn Studio.fire(edit self, today: Date) {
   })
 
   @load = shelving.emptied(@load, @load.plan.kind, @load.plan.cone)
-  @pieces.retain(piece => not fired.has(piece.id))
+  @pieces.retain(piece => not fired.has(piece.id) or piece.goes_out())
+  @pieces = @pieces.map(piece => if fired.has(piece.id) { piece.bisqued(today) } else { piece })
+}
+
+// Puts these pieces on the cart for their glaze firing. It's refused, whole, unless each is still
+// out just as it was seen.
+pub fn Studio.mark_glazed(edit self, seen: [Piece], today: Date) {
+  claim succeeds == every piece in seen { piece.stage == :out and (old @pieces).has(piece) }
+  claim identical(self, if succeeds { Studio { ..old self, pieces: @pieces } } else { old self })
+  claim if succeeds {
+    every i, was in old @pieces {
+      @pieces[i]
+        == if seen.has(was) { Piece { ..was, stage: :glazed, arrived: today } } else { was }
+    }
+  }
+
+  if not seen.all(piece => piece.stage == :out and @pieces.has(piece)) { fail Outdated {} }
+  @pieces = @pieces.map(piece => {
+    if seen.has(piece) { Piece { ..piece, stage: :glazed, arrived: today } } else { piece }
+  })
 }
 
 // Forgets every piece and past firing, and keeps the kiln with its lowest shelf in place.

@@ -1,5 +1,5 @@
 import json
-import ./examples { day, mug, pot, round_piece, stock, tower }
+import ./examples { day, mug, pot, raw_mug, round_piece, stock, tower }
 import ./kiln { Kiln, Shape }
 import ./suggestions
 
@@ -228,4 +228,99 @@ test "a respelling isn't ignored when the same correction changes a size" {
   var studio = two_mugs()
   studio.correct(Piece { ..round_piece(2, 100, 140), owner: "ANN" })
   expect studio.pieces.map(piece => "{piece.owner} {piece.height}") == ["ANN 90", "ANN 140"]
+}
+
+// Four mugs have been loaded for a bisque or left behind. Only the first has two firings to come.
+fn bisque_load() -> Studio {
+  pieces: List<Piece> = [raw_mug(1, :cone_10), raw_mug(2, none), mug(3), raw_mug(4, :cone_6)]
+  var studio = Studio { pieces, load: Load.checked(tower()), cost: 4000, next_id: 1_000_000_000 }
+  studio.set_kind(:bisque)
+  studio.pack(day(9))
+  studio.take_out(4)
+  studio
+}
+
+test "a bisque sends out just its pieces with a glaze cone, even with no numbers left" {
+  var studio = bisque_load()
+  studio.fire(day(9))
+  expect studio.out() == [Piece { ..mug(1), stage: :out, cone: :cone_10, arrived: day(9) }]
+  expect studio.cart() == [mug(3), raw_mug(4, :cone_6)] and studio.firings[0].shares[0].pieces == 2
+
+  studio.mark_glazed(studio.out(), day(16))
+  expect studio.out().is_empty()
+  expect studio.cart().last() == Piece { ..mug(1), cone: :cone_10, arrived: day(16) }
+}
+
+test "marking as glazed is refused whole if a piece has been glazed, corrected or deleted since" {
+  var studio = bisque_load()
+  studio.pack(day(9))
+  studio.fire(day(9))
+  seen = studio.out()
+  match each("glazed", "corrected", "deleted") {
+    "glazed" => studio.mark_glazed(seen[1..], day(10))
+    "corrected" => studio.correct(Piece { ..seen[1], cone: :cone_7 })
+    else => studio.delete(seen[1].id)
+  }
+
+  before = copy studio
+  expect studio.mark_glazed(seen, day(16)) fails Outdated {}
+  expect studio == before
+}
+
+type Clay = glazed | raw | bisque_only
+
+type Turn = add(Clay) | fire(Kind) | glaze(Id) | glaze_all | delete(Id) | load_only(Kind)
+
+// The model knows only what each piece has yet to go through.
+test "each piece goes through its own firings in order, and is billed once for each" (
+  turns: [Turn; 12],
+) {
+  var studio = Studio { pieces: [], load: Load.checked(tower()), cost: 4000 }
+  var to_come = Map<Int, List<Text>>(), added = 0
+  for turn in turns {
+    match turn {
+      :add(clay) => {
+        added += 1
+        (piece, steps): (Piece, List<Text>) = match clay {
+          :glazed => (mug(0), ["glaze"])
+          :raw => (raw_mug(0, :cone_6), ["bisque", "out", "glaze"])
+          :bisque_only => (raw_mug(0, none), ["bisque"])
+        }
+
+        studio.add(Piece { ..piece, name: "{added}" }, 1)
+        to_come[added] = steps
+      }
+      :load_only(kind) | :fire(kind) => {
+        studio.set_kind(kind)
+        gaps = suggestions.suggest(studio.load, studio.cart())
+        studio.set_load(loading.place_all(studio.load, gaps))
+        if turn is :fire(_) {
+          due = to_come.count((_, steps) => steps.first() == kind.name)
+          earlier = studio.firings.size
+          studio.fire(day(9))
+          expect studio.firings[earlier..].sum(firing => firing.shares[0].pieces) == due
+          for _, edit steps in to_come {
+            if steps.first() == kind.name { _ = steps.remove(0) }
+          }
+        }
+      }
+      :glaze(_) | :glaze_all => {
+        chosen =
+          studio.out().filter(piece => turn == :glaze_all or turn is :glaze(id) and id == piece.id)
+        studio.mark_glazed(chosen, day(10))
+        for piece in chosen { to_come[piece.id] = ["glaze"] }
+      }
+      :delete(id) => {
+        studio.delete(id)
+        _ = to_come.swap_remove(id)
+      }
+    }
+
+    waiting = studio.cart() + studio.load.plan.pots.map(pot => pot.piece)
+    found = waiting.map(piece => (piece.id, "{piece.kind()?.name else "none"}"))
+      + studio.out().map(piece => (piece.id, "out"))
+    expected = to_come.keys().filter_map(id => (id, "{try (try to_come.get(id)).first()}"))
+    expect found.sorted() == expected.sorted()
+    expect read(json.encode(studio)) == studio
+  }
 }
