@@ -21,6 +21,10 @@ pub fn open_studio(saved: Studio) -> BrowserTab {
   tab
 }
 
+pub fn stored_studio(tab: BrowserTab) -> Studio {
+  studio.read(tab.stored(:local, "studio") else "") else panic("a save can be read")
+}
+
 pub fn named(name: Str, take piece: Piece) -> Piece { Piece { ..piece, name } }
 
 // These attributes of the one element that the selector matches.

@@ -1,4 +1,5 @@
 // Phrases that several parts of the page share.
+import text_search
 import ./rules/faults { Fault }
 import ./rules/piece { Piece }
 import ./rules/plan { Leg, Plan }
@@ -44,4 +45,9 @@ pub fn leg(posts: Leg, units: Units) -> Text {
 
 pub fn wait(days: Int) -> Text {
   if days == 0 { "today" } else { days.with_noun("day", "days") }
+}
+
+// A search looks in the words that a list shows for a piece: its name and its owner.
+pub fn is_found(piece: Piece, search: Str) -> Bool {
+  text_search.contains("{piece.name} {piece.owner}", search.trim())
 }

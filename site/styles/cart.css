@@ -1,4 +1,4 @@
-/* The cart of waiting pieces. */
+/* The cart of waiting pieces, and those that are out for glazing. */
 
 .cart {
   display: flex;
@@ -19,7 +19,7 @@
 .cart-lists ul { margin: 0; padding: 0 }
 .cart-lists .empty { margin: 1rem 0.5rem }
 
-.waiting {
+.waiting, .bisqued {
   display: flex;
   align-items: center;
   gap: 0.6rem;
@@ -30,11 +30,11 @@
 }
 
 .waiting:hover { background: var(--secondary) }
-.waiting > div { display: grid; flex: 1; min-width: 0 }
-.waiting :is(strong, .facts) { overflow: hidden; text-overflow: ellipsis; white-space: nowrap }
-.waiting .title { display: flex; align-items: center; gap: 0.15rem; min-width: 0 }
-.waiting .title button { flex: none; margin-block: -0.4rem; color: var(--muted-foreground) }
-.waiting .title svg { width: 0.8rem; height: 0.8rem }
+:is(.waiting, .bisqued) > div { display: grid; flex: 1; min-width: 0 }
+.cart :is(strong, .facts) { overflow: hidden; text-overflow: ellipsis; white-space: nowrap }
+.cart .title { display: flex; align-items: center; gap: 0.15rem; min-width: 0 }
+.cart .title button { flex: none; margin-block: -0.4rem; color: var(--muted-foreground) }
+.cart .title svg { width: 0.8rem; height: 0.8rem }
 .thumbnail { flex: none; width: 2.75rem; height: 2.75rem }
 
 .tags { display: flex; gap: 0.6rem; color: var(--muted-foreground); white-space: nowrap }
@@ -42,3 +42,26 @@
 .tags svg { width: 0.8rem; height: 0.8rem }
 .wait.long { color: var(--primary-text); font-weight: 600 }
 .fits { color: var(--success); font-weight: 600 }
+
+/* However many are out, the cart keeps most of its column. */
+.out { display: flex; flex: none; flex-direction: column; max-height: 45%; border-top: 1px solid var(--border); outline: none }
+.cart .out h3 { margin: 0; letter-spacing: normal; text-transform: none }
+
+.out h3 button {
+  display: flex;
+  align-items: center;
+  gap: 0.4rem;
+  width: 100%;
+  padding: 0.6rem 1rem;
+  font: 600 0.95rem var(--font-sans);
+  color: var(--foreground);
+  opacity: 1;
+}
+
+.out :is(h3, h4) small { font-weight: 400; white-space: nowrap }
+.out-lists { min-height: 0; padding: 0 0.5rem 0.5rem; overflow-y: auto }
+.out-lists > p { margin: 0 0.5rem; font-size: 0.85rem }
+.out-lists header { display: flex; align-items: center; justify-content: space-between; gap: 0.5rem; padding-inline: 0.5rem }
+.out-lists header button { flex: none }
+.out-lists h4 { min-width: 0; margin: 0; font-size: 0.9rem; overflow-wrap: anywhere }
+.out-lists ul { margin: 0 0 0.4rem; padding: 0 }

@@ -145,6 +145,7 @@
   .cart, .side { border-top: 1px solid var(--border); border-inline: 0 }
   #shelf-plan { flex: none; max-height: max(18rem, 55dvh); aspect-ratio: 1 }
   .side .cutaway { max-height: 24rem }
+  .out { max-height: 18rem }
 }
 
 @media (max-width: 680px) {

@@ -16,6 +16,8 @@ pub data Entry {
   height: Text = "",
   // The sizes stay in the units that they were typed in, even if the studio changes its own.
   units: Units,
+  // A piece that's out for glazing stays out, and its kind is that of the firing to come.
+  is_out: Bool = false,
   kind: Kind,
   cone: Cone,
   // This only counts if the kind is a bisque.
@@ -36,6 +38,7 @@ pub fn of(piece: Piece, units: Units) -> Entry {
     depth: units.number(piece.depth),
     height: units.number(piece.height),
     units,
+    is_out: piece.stage == :out,
     kind: piece.kind() else :glaze,
     cone: piece.cone,
     glaze_cone: piece.glaze_cone(),
@@ -45,6 +48,8 @@ pub fn of(piece: Piece, units: Units) -> Entry {
 
 // A piece that's left unnamed is called after its form.
 pub fn Entry.piece(self, id: Int, today: Date) -> Piece {
+  claim if succeeds { (result.stage == :out) == @is_out }
+
   (name, owner) = (unicode.trim(@name), unicode.trim(@owner))
   if owner.is_empty() { fail Mistake { message: "Say whose piece it is." } }
 
@@ -52,7 +57,9 @@ pub fn Entry.piece(self, id: Int, today: Date) -> Piece {
   depth = if @form.outline == :round { width } else { read_length(@depth, "depth", @units) }
   height = read_length(@height, "height", @units)
   arrived = @arrived else fail Mistake { message: "Give the day that it was left on the cart." }
-  if arrived > today {
+
+  // The day of a bisque isn't typed, so a clock that has gone back mustn't stop a correction.
+  if arrived > today and not @is_out {
     fail Mistake { message: "It can't have been waiting since a day that's still to come." }
   }
 
@@ -66,7 +73,7 @@ pub fn Entry.piece(self, id: Int, today: Date) -> Piece {
     height,
     cone: @cone,
     arrived,
-    stage: if @kind == :bisque { :raw(@glaze_cone) } else { :glazed },
+    stage: if @is_out { :out } else if @kind == :bisque { :raw(@glaze_cone) } else { :glazed },
   }
 }
 

@@ -8,7 +8,6 @@ test "a form that's saved untouched changes nothing, in either units" (
   cone: Cone,
   stage: Stage,
 ) {
-  if stage == :out { return }
   tray = Piece { ..mug(7), form: :tray, width, depth, cone, stage }
   expect of(tray, units).piece(7, day(1)) == tray
 }
@@ -28,4 +27,9 @@ test "a piece needs the day that it was left" {
   expect Entry { ..of(mug(1), :centimeters), arrived: none }.piece(1, day(1)) fails Mistake {
     message: "Give the day that it was left on the cart.",
   }
+}
+
+test "a piece that's out can be corrected though its bisque is dated after today" {
+  bisqued = Piece { ..mug(1), stage: :out, arrived: day(9) }
+  expect of(bisqued, :centimeters).piece(1, day(8)) == bisqued
 }

@@ -25,7 +25,10 @@ pub action mark_fired() {
   agreed = copy store.current
   pieces = agreed.load.plan.pots.size.with_noun("piece", "pieces")
   total = money(agreed.cost, agreed.currency)
-  detail = "This records the shares of {total}, and clears {pieces} out of the kiln."
+  var detail = "This records the shares of {total}, and clears {pieces} out of the kiln."
+  going_out = agreed.load.plan.pots.count(pot => pot.piece.goes_out())
+  if going_out > 0 { detail.add(" {going_out.with_noun("goes", "go")} out for glazing.") }
+
   question = "Mark this {agreed.load.plan.kind.noun} as fired?"
   if not await dialog.confirm(question, detail: detail, accept: "It's fired") { return }
 

@@ -1,12 +1,13 @@
 // The pieces that are waiting to be fired, with the longest wait first.
 import icons { Icon }
-import text_search
 import ../rules/piece { Piece }
 import ../state/carrying
 import ../state/editor
 import ../state/pieces
 import ../state/store
 import ../wording
+import ./out_list { OutList }
+import ./piece_title { Title }
 import ./pots
 
 // A piece that has waited this many days stands out.
@@ -14,8 +15,7 @@ const long_wait = 14
 
 pub view Cart() {
   var search = ""
-  live found =
-    store.cart.filter(piece => text_search.contains("{piece.name} {piece.owner}", @search.trim()))
+  live found = store.cart.filter(piece => wording.is_found(piece, @search))
   live matching = @found.filter(piece => store.load.plan.is_for(piece))
   live others = @found.filter(piece => not store.load.plan.is_for(piece))
 
@@ -49,6 +49,7 @@ pub view Cart() {
         </button>
       </footer>
     }
+    <OutList search={@search}/>
   </section>
 }
 
@@ -70,16 +71,7 @@ view Waiting(piece: Piece) {
   >
     <pots.Thumbnail piece={piece}/>
     <div>
-      <span class="title">
-        <strong>{piece.name}</strong>
-        <button
-          class="ghost icon small"
-          aria-label="Edit {piece.name}"
-          on.click={editor.begin_correcting(piece)}
-        >
-          <Icon name={icons.pencil}/>
-        </button>
-      </span>
+      <Title piece={piece}/>
       <small class="facts muted">"{piece.owner} · {wording.size(piece, store.units)}"</small>
       <small class="tags">
         <span class="wait" class.long={days >= long_wait}>

@@ -1,10 +1,11 @@
 import json
 import test_tabs { css, open_tab, role, wait }
-import ../helpers { cone_and_cost, named, open_studio, set_cost, set_kind, studio_with }
+import ../helpers {
+  cone_and_cost, named, open_studio, set_cost, set_kind, stored_studio, studio_with,
+}
 import ../rules/examples { day, mug, pot, raw_mug }
 import ../rules/piece { Cone, Piece }
 import ../rules/sample
-import ../rules/studio
 
 with test_tabs
 
@@ -92,7 +93,7 @@ test "a cone or a cost goes to the kind that's shown, though another tab has jus
   tab.store(:local, "studio", json.encode(theirs), is_heard: false)
   tab.type(field, typed)
   tab.press("tab")
-  kept = studio.read(tab.stored(:local, "studio") else "") else panic("a save can be read")
+  kept = stored_studio(tab)
   expect kept.load == theirs.load and kept.cost == 4000
   expect (kept.cone_of(:glaze), Int(kept.cost_of(:glaze))) == glaze
 }

@@ -11,6 +11,7 @@ pub view Help() {
       <li>"Add each piece to the cart, and drag it onto a shelf or press Load."</li>
       <li>"Stand tall pieces on the top round shelf, and build half shelves up beside them."</li>
       <li>"Print the guide, fire the kiln, and mark it as fired under Costs."</li>
+      <li>"After a bisque, pieces go out for glazing. Press Glazed as each one comes back."</li>
     </ol>
     <p class="muted">
       "The arrow keys move the piece that has the focus, and Shift makes the steps finer. Enter goes to its buttons."

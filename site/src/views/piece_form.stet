@@ -136,6 +136,14 @@ view Fields(edit typed: Entry, is_new: Bool) {
     <label>"Height ({symbol})" <input inputmode="decimal" value={edit @typed.height}/></label>
   </div>
   <small class="muted">"Measure at the widest, with any handle or spout."</small>
+  if @typed.is_out {
+    <label>"Glaze cone" <select value={edit @typed.cone}><ConeOptions/></select></label>
+  } else {
+    <Needs typed={edit @typed} is_new={is_new}/>
+  }
+}
+
+view Needs(edit typed: Entry, is_new: Bool) {
   <div class="fields">
     <label>"Next firing" <select value={edit @typed.kind}><KindOptions/></select></label>
     <label class="wider">"Fires to" <select value={edit @typed.cone}><ConeOptions/></select></label>

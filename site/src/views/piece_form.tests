@@ -1,10 +1,12 @@
 import json
 import test_tabs { BrowserTab, css, open_tab, role, wait }
-import ../helpers { add_mugs, mark_fired, named, open_studio, restore, set_kind, studio_with }
+import ../helpers {
+  add_mugs, mark_fired, named, open_studio, restore, set_kind, stored_studio, studio_with,
+}
 import ../rules/examples { day, mug, pot, raw_mug }
 import ../rules/piece { Piece }
 import ../rules/plan { Plan, Pot }
-import ../rules/studio { Studio }
+import ../rules/studio
 import ../rules/units { Units }
 
 with test_tabs
@@ -212,10 +214,6 @@ fn give(tab: BrowserTab, name: Str, owner: Str) {
   tab.type("Owner", owner)
   tab.press("tab")
   tab.click("Save")
-}
-
-fn stored_studio(tab: BrowserTab) -> Studio {
-  studio.read(tab.stored(:local, "studio") else "") else panic("a save can be read")
 }
 
 fn owners(tab: BrowserTab) -> List<Text> { stored_studio(tab).pieces.map(piece => piece.owner) }
