@@ -75,6 +75,6 @@ test "no number in a save that opens can crash the page, however large it is" {
   tab.click("Pack it for me")
   wait(1s)
   mark_fired(tab)
-  tab.click(css("summary", text: "Feb 9, 2027 · cone 6 · $40.00"))
+  tab.click(css("summary", text: "Feb 9, 2027 · cone 6 glaze firing · $40.00"))
   expect tab.texts(css("details strong")) == ["$20.00", "$20.00", "Total $40.00"]
 }

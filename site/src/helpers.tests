@@ -77,6 +77,11 @@ pub fn add_mugs(tab: BrowserTab, name: Str, count: Int) {
 
 pub fn last_download(tab: BrowserTab) -> Text { tab.downloads().last()?.text() else "" }
 
+pub fn spreadsheet_rows(tab: BrowserTab) -> List<Text> {
+  tab.click("Download as a spreadsheet")
+  last_download(tab).replace("\u{feff}", "").replace("\"", "").lines().map(row => "{row}")
+}
+
 pub fn restore(tab: BrowserTab, backup: Str) {
   tab.click(role(:tab, "Studio"))
   tab.add_file("backup.json", "application/json", backup.bytes)

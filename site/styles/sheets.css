@@ -58,6 +58,17 @@
 
 .total strong { color: var(--foreground); font-size: 1.1rem }
 
+.fired {
+  display: grid;
+  grid-template-columns: fit-content(40%) minmax(0, 1fr);
+  gap: 0.3rem 1rem;
+  margin: 0.75rem 0 0;
+  overflow-wrap: anywhere;
+}
+
+.fired :is(dt, dd) { margin: 0 }
+.fired dt { font-weight: 600 }
+
 .step {
   display: grid;
   grid-template-columns: minmax(0, 2fr) minmax(0, 3fr);

@@ -3,7 +3,8 @@ import ./piece { Piece }
 
 pub type Cents = Int where 0 <= it <= 10_000_000
 
-pub data Share { key owner: Text, pieces: Int, space: Int, cents: Int }
+// `names` are those of the member's pieces. A past bill in an older save has none.
+pub data Share { key owner: Text, pieces: Int, space: Int, cents: Int, names: List<Text> = [] }
 
 // What it takes for a bill to be right for these pieces, in whatever order they come.
 pub spec fn is_fair(bill: [Share], cost: Cents, pieces: [Piece]) -> Bool {
@@ -13,6 +14,8 @@ pub spec fn is_fair(bill: [Share], cost: Cents, pieces: [Piece]) -> Bool {
     and bill.all_distinct(share => share.owner)
     and every share in bill {
       share.pieces == pieces.count(piece => piece.owner == share.owner)
+        and share.names
+          == pieces.filter(piece => piece.owner == share.owner).map(piece => piece.name)
         and share.space == volume_of(share.owner, pieces)
         and share.space > 0
         and share.cents >= 0
@@ -64,6 +67,7 @@ pub fn divide(cost: Cents, pieces: [Piece]) -> List<Share> {
     pieces: pieces.count(piece => piece.owner == owners[i]),
     space: spaces[i],
     cents: amounts[i],
+    names: pieces.filter(piece => piece.owner == owners[i]).map(piece => piece.name),
   })
 }
 

@@ -15,9 +15,9 @@ test "a member's pieces are added up, and the spare cent goes to the largest rem
     owned("Ann", mug(4)),
   ]
   expect divide(4500, pieces) == [
-    Share { owner: "Ann", pieces: 2, space: 1_800_000, cents: 1209 },
-    Share { owner: "Bo", pieces: 1, space: 4_000_000, cents: 2687 },
-    Share { owner: "Cy", pieces: 1, space: 900_000, cents: 604 },
+    Share { owner: "Ann", pieces: 2, space: 1_800_000, cents: 1209, names: ["Piece 1", "Piece 4"] },
+    Share { owner: "Bo", pieces: 1, space: 4_000_000, cents: 2687, names: ["Piece 2"] },
+    Share { owner: "Cy", pieces: 1, space: 900_000, cents: 604, names: ["Piece 3"] },
   ]
 }
 

@@ -18,6 +18,8 @@ pub fn Currency.code(self) -> Text { @name.upper_ascii() }
 
 pub type Firing {
   pub readonly day: Date,
+  // A firing in an older save has no kind.
+  pub readonly kind: Kind?,
   pub readonly cone: Cone,
   pub readonly cost: Cents,
   // A firing in an older save has none until the studio's changes, so ask `Studio.currency_of`.
@@ -429,6 +431,7 @@ pub fn Studio.fire(edit self, today: Date) {
     @firings.size == (old @firings).size + 1
       and @firings.last() is some(firing)
       and (firing.day, firing.cone, firing.cost) == (today, plan.cone, @cost)
+      and firing.kind == plan.kind
       and firing.currency == @currency
       and firing.shares == (old self).shares()
   }
@@ -446,6 +449,7 @@ pub fn Studio.fire(edit self, today: Date) {
   prove every piece in @pieces { fired.has(piece.id) == is_loaded(self, piece) }
   @firings.push(Firing {
     day: today,
+    kind: @load.plan.kind,
     cone: @load.plan.cone,
     cost: @cost,
     currency: @currency,

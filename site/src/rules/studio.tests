@@ -32,10 +32,11 @@ test "a firing is billed once, and leaves the cart as it was" {
   expect studio.firings == [
     Firing {
       day: day(9),
+      kind: :glaze,
       cone: :cone_6,
       cost: 4000,
       currency: :usd,
-      shares: [Share { owner: "Ann", pieces: 1, space: 900_000, cents: 4000 }],
+      shares: [Share { owner: "Ann", pieces: 1, space: 900_000, cents: 4000, names: ["Piece 1"] }],
     },
   ]
 }
@@ -82,6 +83,7 @@ test "what the first release saved is still read, and gains only what has been a
   expected = saved
     .replace(`"2027-02-01"`, `"2027-02-01","stage":"glazed"`)
     .replace(`"headroom":10}`, `"headroom":10},"kind":"glaze"`)
+    .replace(`"cents":4000`, `"cents":4000,"names":[]`)
     .replace(`"next_id"`, `"other_cone":"cone_04","next_id"`)
   expect read(saved).map(studio => json.encode(studio)) == expected
 }

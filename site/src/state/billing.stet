@@ -52,8 +52,8 @@ pub fn download_history() {
 }
 
 fn spreadsheet(records: Studio, members: [Text]) -> Text {
-  var writer = csv.Writer.for_people(',', [:general, :words, :words, :general, :general, :words])
-  writer.write_row(["Date", "Firing", "Member", "Pieces", "Share", "Currency"])
+  var writer = csv.Writer.for_people(',', [:general, :words, :words, :general, :general, :words, :words])
+  writer.write_row(["Date", "Firing", "Member", "Pieces", "Share", "Currency", "Kind"])
   for firing in records.firings {
     for share in firing.shares {
       amount = "{share.cents / 100}.{(share.cents % 100).zero_pad(2)}"
@@ -64,6 +64,7 @@ fn spreadsheet(records: Studio, members: [Text]) -> Text {
         "{share.pieces}",
         amount,
         records.currency_of(firing).code(),
+        firing.kind?.label else "",
       ])
     }
   }

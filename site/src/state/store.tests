@@ -138,7 +138,7 @@ test "with storage full, nothing is said to be saved, and every screen warns unt
   tab.reload()
   expect tab.is_visible("Load Jug")
   tab.click(role(:tab, "Costs"))
-  expect tab.texts(css("summary")) == ["Mar 1, 2027 · cone 6 · $48.50"]
+  expect tab.texts(css("summary")) == ["Mar 1, 2027 · cone 6 glaze firing · $48.50"]
   expect tab.value("Cost of the firing") == "50.00"
 }
 
@@ -211,7 +211,7 @@ test "a firing is recorded on the day that it's marked, though the page has been
   tab.click(role(:tab, "Costs"))
   tab.click("Mark as fired")
   tab.click("It's fired")
-  expect tab.texts(css("summary")) == ["Mar 2, 2027 · cone 6 · $40.00"]
+  expect tab.texts(css("summary")) == ["Mar 2, 2027 · cone 6 glaze firing · $40.00"]
 }
 
 test "within seconds of a new day, every date that the page shows or saves has moved on" {

@@ -71,9 +71,25 @@ view History(firings: [Firing]) {
 view PastFiring(firing: Firing) {
   day = locale.date(firing.day)
   currency = store.current.currency_of(firing)
+  what = "cone {firing.cone.number}{if firing.kind is some(kind) { " {kind.noun}" } else { "" }}"
 
   <details name="firing">
-    <summary>"{day} · cone {firing.cone.number} · {billing.money(firing.cost, currency)}"</summary>
+    <summary>"{day} · {what} · {billing.money(firing.cost, currency)}"</summary>
     <ShareTable bill={firing.shares} currency={currency} label="Shares of the firing on {day}"/>
+    <FiredPieces bill={firing.shares}/>
   </details>
+}
+
+view FiredPieces(bill: [Share]) {
+  named = by_owner(bill.filter(share => not share.names.is_empty()))
+
+  if named.is_empty() { return }
+  <dl class="fired" aria-label="The pieces that were fired">
+    for share in named { <dt>{share.owner}</dt><dd>{share.names.join(", ")}</dd> }
+  </dl>
+}
+
+fn by_owner(take bill: List<Share>) -> List<Share> {
+  locale.sort_by(edit bill, share => share.owner)
+  bill
 }

@@ -1,6 +1,6 @@
 import json
 import test_tabs { BrowserTab, css, open_tab, role, wait }
-import ../helpers { last_download, mark_fired, open_studio, restore, set_cost, studio_with }
+import ../helpers { mark_fired, open_studio, restore, set_cost, spreadsheet_rows, studio_with }
 import ../rules/examples { day, mug, pot, round_piece }
 import ../rules/piece { Piece }
 
@@ -86,12 +86,12 @@ test "a firing is recorded once it's confirmed, and its shares can be downloaded
 
   // A later change of price leaves the record alone.
   set_cost(tab, "99")
-  expect tab.texts(css("summary")) == ["Mar 1, 2027 · cone 6 · $40.00"]
+  expect tab.texts(css("summary")) == ["Mar 1, 2027 · cone 6 glaze firing · $40.00"]
   tab.click("Download as a spreadsheet")
   expect tab.downloads()[0].text().replace("\"", "").lines()[1..] == [
-    "2027-03-01,Cone 6,Cy,1,5.37,USD",
-    "2027-03-01,Cone 6,Ann,2,10.75,USD",
-    "2027-03-01,Cone 6,Bo,1,23.88,USD",
+    "2027-03-01,Cone 6,Cy,1,5.37,USD,Glaze",
+    "2027-03-01,Cone 6,Ann,2,10.75,USD,Glaze",
+    "2027-03-01,Cone 6,Bo,1,23.88,USD,Glaze",
   ]
 
   tab.click(role(:tab, "Load"))
@@ -137,7 +137,7 @@ test "a member whose name is corrected keeps one color, and one name in the spre
   expect tab.count(css("details .swatch.glaze-1")) == 1
   tab.click("Download as a spreadsheet")
   expect tab.downloads()[0].text().replace("\"", "").lines()[1..]
-    == ["2027-02-09,Cone 6,ANN,1,40.00,USD"]
+    == ["2027-02-09,Cone 6,ANN,1,40.00,USD,Glaze"]
 }
 
 fn set_currency(tab: BrowserTab, code: Str) {
@@ -146,17 +146,12 @@ fn set_currency(tab: BrowserTab, code: Str) {
   tab.click(role(:tab, "Costs"))
 }
 
-fn spreadsheet_rows(tab: BrowserTab) -> List<Text> {
-  tab.click("Download as a spreadsheet")
-  last_download(tab).replace("\u{feff}", "").replace("\"", "").lines().map(row => "{row}")
-}
-
 test "each firing keeps the currency that it was marked in" {
   set_time_limit(120s)
   tab = open_tab("/")
   mark_fired(tab)
   set_currency(tab, "GBP")
-  expect tab.texts(css("summary")) == ["Mar 1, 2027 · cone 6 · $48.50"]
+  expect tab.texts(css("summary")) == ["Mar 1, 2027 · cone 6 glaze firing · $48.50"]
   tab.click(css("summary"))
   expect tab.texts(css("details tbody tr"))
     .any(row => row.starts_with("Odette") and row.ends_with("$17.57"))
@@ -166,7 +161,10 @@ test "each firing keeps the currency that it was marked in" {
   tab.click("Pack it for me")
   wait(1s)
   mark_fired(tab)
-  both: List<Text> = ["Mar 1, 2027 · cone 6 · £30.00", "Mar 1, 2027 · cone 6 · $48.50"]
+  both: List<Text> = [
+    "Mar 1, 2027 · cone 6 glaze firing · £30.00",
+    "Mar 1, 2027 · cone 6 glaze firing · $48.50",
+  ]
   expect tab.texts(css("summary")) == both
   tab.reload()
   tab.click(role(:tab, "Costs"))
@@ -174,10 +172,11 @@ test "each firing keeps the currency that it was marked in" {
 
   // The example has six members.
   rows = spreadsheet_rows(tab)
-  expect rows[0] == "Date,Firing,Member,Pieces,Share,Currency"
-  expect rows.first_where(row => row.contains("Odette")) == "2027-03-01,Cone 6,Odette,2,17.57,USD"
-  expect rows[1..7].all(row => row.ends_with(",USD"))
-  expect rows.size > 7 and rows[7..].all(row => row.ends_with(",GBP"))
+  expect rows[0] == "Date,Firing,Member,Pieces,Share,Currency,Kind"
+  expect rows.first_where(row => row.contains("Odette"))
+    == "2027-03-01,Cone 6,Odette,2,17.57,USD,Glaze"
+  expect rows[1..7].all(row => row.ends_with(",USD,Glaze"))
+  expect rows.size > 7 and rows[7..].all(row => row.ends_with(",GBP,Glaze"))
 }
 
 // It has one past firing of 40.00, which is all Ann's, and no currency but the studio's.
@@ -217,6 +216,7 @@ test "wherever a past firing is shown, it has its own currency, whatever the stu
     tab.click(css("summary"))
     expect tab.texts(css("summary"))[0].ends_with(" {amount}")
     expect tab.texts(css("details strong")) == [amount, "Total {amount}"]
-    expect spreadsheet_rows(tab)[1].ends_with(",Ann,1,40.00,{code}")
+    expect spreadsheet_rows(tab)[1]
+      .ends_with(",Ann,1,40.00,{code},{if origin == :marked_here { "Glaze" } else { "" }}")
   }
 }

@@ -58,7 +58,7 @@ test "a firing to cone 7 or 01 takes only that cone's mug, and 01 isn't 1" {
   tab.click("It's fired")
   tab.click("Download as a spreadsheet")
   expect tab.downloads()[0].text().replace("\"", "").lines()[1..]
-    == ["2027-03-01,Cone 01,Ann,1,48.50,USD"]
+    == ["2027-03-01,Cone 01,Ann,1,48.50,USD,Glaze"]
 }
 
 test "each kind remembers its own cone and cost, and the bisque starts with the studio's cost" {

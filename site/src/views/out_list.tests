@@ -97,6 +97,9 @@ test "a piece is corrected while it's out, and then all of its member's are glaz
   tab.click("Undo")
   expect stored_studio(tab) == corrected
   expect tab.texts(css(".since")) == List.filled(3, "Bisqued 7 days ago")
+  tab.click(role(:tab, "Costs"))
+  tab.click(css("summary"))
+  expect tab.texts(css(".fired > *")) == ["ann lee", "Mug 1, Mug 2", "Bo", "Cup"]
 }
 
 test "a piece that's out can be deleted, and gives its spelling to another piece" {
