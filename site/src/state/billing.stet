@@ -7,14 +7,19 @@ import widgets/toasts
 import ../rules/studio { Currency, Outdated, Studio, known_spelling }
 import ./store
 
-pub type Amount = Decimal(2) where 0 <= it <= 100_000, "Give a cost from 0 to 100,000."
+pub type Amount = Decimal(2) where 0 <= it <= 100_000
 
 pub live shares = store.current.shares()
 pub live cost = Amount.units(store.current.cost)
 
 pub fn money(cents: Int, currency: Currency) -> Text { locale.money_minor(cents, currency.code()) }
 
-pub fn set_cost(amount: Amount) {
+pub fn set_cost(typed: Amount?) {
+  amount = typed else return toasts.show(
+    "A cost is a number from 0 to 100,000, with at most two decimals.",
+    kind: :warning,
+  )
+
   kind = store.load.plan.kind
   store.change(studio => studio.set_cost(kind, amount.units))
 }

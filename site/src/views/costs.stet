@@ -1,4 +1,5 @@
 // The screen that divides the firing's cost, and keeps the past firings.
+import editing { Draft }
 import icons { Icon }
 import locale
 import ../rules/shares { Share }
@@ -17,15 +18,7 @@ pub view Costs() {
           "A piece's space is its width × depth × height. Spare cents go to the shares that were rounded down the most."
         </p>
       </hgroup>
-      <label class="cost">
-        "Cost of the firing"
-        <input
-          inputmode="decimal"
-          required
-          value={billing.cost}
-          on.change={billing.set_cost(value)}
-        />
-      </label>
+      <CostField/>
     </header>
     if billing.shares.is_empty() {
       <p class="empty">"The kiln is empty, so there's nothing to divide yet."</p>
@@ -44,6 +37,27 @@ pub view Costs() {
     }
   </div>
   if not store.current.firings.is_empty() { <History firings={store.current.firings}/> }
+}
+
+// A draft reads numbers as the person's language writes them, and leaves the refusal to us.
+view CostField() {
+  var typed = Draft.of(billing.cost)
+
+  task follow_saved {
+    restart on billing.cost, store.load.plan.kind
+
+    @typed.set(billing.cost)
+  }
+
+  fn save() {
+    billing.set_cost(@typed.value())
+    @typed.set(billing.cost)
+  }
+
+  <label class="cost">
+    "Cost of the firing"
+    <input inputmode="decimal" required value={edit @typed} on.change={save()}/>
+  </label>
 }
 
 view ShareBar(bill: [Share]) {

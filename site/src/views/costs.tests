@@ -1,6 +1,8 @@
 import json
-import test_tabs { BrowserTab, css, open_tab, role, wait }
-import ../helpers { mark_fired, open_studio, restore, set_cost, spreadsheet_rows, studio_with }
+import test_tabs { BrowserTab, css, open_blank_tab, open_tab, role, wait }
+import ../helpers {
+  mark_fired, open_studio, restore, set_cost, spreadsheet_rows, stored_studio, studio_with,
+}
 import ../rules/examples { day, mug, pot, round_piece }
 import ../rules/piece { Piece }
 
@@ -58,6 +60,45 @@ test "a cost that isn't one leaves the shares as they were" {
     set_cost(tab, typed)
     expect tab.texts(css(".total strong")) == ["Total $40.00"]
   }
+}
+
+test "a cost that's refused says what's allowed, and changes neither kind's" {
+  set_time_limit(120s)
+  typed = each("-1", "12.345", "$40", "100001", "")
+  tab = open_costs()
+  before = tab.stored(:local, "studio")
+  set_cost(tab, typed)
+  expect tab.is_visible("A cost is a number from 0 to 100,000, with at most two decimals.")
+  expect not tab.screen().contains("isn't valid")
+  expect tab.stored(:local, "studio") == before and tab.value("Cost of the firing") == "40.00"
+}
+
+test "a cost is read as the person's language writes it, and the field follows Undo" {
+  set_time_limit(120s)
+  (language, typed, cents) = each(
+    ("en", "0", 0),
+    ("en", "100,000", 10_000_000),
+    ("en", " 1,000.5 ", 100_050),
+    ("de", "12,50", 1250),
+  )
+
+  tab = open_blank_tab()
+  tab.set_language(language)
+  tab.visit("/")
+  tab.click(role(:tab, "Costs"))
+  shown = tab.value("Cost of the firing")
+  set_cost(tab, typed)
+  expect stored_studio(tab).cost == cents
+  tab.click("Undo")
+  expect tab.value("Cost of the firing") == shown
+}
+
+test "a cost that's being typed doesn't go to the kind that another tab then chooses" {
+  tab = open_costs()
+  tab.type("Cost of the firing", "55")
+  open_tab("/").type("Kind of firing", "Bisque")
+  tab.press("tab")
+  expect stored_studio(tab).cost_of(:bisque) == 4000 and tab.value("Cost of the firing") == "40.00"
 }
 
 test "the largest piece at the largest cost is still billed to the cent" {
