@@ -23,17 +23,19 @@
 .share-bar { display: flex; gap: 2px; overflow: hidden; border-radius: var(--radius) }
 
 .share-bar span {
+  display: flex;
   flex-basis: 0;
+  flex-wrap: wrap;
+  justify-content: center;
   min-width: 0;
+  height: 2.75rem;
   overflow: hidden;
-  color: #2a1c14;
-  font-weight: 550;
-  line-height: 2.75rem;
-  text-align: center;
-  text-overflow: ellipsis;
-  white-space: nowrap;
   background: var(--glaze);
 }
+
+/* This fills the first line's height, so a name that doesn't fit beside it wraps out of sight. */
+.share-bar span::before { content: ""; height: 100% }
+.share-bar b { padding-inline: 0.15rem; color: #2a1c14; font-weight: 550; line-height: 2.75rem; white-space: nowrap }
 
 .shares { --background: var(--card) }
 .member { display: inline-flex; align-items: center; gap: 0.5rem }

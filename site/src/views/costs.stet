@@ -64,7 +64,7 @@ view ShareBar(bill: [Share]) {
   <div class="share-bar" aria-hidden="true">
     for share in bill.sorted_by(share => -share.space) {
       <span class="glaze-{pots.glaze(store.members, share.owner)}" style.flex-grow="{share.space}">
-        {share.owner}
+        <b>{share.owner}</b>
       </span>
     }
   </div>

@@ -32,6 +32,25 @@ test "the shares follow the cost, and add up to it" {
   expect widths.map(width => (100.0 * width / widths.sum()).to_fixed(0)) == ["60", "27", "13"]
 }
 
+test "the bar shows a name whole, or leaves it out if its share is too narrow" {
+  (width, expected): (Int, List<Text>) =
+    each((1280, ["Odette", "Yuki", "Marisol", "Priya", "Theo"]), (360, ["Odette", "Yuki"]))
+
+  tab = open_tab("/")
+  tab.resize(width, 800)
+  tab.click(role(:tab, "Costs"))
+  shares = tab.bounding_boxes(css(".share-bar span"))
+  names = tab.texts(css(".share-bar b"))
+  var shown = List<Text>()
+  for i, name in tab.bounding_boxes(css(".share-bar b")) {
+    if name.y >= shares[i].y + shares[i].height { continue }
+    expect shares[i].x <= name.x and name.x + name.width <= shares[i].x + shares[i].width
+    shown.push(names[i])
+  }
+
+  expect shown == expected
+}
+
 test "the guide prints the same bill, and so does the record once the price has changed" {
   tab = open_costs()
   bill: List<Text> = [
