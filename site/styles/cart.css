@@ -44,12 +44,13 @@
 .fits { color: var(--success); font-weight: 600 }
 
 /* However many are out, the cart keeps most of its column. */
-.out { display: flex; flex: none; flex-direction: column; max-height: 45%; border-top: 1px solid var(--border); outline: none }
+.out { display: flex; flex: none; flex-direction: column; max-height: 40%; border-top: 1px solid var(--border); outline: none }
 .cart .out h3 { margin: 0; letter-spacing: normal; text-transform: none }
 
 .out h3 button {
   display: flex;
   align-items: center;
+  justify-content: start;
   gap: 0.4rem;
   width: 100%;
   padding: 0.6rem 1rem;

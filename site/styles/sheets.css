@@ -63,6 +63,7 @@
 .fired {
   display: grid;
   grid-template-columns: fit-content(40%) minmax(0, 1fr);
+  align-items: baseline;
   gap: 0.3rem 1rem;
   margin: 0.75rem 0 0;
   overflow-wrap: anywhere;

@@ -100,7 +100,7 @@
 
 .firing { display: grid; grid-template-columns: 1fr auto; gap: 0.5rem }
 .firing .choices { display: grid; grid-column: 1 / -1; grid-template-columns: auto minmax(0, 1fr); gap: 0.4rem }
-.firing label { gap: 0.15rem; font-size: 0.8rem; white-space: nowrap }
+.firing label { gap: 0.15rem; white-space: nowrap }
 .firing select { width: 100%; min-width: 0 }
 
 .bench { outline: none }
