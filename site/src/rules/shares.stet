@@ -14,13 +14,20 @@ pub spec fn is_fair(bill: [Share], cost: Cents, pieces: [Piece]) -> Bool {
     and bill.all_distinct(share => share.owner)
     and every share in bill {
       share.pieces == pieces.count(piece => piece.owner == share.owner)
-        and share.names
-          == pieces.filter(piece => piece.owner == share.owner).map(piece => piece.name)
+        and has_names(share, pieces)
         and share.space == volume_of(share.owner, pieces)
         and share.space > 0
         and share.cents >= 0
         and -whole < share.cents * whole - cost * share.space < whole
     }
+}
+
+// The share names each of its member's pieces once, and nothing else.
+spec fn has_names(share: Share, pieces: [Piece]) -> Bool {
+  every name: Text {
+    share.names.count_of(name)
+      == pieces.count(piece => piece.owner == share.owner and piece.name == name)
+  }
 }
 
 spec fn volume(piece: Piece) -> Int { piece.width * piece.depth * piece.height }
@@ -67,7 +74,7 @@ pub fn divide(cost: Cents, pieces: [Piece]) -> List<Share> {
     pieces: pieces.count(piece => piece.owner == owners[i]),
     space: spaces[i],
     cents: amounts[i],
-    names: pieces.filter(piece => piece.owner == owners[i]).map(piece => piece.name),
+    names: names_of(owners[i], pieces),
   })
 }
 
@@ -97,6 +104,14 @@ pub fn space_of(owner: Str, pieces: [Piece]) -> Int {
   claim result == volume_of(owner, pieces)
 
   pieces.sum(piece => if piece.owner == owner { piece.space() } else { 0 })
+}
+
+fn names_of(owner: Str, pieces: [Piece]) -> List<Text> {
+  claim every name: Text {
+    result.count_of(name) == pieces.count(piece => piece.owner == owner and piece.name == name)
+  }
+
+  pieces.filter(piece => piece.owner == owner).map(piece => piece.name)
 }
 
 pub fn owners_of(pieces: [Piece]) -> List<Text> {

@@ -130,6 +130,27 @@ pub fn Studio.out(self) -> List<Piece> {
   longest_waiting_first(@pieces.filter(piece => piece.stage == :out))
 }
 
+// Each piece is in just one place, and is there once: the cart, the kiln, or out for glazing.
+pub proof fn is_in_one_place(studio: Studio, piece: Piece) {
+  require studio.pieces.has(piece)
+
+  spec in_kiln = studio.load.plan.pots.count(pot => pot.piece == piece)
+  claim studio.cart().count_of(piece) + in_kiln + studio.out().count_of(piece) == 1
+
+  prove studio.pieces.count_of(piece) == 1
+  prove in_kiln == if is_loaded(studio, piece) { 1 } else { 0 }
+  prove studio.out().count_of(piece) == if piece.stage == :out { 1 } else { 0 }
+  prove studio.cart().count_of(piece)
+    == if piece.stage != :out and not is_loaded(studio, piece) { 1 } else { 0 }
+}
+
+// Raw clay is never in a glaze firing, and nothing is bisqued twice or fired before it's glazed.
+pub proof fn nothing_is_misfired(studio: Studio) {
+  spec plan = studio.load.plan
+  claim every pot in plan.pots { pot.piece.stage != :out and pot.piece.cone == plan.cone }
+  claim every pot in plan.pots { (pot.piece.stage is :raw(_)) == (plan.kind == :bisque) }
+}
+
 spec fn is_loaded(studio: Studio, piece: Piece) -> Bool {
   any pot in studio.load.plan.pots { pot.piece == piece }
 }
@@ -441,6 +462,13 @@ pub fn Studio.fire(edit self, today: Date) {
   claim @pieces == (old @pieces)
     .filter(piece => is_kept(old self, piece))
     .map(piece => after_firing(old self, piece, today))
+
+  // A piece that still has a glaze firing to come is never cleared away.
+  claim every was in old @pieces {
+    if was.stage is :raw(some(_)) | :out {
+      any piece in @pieces { piece.id == was.id }
+    }
+  }
 
   fired = @load.plan.pots.map(pot => pot.piece.id)
   if fired.is_empty() { return }

@@ -32,7 +32,9 @@ pub action mark_fired() {
   total = money(agreed.cost, agreed.currency)
   var detail = "This records the shares of {total}, and clears {pieces} out of the kiln."
   going_out = agreed.load.plan.pots.count(pot => pot.piece.goes_out())
-  if going_out > 0 { detail.add(" {going_out.with_noun("goes", "go")} out for glazing.") }
+  if going_out > 0 {
+    detail.add(" {going_out.with_noun("goes", "go")} out for glazing.")
+  }
 
   question = "Mark this {agreed.load.plan.kind.noun} as fired?"
   if not await dialog.confirm(question, detail: detail, accept: "It's fired") { return }
@@ -57,7 +59,8 @@ pub fn download_history() {
 }
 
 fn spreadsheet(records: Studio, members: [Text]) -> Text {
-  var writer = csv.Writer.for_people(',', [:general, :words, :words, :general, :general, :words, :words])
+  var writer =
+    csv.Writer.for_people(',', [:general, :words, :words, :general, :general, :words, :words])
   writer.write_row(["Date", "Firing", "Member", "Pieces", "Share", "Currency", "Kind"])
   for firing in records.firings {
     for share in firing.shares {
