@@ -59,9 +59,10 @@ The arrow keys slide a piece but can't lift it over another, so take that one ou
 
 The load (`safety.stet`)
 
-- A suggested piece is for the firing's cone. It lies on its shelf, keeps the gap from its
-  neighbors, the posts and the other suggestions, and has its headroom under every shelf above it
-  and under the lid. Taking one suggestion, or all of them, is never refused for want of room.
+- A suggested piece needs the firing's kind and cone next, and isn't out for glazing. It lies on its
+  shelf, keeps the gap from its neighbors, the posts and the other suggestions, and has its headroom
+  under every shelf above it and under the lid. Taking one suggestion, or all of them, is never
+  refused for want of room.
 - The same holds for every piece in the kiln, however it got there, and no piece is in it twice.
 - The stack never uses more round shelves, half shelves, or posts of any height than the studio owns.
 
@@ -79,9 +80,9 @@ Changes to the load (`changes.stet`)
 
 - Placing a piece, unless it's refused, puts that piece on that shelf and moves no other. If it was
   aimed at a spot, it lands within 6 cm of it. Turning the pointer into that spot is only tested.
-- Loading, taking out, packing, and adding, removing or reordering shelves keep the kiln, its stock
-  and the cone, and bring in no piece but those that they're given. When shelves are added, removed
-  or reordered, a piece that stays in stays on its shelf.
+- Loading, taking out, packing, and adding, removing or reordering shelves keep the kiln, its stock,
+  the kind and the cone, and bring in no piece but those that they're given. When shelves are added,
+  removed or reordered, a piece that stays in stays on its shelf.
 - Picking the posts leaves them as they are if they still do, unless others add up to less.
 
 The bill (`shares.stet`)
@@ -89,30 +90,41 @@ The bill (`shares.stet`)
 - The bill is for just the pieces in the kiln, and adds up to the cost, to the cent. Each member
   with a piece in it gets one share, and nobody else does. A share is never negative, and is less
   than a cent from their exact part by width × depth × height. More space never costs less.
-- Marking a load as fired records that very bill, in the studio's currency, and clears away just
-  those pieces.
+- A share counts and names each of its member's pieces in the kiln once, and no others.
+- Marking a load as fired records that very bill, with its kind and the studio's currency, and
+  empties the kiln. Each piece from a bisque that has a glaze cone goes out for glazing, at that cone
+  and from that day, and is otherwise the same. The load's other pieces are cleared away, and no
+  other piece changes.
 
 The studio (`studio.stet`)
 
-- A piece in the kiln is the same as its entry in the studio's list, and the cart is the rest of the
-  list, by wait. Every past firing adds up. A studio that's saved reads back the same.
+- Each piece in the studio's list is in just one place: the cart, the kiln or out for glazing. One in
+  the kiln is the same as its entry in the list, and the cart is in order of wait. Only adding,
+  deleting and firing change which pieces there are.
+- "Glazed" makes just the pieces that it's given wait for a glaze firing from that day, and changes
+  nothing else. It's refused, whole, just when one of them is no longer out as it was shown. Finding
+  all of a member's pieces for it is only tested.
+- A kind's cone or cost changes only when it's set for that kind. Changing the firing's kind or cone
+  empties the kiln.
+- Every past firing adds up. A studio that's saved reads back the same.
 - When a correction changes just the case or spacing of that piece's own owner, all of that member's
   unfired pieces take the new spelling. If nothing else is corrected, no piece or post moves.
 - Otherwise, adding, correcting or deleting a piece changes no other piece. None of them spells one
   member's name in two ways among the unfired pieces. Which names are one member's is only tested.
 - Adding pieces to the list never panics. It's refused, whole and with nothing changed, just when it
   would take a piece's number past 999,999,999. Reading them from the form is only tested.
-- Only the settings change the kiln or its stock. A past firing's amounts and currency never change,
-  and only deleting everything drops one. Undo and restoring a backup are outside this, since they
-  replace the whole studio.
+- Only the settings change the kiln or its stock. A past firing's amounts, currency, kind and names
+  never change, and only deleting everything drops one.
+- Undo and restoring a backup are outside these rules about changes, since they replace the whole
+  studio.
 
 **Checked as it runs**
 
 - Searches propose spots and posts, and a check accepts or refuses them on every change. What's
   proved is that nothing gets past that check, and that it passes exactly the plans that keep the
   rules.
-- Loading or correcting a piece, saving the kiln, marking a load as fired, Undo and Redo are refused
-  if another tab has meanwhile changed what they'd replace.
+- Loading or correcting a piece, saving the kiln, marking a load as fired or a piece as glazed, Undo
+  and Redo are refused if another tab has meanwhile changed what they'd replace.
 - Saved data and backups are checked against the rules above when they're read, apart from the
   spelling of names. A past bill is only checked to add up, since its pieces are gone.
 - The example is checked as it's built.
@@ -131,6 +143,7 @@ The proofs are about calls that return. That the rest of the page doesn't panic 
 - That packing does well, and leaves no gap that a waiting piece would be suggested for. It's a rule
   of thumb, and a person can often squeeze in more.
 - Just where under a shelf its posts stand, and who gets a spare cent.
+- That a loaded piece keeps its spot when only its glaze cone is corrected.
 - That older saves and backups open as they were, and that a save which can't be read stays on offer.
 - All that the page draws, prints and stores, including that it shows the bill and the currency which
   were proved, and its forms, units, dates, dragging and Undo. That no change erases another tab's
@@ -140,7 +153,9 @@ The proofs are about calls that return. That the rest of the page doesn't panic 
 
 - A firing temperature is a whole Orton cone from 022 to 10. It has to match exactly, for a piece
   loaded by hand too, and 01 isn't 1. Changing the firing's kind or cone empties the kiln.
-- A cost is a number from 0 to 100,000 with at most two decimals.
+- A cost is a number from 0 to 100,000 with at most two decimals. Anything else is refused, and the
+  field goes back to the saved cost. The bisque keeps the cost that it started with, even if the
+  glaze firing's changes before a bisque is ever chosen.
 - Choosing a kind in a piece's form leaves its cone as it is. A piece that's out for glazing always
   has a glaze cone, so delete one that won't be glazed after all. It counts as unfired for the
   spelling of names.
@@ -175,4 +190,6 @@ toasts, tabs, menus, tooltips, shortcuts and combobox. It leaves these parts tha
 - extra/panes, since the three columns have natural widths, and become one column on a phone.
 - extra/data_table and extra/sortable for the cart, whose rows are pictures to drag onto a drawing,
   and whose order is always the wait.
+- extra/data_table's groups and extra/tree_view for the pieces that are out for glazing, whose rows
+  match the cart's above them, follow its search, and have nothing to sort or select.
 - avatar, since a member's color has to match the glaze of their pieces in the drawings.
