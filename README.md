@@ -11,6 +11,14 @@ It's written in Stet, whose pages are experimental. It has only been tried in Ch
     stet test           # runs the tests, some of them in Chromium
     stet release        # writes the site to site/dist
 
+## An open question for the owner
+
+What should happen when the minimum share, times the number of members in a firing, is more than its
+cost? Everyone can't pay the minimum if the shares are to add up to the cost, and SPEC.md says that
+they always do. So for now **the cost is split evenly**, which comes as near to the minimum as it
+can. Spare cents go to those who take the most space, and then to whoever has waited longest. No
+share is marked, and Costs and the guide say why.
+
 ## Using it
 
 A first visit shows an example studio, which one click clears away.
@@ -21,9 +29,15 @@ A first visit shows an example studio, which one click clears away.
    and the stack follow as you drag. Dashed green outlines are suggestions. Stand a tall vase on the
    top round shelf, and build half shelves up beside it. Or press "Pack it for me".
 3. **Guide.** Print what to gather, each shelf in turn, and the shares.
-4. **Costs.** Set the price, and mark the load as fired. Past firings download as a spreadsheet.
-   Each keeps the currency that it was marked in, and nothing is converted. Those in an older save
-   or backup take the currency that it was saved with.
+4. **Costs.** Set the price and any minimum share, and mark the load as fired. Past firings download
+   as a spreadsheet. Each keeps the currency that it was marked in, and nothing is converted. Those
+   in an older save or backup take the currency that it was saved with.
+
+The **minimum share** is one amount for both kinds of firing. It starts at 0, in an older save or
+backup too. A member whose part by space, before rounding, is under it pays the minimum, once,
+however many pieces they have. The others divide what's left by space, and if that takes one of them
+under the minimum, they pay it too. Costs and the guide mark each raised share "minimum". A past
+firing keeps its amounts, without the marks. On a phone, a bill shows just members and their shares.
 
 A firing is a **bisque** or a **glaze firing**, chosen beside its cone. Each kind remembers its own
 cone and cost. A piece needs one of the two next, at its cone, and is only suggested, packed or loaded
@@ -153,12 +167,14 @@ The proofs are about calls that return. That the rest of the page doesn't panic 
 
 - A firing temperature is a whole Orton cone from 022 to 10. It has to match exactly, for a piece
   loaded by hand too, and 01 isn't 1. Changing the firing's kind or cone empties the kiln.
-- A cost is a number from 0 to 100,000 with at most two decimals. Anything else is refused, and the
-  field goes back to the saved cost. The bisque keeps the cost that it started with, even if the
-  glaze firing's changes before a bisque is ever chosen.
-- Choosing a kind in a piece's form leaves its cone as it is. A piece that's out for glazing always
-  has a glaze cone, so delete one that won't be glazed after all. It counts as unfired for the
-  spelling of names.
+- A cost or a minimum share is a number from 0 to 100,000 with at most two decimals. Anything else is
+  refused, and the field goes back to what's saved. The bisque keeps the cost that it started with,
+  even if the glaze firing's changes before a bisque is ever chosen.
+- Choosing Bisque in a piece's form sets its cone to the studio's bisque cone. Choosing Glaze sets it
+  to the form's glaze cone, or the studio's if that's "No glaze firing". Neither changes the form's
+  glaze cone, and the cone can still be changed afterwards.
+- A piece that's out for glazing always has a glaze cone, so delete one that won't be glazed after
+  all. It counts as unfired for the spelling of names.
 - The list of pieces that are out is folded until it's opened or a search finds something in it. A
   member's "All glazed" takes all of theirs, even those that the search hides.
 - Space is a piece's own width × depth × height, so a mug doesn't pay for the air under a tall
