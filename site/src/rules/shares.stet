@@ -6,9 +6,12 @@ pub type Cents = Int where 0 <= it <= 10_000_000
 // `names` are those of the member's pieces. A past bill in an older save has none.
 pub data Share { key owner: Text, pieces: Int, space: Int, cents: Int, names: List<Text> = [] }
 
-// What it takes for a bill to be right for these pieces, in whatever order they come.
-pub spec fn is_fair(bill: [Share], cost: Cents, pieces: [Piece]) -> Bool {
-  whole = pieces.sum(piece => volume(piece))
+// `raised` has the members whose shares were raised to the minimum. If the cost is too low for
+// everyone to pay that, it's split evenly instead.
+pub data Bill { shares: List<Share>, raised: List<Text> = [], is_split_evenly: Bool = false }
+
+// What it takes for a bill to be for these pieces, in whatever order they come.
+pub spec fn accounts_for(bill: [Share], cost: Cents, pieces: [Piece]) -> Bool {
   (pieces.is_empty() or bill.sum(share => share.cents) == cost)
     and (every piece in pieces { bill.any(share => share.owner == piece.owner) })
     and bill.all_distinct(share => share.owner)
@@ -18,8 +21,25 @@ pub spec fn is_fair(bill: [Share], cost: Cents, pieces: [Piece]) -> Bool {
         and share.space == volume_of(share.owner, pieces)
         and share.space > 0
         and share.cents >= 0
-        and -whole < share.cents * whole - cost * share.space < whole
     }
+}
+
+// What it takes for a bill's amounts to be right. A member is raised just when their part of what's
+// left would be under the minimum, and the others pay that part to within a cent.
+pub spec fn is_fair(bill: Bill, cost: Cents, minimum: Cents) -> Bool {
+  members = bill.shares.size
+  left = cost - minimum * bill.shares.count(share => bill.raised.has(share.owner))
+  whole = bill.shares.sum(share => if bill.raised.has(share.owner) { 0 } else { share.space })
+  bill.is_split_evenly == (minimum * members > cost) and every share in bill.shares {
+    if bill.is_split_evenly {
+      bill.raised.is_empty() and -members < share.cents * members - cost < members
+    } else if bill.raised.has(share.owner) {
+      left * share.space < minimum * whole and share.cents == minimum
+    } else {
+      left * share.space >= minimum * whole
+        and -whole < share.cents * whole - left * share.space < whole
+    }
+  }
 }
 
 // The share names each of its member's pieces once, and nothing else.
@@ -44,38 +64,64 @@ pub spec fn rises_with_space(bill: [Share]) -> Bool {
 }
 
 // One share for each member who has a piece in the firing, in the order of their first pieces.
-pub fn divide(cost: Cents, pieces: [Piece]) -> List<Share> {
-  spec whole = result.sum(share => share.space)
-  claim is_fair(result, cost, pieces) and rises_with_space(result)
-  claim pieces.is_empty() or result.sum(share => share.cents) == cost
+pub fn divide(cost: Cents, minimum: Cents, pieces: [Piece]) -> Bill {
+  spec bill = result.shares
+  spec whole = pieces.sum(piece => volume(piece))
+  claim accounts_for(bill, cost, pieces) and is_fair(result, cost, minimum)
+  claim rises_with_space(bill)
+  claim pieces.is_empty() or bill.sum(share => share.cents) == cost
 
   // Each member is billed once, and only for their own pieces.
-  claim every piece in pieces { result.any(share => share.owner == piece.owner) }
-  claim every later in 0..result.size {
-    every earlier in 0..later { result[earlier].owner != result[later].owner }
+  claim every piece in pieces { bill.any(share => share.owner == piece.owner) }
+  claim every later in 0..bill.size {
+    every earlier in 0..later { bill[earlier].owner != bill[later].owner }
   }
 
-  claim every share in result {
+  claim every share in bill {
     share.space == space_of(share.owner, pieces) and share.space > 0
   }
 
-  // Nobody pays a whole cent more or less than their exact part, and nobody is paid to fire.
-  claim every share in result { -whole < share.cents * whole - cost * share.space < whole }
-  claim every share in result { share.cents >= 0 }
+  // With no minimum, nobody pays a whole cent more or less than their exact part.
+  claim if minimum == 0 {
+    result.raised.is_empty()
+      and every share in bill { -whole < share.cents * whole - cost * share.space < whole }
+  }
 
-  if pieces.is_empty() { return [] }
+  // Nobody is paid to fire, and a minimum never makes anyone pay more than both it and their part.
+  claim every share in bill { share.cents >= 0 }
+  claim every share in bill {
+    share.cents <= minimum or share.cents * whole - cost * share.space < whole
+  }
+
+  // Nobody pays less than the minimum, if the cost is enough for everyone to pay it.
+  claim if minimum * bill.size <= cost { bill.all(share => share.cents >= minimum) }
+
+  if pieces.is_empty() { return Bill { shares: [] } }
   owners = owners_of(pieces)
   spaces = owners.map(owner => space_of(owner, pieces))
-  amounts = split(cost, spaces)
+  is_split_evenly = minimum * owners.size > cost
+  (amounts, is_raised) = if is_split_evenly {
+    (split_evenly(cost, spaces), List.filled(owners.size, false))
+  } else {
+    split_with_minimum(cost, minimum, spaces)
+  }
+
   proof owners_have_it_all(owners, pieces)
   prove spaces == owners.map(owner => volume_of(owner, pieces))
-  List.filled_by(owners.size, i => Share {
+  shares = List.filled_by(owners.size, i => Share {
     owner: owners[i],
     pieces: pieces.count(piece => piece.owner == owners[i]),
     space: spaces[i],
     cents: amounts[i],
     names: names_of(owners[i], pieces),
   })
+
+  var raised = List<Text>()
+  for i, owner in owners {
+    if is_raised[i] { raised.push(owner) }
+  }
+
+  Bill { shares, raised, is_split_evenly }
 }
 
 // The members' spaces add up to the space of all the pieces.
@@ -129,9 +175,42 @@ pub fn owners_of(pieces: [Piece]) -> List<Text> {
   owners
 }
 
+// Raises one member at a time, since each leaves less for the others to divide. Returns the
+// amounts, and which of them were raised.
+fn split_with_minimum(cost: Cents, minimum: Cents, spaces: [Int]) -> (List<Int>, List<Bool>) {
+  proved require not spaces.is_empty() and spaces.all(space => space > 0)
+  proved require minimum * spaces.size <= cost
+
+  // A member who has been raised has no weight in what's left.
+  var weights: List<Int> = spaces, left: Int = cost, whole = spaces.sum()
+  while weights.find_where(weight => weight > 0 and left * weight < minimum * whole) is some(next) {
+    left -= minimum
+    whole -= weights[next]
+    weights[next] = 0
+  }
+
+  parts = split(left, weights)
+  amounts = List.filled_by(spaces.size, i => if weights[i] == 0 { Int(minimum) } else { parts[i] })
+  (amounts, weights.map(weight => weight == 0))
+}
+
+// Spare cents go to the largest spaces, so that more space never pays less.
+fn split_evenly(cost: Cents, spaces: [Int]) -> List<Int> {
+  proved require not spaces.is_empty() and spaces.all(space => space > 0)
+
+  var amounts = List.filled(spaces.size, Int(cost / spaces.size)), waiting: List<Int> = spaces
+  for _ in 0..cost % spaces.size {
+    next = index_of_largest(waiting)
+    amounts[next] += 1
+    waiting[next] = 0
+  }
+
+  amounts
+}
+
 // Rounds every part down, and then gives each spare cent to the one that was rounded down the most.
 fn split(cost: Cents, weights: [Int]) -> List<Int> {
-  proved require not weights.is_empty() and weights.all(weight => weight > 0)
+  proved require weights.sum() > 0 and weights.all(weight => weight >= 0)
   spec sum = weights.sum()
   claim result.size == weights.size and result.sum() == cost
   claim every i, cents in result { cents >= 0 and -sum < cents * sum - cost * weights[i] < sum }

@@ -8,7 +8,7 @@ import ./loading
 import ./packing
 import ./piece { Cone, Kind, Piece, longest_waiting_first, member_key }
 import ./plan { Plan, Pot }
-import ./shares { Cents, Share }
+import ./shares { Bill, Cents, Share }
 import ./shelving
 import ./units { Units }
 
@@ -46,6 +46,8 @@ pub type Studio {
   // its own for that until the load's changes, so ask `Studio.cost_of`.
   other_cone: Cone = :cone_04,
   other_cost: Cents? = none,
+  // The least that a member pays for a firing of either kind.
+  pub readonly minimum: Cents = 0,
   next_id: Int where 1 <= it <= 1_000_000_000 = 1,
   pub readonly firings: List<Firing> = [],
   pub units: Units = :centimeters,
@@ -75,6 +77,7 @@ pub type Studio {
   claim every method except [set_kind, set_cost] {
     @cost == old @cost and @other_cost == old @other_cost
   }
+  claim every method except [set_minimum] { @minimum == old @minimum }
   // Nothing else loses or copies a piece, and `fire` says which ones it clears away.
   claim every method except [add, delete, fire, clear] {
     @pieces.size == (old @pieces).size and every i, was in old @pieces { @pieces[i].id == was.id }
@@ -170,13 +173,14 @@ pub fn Studio.members(self) -> List<Text> {
   names
 }
 
-pub fn Studio.shares(self) -> List<Share> {
-  claim @load.plan.pots.is_empty() or result.sum(share => share.cents) == @cost
-  claim shares.is_fair(result, @cost, @load.plan.pots.map(pot => pot.piece))
-  claim shares.rises_with_space(result)
+pub fn Studio.bill(self) -> Bill {
+  claim @load.plan.pots.is_empty() or result.shares.sum(share => share.cents) == @cost
+  claim shares.accounts_for(result.shares, @cost, @load.plan.pots.map(pot => pot.piece))
+  claim shares.is_fair(result, @cost, @minimum)
+  claim shares.rises_with_space(result.shares)
 
   // The order decides who gets a spare cent, so it mustn't depend on which piece was last moved.
-  shares.divide(@cost, longest_waiting_first(@load.plan.pots.map(pot => pot.piece)))
+  shares.divide(@cost, @minimum, longest_waiting_first(@load.plan.pots.map(pot => pot.piece)))
 }
 
 pub fn Studio.currency_of(self, firing: Firing) -> Currency { firing.currency else @currency }
@@ -251,6 +255,13 @@ pub fn Studio.set_cost(edit self, kind: Kind, cost: Cents) {
     @other_cost = @other_cost else @cost
     @cost = cost
   }
+}
+
+// No past firing changes, and no piece moves.
+pub fn Studio.set_minimum(edit self, minimum: Cents) {
+  claim identical(self, Studio { ..old self, minimum })
+
+  @minimum = minimum
 }
 
 // Takes the load, unless it has a piece that has been corrected, deleted or fired since.
@@ -454,7 +465,7 @@ pub fn Studio.fire(edit self, today: Date) {
       and (firing.day, firing.cone, firing.cost) == (today, plan.cone, @cost)
       and firing.kind == plan.kind
       and firing.currency == @currency
-      and firing.shares == (old self).shares()
+      and firing.shares == (old self).bill().shares
   }
 
   // What was billed is gone or out, so it can't be billed again, and the rest is as it was.
@@ -481,7 +492,7 @@ pub fn Studio.fire(edit self, today: Date) {
     cone: @load.plan.cone,
     cost: @cost,
     currency: @currency,
-    shares: @shares(),
+    shares: @bill().shares,
   })
 
   @load = shelving.emptied(@load, @load.plan.kind, @load.plan.cone)

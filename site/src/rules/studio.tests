@@ -57,7 +57,7 @@ test "a spare cent goes to whoever has waited longest, whichever piece was loade
   studio.load = loading.place_all(studio.load, pots)
   for moved in pots {
     studio.load = loading.place(studio.load, moved)
-    expect studio.shares().map(share => "{share.owner} {share.cents}")
+    expect studio.bill().shares.map(share => "{share.owner} {share.cents}")
       == ["Bo 34", "Ann 33", "Cy 33"]
   }
 }
@@ -84,7 +84,7 @@ test "what the first release saved is still read, and gains only what has been a
     .replace(`"2027-02-01"`, `"2027-02-01","stage":"glazed"`)
     .replace(`"headroom":10}`, `"headroom":10},"kind":"glaze"`)
     .replace(`"cents":4000`, `"cents":4000,"names":[]`)
-    .replace(`"next_id"`, `"other_cone":"cone_04","next_id"`)
+    .replace(`"next_id"`, `"other_cone":"cone_04","minimum":0,"next_id"`)
   expect read(saved).map(studio => json.encode(studio)) == expected
 }
 
@@ -165,7 +165,7 @@ test "a stray space in a name doesn't make a second member" {
   var studio = two_mugs()
   for owner in ["Bo Lee", "Bo  Lee"] { studio.add(Piece { ..mug(0), owner }, 1) }
   studio.pack(day(9))
-  expect studio.shares().map(share => share.owner) == ["Ann", "Bo Lee"]
+  expect studio.bill().shares.map(share => share.owner) == ["Ann", "Bo Lee"]
 }
 
 test "a member whose name is corrected after a firing is still one member" {

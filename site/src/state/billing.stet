@@ -9,7 +9,8 @@ import ./store
 
 pub type Amount = Decimal(2) where 0 <= it <= 100_000
 
-pub live shares = store.current.shares()
+pub live bill = store.current.bill()
+pub live shares = @bill.shares
 pub live cost = Amount.units(store.current.cost)
 
 pub fn money(cents: Int, currency: Currency) -> Text { locale.money_minor(cents, currency.code()) }
