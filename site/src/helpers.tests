@@ -1,6 +1,6 @@
 // What the page tests share.
 import json
-import test_tabs { BrowserTab, css, open_blank_tab, role }
+import test_tabs { BrowserTab, css, open_blank_tab, role, wait }
 import ./rules/examples { tower }
 import ./rules/piece { Piece }
 import ./rules/plan { Plan, Pot }
@@ -41,6 +41,18 @@ pub fn set_cost(tab: BrowserTab, typed: Str) {
   tab.click(role(:tab, "Costs"))
   tab.type("Cost of the firing", typed)
   tab.press("enter")
+}
+
+pub fn set_minimum(tab: BrowserTab, typed: Str) {
+  tab.click(role(:tab, "Costs"))
+  tab.type("Minimum share", typed)
+  tab.press("enter")
+}
+
+pub fn pack(tab: BrowserTab) {
+  tab.click(role(:tab, "Load"))
+  tab.click("Pack it for me")
+  wait(1s)
 }
 
 pub fn set_kind(tab: BrowserTab, label: Str) {

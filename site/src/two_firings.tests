@@ -1,7 +1,7 @@
 // Whole journeys through the page, from a bisque to a glaze firing.
 import test_tabs { BrowserTab, css, open_tab, role, wait }
 import ./helpers {
-  cone_and_cost, last_download, mark_fired, open_studio, restore, set_cost, set_kind,
+  cone_and_cost, last_download, mark_fired, open_studio, pack, restore, set_cost, set_kind,
   spreadsheet_rows, stored_studio, studio_with,
 }
 import ./rules/examples { day, raw_mug }
@@ -9,12 +9,6 @@ import ./rules/piece { Piece }
 import ./rules/sample
 
 with test_tabs
-
-fn pack(tab: BrowserTab) {
-  tab.click(role(:tab, "Load"))
-  tab.click("Pack it for me")
-  wait(1s)
-}
 
 // Opens the past firing, and gives each member and then their pieces.
 fn past_firing(tab: BrowserTab, heading: Str) -> List<Text> {

@@ -17,8 +17,8 @@
 .sheet > footer { display: flex; flex-wrap: wrap; justify-content: end; gap: 0.5rem }
 .sheet h2 { margin: 0; font-size: 1.5rem }
 
-.cost { width: 9rem }
-.cost input { font-size: 1.25rem; font-weight: 600; text-align: end }
+.prices { display: grid; grid-template-columns: repeat(2, minmax(0, 9rem)); align-items: end; gap: 0.75rem }
+.cost input { width: 100%; min-width: 0; font-size: 1.25rem; font-weight: 600; text-align: end }
 
 .share-bar { display: flex; gap: 2px; overflow: hidden; border-radius: var(--radius) }
 

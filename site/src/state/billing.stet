@@ -1,9 +1,10 @@
-// What the page does about money: the firing's cost, and the record of who owed what.
+// What the page does about money: the cost, the minimum share, and the record of who owed what.
 import browser
 import csv
 import locale
 import widgets/dialog
 import widgets/toasts
+import ../rules/shares { Bill, Cents }
 import ../rules/studio { Currency, Outdated, Studio, known_spelling }
 import ./store
 
@@ -12,17 +13,36 @@ pub type Amount = Decimal(2) where 0 <= it <= 100_000
 pub live bill = store.current.bill()
 pub live shares = @bill.shares
 pub live cost = Amount.units(store.current.cost)
+pub live minimum = Amount.units(store.current.minimum)
+pub live explanation = explain(@bill, store.current.minimum, store.current.currency)
+
+fn explain(divided: Bill, least: Cents, currency: Currency) -> Text {
+  rounding = "Spare cents go to the shares that were rounded down the most."
+  if least == 0 { return rounding }
+
+  amount = money(least, currency)
+  if divided.is_split_evenly {
+    "The cost is too low for everyone to pay the minimum of {amount}, so it's split evenly. Spare cents go to those who take the most space."
+  } else {
+    "Anyone whose part is under the minimum of {amount} pays that instead, and the others divide what's left. {rounding}"
+  }
+}
 
 pub fn money(cents: Int, currency: Currency) -> Text { locale.money_minor(cents, currency.code()) }
 
 pub fn set_cost(typed: Amount?) {
-  amount = typed else return toasts.show(
-    "A cost is a number from 0 to 100,000, with at most two decimals.",
-    kind: :warning,
-  )
-
+  amount = typed else return refuse("A cost")
   kind = store.load.plan.kind
   store.change(studio => studio.set_cost(kind, amount.units))
+}
+
+pub fn set_minimum(typed: Amount?) {
+  amount = typed else return refuse("A minimum share")
+  store.change(studio => studio.set_minimum(amount.units))
+}
+
+fn refuse(what: Str) {
+  toasts.show("{what} is a number from 0 to 100,000, with at most two decimals.", kind: :warning)
 }
 
 pub action mark_fired() {

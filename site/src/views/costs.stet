@@ -2,9 +2,10 @@
 import editing { Draft }
 import icons { Icon }
 import locale
+import ../rules/piece { Kind }
 import ../rules/shares { Share }
 import ../rules/studio { Firing }
-import ../state/billing
+import ../state/billing { Amount }
 import ../state/store
 import ./pots
 import ./share_table { ShareTable }
@@ -14,11 +15,21 @@ pub view Costs() {
     <header>
       <hgroup>
         <h2>"Who pays what for this {store.load.plan.kind.noun}"</h2>
-        <p>
-          "A piece's space is its width × depth × height. Spare cents go to the shares that were rounded down the most."
-        </p>
+        <p>"A piece's space is its width × depth × height. {billing.explanation}"</p>
       </hgroup>
-      <CostField/>
+      <div class="prices">
+        <AmountField
+          label="Cost of the firing"
+          saved={billing.cost}
+          kind={store.load.plan.kind}
+          on.save={billing.set_cost(value)}
+        />
+        <AmountField
+          label="Minimum share"
+          saved={billing.minimum}
+          on.save={billing.set_minimum(value)}
+        />
+      </div>
     </header>
     if billing.shares.is_empty() {
       <p class="empty">"The kiln is empty, so there's nothing to divide yet."</p>
@@ -26,6 +37,7 @@ pub view Costs() {
       <ShareBar bill={billing.shares}/>
       <ShareTable
         bill={billing.shares}
+        raised={billing.bill.raised}
         currency={store.current.currency}
         label="Shares of this firing"
       />
@@ -40,22 +52,23 @@ pub view Costs() {
 }
 
 // A draft reads numbers as the person's language writes them, and leaves the refusal to us.
-view CostField() {
-  var typed = Draft.of(billing.cost)
+// What's half typed is dropped if `kind` changes, since it was meant for the other one.
+view AmountField(label: Str, saved: Amount, kind: Kind? = none, on.save: Amount?) {
+  var typed = Draft.of(saved)
 
   task follow_saved {
-    restart on billing.cost, store.load.plan.kind
+    restart on saved, kind
 
-    @typed.set(billing.cost)
+    @typed.set(saved)
   }
 
   fn save() {
-    billing.set_cost(@typed.value())
-    @typed.set(billing.cost)
+    on.save(@typed.value())
+    @typed.set(saved)
   }
 
   <label class="cost">
-    "Cost of the firing"
+    {label}
     <input inputmode="decimal" required value={edit @typed} on.change={save()}/>
   </label>
 }

@@ -36,8 +36,10 @@ pub view Guide() {
       for level in 0..plan.shelves.size { <Step plan={plan} level={level}/> }
       <section class="bill">
         <h3>"Each member's share of this {plan.kind.noun}"</h3>
+        if billing.bill.is_split_evenly { <p class="muted">{billing.explanation}</p> }
         <ShareTable
           bill={billing.shares}
+          raised={billing.bill.raised}
           currency={store.current.currency}
           label="Shares of this firing"
         />

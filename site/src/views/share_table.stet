@@ -29,7 +29,7 @@ fn lines(bill: [Share]) -> List<Line> {
   })
 }
 
-pub view ShareTable(bill: List<Share>, currency: Currency, label: Str) {
+pub view ShareTable(bill: List<Share>, currency: Currency, label: Str, raised: List<Text> = []) {
   live columns = [
     data_table.column("member", "Member"),
     data_table.column("pieces", "Pieces", numeric: true),
@@ -52,7 +52,10 @@ pub view ShareTable(bill: List<Share>, currency: Currency, label: Str) {
           "member" => <span class="member"><pots.Swatch owner={line.member}/>{line.member}</span>
           "space" => "{store.units.volume(line.space)}"
           "percent" => "{line.percent.to_fixed(1)}%"
-          "cents" => <strong>{billing.money(line.cents, currency)}</strong>
+          "cents" => {
+            if raised.has(line.member) { <span class="badge">"minimum"</span> " " }
+            <strong>{billing.money(line.cents, currency)}</strong>
+          }
           else => "{line.pieces}"
         }
       }

@@ -1,0 +1,208 @@
+// The minimum share, from its field on Costs to the guide, the records and backups.
+import json
+import test_tabs { BrowserTab, css, open_tab, role }
+import ./helpers {
+  last_download, mark_fired, open_studio, pack, restore, set_cost, set_kind, set_minimum,
+  spreadsheet_rows, stored_studio, studio_with,
+}
+import ./rules/examples { day, mug, pot }
+import ./rules/footprint { Length }
+import ./rules/piece { Piece }
+
+with test_tabs
+
+// Each member in the one bill that's showing, with their share and any mark.
+fn owed(tab: BrowserTab) -> List<Text> {
+  members = tab.texts(css("tbody .member"))
+  amounts = tab.texts(css("tbody td:has(strong)"))
+  List.filled_by(members.size, i => "{members[i]} {amounts[i]}")
+}
+
+fn owed_in_guide(tab: BrowserTab) -> List<Text> {
+  tab.click(role(:tab, "Guide"))
+  owed(tab)
+}
+
+test "a minimum of 3 raises just Wendell, moves nothing, and is one step of Undo" {
+  set_time_limit(120s)
+  by_space: List<Text> = [
+    "Marisol $7.41", "Odette $17.57", "Priya $5.33", "Theo $3.09", "Wendell $2.34", "Yuki $12.76",
+  ]
+  raised: List<Text> = [
+    "Marisol $7.31",
+    "Odette $17.31",
+    "Priya $5.25",
+    "Theo $3.05",
+    "Wendell minimum $3.00",
+    "Yuki $12.58",
+  ]
+  tab = open_tab("/")
+  tab.click(role(:tab, "Costs"))
+  expect tab.value("Minimum share") == "0.00" and owed(tab) == by_space
+  expect not tab.has_text(css("hgroup"), "minimum")
+  spaces = tab.texts(css("tbody td:not(:has(strong))"))
+  bar = tab.bounding_boxes(css(".share-bar span")).map(box => box.width)
+
+  set_minimum(tab, "3")
+  expect owed(tab) == raised and tab.has_text(css("hgroup"), "the minimum of $3.00")
+  expect tab.texts(css("tbody td:not(:has(strong))")) == spaces
+  expect tab.bounding_boxes(css(".share-bar span")).map(box => box.width) == bar
+  expect owed_in_guide(tab) == raised
+  tab.set_printing(true)
+  expect owed(tab) == raised
+  tab.set_printing(false)
+
+  load = stored_studio(tab).load
+  tab.click(role(:tab, "Costs"))
+  tab.click("Undo")
+  expect tab.value("Minimum share") == "0.00" and owed(tab) == by_space
+  expect tab.is_disabled("Undo") and stored_studio(tab).load == load
+}
+
+test "a minimum of 5 takes Priya under it too, and the record outlasts the minimum" {
+  set_time_limit(120s)
+  tab = open_tab("/")
+  set_minimum(tab, "5")
+  expect owed(tab) == [
+    "Marisol $6.58", "Odette $15.59", "Priya minimum $5.00", "Theo minimum $5.00",
+    "Wendell minimum $5.00", "Yuki $11.33",
+  ]
+
+  mark_fired(tab)
+  set_minimum(tab, "1")
+  tab.click(css("summary"))
+  expect owed(tab) == [
+    "Marisol $6.58", "Odette $15.59", "Priya $5.00", "Theo $5.00", "Wendell $5.00", "Yuki $11.33",
+  ]
+  expect spreadsheet_rows(tab) == [
+    "Date,Firing,Member,Pieces,Share,Currency,Kind",
+    "2027-03-01,Cone 6,Odette,2,15.59,USD,Glaze",
+    "2027-03-01,Cone 6,Marisol,3,6.58,USD,Glaze",
+    "2027-03-01,Cone 6,Yuki,3,11.33,USD,Glaze",
+    "2027-03-01,Cone 6,Priya,3,5.00,USD,Glaze",
+    "2027-03-01,Cone 6,Theo,3,5.00,USD,Glaze",
+    "2027-03-01,Cone 6,Wendell,2,5.00,USD,Glaze",
+  ]
+}
+
+// A piece on a base of 10 × 10 cm.
+fn block(id: Int, owner: Str, height: Length) -> Piece {
+  Piece { ..mug(id), owner, form: :sculpture, height }
+}
+
+test "two tiles pay one minimum, and a part that's just the minimum isn't marked" {
+  pots = [
+    pot(block(1, "Ann", 10), 0, -60, 0),
+    pot(block(2, "Ann", 10), 0, 60, 0),
+    pot(block(3, "Bo", 80), 1, -100, 0),
+    pot(block(4, "Cy", 300), 1, 100, 0),
+  ]
+  tab = open_studio(studio_with(pots, []))
+  set_minimum(tab, "3")
+  expect owed(tab) == ["Ann minimum $3.00", "Bo $7.79", "Cy $29.21"]
+  set_minimum(tab, "2")
+  expect owed(tab) == ["Ann $2.00", "Bo $8.00", "Cy $30.00"]
+}
+
+test "the spare cent goes to the longer wait, and a member with nothing in the kiln pays nothing" {
+  pots = [
+    pot(block(1, "Ann", 10), 0, 0, 0),
+    pot(Piece { ..block(2, "Bo", 100), arrived: day(9) }, 1, -100, 0),
+    pot(block(3, "Cy", 100), 1, 100, 0),
+  ]
+  others = [block(4, "Dee", 10), Piece { ..block(5, "Eli", 10), stage: :out }]
+  tab = open_studio(studio_with(pots, others))
+  set_cost(tab, "10.01")
+  set_minimum(tab, "1")
+  expect owed(tab) == ["Ann minimum $1.00", "Bo $4.50", "Cy $4.51"]
+}
+
+test "a cost that can't cover everyone's minimum is split evenly, and the page says why" {
+  set_time_limit(120s)
+  why = "The cost is too low for everyone to pay the minimum of $10.00, so it's split evenly."
+  even: List<Text> = [
+    "Marisol $8.08", "Odette $8.09", "Priya $8.08", "Theo $8.08", "Wendell $8.08", "Yuki $8.09",
+  ]
+  tab = open_tab("/")
+  set_minimum(tab, "10")
+  expect owed(tab) == even and tab.has_text(css("hgroup"), why)
+  expect owed_in_guide(tab) == even and tab.has_text(css(".bill"), why)
+  mark_fired(tab)
+  tab.reload()
+  tab.click(role(:tab, "Costs"))
+  tab.click(css("summary"))
+  expect owed(tab) == even and tab.is_visible("Total $48.50")
+}
+
+fn prices_and_shares(tab: BrowserTab) -> List<Text> {
+  tab.click(role(:tab, "Costs"))
+  [tab.value("Cost of the firing"), tab.value("Minimum share")] + owed(tab)
+}
+
+test "one minimum serves both kinds, and a reload or a backup keeps it" {
+  set_time_limit(120s)
+  tab = open_tab("/")
+  set_minimum(tab, "4")
+  set_kind(tab, "Bisque")
+  expect prices_and_shares(tab) == ["48.50", "4.00"]
+  set_cost(tab, "30")
+  set_minimum(tab, "12")
+  pack(tab)
+  expected: List<Text> = ["30.00", "12.00", "Odette minimum $12.00", "Wendell $18.00"]
+  expect prices_and_shares(tab) == expected
+  tab.reload()
+  expect prices_and_shares(tab) == expected
+
+  tab.click(role(:tab, "Studio"))
+  tab.click("Download a backup")
+  other = open_tab("/", browser: "phone")
+  restore(other, last_download(tab))
+  expect prices_and_shares(other) == expected
+}
+
+// The last release without a minimum wrote this, and billed its bisque at 29.74 and 0.26.
+const before_minimum: [u8] = embed "rules/before_minimum.json"
+
+test "an older save or backup has a minimum of 0, and the shares that it had" {
+  set_time_limit(120s)
+  tab = open_tab("/")
+  set_minimum(tab, "4")
+  if each(true, false) {
+    restore(tab, before_minimum.utf8_lossy())
+  } else {
+    tab.store(:local, "studio", before_minimum.utf8_lossy())
+    tab.reload()
+  }
+
+  expect prices_and_shares(tab) == ["30.00", "0.00", "Ann $29.74", "Bo $0.26"]
+}
+
+test "a minimum that's refused says what's allowed, and the field goes back to the saved one" {
+  set_time_limit(120s)
+  typed = each("-1", "1.234", "$2", "100001", "")
+  tab = open_studio(studio_with([], []))
+  set_minimum(tab, "2.5")
+  before = tab.stored(:local, "studio")
+  set_minimum(tab, typed)
+  expect tab.is_visible("A minimum share is a number from 0 to 100,000, with at most two decimals.")
+  expect not tab.screen().contains("isn't valid")
+  expect tab.stored(:local, "studio") == before and tab.value("Minimum share") == "2.50"
+}
+
+test "a firing is refused if another tab changes the minimum while the question is open" {
+  set_time_limit(120s)
+  var start = studio_with([pot(mug(1), 0, 0, 0)], [])
+  tab = open_studio(start)
+  tab.click(role(:tab, "Costs"))
+  tab.click("Mark as fired")
+  if each(true, false) {
+    set_minimum(open_tab("/"), "3")
+  } else {
+    start.set_minimum(300)
+    tab.store(:local, "studio", json.encode(start), is_heard: false)
+  }
+
+  tab.click("It's fired")
+  expect tab.is_visible("The load was changed in another tab, so look it over again.")
+  expect stored_studio(tab).firings.is_empty() and stored_studio(tab).minimum == 300
+}
