@@ -37,7 +37,7 @@ The **minimum share** is one amount for both kinds of firing. It starts at 0, in
 backup too. A member whose part by space, before rounding, is under it pays the minimum, once,
 however many pieces they have. The others divide what's left by space, and if that takes one of them
 under the minimum, they pay it too. Costs and the guide mark each raised share "minimum". A past
-firing keeps its amounts, without the marks. On a phone, a bill shows just members and their shares.
+firing keeps its amounts, without the marks. On a phone, a bill leaves out Pieces and Part.
 
 A firing is a **bisque** or a **glaze firing**, chosen beside its cone. Each kind remembers its own
 cone and cost. A piece needs one of the two next, at its cone, and is only suggested, packed or loaded

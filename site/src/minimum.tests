@@ -206,3 +206,51 @@ test "a firing is refused if another tab changes the minimum while the question 
   expect tab.is_visible("The load was changed in another tab, so look it over again.")
   expect stored_studio(tab).firings.is_empty() and stored_studio(tab).minimum == 300
 }
+
+// The table doesn't scroll, and each name, mark and amount is whole and on the screen.
+fn expect_readable(tab: BrowserTab, width: Int, members: Int) {
+  expect not tab.overflows_horizontally(css("html"))
+  room = tab.bounding_box(css(".shares"))
+  expect tab.bounding_box(css(".shares table")).width <= room.width
+  for part in [".member", "strong"] { expect tab.count(css("tbody {part}")) == members }
+
+  for part in [".member", "strong", ".badge"] {
+    if tab.count(css("tbody {part}")) == 0 { continue }
+    cells = tab.bounding_boxes(css("tbody td:has({part})"))
+    for i, box in tab.bounding_boxes(css("tbody {part}")) {
+      expect box.width > 0.0 and 0.0 <= cells[i].x and cells[i].x <= box.x
+      expect box.x + box.width <= min(cells[i].x + cells[i].width, F64(width))
+    }
+  }
+}
+
+fn expect_every_bill_readable(tab: BrowserTab, width: Int, members: Int) {
+  tab.resize(width, 800)
+  for screen in ["Costs", "Guide"] {
+    tab.click(role(:tab, screen))
+    expect tab.is_visible(css("tbody .badge"))
+    expect_readable(tab, width, members)
+  }
+
+  mark_fired(tab)
+  tab.click(css("summary"))
+  expect_readable(tab, width, members)
+}
+
+test "the example's members and shares can be read without scrolling sideways" {
+  set_time_limit(120s)
+  tab = open_tab("/")
+  set_minimum(tab, "5")
+  expect_every_bill_readable(tab, each(360, 600), 6)
+}
+
+test "so can the longest name, beside the largest amounts" {
+  set_time_limit(120s)
+  pots = [pot(block(1, "W".repeat(60), 10), 0, 0, 0), pot(block(2, "Bo", 300), 1, 100, 0)]
+  var start = studio_with(pots, [])
+  start.units = :inches
+  start.set_currency(:cad)
+  start.set_cost(:glaze, 10_000_000)
+  start.set_minimum(4_000_000)
+  expect_every_bill_readable(open_studio(start), each(320, 360, 600), 2)
+}

@@ -38,7 +38,13 @@
 .share-bar b { padding-inline: 0.15rem; color: #2a1c14; font-weight: 550; line-height: 2.75rem; white-space: nowrap }
 
 .shares { --background: var(--card) }
-.member { display: inline-flex; align-items: center; gap: 0.5rem }
+.member { display: inline-flex; align-items: center; gap: 0.5rem; white-space: normal; overflow-wrap: anywhere }
+
+/* The columns take just the room that they need, so a name or a mark wraps before a share is cut off. */
+.shares table { table-layout: auto; width: 100%; min-width: 0 }
+.shares :is(th, td) { width: auto; max-width: none }
+.shares td:last-child { white-space: normal }
+.shares td strong { white-space: nowrap }
 
 .swatch {
   flex: none;
@@ -52,6 +58,7 @@
 .total {
   display: flex;
   justify-content: space-between;
+  gap: 0.75rem;
   max-width: none;
   margin: 0;
   padding-top: 0.6rem;
@@ -89,6 +96,10 @@
 
 @media screen and (max-width: 560px) {
   .step { grid-template-columns: minmax(0, 1fr); gap: 0.75rem }
+
+  /* Pieces and Part give way to the names and shares. */
+  .shares :is(th, td):is(:nth-child(2), :nth-child(4)) { display: none }
+  .shares :is(th, td):not(:first-child, :last-child) { padding-inline: 0 }
 }
 
 @media print {

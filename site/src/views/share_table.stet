@@ -34,7 +34,7 @@ pub view ShareTable(bill: List<Share>, currency: Currency, label: Str, raised: L
     data_table.column("member", "Member"),
     data_table.column("pieces", "Pieces", numeric: true),
     data_table.column("space", "Space", numeric: true),
-    data_table.column("percent", "Part", numeric: true, cell_class: "wide-only"),
+    data_table.column("percent", "Part", numeric: true),
     data_table.column("cents", "Share", numeric: true),
   ]
   live table = data_table.table(
