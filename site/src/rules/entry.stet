@@ -20,7 +20,7 @@ pub data Entry {
   is_out: Bool = false,
   kind: Kind,
   cone: Cone,
-  // This only counts if the kind is a bisque.
+  // This is only saved if the kind is a bisque.
   glaze_cone: Cone?,
   arrived: Date?,
   count: Text = "1",
@@ -44,6 +44,12 @@ pub fn of(piece: Piece, units: Units) -> Entry {
     glaze_cone: piece.glaze_cone(),
     arrived: piece.arrived,
   }
+}
+
+// `usual` is the studio's cone for that kind. A piece's own glaze cone comes before it.
+pub fn Entry.set_kind(edit self, kind: Kind, usual: Cone) {
+  @kind = kind
+  @cone = if kind == :glaze { @glaze_cone else usual } else { usual }
 }
 
 // A piece that's left unnamed is called after its form.

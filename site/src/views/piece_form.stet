@@ -145,7 +145,12 @@ view Fields(edit typed: Entry, is_new: Bool) {
 
 view Needs(edit typed: Entry, is_new: Bool) {
   <div class="fields">
-    <label>"Next firing" <select value={edit @typed.kind}><KindOptions/></select></label>
+    <label>
+      "Next firing"
+      <select value={@typed.kind} on.change={@typed.set_kind(value, store.current.cone_of(value))}>
+        <KindOptions/>
+      </select>
+    </label>
     <label class="wider">"Fires to" <select value={edit @typed.cone}><ConeOptions/></select></label>
     if @typed.kind == :bisque {
       <label class="wider">

@@ -332,7 +332,51 @@ test "a loaded mug stays put when its glaze cone changes, and comes out when its
 
   tab.click("Edit Cup")
   tab.type("Next firing", "Glaze")
+  tab.type("Fires to", "Cone 04 · 1063 °C")
   tab.click("Save")
   expect tab.is_visible("Cup went back to the cart.") and tab.count(css(".pot")) == 0
   expect tab.texts(css(".waiting .badge")) == ["Cone 04 glaze"]
+}
+
+test "choosing a kind sets the cone, to the piece's own glaze cone if it has one" {
+  set_time_limit(120s)
+  tab = open_tab("/")
+  tab.click("Add piece")
+  tab.type("Next firing", "Bisque")
+  expect firings_in_form(tab) == ["bisque", "cone_04", "cone_6"]
+  tab.type("Glaze cone", "Cone 10 · 1285 °C")
+  tab.type("Next firing", "Glaze")
+  expect tab.value("Fires to") == "cone_10"
+  tab.click("Cancel")
+
+  tab.click("Edit Garden gnome")
+  tab.type("Next firing", "Glaze")
+  expect tab.value("Fires to") == "cone_6"
+  tab.type("Next firing", "Bisque")
+  expect firings_in_form(tab) == ["bisque", "cone_04", ""]
+  tab.type("Next firing", "Glaze")
+  tab.click("Save")
+  tab.click("Edit Tea bowl")
+  tab.click("Save")
+  expect stored_studio(tab).pieces[24..].map(piece => (piece.name, piece.kind(), piece.cone))
+    == [("Garden gnome", some(:glaze), :cone_6), ("Tea bowl", some(:glaze), :cone_10)]
+
+  tab.click("Edit Tea bowl")
+  tab.type("Next firing", "Bisque")
+  expect firings_in_form(tab) == ["bisque", "cone_04", "cone_10"]
+}
+
+test "the cones that a kind brings are the studio's own, whichever kind the kiln is set for" {
+  set_time_limit(120s)
+  var start = studio_with([], [named("Cup", raw_mug(1, none))])
+  start.set_cone(:bisque, :cone_06)
+  start.set_cone(:glaze, :cone_9)
+  start.set_kind(each(:bisque, :glaze))
+  tab = open_studio(start)
+  tab.click("Edit Cup")
+  expect tab.value("Fires to") == "cone_04"
+  for (label, cone) in [("Glaze", "cone_9"), ("Bisque", "cone_06")] {
+    tab.type("Next firing", label)
+    expect tab.value("Fires to") == cone
+  }
 }
