@@ -100,10 +100,11 @@ pub fn divide(cost: Cents, minimum: Cents, pieces: [Piece]) -> Bill {
   owners = owners_of(pieces)
   spaces = owners.map(owner => space_of(owner, pieces))
   is_split_evenly = minimum * owners.size > cost
-  (amounts, is_raised) = if is_split_evenly {
-    (split_evenly(cost, spaces), List.filled(owners.size, false))
+  weights = if is_split_evenly { copy spaces } else { weights_after_raising(cost, minimum, spaces) }
+  amounts = if is_split_evenly {
+    split_evenly(cost, spaces)
   } else {
-    split_with_minimum(cost, minimum, spaces)
+    split_with_minimum(cost, minimum, weights)
   }
 
   proof owners_have_it_all(owners, pieces)
@@ -116,12 +117,33 @@ pub fn divide(cost: Cents, minimum: Cents, pieces: [Piece]) -> Bill {
     names: names_of(owners[i], pieces),
   })
 
-  var raised = List<Text>()
-  for i, owner in owners {
-    if is_raised[i] { raised.push(owner) }
+  raised = without_weight(owners, weights)
+  prove weights == shares.map(share => if raised.has(share.owner) { 0 } else { share.space })
+  prove weights.count_of(0) == shares.count(share => raised.has(share.owner))
+  prove weights.sum() == shares.sum(share => if raised.has(share.owner) { 0 } else { share.space })
+  spec rest = cost - minimum * weights.count_of(0)
+  prove every i, cents in amounts {
+    cents <= minimum or (cents - 1) * spaces.sum() < cost * spaces[i]
+  } by {
+    if cents > minimum {
+      rates_in_order(cents - 1, spaces[i], rest, weights.sum(), cost, spaces.sum())
+    }
   }
 
   Bill { shares, raised, is_split_evenly }
+}
+
+fn without_weight(owners: [Text], weights: [Int]) -> List<Text> {
+  proved require owners.size == weights.size and owners.all_distinct(owner => owner)
+  claim every i, owner in owners { result.has(owner) == (weights[i] == 0) }
+  claim result.size == weights.count_of(0)
+
+  var found = List<Text>()
+  for i, owner in owners {
+    if weights[i] == 0 { found.push(owner) }
+  }
+
+  found
 }
 
 // The members' spaces add up to the space of all the pieces.
@@ -175,31 +197,110 @@ pub fn owners_of(pieces: [Piece]) -> List<Text> {
   owners
 }
 
-// Raises one member at a time, since each leaves less for the others to divide. Returns the
-// amounts, and which of them were raised.
-fn split_with_minimum(cost: Cents, minimum: Cents, spaces: [Int]) -> (List<Int>, List<Bool>) {
+// Each member's weight in what's left to divide: their space, or 0 if they're raised to the
+// minimum.
+fn weights_after_raising(cost: Cents, minimum: Cents, spaces: [Int]) -> List<Int> {
   proved require not spaces.is_empty() and spaces.all(space => space > 0)
   proved require minimum * spaces.size <= cost
+  spec rest = cost - minimum * result.count_of(0)
+  claim result.size == spaces.size and result.sum() > 0 and 0 <= rest <= cost
+  claim every i, weight in result {
+    if weight == 0 {
+      rest * spaces[i] < minimum * result.sum()
+    } else {
+      weight == spaces[i] and rest * weight >= minimum * result.sum()
+    }
+  }
 
-  // A member who has been raised has no weight in what's left.
+  // Raising only ever makes space cheaper for the others.
+  claim rest * spaces.sum() <= cost * result.sum()
+  claim if minimum == 0 { result == spaces }
+
   var weights: List<Int> = spaces, left: Int = cost, whole = spaces.sum()
-  while weights.find_where(weight => weight > 0 and left * weight < minimum * whole) is some(next) {
+  loop {
+    invariant weights.size == spaces.size and whole == weights.sum() and whole > 0
+    invariant left == cost - minimum * weights.count_of(0) and left >= 0
+    invariant left * spaces.sum() <= cost * whole
+    invariant every i, weight in weights {
+      if weight == 0 { left * spaces[i] < minimum * whole } else { weight == spaces[i] }
+    }
+
+    next = weights.find_where(weight => weight > 0 and left * weight < minimum * whole)
+      else return weights
+    proof rates_in_order(left - minimum, whole - weights[next], left, whole, cost, spaces.sum())
     left -= minimum
     whole -= weights[next]
     weights[next] = 0
   }
+}
 
-  parts = split(left, weights)
-  amounts = List.filled_by(spaces.size, i => if weights[i] == 0 { Int(minimum) } else { parts[i] })
-  (amounts, weights.map(weight => weight == 0))
+// If a / b is less than c / d, which is at most e / f, then it's less than e / f.
+proof fn rates_in_order(a: Int, b: Int, c: Int, d: Int, e: Int, f: Int) {
+  require b > 0 and d > 0 and f > 0 and a * d < c * b and c * f <= e * d
+  claim a * f < e * b
+
+  prove a * d * f < c * b * f
+  prove c * f * b <= e * d * b
+}
+
+// Those with no weight pay the minimum, and the others divide what's left.
+fn split_with_minimum(cost: Cents, minimum: Cents, weights: [Int]) -> List<Int> {
+  spec rest = cost - minimum * weights.count_of(0)
+  spec whole = weights.sum()
+  proved require whole > 0 and weights.all(weight => weight >= 0) and 0 <= rest <= cost
+  claim result.size == weights.size and result.sum() == cost
+  claim every i, cents in result {
+    if weights[i] == 0 {
+      cents == minimum
+    } else {
+      cents >= 0 and -whole < cents * whole - rest * weights[i] < whole
+    }
+  }
+
+  claim every i, a in result {
+    every j, b in result { weights[j] == 0 or weights[i] <= weights[j] or a >= b }
+  }
+
+  var amounts = split(cost - minimum * weights.count(weight => weight == 0), weights)
+  spec parts = amounts
+  for i, weight in weights {
+    invariant amounts.size == weights.size
+      and amounts.sum() == rest + minimum * weights[..i].count_of(0)
+    invariant every j, cents in amounts {
+      cents == if j < i and weights[j] == 0 { minimum } else { parts[j] }
+    }
+
+    if weight == 0 { amounts[i] = minimum }
+  }
+
+  amounts
 }
 
 // Spare cents go to the largest spaces, so that more space never pays less.
 fn split_evenly(cost: Cents, spaces: [Int]) -> List<Int> {
   proved require not spaces.is_empty() and spaces.all(space => space > 0)
+  claim result.size == spaces.size and result.sum() == cost
+  claim every cents in result {
+    cents >= 0 and -spaces.size < cents * spaces.size - cost < spaces.size
+  }
 
-  var amounts = List.filled(spaces.size, Int(cost / spaces.size)), waiting: List<Int> = spaces
-  for _ in 0..cost % spaces.size {
+  claim every i, a in result {
+    every j, b in result { spaces[i] <= spaces[j] or a >= b }
+  }
+
+  least: Int = cost / spaces.size
+  var amounts = List.filled(spaces.size, least), waiting: List<Int> = spaces
+  for given in 0..cost % spaces.size {
+    invariant amounts.size == spaces.size and waiting.size == spaces.size
+    invariant amounts.sum() == least * spaces.size + given and waiting.count_of(0) == given
+    invariant every i, space in waiting {
+      if space == 0 {
+        amounts[i] == least + 1 and waiting.all(other => other <= spaces[i])
+      } else {
+        amounts[i] == least and space == spaces[i]
+      }
+    }
+
     next = index_of_largest(waiting)
     amounts[next] += 1
     waiting[next] = 0
