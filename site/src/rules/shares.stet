@@ -238,9 +238,6 @@ fn weights_after_raising(cost: Cents, minimum: Cents, spaces: [Int]) -> List<Int
 proof fn rates_in_order(a: Int, b: Int, c: Int, d: Int, e: Int, f: Int) {
   require b > 0 and d > 0 and f > 0 and a * d < c * b and c * f <= e * d
   claim a * f < e * b
-
-  prove a * d * f < c * b * f
-  prove c * f * b <= e * d * b
 }
 
 // Those with no weight pay the minimum, and the others divide what's left.
@@ -291,7 +288,6 @@ fn split_evenly(cost: Cents, spaces: [Int]) -> List<Int> {
   least: Int = cost / spaces.size
   var amounts = List.filled(spaces.size, least), waiting: List<Int> = spaces
   for given in 0..cost % spaces.size {
-    invariant amounts.size == spaces.size and waiting.size == spaces.size
     invariant amounts.sum() == least * spaces.size + given and waiting.count_of(0) == given
     invariant every i, space in waiting {
       if space == 0 {
