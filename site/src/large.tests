@@ -1,8 +1,8 @@
 // A busy studio before the holidays, with far more on the cart than one firing can take.
 import json
 import test_tabs { BrowserTab, css, role, wait }
-import ./helpers { open_studio }
-import ./rules/examples { day, round_piece, stock }
+import ./helpers { open_studio, set_cost, set_minimum, studio_with }
+import ./rules/examples { day, pot, round_piece, stock }
 import ./rules/kiln { Kiln }
 import ./rules/piece { Piece }
 import ./rules/sample
@@ -47,6 +47,30 @@ test "two hundred pieces are packed, and the members' shares still add up" {
   amounts =
     tab.texts(css("td strong")).map(text => text.replace("$", "").replace(".", "").to_int() else 0)
   expect amounts.sum() == 4850 and tab.count(css(".step li strong")) == loaded
+}
+
+test "two hundred members share the largest cost with a minimum, on a phone and on paper" {
+  set_time_limit(300s)
+  pots = List.filled_by(200, i => {
+    bead = Piece { ..round_piece(i - 200, 10, 1 + i), owner: "Member {i.zero_pad(3)}" }
+    pot(bead, 0, i % 15 * 21 - 147, i / 15 * 21 - 147)
+  })
+
+  tab = open_studio(studio_with(pots, []))
+  tab.resize(360, 740)
+  set_cost(tab, "100000")
+  set_minimum(tab, "400")
+  tab.scroll_by(css("html"), 0.0, 20_000.0)
+  wait(1s)
+  expect tab.is_visible("Member 199")
+  expect tab.bounding_box(css(".shares table")).width <= tab.bounding_box(css(".shares")).width
+
+  tab.click(role(:tab, "Guide"))
+  tab.set_printing(true)
+  amounts = tab.texts(css("td strong"))
+    .map(text => text.replace("$", "").replace(",", "").replace(".", "").to_int() else 0)
+  expect amounts.size == 200 and amounts.sum() == 10_000_000 and amounts == amounts.sorted()
+  expect amounts[0] == 40_000 and tab.count(css("td .badge")) == 100
 }
 
 // The example, with this many pieces out for glazing among 30 members.
