@@ -102,8 +102,16 @@ Changes to the load (`changes.stet`)
 The bill (`shares.stet`)
 
 - The bill is for just the pieces in the kiln, and adds up to the cost, to the cent. Each member
-  with a piece in it gets one share, and nobody else does. A share is never negative, and is less
-  than a cent from their exact part by width × depth × height. More space never costs less.
+  with a piece in it gets one share, and nobody else does. A share is never negative, and more space
+  never costs less, whatever the minimum.
+- With a minimum of 0, nobody is raised, and a share is less than a cent from the member's exact part
+  by width × depth × height.
+- If the cost covers everyone's minimum, nobody pays less than it. A member is raised to it just when
+  their space, at the rate that the others pay, would come to less. Each of the others is less than a
+  cent from their exact part of what's left.
+- If it doesn't, each share is less than a cent from an even split, and nobody counts as raised.
+- Nobody who pays more than the minimum pays a whole cent more than their exact part would be
+  without one.
 - A share counts and names each of its member's pieces in the kiln once, and no others.
 - Marking a load as fired records that very bill, with its kind and the studio's currency, and
   empties the kiln. Each piece from a bisque that has a glaze cone goes out for glazing, at that cone
@@ -120,6 +128,8 @@ The studio (`studio.stet`)
   all of a member's pieces for it is only tested.
 - A kind's cone or cost changes only when it's set for that kind. Changing the firing's kind or cone
   empties the kiln.
+- The minimum changes only when it's set. Setting it changes nothing else, so no past firing changes
+  and no piece moves.
 - Every past firing adds up. A studio that's saved reads back the same.
 - When a correction changes just the case or spacing of that piece's own owner, all of that member's
   unfired pieces take the new spelling. If nothing else is corrected, no piece or post moves.
@@ -156,12 +166,13 @@ The proofs are about calls that return. That the rest of the page doesn't panic 
   it runs out, a stack may be higher than it need be, or be refused needlessly.
 - That packing does well, and leaves no gap that a waiting piece would be suggested for. It's a rule
   of thumb, and a person can often squeeze in more.
-- Just where under a shelf its posts stand, and who gets a spare cent.
+- Just where under a shelf its posts stand, and who gets a spare cent. Bills with and without a
+  minimum are compared, to the cent, with a slow model.
 - That a loaded piece keeps its spot when only its glaze cone is corrected.
 - That older saves and backups open as they were, and that a save which can't be read stays on offer.
-- All that the page draws, prints and stores, including that it shows the bill and the currency which
-  were proved, and its forms, units, dates, dragging and Undo. That no change erases another tab's
-  work, and that nothing is said to be saved when it isn't.
+- All that the page draws, prints and stores, including that it shows the bill, the marks and the
+  currency which were proved, and its forms, units, dates, dragging and Undo. That no change erases
+  another tab's work, and that nothing is said to be saved when it isn't.
 
 ## What we decided where the brief was silent
 
