@@ -69,7 +69,15 @@ The arrow keys slide a piece but can't lift it over another, so take that one ou
 
 ## The rules, and how we know
 
-**Proved, for every input.** The files named here are in `site/src/rules/`.
+**Proved, for every input.** The files named here are in `site/src/rules/`. Three limits
+apply throughout:
+
+- A piece is taken to have its form's shape. Only a tray or a sculpture has corners, so the corners
+  of a square plate or platter aren't kept clear.
+- A bill takes each exact spelling of a name as one member. Telling that two spellings are the same
+  person's is only tested, and isn't done for the pieces in a restored backup.
+- The rules about what a change leaves alone don't cover Undo or restoring a backup, which replace
+  the whole studio.
 
 The load (`safety.stet`)
 
@@ -80,40 +88,40 @@ The load (`safety.stet`)
 - The same holds for every piece in the kiln, however it got there, and no piece is in it twice.
 - The stack never uses more round shelves, half shelves, or posts of any height than the studio owns.
 
-The sums that those rules are stated in (`harm.stet`, `stack.stet`, `plan.stet` and `kiln.stet`)
+The shapes and heights behind those rules (`harm.stet`, `stack.stet`, `plan.stet` and `kiln.stet`)
 
-- A piece's outline holds the whole piece, with the corners of a tray or a sculpture, and is at most
-  a millimeter wider or deeper.
+- A piece's outline holds its whole shape, and is at most a millimeter wider or deeper.
 - No outline touches another, a post, a shelf other than its own, or the lid, whatever their
-  levels. None overhangs its shelf, and neighbors are the whole gap apart. This is proved of points
-  a millimeter apart, without the rules' own tests for overlap.
-- Each shelf is one leg above the shelf that it stands on, or the floor. Its four or three posts are
-  wholly under it, and each post and shelf is counted against the stock.
+  levels. None overhangs its shelf, and neighbors are the whole gap apart. This is proved to the
+  millimeter.
+- Each shelf rests on its posts, which stand on the shelf below or on the floor. They're wholly under
+  it, and each post and shelf is counted against the stock.
 
 Changes to the load (`changes.stet`)
 
 - Placing a piece, unless it's refused, puts that piece on that shelf and moves no other. If it was
   aimed at a spot, it lands within 6 cm of it. Turning the pointer into that spot is only tested.
-- Loading, taking out, packing, and adding, removing or reordering shelves keep the kiln, its stock,
-  the kind and the cone, and bring in no piece but those that they're given. When shelves are added,
-  removed or reordered, a piece that stays in stays on its shelf.
-- Picking the posts leaves them as they are if they still do, unless others add up to less.
+- Loading, taking out, packing and changing the shelves never alter the kiln's settings or the
+  firing's kind and cone. Only loading and packing bring pieces in.
+- When shelves are added, removed or reordered, a piece stays on its own shelf or goes back to the
+  cart. How many pieces stay, and how many are packed or suggested, is only tested.
+- If the posts still fit the load, picking them again keeps them, unless others are shorter in total.
 
 The bill (`shares.stet`)
 
 - The bill is for just the pieces in the kiln, and adds up to the cost, to the cent. Each member
-  with a piece in it gets one share, and nobody else does. A share is never negative, and more space
-  never costs less, whatever the minimum.
+  with a piece in it gets one share, and nobody else does. A share is never negative. A member who
+  takes more space never pays less than one who takes less, whatever the minimum.
 - With a minimum of 0, nobody is raised, and a share is less than a cent from the member's exact part
   by width × depth × height.
-- If the cost covers everyone's minimum, nobody pays less than it. A member is raised to it just when
-  their space, at the rate that the others pay, would come to less. Each of the others is less than a
-  cent from their exact part of what's left.
-- If it doesn't, each share is less than a cent from an even split, and nobody counts as raised.
-- Nobody who pays more than the minimum pays a whole cent more than their exact part would be
-  without one.
+- If the cost covers everyone's minimum, nobody pays less than it. A member is raised to it if their
+  space would cost less at the rate that the others pay, and not otherwise. Each of the others is
+  less than a cent from their exact part of what's left.
+- If the cost doesn't cover that, each share is less than a cent from an even split, and nobody
+  counts as raised.
+- A minimum never costs extra for someone who pays more than it, apart from rounding to the cent.
 - A share counts and names each of its member's pieces in the kiln once, and no others.
-- Marking a load as fired records that very bill, with its kind and the studio's currency, and
+- Marking a load as fired records those shares, with its kind and the studio's currency, and
   empties the kiln. Each piece from a bisque that has a glaze cone goes out for glazing, at that cone
   and from that day, and is otherwise the same. The load's other pieces are cleared away, and no
   other piece changes.
@@ -123,24 +131,23 @@ The studio (`studio.stet`)
 - Each piece in the studio's list is in just one place: the cart, the kiln or out for glazing. One in
   the kiln is the same as its entry in the list, and the cart is in order of wait. Only adding,
   deleting and firing change which pieces there are.
-- "Glazed" makes just the pieces that it's given wait for a glaze firing from that day, and changes
-  nothing else. It's refused, whole, just when one of them is no longer out as it was shown. Finding
-  all of a member's pieces for it is only tested.
+- "Glazed" puts the chosen pieces on the cart for a glaze firing, waiting from that day, and changes
+  nothing else. It's refused only if one of them has changed or gone since it was shown, and then
+  none moves. That "All glazed" chooses all of a member's pieces is only tested.
 - A kind's cone or cost changes only when it's set for that kind. Changing the firing's kind or cone
   empties the kiln.
 - The minimum changes only when it's set. Setting it changes nothing else, so no past firing changes
   and no piece moves.
-- Every past firing adds up. A studio that's saved reads back the same.
+- Every past firing adds up.
+- The text of a save or backup reads back as the same studio. Storing that text is only tested.
 - When a correction changes just the case or spacing of that piece's own owner, all of that member's
   unfired pieces take the new spelling. If nothing else is corrected, no piece or post moves.
-- Otherwise, adding, correcting or deleting a piece changes no other piece. None of them spells one
-  member's name in two ways among the unfired pieces. Which names are one member's is only tested.
-- Adding pieces to the list never panics. It's refused, whole and with nothing changed, just when it
-  would take a piece's number past 999,999,999. Reading them from the form is only tested.
+- Otherwise, adding, correcting or deleting a piece changes no other piece. None of them gives a
+  member a second spelling among the unfired pieces.
+- Adding pieces never crashes. It's refused only if a piece's number would pass 999,999,999, and
+  then nothing changes. Reading them from the form is only tested.
 - Only the settings change the kiln or its stock. A past firing's amounts, currency, kind and names
   never change, and only deleting everything drops one.
-- Undo and restoring a backup are outside these rules about changes, since they replace the whole
-  studio.
 
 **Checked as it runs**
 
@@ -153,17 +160,17 @@ The studio (`studio.stet`)
   spelling of names. A past bill is only checked to add up, since its pieces are gone.
 - The example is checked as it's built.
 
-The proofs are about calls that return. That the rest of the page doesn't panic is only tested.
+The proofs are about calls that return. That the rest of the page doesn't crash is only tested.
 
 **Only tested**
 
 - That a spot is found when there is one, that a drop on a free spot stays there, that reshelving
   keeps the pieces that it can, and that the longest wait gets the first choice of gaps. The search
   goes along rows 2 mm apart, so it can miss a very tight fit.
-- That the legs add up to the least that the posts allow. That's compared with trying every choice,
-  for three to eight shelves. With ten heights of post, the search also builds each of some 1,700
-  stacks of six to twelve shelves that are known to be possible. It stops after 20,000 tries, and if
-  it runs out, a stack may be higher than it need be, or be refused needlessly.
+- That the posts picked are the shortest in total that the stock allows. That's compared with trying
+  every choice, for three to eight shelves. With ten heights of post, the search also builds each of
+  some 1,700 stacks of six to twelve shelves that are known to be possible. It stops after 20,000
+  tries, and if it runs out, a stack may be higher than it need be, or be refused needlessly.
 - That packing does well, and leaves no gap that a waiting piece would be suggested for. It's a rule
   of thumb, and a person can often squeeze in more.
 - Just where under a shelf its posts stand, and who gets a spare cent. Bills with and without a
