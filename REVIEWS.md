@@ -71,3 +71,68 @@ README.md names each of these. Each was tried, and could hurt someone.
   with a curly one, as a phone may type it, are two members.
 - **A minimum that the cost can't cover splits it evenly.** This is README.md's open question. In the
   example, at a minimum of 10, Wendell pays $8.08 for 5% of the space, and Odette $8.09 for 36%.
+
+## 2027-01-09, a second review, of 9dbe3ad
+
+### What was tried
+
+The built page was tried in Chromium, where the review above didn't look. The code hasn't changed
+since then, so that review's bugs are still open, and aren't repeated here.
+
+- Forms left open while another tab saves or undoes, or while a backup is restored. These found
+  bugs 1 and 2.
+- Packing with large pieces at the front of the queue, with only half shelves, and with 14 heights
+  of post. This found bug 3. The slowest took 14 s, for 250 pieces and 16 shelves.
+- The guide printed to PDF: from Load, in dark mode, and with 140 pieces of 70 members.
+- Costs typed in ten locales, fractions of an inch, short years, a half-typed owner, awkward names in
+  the spreadsheet, full storage, nine changes to a loaded kiln's settings, double clicks, dragging by
+  touch, and keys or another tab's change during a drag. None of these found a bug.
+
+### Bugs, worst first
+
+1. **Saving the kiln silently brings back old posts, so the guide calls for posts that the studio
+   doesn't own.**
+   - Input: open the example's Studio in two tabs. In the first, change the number of 2.5 cm posts
+     from 4 to 8, and don't save yet. In the second, change the number of 15 cm posts from 6 to 2,
+     and save. Now save in the first, and pack.
+   - Right: both changes are kept, or the later save is refused. README.md says that saving the kiln
+     is refused if another tab has changed what it would replace, and that no change erases another
+     tab's work.
+   - Seen: "Saved.", and both tabs are back to six posts of 15 cm, a row that the first tab never
+     touched. The guide says to gather "4 posts of 15 cm", though the studio has two.
+   - It happens in one tab too. Press "Add a height", and then restore a backup that has other posts.
+     The form takes the backup's inside height, but keeps the old posts. Change the gap and save, and
+     all of the backup's posts are replaced by the example's.
+
+2. **Delete in a piece's form can delete a different member's piece.**
+   - Input: open the page in two tabs. In the second, add "Wrong mug" for Ann. In the first, open its
+     form. In the second, press Undo, and add "Teacup" for Bo. In the first, where the form still
+     shows Ann's mug, press Delete.
+   - Right: Bo's teacup stays, since the form isn't for it. README.md says that no change erases
+     another tab's work, and Save in that same form is refused.
+   - Seen: "Deleted Teacup.", and it's gone from the save.
+
+3. **"Pack it for me" uses one shelf when large pieces have waited longest, and their owner pays for
+   the empty kiln.**
+   - Input: in the example, start with an empty cart. Add two jars of 38 × 30 cm for Bo, and then 40
+     mugs of 10 × 9 cm for Ann, all on the same day. Pack.
+   - Right: about 41 pieces. If the mugs are entered first, the same pieces pack as one jar and all
+     40 mugs on four shelves, and Bo owes $26.49. README.md calls packing a rule of thumb, but also
+     says that it does well, and this leaves out 35 pieces that fit.
+   - Seen: one jar and 5 mugs on a single shelf, with half of the kiln's height empty. Bo owes $43.94
+     of the $48.50 for the same one jar. Packing again changes nothing. One jar of 42 × 45 cm ahead
+     of the mugs does it too, and packs 4 pieces.
+
+### Gaps, for the owner to decide
+
+Each was seen, but an owner could fairly accept it.
+
+- **Packing never uses more than eight round shelves or eight halves,** and neither the page nor
+  README.md says so. With 12 halves, no round shelves, ample posts and 100 mugs of 10 × 9 cm, it
+  packs 54. Adding two halves by hand and filling the gaps makes 64.
+- **Rounding to the millimeter refuses an exact fit in inches.** A 5.5 in mug with 0.5 in of headroom
+  can't go under a shelf on 6 in posts. The page says "The studio doesn't have the posts for that."
+- **The guide's numbers run together on small pieces.** With 40 pendants of 2.5 cm, the two-digit
+  numbers overlap in print, and are hard to match to their pieces.
+- **A double click on "Remove shelf" removes two shelves.** In the example, 8 pieces go back to the
+  cart. The page says so.
