@@ -1,7 +1,9 @@
+import json
 import test_tabs { BrowserTab, css, open_blank_tab, open_tab, role }
-import ../helpers { named, open_studio, studio_with }
-import ../rules/examples { mug, pot, small_kiln }
+import ../helpers { named, open_studio, pack, restore, stored_studio, studio_with }
+import ../rules/examples { day, mug, pot, small_kiln, stock }
 import ../rules/kiln { Kiln }
+import ../rules/sample
 import ../rules/studio
 
 with test_tabs
@@ -149,4 +151,54 @@ test "the fields that haven't been typed in follow another tab's changes, and bo
   tab.click("Save the kiln")
   labels = ["Round shelves", "Inside height (cm)", "Number of posts in row 1"]
   expect labels.map(label => other.value(label)) == ["7", "55", "2"]
+}
+
+// Each row of posts that the form shows, as its number and height.
+fn post_rows(tab: BrowserTab) -> List<Text> {
+  List.filled_by(tab.count(css(".post-rows input")) / 2, i => {
+    "{tab.value("Number of posts in row {i + 1}")} of {tab.value("Height of posts in row {i + 1}")}"
+  })
+}
+
+fn open_example_settings() -> BrowserTab {
+  tab = open_tab("/")
+  tab.click(role(:tab, "Studio"))
+  tab
+}
+
+test "changing one row of posts doesn't bring back the rows that another tab has changed" {
+  set_time_limit(120s)
+  (first, second) = (open_example_settings(), open_example_settings())
+  first.type("Number of posts in row 1", "8")
+  second.type("Number of posts in row 6", "2")
+  second.click("Remove row 7")
+  second.click("Save the kiln")
+  first.click("Save the kiln")
+  for tab in [first, second] {
+    expect post_rows(tab) == ["8 of 2.5", "8 of 5", "4 of 7.5", "8 of 10", "4 of 12.5", "2 of 15"]
+  }
+
+  pack(first)
+  plan = stored_studio(first).load.plan
+  expect plan.posts_used(150) <= 2 and plan.posts_used(200) == 0
+  first.click(role(:tab, "Guide"))
+  expect first.screen().contains("posts of 10 cm")
+  expect not first.screen().contains("posts of 15 cm") and not first.screen().contains("of 20 cm")
+}
+
+fn backup_with_other_posts() -> Text {
+  var other = sample.studio(day(28))
+  other.set_kiln(Kiln { ..other.load.plan.kiln, posts: [stock(60, 8), stock(120, 8)] })
+  json.encode(other)
+}
+
+test "a blank row doesn't keep a backup's posts out of the form" {
+  set_time_limit(120s)
+  tab = open_example_settings()
+  tab.click("Add a height")
+  restore(tab, backup_with_other_posts())
+  tab.type("Gap between pieces (cm)", "1.5")
+  tab.click("Save the kiln")
+  kiln = stored_studio(tab).load.plan.kiln
+  expect kiln.gap == 15 and kiln.posts == [stock(60, 8), stock(120, 8)]
 }
