@@ -1,4 +1,6 @@
 import ./examples { small_kiln, stock }
+import ./footprint { Length }
+import ./kiln { Count }
 
 test "a form that's saved untouched changes nothing, in either units" (kiln: Kiln, units: Units) {
   original = Kiln { ..kiln, posts: small_kiln().posts }
@@ -16,3 +18,68 @@ test "posts are sorted, a blank row is skipped, and a height can't be listed twi
   typed.posts[1] = PostEntry { height: "10.0", count: "1" }
   expect typed.kiln() fails Mistake { message: "Posts of 10 cm are listed twice." }
 }
+
+// A post is a whole number of steps of 5 cm, and there are few enough that edits often meet.
+type Steps = Int where 1 <= it <= 4
+type Owned = Int where 1 <= it <= 3
+
+type Edit =
+  | save_elsewhere([Owned?; 4])
+  | set_units(Units)
+  | type_in(row: Steps, height: Steps?)
+  | add(height: Steps)
+  | remove(row: Steps)
+
+// The model remembers the heights whose saved rows were touched, and the rows that were typed.
+test "the form has the rows that were typed, and each saved row that wasn't touched" (
+  edits: [Edit; 12],
+) {
+  var kiln = small_kiln(), units = Units.centimeters
+  var followed = of(kiln, units), form = of(kiln, units)
+  var typed = List<PostStock>(), touched = List<Length>()
+  for turn, step in edits {
+    // No other row has this number, so it tells a typed row from the rest.
+    count = Count(50 + turn)
+    match step {
+      :save_elsewhere(counts) => {
+        kiln.posts = []
+        for i, owned in counts {
+          if owned is some(number) { kiln.posts.push(stock(50 * (i + 1), number)) }
+        }
+      }
+      :set_units(chosen) => units = chosen
+      :add(steps) => {
+        form.posts.push(PostEntry { height: units.number(50 * steps), count: "{count}" })
+        typed.push(stock(50 * steps, count))
+      }
+      :type_in(row, _) | :remove(row) => {
+        was = read_row(form.posts.get(row - 1) else continue, units)
+        if typed.has(was) { typed.retain(other => other != was) } else { touched.push(was.height) }
+        if step is :type_in(_, steps) {
+          height: Length = if steps is some(number) { 50 * number } else { was.height }
+          form.posts[row - 1].height = units.number(height)
+          form.posts[row - 1].count = "{count}"
+          typed.push(stock(height, count))
+        } else {
+          _ = form.posts.remove(row - 1)
+        }
+      }
+    }
+
+    if of(kiln, units) != followed { form = form.following(followed, of(kiln, units)) }
+    followed = of(kiln, units)
+    expected = in_order(typed + kiln.posts.filter(saved => not touched.has(saved.height)))
+    expect in_order(form.posts.map(row => read_row(row, units))) == expected
+    if Set.of(expected.map(row => row.height)).size == expected.size {
+      expect form.kiln().posts == expected
+    } else {
+      expect form.kiln() fails Mistake { .. }
+    }
+  }
+}
+
+fn read_row(row: PostEntry, units: Units) -> PostStock {
+  stock(read_length(row.height, "height", units), read_count(row.count, "number", 0, 99))
+}
+
+fn in_order(rows: [PostStock]) -> List<PostStock> { rows.sorted_by(row => (row.height, row.count)) }
