@@ -55,6 +55,10 @@ The last 100 changes can be undone, until the page is reloaded or another tab ch
 A form keeps what's typed in it until it's saved or canceled. There are two limits: a form that
 isn't saved doesn't survive a reload, and a browser that's killed may lose its last minute of saves.
 
+In the kiln's form, each field and each row of posts follows what's saved, after another tab's save,
+a restore, Undo or Redo, and heights come and go with it. A field or a row that's been typed in,
+added or removed stays as it was left. If that lists a height twice, saving is refused.
+
 If a change can't be stored, as when the browser's storage is full, it still shows, but no message
 reports success. Every screen then warns that changes will be lost, and offers a backup that has
 them, until a save succeeds. If another tab saves meanwhile, this one won't save over its work, so

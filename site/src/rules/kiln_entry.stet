@@ -1,9 +1,15 @@
 // The kiln as it's typed into the studio's form, and the checks that turn it into a Kiln.
 import ./entry { Mistake, read_count, read_length }
+import ./footprint { Length }
 import ./kiln { Kiln, PostStock }
 import ./units { Units }
 
-pub data PostEntry { height: Text = "", count: Text = "" }
+// Which saved row of posts is meant. A backup may list a height twice, so `repeat` counts the
+// earlier rows of that height.
+pub data Origin { height: Length, repeat: Int }
+
+// A row that was added in the form has no origin.
+pub data PostEntry { height: Text = "", count: Text = "", origin: Origin? = none }
 
 pub data KilnEntry {
   height: Text,
@@ -12,21 +18,27 @@ pub data KilnEntry {
   round_shelves: Text,
   half_shelves: Text,
   posts: List<PostEntry>,
+  removed: List<Origin> = [],
   gap: Text,
   headroom: Text,
   units: Units,
 }
 
 pub fn of(kiln: Kiln, units: Units) -> KilnEntry {
+  posts = kiln.posts.sorted_by(stock => stock.height)
   KilnEntry {
     height: units.number(kiln.height),
     shelf_diameter: units.number(kiln.shelf_diameter),
     shelf_thickness: units.number(kiln.shelf_thickness),
     round_shelves: "{kiln.round_shelves}",
     half_shelves: "{kiln.half_shelves}",
-    posts: kiln.posts.map(stock => PostEntry {
-      height: units.number(stock.height),
-      count: "{stock.count}",
+    posts: List.filled_by(posts.size, i => PostEntry {
+      height: units.number(posts[i].height),
+      count: "{posts[i].count}",
+      origin: Origin {
+        height: posts[i].height,
+        repeat: posts[..i].count(earlier => earlier.height == posts[i].height),
+      },
     }),
     gap: units.number(kiln.gap),
     headroom: units.number(kiln.headroom),
@@ -34,8 +46,12 @@ pub fn of(kiln: Kiln, units: Units) -> KilnEntry {
   }
 }
 
+pub fn KilnEntry.remove_row(edit self, index: Size) {
+  if @posts.remove(index).origin is some(origin) { @removed.push(origin) }
+}
+
 // Follows a change in what's saved, from `before` to `after`, but keeps each field that's been
-// typed in.
+// typed in, and each row of posts that's been typed in, added or removed.
 pub fn KilnEntry.following(self, before: KilnEntry, after: KilnEntry) -> KilnEntry {
   (typed, was) = (@in_units(after.units), before.in_units(after.units))
   KilnEntry {
@@ -44,7 +60,8 @@ pub fn KilnEntry.following(self, before: KilnEntry, after: KilnEntry) -> KilnEnt
     shelf_thickness: latest(typed.shelf_thickness, was.shelf_thickness, after.shelf_thickness),
     round_shelves: latest(typed.round_shelves, was.round_shelves, after.round_shelves),
     half_shelves: latest(typed.half_shelves, was.half_shelves, after.half_shelves),
-    posts: latest(typed.posts, was.posts, after.posts),
+    posts: typed.latest_posts(was.posts, after.posts),
+    removed: typed.removed,
     gap: latest(typed.gap, was.gap, after.gap),
     headroom: latest(typed.headroom, was.headroom, after.headroom),
     units: after.units,
@@ -53,6 +70,14 @@ pub fn KilnEntry.following(self, before: KilnEntry, after: KilnEntry) -> KilnEnt
 
 fn latest<T: Equal + Copy>(typed: T, before: T, after: T) -> T {
   if typed == before { after } else { typed }
+}
+
+// The rows are in the order of their saved heights, and those that were added come last.
+fn KilnEntry.latest_posts(self, before: [PostEntry], after: [PostEntry]) -> List<PostEntry> {
+  typed = @posts.filter(row => not before.has(row))
+  touched = typed.filter_map(row => row.origin) + @removed
+  untouched = after.filter(row => not touched.any(origin => row.origin == origin))
+  (typed + untouched).sorted_by(row => (row.origin is none, row.origin?.height else 0))
 }
 
 fn KilnEntry.in_units(self, units: Units) -> KilnEntry {

@@ -61,7 +61,7 @@ test "the form has the rows that were typed, and each saved row that wasn't touc
           form.posts[row - 1].count = "{count}"
           typed.push(stock(height, count))
         } else {
-          _ = form.posts.remove(row - 1)
+          form.remove_row(row - 1)
         }
       }
     }
@@ -83,3 +83,11 @@ fn read_row(row: PostEntry, units: Units) -> PostStock {
 }
 
 fn in_order(rows: [PostStock]) -> List<PostStock> { rows.sorted_by(row => (row.height, row.count)) }
+
+test "if a backup lists a height twice, removing one of its rows leaves the other" {
+  kiln = Kiln { ..small_kiln(), posts: [stock(100, 4), stock(50, 8), stock(100, 6)] }
+  var form = of(kiln, :centimeters)
+  form.remove_row(1)
+  expect form.following(of(kiln, :centimeters), of(kiln, :inches)).kiln().posts
+    == [stock(50, 8), stock(100, 6)]
+}

@@ -73,7 +73,7 @@ view KilnForm() {
       <Field label="Thickness ({symbol})" text={edit @typed.shelf_thickness}/>
     </div>
     <h3>"Posts that the studio owns"</h3>
-    <PostRows rows={edit @typed.posts}/>
+    <PostRows rows={edit @typed.posts} on.remove={@typed.remove_row(value)}/>
     if @mistake is some(message) { <p class="alert danger" role="alert">{message}</p> }
     <footer>
       if @typed != @saved {
@@ -88,7 +88,7 @@ view Field(label: Str, edit text: Text) {
   <label class="wider">{label} <input inputmode="decimal" value={edit @text}/></label>
 }
 
-view PostRows(edit rows: List<PostEntry>) {
+view PostRows(edit rows: List<PostEntry>, on.remove: Size) {
   <ul class="post-rows" tabindex="-1">
     for i in 0..@rows.size {
       <li>
@@ -108,7 +108,7 @@ view PostRows(edit rows: List<PostEntry>) {
           type="button"
           class="ghost icon small"
           aria-label="Remove row {i + 1}"
-          on.click={@rows.remove(i)}
+          on.click={on.remove(i)}
         >
           <Icon name={icons.x}/>
         </button>

@@ -202,3 +202,28 @@ test "a blank row doesn't keep a backup's posts out of the form" {
   kiln = stored_studio(tab).load.plan.kiln
   expect kiln.gap == 15 and kiln.posts == [stock(60, 8), stock(120, 8)]
 }
+
+test "the rows that were touched stay through a restore, Undo and Redo, and the rest follow" {
+  set_time_limit(120s)
+  tab = open_example_settings()
+  tab.type("Height of posts in row 4", "11")
+  tab.click("Remove row 7")
+  tab.click("Add a height")
+  tab.type("Number of posts in row 7", "3")
+  tab.type("Height of posts in row 7", "6")
+  edited = post_rows(tab)
+  restore(tab, backup_with_other_posts())
+  expect post_rows(tab) == ["8 of 6", "8 of 11", "8 of 12", "3 of 6"]
+  tab.click("Undo")
+  expect post_rows(tab) == edited
+  tab.click("Redo")
+  tab.click("Save the kiln")
+  expect tab.is_visible("Posts of 6 cm are listed twice.")
+
+  // Once they're saved, they're like any other rows.
+  tab.click("Remove row 1")
+  tab.click("Save the kiln")
+  expect post_rows(tab) == ["3 of 6", "8 of 11", "8 of 12"] and not tab.is_visible("Not saved yet")
+  tab.click("Undo")
+  expect post_rows(tab) == ["8 of 6", "8 of 12"] and not tab.is_visible("Not saved yet")
+}
