@@ -227,3 +227,52 @@ test "the rows that were touched stay through a restore, Undo and Redo, and the 
   tab.click("Undo")
   expect post_rows(tab) == ["8 of 6", "8 of 12"] and not tab.is_visible("Not saved yet")
 }
+
+test "a change that an edit keeps out of the form is listed before saving replaces it" {
+  set_time_limit(120s)
+  remove = "Remove row 2"
+  (mine, theirs, line) = each(
+    ("Inside height (cm)", "Inside height (cm)", "Inside height: 55 cm"),
+    ("Gap between pieces (cm)", "Gap between pieces (cm)", "Gap between pieces: 2 cm"),
+    ("Headroom (cm)", "Headroom (cm)", "Headroom: 2 cm"),
+    ("Round shelves", "Round shelves", "Round shelves: 2"),
+    ("Half shelves", "Half shelves", "Half shelves: 2"),
+    ("Diameter (cm)", "Diameter (cm)", "Diameter: 55 cm"),
+    ("Thickness (cm)", "Thickness (cm)", "Thickness: 2.2 cm"),
+    ("Number of posts in row 2", "Number of posts in row 2", "Posts of 5 cm: 2"),
+    ("Height of posts in row 2", "Number of posts in row 2", "Posts of 5 cm: 2"),
+    ("Remove row 2", "Number of posts in row 2", "Posts of 5 cm: 2"),
+    ("Number of posts in row 2", "Remove row 2", "Posts of 5 cm: none"),
+  )
+  (tab, other) = (open_settings(), open_example_settings())
+  if mine == remove { tab.click(mine) } else { tab.type(mine, "4") }
+  if theirs == remove {
+    other.click(theirs)
+  } else {
+    other.type(theirs, (line.cut_text(": ").1 else "").replace(" cm", ""))
+  }
+
+  other.click("Save the kiln")
+  expect tab.texts(css(".replaced li")) == [line] and other.count(css(".replaced")) == 0
+}
+
+test "nothing is listed for an edit that hides no change, or once the kiln is saved" {
+  set_time_limit(120s)
+  (tab, other) = (open_settings(), open_example_settings())
+  for form in [tab, other] { form.click("Remove row 4") }
+  other.click("Save the kiln")
+  expect not tab.is_visible("Not saved yet")
+  tab.type("Round shelves", "7")
+  other.type("Half shelves", "5")
+  other.click("Save the kiln")
+  tab.type("Units", "Inches and °F")
+  expect tab.count(css(".replaced")) == 0
+
+  other.type("Round shelves", "2")
+  other.click("Save the kiln")
+  tab.type("Units", "Centimeters and °C")
+  expect tab.texts(css(".replaced li")) == ["Round shelves: 2"]
+  tab.click("Save the kiln")
+  tab.type("Round shelves", "6")
+  expect other.value("Round shelves") == "7" and tab.count(css(".replaced")) == 0
+}
