@@ -57,7 +57,8 @@ isn't saved doesn't survive a reload, and a browser that's killed may lose its l
 
 In the kiln's form, each field and each row of posts follows what's saved, after another tab's save,
 a restore, Undo or Redo, and heights come and go with it. A field or a row that's been typed in,
-added or removed stays as it was left. If that lists a height twice, saving is refused.
+added or removed stays as it was left. If that lists a height twice, saving is refused. If it hides
+a change in what's saved, the form lists what saving would replace.
 
 If a change can't be stored, as when the browser's storage is full, it still shows, but no message
 reports success. Every screen then warns that changes will be lost, and offers a backup that has

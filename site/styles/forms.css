@@ -43,6 +43,8 @@ fieldset.forms {
 .kiln-form { max-width: none }
 .kiln-form h3 { margin: 0.75rem 0 0; font: 700 1.1rem var(--font-heading) }
 .kiln-form footer { align-items: center; justify-content: end }
+.replaced { display: block }
+.replaced ul { margin: 0.25rem 0 0 }
 
 .post-rows {
   display: grid;

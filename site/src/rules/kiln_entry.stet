@@ -22,6 +22,8 @@ pub data KilnEntry {
   gap: Text,
   headroom: Text,
   units: Units,
+  // Whether an edit has kept a change in what's saved from showing.
+  hides_a_change: Bool = false,
 }
 
 pub fn of(kiln: Kiln, units: Units) -> KilnEntry {
@@ -54,7 +56,7 @@ pub fn KilnEntry.remove_row(edit self, index: Size) {
 // typed in, and each row of posts that's been typed in, added or removed.
 pub fn KilnEntry.following(self, before: KilnEntry, after: KilnEntry) -> KilnEntry {
   (typed, was) = (@in_units(after.units), before.in_units(after.units))
-  KilnEntry {
+  merged = KilnEntry {
     height: latest(typed.height, was.height, after.height),
     shelf_diameter: latest(typed.shelf_diameter, was.shelf_diameter, after.shelf_diameter),
     shelf_thickness: latest(typed.shelf_thickness, was.shelf_thickness, after.shelf_thickness),
@@ -66,6 +68,35 @@ pub fn KilnEntry.following(self, before: KilnEntry, after: KilnEntry) -> KilnEnt
     headroom: latest(typed.headroom, was.headroom, after.headroom),
     units: after.units,
   }
+
+  known = typed.replaces(was)
+  hides_a_change = merged.replaces(after).any(line => @hides_a_change or not known.has(line))
+  KilnEntry { ..merged, hides_a_change }
+}
+
+// What's saved, wherever the form has something else.
+pub fn KilnEntry.replaces(self, saved: KilnEntry) -> List<Text> {
+  shown = @lines()
+  gone = @posts
+    .filter_map(row => row.origin)
+    .filter(origin => not saved.posts.any(row => row.origin == origin))
+  saved.lines().filter(line => not shown.has(line))
+    + gone.map(origin => "Posts of {@units.length(origin.height)}: none")
+}
+
+// All that the form shows, with a line for each field or row.
+pub fn KilnEntry.lines(self) -> List<Text> {
+  symbol = @units.symbol
+  fields: List<Text> = [
+    "Inside height: {@height} {symbol}",
+    "Gap between pieces: {@gap} {symbol}",
+    "Headroom: {@headroom} {symbol}",
+    "Round shelves: {@round_shelves}",
+    "Half shelves: {@half_shelves}",
+    "Diameter: {@shelf_diameter} {symbol}",
+    "Thickness: {@shelf_thickness} {symbol}",
+  ]
+  fields + @posts.map(row => "Posts of {row.height} {symbol}: {row.count}")
 }
 
 fn latest<T: Equal + Copy>(typed: T, before: T, after: T) -> T {

@@ -74,14 +74,25 @@ view KilnForm() {
     </div>
     <h3>"Posts that the studio owns"</h3>
     <PostRows rows={edit @typed.posts} on.remove={@typed.remove_row(value)}/>
+    if @typed.hides_a_change { <Replaced lines={@typed.replaces(@saved)}/> }
     if @mistake is some(message) { <p class="alert danger" role="alert">{message}</p> }
     <footer>
-      if @typed != @saved {
+      if @typed.lines() != @saved.lines() {
         <span class="warning">"Not saved yet"</span>
       }
       <button class="primary">"Save the kiln"</button>
     </footer>
   </form>
+}
+
+view Replaced(lines: [Text]) {
+  if lines.is_empty() { return }
+  <div class="replaced alert warning" role="status">
+    "The kiln has changed since you began to edit it. Saving will replace:"
+    <ul>
+      for i, line in lines key i { <li>{line}</li> }
+    </ul>
+  </div>
 }
 
 view Field(label: Str, edit text: Text) {
