@@ -1,6 +1,6 @@
 // What the page tests share.
 import json
-import test_tabs { BrowserTab, css, open_blank_tab, role, wait }
+import test_tabs { BrowserTab, css, open_blank_tab, open_tab, role, wait }
 import ./rules/examples { tower }
 import ./rules/piece { Piece }
 import ./rules/plan { Plan, Pot }
@@ -18,6 +18,14 @@ pub fn open_studio(saved: Studio) -> BrowserTab {
   tab = open_blank_tab()
   tab.store(:local, "studio", json.encode(saved))
   tab.visit("/")
+  tab
+}
+
+// The example's kiln and cost, with nothing on the cart.
+pub fn open_empty_cart() -> BrowserTab {
+  tab = open_tab("/")
+  tab.click("Start with an empty cart")
+  tab.click("Delete them")
   tab
 }
 
@@ -49,6 +57,13 @@ pub fn set_minimum(tab: BrowserTab, typed: Str) {
   tab.press("enter")
 }
 
+// Each member in the one bill that's showing, with their share and any mark.
+pub fn owed(tab: BrowserTab) -> List<Text> {
+  members = tab.texts(css("tbody .member"))
+  amounts = tab.texts(css("tbody td:has(strong)"))
+  List.filled_by(members.size, i => "{members[i]} {amounts[i]}")
+}
+
 pub fn pack(tab: BrowserTab) {
   tab.click(role(:tab, "Load"))
   tab.click("Pack it for me")
@@ -74,15 +89,17 @@ pub fn mark_fired(tab: BrowserTab) {
   tab.click("It's fired")
 }
 
-// Fills in the form for this many mugs, and presses Save.
-pub fn add_mugs(tab: BrowserTab, name: Str, count: Int) {
+pub fn add_mugs(tab: BrowserTab, name: Str, count: Int) { add_pieces(tab, name, "Bo", 10, 9, count) }
+
+// Fills in the form for this many round pieces, in centimeters, and presses Save.
+pub fn add_pieces(tab: BrowserTab, name: Str, owner: Str, width: Int, height: Int, count: Int) {
   tab.click(role(:tab, "Load"))
   tab.click("Add piece")
   tab.type("Name", name)
-  tab.type("Owner", "Bo")
+  tab.type("Owner", owner)
   tab.press("tab")
-  tab.type("Width (cm)", "10")
-  tab.type("Height (cm)", "9")
+  tab.type("Width (cm)", "{width}")
+  tab.type("Height (cm)", "{height}")
   tab.type("How many", "{count}")
   tab.click("Save")
 }

@@ -2,7 +2,7 @@
 import json
 import test_tabs { BrowserTab, css, open_tab, role }
 import ./helpers {
-  last_download, mark_fired, open_studio, pack, restore, set_cost, set_kind, set_minimum,
+  last_download, mark_fired, open_studio, owed, pack, restore, set_cost, set_kind, set_minimum,
   spreadsheet_rows, stored_studio, studio_with,
 }
 import ./rules/examples { day, mug, pot }
@@ -10,13 +10,6 @@ import ./rules/footprint { Length }
 import ./rules/piece { Piece }
 
 with test_tabs
-
-// Each member in the one bill that's showing, with their share and any mark.
-fn owed(tab: BrowserTab) -> List<Text> {
-  members = tab.texts(css("tbody .member"))
-  amounts = tab.texts(css("tbody td:has(strong)"))
-  List.filled_by(members.size, i => "{members[i]} {amounts[i]}")
-}
 
 fn owed_in_guide(tab: BrowserTab) -> List<Text> {
   tab.click(role(:tab, "Guide"))
