@@ -82,7 +82,8 @@ pub type Studio {
   claim every method except [add, delete, fire, clear] {
     @pieces.size == (old @pieces).size and every i, was in old @pieces { @pieces[i].id == was.id }
   }
-  // No member comes to be spelled in two ways, and so billed as two.
+  // No member comes to be spelled in two ways, and so billed as two. `new` and `read` both start
+  // with one spelling each.
   claim every method {
     if has_one_spelling(old @pieces) { has_one_spelling(@pieces) }
   }
@@ -98,13 +99,18 @@ fn have_own_ids(pieces: [Piece]) -> Bool {
 pub fn Studio.new(take pieces: List<Piece>, take load: Load, cost: Cents, next_id: Int) -> Studio {
   require have_own_ids(pieces) and pieces.all(piece => piece.id < next_id)
   require load.plan.pots.all(pot => pieces.has(pot.piece))
+  claim has_one_spelling(result.pieces)
 
   Studio { pieces, load, cost, next_id }
 }
 
 // Reads what was saved, which may have been damaged or edited by hand since. Decoding tests the
 // claims of the studio and of its firings.
-pub fn read(text: Str) -> Studio? { json.try_decode<Studio>(text) }
+pub fn read(text: Str) -> Studio? {
+  claim if result is some(studio) { has_one_spelling(studio.pieces) }
+
+  json.try_decode<Studio>(text)
+}
 
 // Whatever is saved can be read at the next visit.
 pub proof fn reads_back(studio: Studio) { claim read(json.encode(studio)) == studio }
@@ -179,8 +185,22 @@ pub fn Studio.bill(self) -> Bill {
   claim shares.is_fair(result, @cost, @minimum)
   claim shares.rises_with_space(result.shares)
 
+  // No two shares are one member's, so nobody pays two minimums.
+  claim if has_one_spelling(@pieces) {
+    every later in 0..result.shares.size {
+      every earlier in 0..later {
+        not is_same_member(result.shares[earlier].owner, result.shares[later].owner)
+      }
+    }
+  }
+
   // The order decides who gets a spare cent, so it mustn't depend on which piece was last moved.
-  shares.divide(@cost, @minimum, longest_waiting_first(@load.plan.pots.map(pot => pot.piece)))
+  loaded = longest_waiting_first(@load.plan.pots.map(pot => pot.piece))
+  bill = shares.divide(@cost, @minimum, loaded)
+  prove every share in bill.shares { loaded.any(piece => piece.owner == share.owner) }
+  prove every piece in loaded { @pieces.has(piece) }
+  prove every share in bill.shares { @pieces.any(piece => piece.owner == share.owner) }
+  bill
 }
 
 pub fn Studio.currency_of(self, firing: Firing) -> Currency { firing.currency else @currency }
