@@ -79,8 +79,8 @@ apply throughout:
 
 - A piece is taken to have its form's shape. Only a tray or a sculpture has corners, so the corners
   of a square plate or platter aren't kept clear.
-- A bill takes each exact spelling of a name as one member. Telling that two spellings are the same
-  person's is only tested, and isn't done for the pieces in a restored backup.
+- Two names are one member's if they have the same key. That the key ignores just case and spacing,
+  with every kind of space, is only tested.
 - The rules about what a change leaves alone don't cover Undo or restoring a backup, which replace
   the whole studio.
 
@@ -144,11 +144,14 @@ The studio (`studio.stet`)
 - The minimum changes only when it's set. Setting it changes nothing else, so no past firing changes
   and no piece moves.
 - Every past firing adds up.
-- The text of a save or backup reads back as the same studio. Storing that text is only tested.
+- A member's unfired pieces have one spelling, in a new studio, in any save or backup once it's
+  read, and after every change. So a bill never has two shares for one member, or two minimums.
+- The text of a save or backup reads back as the same studio. If it has several spellings of a
+  member, her unfired pieces take that of the one which was added first, and nothing else changes:
+  no piece moves, and no past firing is touched. Storing that text is only tested.
 - When a correction changes just the case or spacing of that piece's own owner, all of that member's
   unfired pieces take the new spelling. If nothing else is corrected, no piece or post moves.
-- Otherwise, adding, correcting or deleting a piece changes no other piece. None of them gives a
-  member a second spelling among the unfired pieces.
+- Otherwise, adding, correcting or deleting a piece changes no other piece.
 - Adding pieces never crashes. It's refused only if a piece's number would pass 999,999,999, and
   then nothing changes. Reading them from the form is only tested.
 - Only the settings change the kiln or its stock. A past firing's amounts, currency, kind and names
@@ -161,8 +164,8 @@ The studio (`studio.stet`)
   rules.
 - Loading or correcting a piece, saving the kiln, marking a load as fired or a piece as glazed, Undo
   and Redo are refused if another tab has meanwhile changed what they'd replace.
-- Saved data and backups are checked against the rules above when they're read, apart from the
-  spelling of names. A past bill is only checked to add up, since its pieces are gone.
+- Saved data and backups are checked against the rules above when they're read. A past bill is only
+  checked to add up, since its pieces are gone.
 - The example is checked as it's built.
 
 The proofs are about calls that return. That the rest of the page doesn't crash is only tested.
@@ -203,7 +206,8 @@ The proofs are about calls that return. That the rest of the page doesn't crash 
 - Space is a piece's own width × depth × height, so a mug doesn't pay for the air under a tall
   neighbor's shelf. Spare cents go to the shares that were rounded down the most, and then to
   whoever has waited longest. Names that differ only in case or spacing are one member, and the
-  spreadsheet uses their present spelling throughout.
+  spreadsheet uses their present spelling throughout. Every kind of space is spacing, even a
+  no-break, wide or zero-width one, but "AnnLee" isn't "Ann Lee".
 - A piece that's added, or given to a different member, takes that member's known spelling, even one
   from a past firing. A respelling is one step of Undo, and counts even if the same correction
   changes something else, such as a size. There's no general rename.

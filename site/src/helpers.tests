@@ -89,7 +89,9 @@ pub fn mark_fired(tab: BrowserTab) {
   tab.click("It's fired")
 }
 
-pub fn add_mugs(tab: BrowserTab, name: Str, count: Int) { add_pieces(tab, name, "Bo", 10, 9, count) }
+pub fn add_mugs(tab: BrowserTab, name: Str, count: Int) {
+  add_pieces(tab, name, "Bo", 10, 9, count)
+}
 
 // Fills in the form for this many round pieces, in centimeters, and presses Save.
 pub fn add_pieces(tab: BrowserTab, name: Str, owner: Str, width: Int, height: Int, count: Int) {

@@ -2,7 +2,7 @@
 import time { Date }
 import unicode
 import ./footprint { Length, longest }
-import ./piece { Cone, Form, Kind, Piece }
+import ./piece { Cone, Form, Kind, Piece, member_key }
 import ./units { Units }
 
 const most_alike = 50
@@ -57,7 +57,7 @@ pub fn Entry.piece(self, id: Int, today: Date) -> Piece {
   claim if succeeds { (result.stage == :out) == @is_out }
 
   (name, owner) = (unicode.trim(@name), unicode.trim(@owner))
-  if owner.is_empty() { fail Mistake { message: "Say whose piece it is." } }
+  if member_key(owner).is_empty() { fail Mistake { message: "Say whose piece it is." } }
 
   width = read_length(@width, "width", @units)
   depth = if @form.outline == :round { width } else { read_length(@depth, "depth", @units) }

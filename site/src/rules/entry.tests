@@ -33,3 +33,10 @@ test "a piece that's out can be corrected though its bisque is dated after today
   bisqued = Piece { ..mug(1), stage: :out, arrived: day(9) }
   expect of(bisqued, :centimeters).piece(1, day(8)) == bisqued
 }
+
+test "an owner that's nothing but spaces is refused" {
+  owner = each(" ", "\u{3000}\u{a0}", "\u{200b}")
+  expect Entry { ..of(mug(1), :centimeters), owner }.piece(1, day(1)) fails Mistake {
+    message: "Say whose piece it is.",
+  }
+}

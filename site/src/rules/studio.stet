@@ -6,7 +6,7 @@ import ./kiln { Kiln }
 import ./load { Load }
 import ./loading
 import ./packing
-import ./piece { Cone, Kind, Piece, longest_waiting_first, member_key }
+import ./piece { Cone, Kind, Piece, first_of_each_member, longest_waiting_first, member_key }
 import ./plan { Plan, Pot }
 import ./shares { Bill, Cents, Share }
 import ./shelving
@@ -101,7 +101,7 @@ pub fn Studio.new(take pieces: List<Piece>, take load: Load, cost: Cents, next_i
   require load.plan.pots.all(pot => pieces.has(pot.piece))
   claim has_one_spelling(result.pieces)
 
-  Studio { pieces, load, cost, next_id }
+  with_one_spelling(Studio { pieces, load, cost, next_id })
 }
 
 // Reads what was saved, which may have been damaged or edited by hand since. Decoding tests the
@@ -109,11 +109,45 @@ pub fn Studio.new(take pieces: List<Piece>, take load: Load, cost: Cents, next_i
 pub fn read(text: Str) -> Studio? {
   claim if result is some(studio) { has_one_spelling(studio.pieces) }
 
-  json.try_decode<Studio>(text)
+  with_one_spelling(try json.try_decode<Studio>(text))
 }
 
-// Whatever is saved can be read at the next visit.
-pub proof fn reads_back(studio: Studio) { claim read(json.encode(studio)) == studio }
+// Whatever is saved can be read at the next visit, and only a second spelling is changed.
+pub proof fn reads_back(studio: Studio) {
+  claim read(json.encode(studio)) == with_one_spelling(studio)
+  claim if has_one_spelling(studio.pieces) { read(json.encode(studio)) == studio }
+}
+
+spec fn is_first_of_member(pieces: [Piece], first: Piece, name: Str) -> Bool {
+  is_same_member(first.owner, name) and every other in pieces {
+    first.id <= other.id or not is_same_member(other.owner, name)
+  }
+}
+
+// Each piece takes the spelling of its member's that was added first, and nothing else changes.
+fn with_one_spelling(take studio: Studio) -> Studio {
+  spec before = old studio
+  claim has_one_spelling(result.pieces)
+  claim if has_one_spelling(before.pieces) { result == before }
+  claim identical(result, Studio { ..before, pieces: result.pieces, load: result.load })
+  claim result.pieces.size == before.pieces.size and every i, was in before.pieces {
+    any first in before.pieces {
+      is_first_of_member(before.pieces, first, was.owner)
+        and result.pieces[i] == Piece { ..was, owner: first.owner }
+    }
+  }
+
+  spec pots = result.load.plan.pots
+  claim identical(result.load.plan, Plan { ..before.load.plan, pots })
+  claim pots.size == before.load.plan.pots.size and every i, was in before.load.plan.pots {
+    pots[i] == Pot { ..was, piece: Piece { ..was.piece, owner: pots[i].piece.owner } }
+  }
+
+  firsts = first_of_each_member(studio.pieces)
+  studio.pieces = studio.pieces.map(piece => piece.spelled_like(firsts))
+  studio.load.spell_like(firsts)
+  studio
+}
 
 pub fn Studio.piece(self, id: Int) -> Piece? { @pieces.first_where(piece => piece.id == id) }
 

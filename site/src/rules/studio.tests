@@ -175,14 +175,15 @@ test "a member whose name is corrected after a firing is still one member" {
   expect studio.members() == ["ANN"]
 }
 
-table Spelling | typed: Str | person: Int {
-  plain        | "Bo Lee"   | 1
-  lower        | "bo lee"   | 1
-  spaced       | "Bo   Lee" | 1
-  tabbed       | "BO\tLEE"  | 1
-  joined       | "Bolee"    | 2
-  ann          | "Ann"      | 3
-  capitals     | "ANN"      | 3
+table Spelling | typed: Str    | person: Int {
+  plain        | "Bo Lee"      | 1
+  lower        | "bo lee"      | 1
+  spaced       | "Bo   Lee"    | 1
+  tabbed       | "BO\tLEE"     | 1
+  pasted       | "Bo\u{a0}Lee" | 1
+  joined       | "Bolee"       | 2
+  ann          | "Ann"         | 3
+  capitals     | "ANN"         | 3
 }
 
 type Naming = add(Spelling) | correct(Id, Spelling) | fire
@@ -325,4 +326,17 @@ test "each piece goes through its own firings in order, and is billed once for e
     expect found.sorted() == expected.sorted()
     expect read(json.encode(studio)) == studio
   }
+}
+
+test "a save's spellings give way to the lowest number, wherever that piece is listed or kept" {
+  pieces: List<Piece> = [
+    Piece { ..mug(3), owner: "BO LEE" },
+    Piece { ..mug(4), owner: "Bolee" },
+    Piece { ..mug(2), owner: "bo\u{3000}lee", stage: :out, arrived: day(20) },
+    Piece { ..mug(5), owner: "Bo Lee" },
+  ]
+  load = loading.place(Load.checked(tower()), pot(pieces[0], 0, 0, 0))
+  opened = read(json.encode(Studio { pieces, load, cost: 4000, next_id: 6 }))
+  expect opened?.pieces.map(piece => piece.owner)
+    == ["bo\u{3000}lee", "Bolee", "bo\u{3000}lee", "bo\u{3000}lee"]
 }
