@@ -1,7 +1,8 @@
 import json
 import test_tabs { BrowserTab, css, open_tab, role, wait }
 import ../helpers {
-  add_mugs, mark_fired, named, open_studio, restore, set_kind, stored_studio, studio_with,
+  add_mugs, add_pieces, mark_fired, named, open_studio, restore, set_kind, stored_studio,
+  studio_with,
 }
 import ../rules/examples { day, mug, pot, raw_mug }
 import ../rules/piece { Piece }
@@ -379,4 +380,50 @@ test "the cones that a kind brings are the studio's own, whichever kind the kiln
     tab.type("Next firing", label)
     expect tab.value("Fires to") == cone
   }
+}
+
+test "Delete doesn't delete another member's piece that has taken the form's number" {
+  set_time_limit(120s)
+  (first, second) = (open_studio(studio_with([], [])), open_tab("/"))
+  add_pieces(second, "Wrong mug", "Ann", 10, 9, 1)
+  first.click("Edit Wrong mug")
+  second.click("Undo")
+  add_pieces(second, "Teacup", "Bo", 8, 6, 1)
+  first.click("Delete")
+  expect first.is_visible("This piece has been changed in another tab. Cancel, and open it again.")
+  first.click("Cancel")
+  for tab in [first, second] {
+    expect tab.texts(css(".waiting strong")) == ["Teacup"]
+    tab.reload()
+    expect tab.texts(css(".waiting strong")) == ["Teacup"]
+  }
+}
+
+test "Delete says why if the piece has changed or gone, and otherwise deletes just that piece" {
+  set_time_limit(120s)
+  (change, is_heard) = (each("corrected", "deleted", "added another"), each(true, false))
+  var theirs = studio_with([], [named("Cup", mug(1))])
+  tab = open_studio(theirs)
+  tab.click("Edit Cup")
+  match change {
+    "corrected" => theirs.correct(Piece { ..named("Cup", mug(1)), cone: :cone_10 })
+    "deleted" => theirs.clear()
+    else => theirs.add(named("Jar", mug(0)), 1)
+  }
+
+  tab.store(:local, "studio", json.encode(theirs), is_heard: is_heard)
+  tab.click("Delete")
+  if change == "added another" {
+    expect stored_studio(tab).pieces == theirs.pieces[1..] and tab.is_visible("Deleted Cup.")
+    return
+  }
+
+  why = if change == "deleted" {
+    "This piece has been fired or deleted in another tab."
+  } else {
+    "This piece has been changed in another tab. Cancel, and open it again."
+  }
+
+  expect stored_studio(tab) == theirs and tab.texts(css(".piece-form [role=alert]")) == [why]
+  expect not tab.is_visible("Deleted Cup.")
 }
