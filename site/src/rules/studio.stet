@@ -484,13 +484,17 @@ fn Studio.replace_piece(edit self, index: Size, piece: Piece) {
   }
 }
 
-pub fn Studio.delete(edit self, id: Int) {
+// A number isn't enough to say which piece is meant, since Undo or a restore can give it to
+// another.
+pub fn Studio.delete(edit self, seen: Piece) {
+  // No piece is lost but one that's just as it was seen.
+  claim every was in old @pieces { was == seen or @pieces.has(was) }
   claim identical(self, Studio { ..old self, pieces: @pieces, load: @load })
-  claim @pieces == (old @pieces).filter(piece => piece.id != id)
-  claim @load.plan.pots == (old @load).plan.pots.filter(pot => pot.piece.id != id)
+  claim @pieces == (old @pieces).filter(piece => piece.id != seen.id)
+  claim @load.plan.pots == (old @load).plan.pots.filter(pot => pot.piece.id != seen.id)
 
-  @load = loading.take_out(@load, id)
-  @pieces.retain(piece => piece.id != id)
+  @load = loading.take_out(@load, seen.id)
+  @pieces.retain(piece => piece.id != seen.id)
 }
 
 spec fn is_kept(studio: Studio, piece: Piece) -> Bool {

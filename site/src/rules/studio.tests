@@ -133,7 +133,7 @@ fn Step.take_in(self, edit studio: Studio) {
         loading.place_near(studio.load, pot(studio.piece(id) else return, level - 1, x, y))
     }
     :correct(id, width, height) => studio.correct(round_piece(id, width, height))
-    :delete(id) => studio.delete(id)
+    :delete(id) => studio.delete(studio.piece(id) else return)
     :fill_gaps => {
       gaps = suggestions.suggest(studio.load, studio.cart())
       studio.load = loading.place_all(studio.load, gaps) catch _ {
@@ -262,7 +262,7 @@ test "marking as glazed is refused whole if a piece has been glazed, corrected o
   match each("glazed", "corrected", "deleted") {
     "glazed" => studio.mark_glazed(seen[1..], day(10))
     "corrected" => studio.correct(Piece { ..seen[1], cone: :cone_7 })
-    else => studio.delete(seen[1].id)
+    else => studio.delete(seen[1])
   }
 
   before = copy studio
@@ -314,7 +314,7 @@ test "each piece goes through its own firings in order, and is billed once for e
         for piece in chosen { to_come[piece.id] = ["glaze"] }
       }
       :delete(id) => {
-        studio.delete(id)
+        if studio.piece(id) is some(piece) { studio.delete(copy piece) }
         _ = to_come.swap_remove(id)
       }
     }

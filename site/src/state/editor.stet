@@ -87,8 +87,8 @@ pub fn correct(opened: Piece, typed: Entry) fails Mistake {
   shelves.report_returned(before)
 }
 
-pub fn delete(id: Int) {
-  name = store.current.piece(id)?.name else return
-  store.change(studio => studio.delete(id))
+pub fn delete(opened: Piece) {
+  name = store.current.piece(opened.id)?.name else return
+  store.change(studio => studio.delete(opened))
   store.report("Deleted {name}.")
 }

@@ -132,7 +132,11 @@ test "the question before a bisque says what goes out, and Undo puts it back in 
 test "a piece that another tab has glazed or deleted isn't copied or brought back" {
   (button, is_deleted) = (each("Glazed: Cup", "All glazed: Bo"), each(false, true))
   var theirs = after_bisque()
-  if is_deleted { theirs.delete(1) } else { theirs.mark_glazed(theirs.out()[..1], day(28)) }
+  if is_deleted {
+    theirs.delete(theirs.out()[0])
+  } else {
+    theirs.mark_glazed(theirs.out()[..1], day(28))
+  }
 
   tab = open_list(after_bisque())
   tab.store(:local, "studio", json.encode(theirs), is_heard: false)

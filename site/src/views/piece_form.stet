@@ -61,7 +61,7 @@ pub view PieceForm(subject: Subject) {
             type="button"
             class="ghost delete"
             on.click={
-              editor.delete(piece.id)
+              editor.delete(piece)
               editor.finish()
             }
           >
