@@ -152,6 +152,9 @@ The studio (`studio.stet`)
 - When a correction changes just the case or spacing of that piece's own owner, all of that member's
   unfired pieces take the new spelling. If nothing else is corrected, no piece or post moves.
 - Otherwise, adding, correcting or deleting a piece changes no other piece.
+- Deleting takes away just the piece that was shown. It's refused only if that piece has changed or
+  gone since, and then nothing changes. That its form passes on the piece as it opened, and says why
+  nothing was deleted, is only tested.
 - Adding pieces never crashes. It's refused only if a piece's number would pass 999,999,999, and
   then nothing changes. Reading them from the form is only tested.
 - Only the settings change the kiln or its stock. A past firing's amounts, currency, kind and names

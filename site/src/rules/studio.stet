@@ -489,10 +489,15 @@ fn Studio.replace_piece(edit self, index: Size, piece: Piece) {
 pub fn Studio.delete(edit self, seen: Piece) {
   // No piece is lost but one that's just as it was seen.
   claim every was in old @pieces { was == seen or @pieces.has(was) }
+  claim succeeds == (old @pieces).has(seen)
+  claim if fails { identical(self, old self) }
   claim identical(self, Studio { ..old self, pieces: @pieces, load: @load })
-  claim @pieces == (old @pieces).filter(piece => piece.id != seen.id)
-  claim @load.plan.pots == (old @load).plan.pots.filter(pot => pot.piece.id != seen.id)
+  claim if succeeds {
+    @pieces == (old @pieces).filter(piece => piece.id != seen.id)
+      and @load.plan.pots == (old @load).plan.pots.filter(pot => pot.piece.id != seen.id)
+  }
 
+  if not @pieces.has(seen) { fail Outdated {} }
   @load = loading.take_out(@load, seen.id)
   @pieces.retain(piece => piece.id != seen.id)
 }

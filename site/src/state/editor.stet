@@ -1,6 +1,7 @@
 // The form in which a piece is added or corrected.
 import ../rules/entry { Entry, Mistake }
 import ../rules/piece { Piece, member_key }
+import ../rules/studio { Studio }
 import ./shelves
 import ./store
 
@@ -73,22 +74,22 @@ pub fn correct(opened: Piece, typed: Entry) fails Mistake {
   piece = typed.piece(opened.id, store.today)
   before = copy store.load
   store.change(studio => {
-    newest = studio.piece(opened.id)
-      else fail Mistake { message: "This piece has been fired or deleted in another tab." }
-    if newest != opened {
-      fail Mistake {
-        message: "This piece has been changed in another tab. Cancel, and open it again.",
-      }
-    }
-
+    if not studio.pieces.has(opened) { fail why_outdated(studio, opened) }
     studio.correct(piece)
   })
 
   shelves.report_returned(before)
 }
 
-pub fn delete(opened: Piece) {
-  name = store.current.piece(opened.id)?.name else return
-  store.change(studio => studio.delete(opened))
-  store.report("Deleted {name}.")
+pub fn delete(opened: Piece) fails Mistake {
+  store.change(studio => studio.delete(opened) catch _ { fail why_outdated(studio, opened) })
+  store.report("Deleted {opened.name}.")
+}
+
+fn why_outdated(newest: Studio, opened: Piece) -> Mistake {
+  if newest.piece(opened.id) is none {
+    Mistake { message: "This piece has been fired or deleted in another tab." }
+  } else {
+    Mistake { message: "This piece has been changed in another tab. Cancel, and open it again." }
+  }
 }

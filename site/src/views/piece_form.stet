@@ -3,7 +3,7 @@ import text_search
 import widgets/combobox
 import widgets/dialog
 import ../rules/entry { Entry }
-import ../rules/piece { Form }
+import ../rules/piece { Form, Piece }
 import ../state/editor { Subject }
 import ../state/store
 import ./firing { ConeOptions, KindOptions }
@@ -43,6 +43,15 @@ pub view PieceForm(subject: Subject) {
     Window.focus("piece-name")
   }
 
+  fn delete(piece: Piece) {
+    editor.delete(piece) catch e {
+      @mistake = e.message
+      return
+    }
+
+    editor.finish()
+  }
+
   fn close() {
     if @typed == @untouched { editor.finish() } else { editor.set_aside(@typed) }
   }
@@ -57,16 +66,7 @@ pub view PieceForm(subject: Subject) {
       if @mistake is some(message) { <p class="alert danger" role="alert">{message}</p> }
       <footer>
         if subject is :existing(piece) {
-          <button
-            type="button"
-            class="ghost delete"
-            on.click={
-              editor.delete(piece)
-              editor.finish()
-            }
-          >
-            "Delete"
-          </button>
+          <button type="button" class="ghost delete" on.click={delete(piece)}>"Delete"</button>
           if @typed != @untouched { <span class="warning">"Not saved yet"</span> }
         }
         <button type="button" class="ghost" on.click={editor.finish()}>"Cancel"</button>
