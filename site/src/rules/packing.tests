@@ -1,6 +1,6 @@
 import random
 import ./piece { Cone, Kind }
-import ./examples { raw_mug, day, mug, round_piece, small_kiln }
+import ./examples { raw_mug, day, mug, round_piece, small_kiln, stock }
 import ./sample
 
 fn packed(kiln: Kiln, cart: [Piece]) -> Load {
@@ -130,5 +130,43 @@ test "only a piece of the firing's kind and cone is suggested, packed or placed"
   for piece in pieces {
     placed = some(loading.place_anywhere(load, piece, 0)) catch _ { none }
     expect (placed is not none) == (piece.id == wanted)
+  }
+}
+
+// A studio that has so few posts that some of its shelves may not stand, or only on tall ones.
+fn drawn_kiln(seed: Int) -> Kiln {
+  var rng = random.new(seed)
+  Kiln {
+    ..small_kiln(),
+    round_shelves: rng.below(4),
+    half_shelves: rng.below(4),
+    posts: [25, 100, 150, 200].map(height => stock(height, [0, 3, 3, 3, 4, 7][rng.below(6)])),
+  }
+}
+
+test "owning more round shelves than there are posts for makes no difference to packing" {
+  set_time_limit(120s)
+  for seed in 0..60 {
+    (kiln, cart) = (drawn_kiln(seed), drawn_cart(seed))
+    sets_of_four = kiln.posts.sum(owned => Int(owned.count) / 4)
+    enough = packed(Kiln { ..kiln, round_shelves: sets_of_four }, cart)
+    spare = packed(Kiln { ..kiln, round_shelves: sets_of_four + 2 }, cart)
+    expect (spare.plan.shelves, spare.plan.pots) == (enough.plan.shelves, enough.plan.pots)
+    expect suggestions.suggest(spare, cart).is_empty()
+  }
+}
+
+test "a piece by itself is packed if it can be loaded by hand on a shelf of either shape" {
+  for seed in 0..60 {
+    empty = Load.empty(drawn_kiln(seed), :glaze, :cone_6)
+    for (width, height) in [(100, 90), (100, 540), (400, 90), (400, 440)] {
+      piece = round_piece(1, width, height)
+      by_hand = [Shape.round, :left].any(shape => {
+        _ = loading.place_on(shelving.add_shelf(empty, shape), piece, 0) catch _ { return false }
+        true
+      })
+
+      expect pack(empty, [piece], day(28)).plan.pots.is_empty() != by_hand
+    }
   }
 }

@@ -10,6 +10,7 @@ import ./piece { Cone, Kind, Piece, first_of_each_member, longest_waiting_first,
 import ./plan { Plan, Pot }
 import ./shares { Bill, Cents, Share }
 import ./shelving
+import ./suggestions
 import ./units { Units }
 
 pub type Currency = usd | cad | aud | eur | gbp
@@ -344,6 +345,7 @@ pub fn Studio.set_kiln(edit self, kiln: Kiln) {
 
 pub fn Studio.pack(edit self, today: Date) {
   claim identical(self, Studio { ..old self, load: @load })
+  claim suggestions.suggest(@load, @cart()).is_empty()
 
   @load = packing.pack(@load, @pieces, today)
 }

@@ -1,7 +1,6 @@
 import json
 import ./examples { day, mug, pot, raw_mug, round_piece, stock, tower }
 import ./kiln { Kiln, Shape }
-import ./suggestions
 
 // Ann's first mug is in the kiln, and her second is on the cart.
 fn two_mugs() -> Studio {
