@@ -110,6 +110,7 @@ Changes to the load (`changes.stet`)
   firing's kind and cone. Only loading and packing bring pieces in.
 - When shelves are added, removed or reordered, a piece stays on its own shelf or goes back to the
   cart. How many pieces stay, and how many are packed or suggested, is only tested.
+- After packing, no piece on the cart is suggested for a gap.
 - If the posts still fit the load, picking them again keeps them, unless others are shorter in total.
 
 The bill (`shares.stet`)
@@ -182,8 +183,8 @@ The proofs are about calls that return. That the rest of the page doesn't crash 
   every choice, for three to eight shelves. With ten heights of post, the search also builds each of
   some 1,700 stacks of six to twelve shelves that are known to be possible. It stops after 20,000
   tries, and if it runs out, a stack may be higher than it need be, or be refused needlessly.
-- That packing does well, and leaves no gap that a waiting piece would be suggested for. It's a rule
-  of thumb, and a person can often squeeze in more.
+- That packing does well, and that owning shelves which can't be stood up makes no difference to it.
+  It's a rule of thumb, and a person can often squeeze in more.
 - Just where under a shelf its posts stand, and who gets a spare cent. Bills with and without a
   minimum are compared, to the cent, with a slow model.
 - That a loaded piece keeps its spot when only its glaze cone is corrected.

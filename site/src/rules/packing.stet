@@ -29,6 +29,7 @@ type Order = tallest_first | platters_first
 // It only tops up the load that it's given, if starting over would do worse.
 pub fn pack(load: Load, pieces: [Piece], today: Date) -> Load {
   claim is_same_firing(load.plan, result.plan) and only_adds(load.plan, result.plan, pieces)
+  claim every piece in pieces { not suggestions.has_gap(result, piece) }
 
   empty = Load.empty(copy load.plan.kiln, load.plan.kind, load.plan.cone)
   queue = longest_waiting_first(
@@ -41,7 +42,7 @@ pub fn pack(load: Load, pieces: [Piece], today: Date) -> Load {
   }
 
   // Taking out a bare shelf can open a gap.
-  with_gaps_filled(without_bare_shelves(best), queue)
+  with_gaps_filled(without_bare_shelves(best), pieces)
 }
 
 fn best_shelving(empty: Load, queue: [Piece], order: Order, today: Date) -> Load {
@@ -66,10 +67,13 @@ fn shelved(empty: Load, shapes: [Shape]) -> Load {
   restack(Plan { ..copy empty.plan, shelves })
 }
 
+// A half shelf takes fewer posts, so it may stand lower than a round one, or where that can't at
+// all.
 fn fits_alone(empty: Load, piece: Piece) -> Bool {
-  shape = if empty.plan.kiln.round_shelves > 0 { Shape.round } else { :left }
-  _ = loading.place_on(shelved(empty, [shape]), piece, 0) catch _ { return false }
-  true
+  [Shape.round, :left].any(shape => {
+    _ = loading.place_on(shelved(empty, [shape]), piece, 0) catch _ { return false }
+    true
+  })
 }
 
 fn is_in(load: Load, piece: Piece) -> Bool { load.plan.pots.any(pot => pot.piece.id == piece.id) }
@@ -165,9 +169,13 @@ fn topped_up(take load: Load, queue: [Piece]) -> Load {
 fn with_gaps_filled(take load: Load, pieces: [Piece]) -> Load {
   claim is_same_firing((old load).plan, result.plan)
     and only_adds((old load).plan, result.plan, pieces)
+  claim every piece in pieces { not suggestions.has_gap(result, piece) }
 
-  for pot in suggestions.suggest(load, pieces) { _ = load.add(pot) }
-  load
+  loop {
+    found = suggestions.suggest(load, pieces.filter(piece => not is_in(load, piece)))
+    if found.is_empty() { return load }
+    for pot in found { _ = load.add(pot) }
+  }
 }
 
 fn without_bare_shelves(load: Load) -> Load {

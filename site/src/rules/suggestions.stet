@@ -20,9 +20,13 @@ pub fn suggest(load: Load, cart: [Piece]) -> List<Pot> {
   }
 
   claim safety.are_all_apart(plan, result)
+  claim result.is_empty() == every piece in cart { not has_gap(load, piece) }
 
   var filled = copy load, suggested = List<Pot>()
-  for piece in longest_waiting_first(cart) {
+  queue = longest_waiting_first(cart)
+  for done, piece in queue {
+    invariant if suggested.is_empty() { identical(filled, load) }
+    invariant suggested.is_empty() == every earlier in queue[..done] { not has_gap(load, earlier) }
     invariant filled.plan.pots == plan.pots + suggested and safety.are_all_apart(plan, suggested)
 
     if not load.plan.is_for(piece) { continue }
@@ -31,6 +35,13 @@ pub fn suggest(load: Load, cart: [Piece]) -> List<Pot> {
   }
 
   suggested
+}
+
+// Whether the piece would be suggested if it were alone on the cart.
+pub spec fn has_gap(load: Load, piece: Piece) -> Bool {
+  gap_for(load, piece) is some(pot)
+    and safety.belongs(load.plan, pot)
+    and every other in load.plan.pots { safety.are_apart(load.plan, pot, other) }
 }
 
 // Of the shelves that have a gap for the piece, this takes the one with the least room overhead,
