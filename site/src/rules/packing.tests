@@ -170,3 +170,16 @@ test "a piece by itself is packed if it can be loaded by hand on a shelf of eith
     }
   }
 }
+
+fn example_kiln() -> Kiln { sample.studio(day(28)).load.plan.kiln }
+
+// Mugs that were left today, and so are behind any other piece in the queue.
+fn new_mugs(count: Int) -> List<Piece> {
+  List.filled_by(count, i => Piece { ..mug(100 + i), arrived: day(28) })
+}
+
+test "a huge jar that has waited 30 days goes in, with a shelf of today's mugs under it" {
+  arrived = day(28).plus_days(-30) else panic("January has that day")
+  load = packed(example_kiln(), [Piece { ..round_piece(1, 420, 450), arrived }] + new_mugs(40))
+  expect ids(load).has(1) and load.plan.pots.size >= 18
+}
