@@ -183,3 +183,53 @@ test "a huge jar that has waited 30 days goes in, with a shelf of today's mugs u
   load = packed(example_kiln(), [Piece { ..round_piece(1, 420, 450), arrived }] + new_mugs(40))
   expect ids(load).has(1) and load.plan.pots.size >= 18
 }
+
+// Whether the volunteer could add a shelf, take nothing out, and load one of the pieces on it.
+fn could_add_shelf_for(load: Load, pieces: [Piece]) -> Bool {
+  id = shelving.next_shelf_id(load)
+  for shape in Shape.all {
+    for level in 0..=load.plan.shelves.size {
+      if shape != :round and level < load.plan.shelves.size { continue }
+      if shape == :round and level != 0 and level != load.plan.rounds_used() { continue }
+      var shelves = copy load.plan.shelves
+      shelves.insert(level, Shelf { id, shape, leg: [1] })
+      taller = shelving.with_shelves(load, shelves) catch _ { continue }
+      for piece in pieces {
+        fuller = loading.place_on(taller, piece, level) catch _ { continue }
+        if fuller.plan.pots.size > load.plan.pots.size { return true }
+      }
+    }
+  }
+
+  false
+}
+
+test "whatever large pieces head the queue, no piece is left that one more shelf would take" {
+  set_time_limit(120s)
+  for seed in 0..60 {
+    var rng = random.new(seed)
+    large = List.filled_by(1 + rng.below(12), id => Piece {
+      ..round_piece(id, 240 + rng.below(280), 30 + rng.below(500)),
+      arrived: day(1 + rng.below(28)),
+    })
+
+    // The shelves of an earlier load may still be in.
+    start = if seed % 2 == 0 {
+      Load.empty(example_kiln(), :glaze, :cone_6)
+    } else {
+      shelving.emptied(sample.studio(day(28)).load, :glaze, :cone_6)
+    }
+
+    cart = large + new_mugs(40)
+    load = pack(start, cart, day(28))
+    expect not could_add_shelf_for(load, cart.filter(piece => load.plan.pot(piece.id) is none))
+  }
+}
+
+test "a large piece that has waited two months goes in, however many new mugs would fit instead" {
+  set_time_limit(120s)
+  (width, height) = (each(240, 380, 500), each(150, 450, 600))
+  arrived = day(28).plus_days(-60) else panic("December has that day")
+  cart = [Piece { ..round_piece(1, width, height), arrived }] + new_mugs(60)
+  expect ids(packed(example_kiln(), cart)).has(1)
+}
