@@ -183,8 +183,9 @@ The proofs are about calls that return. That the rest of the page doesn't crash 
   every choice, for three to eight shelves. With ten heights of post, the search also builds each of
   some 1,700 stacks of six to twelve shelves that are known to be possible. It stops after 20,000
   tries, and if it runs out, a stack may be higher than it need be, or be refused needlessly.
-- That packing does well, and that owning shelves which can't be stood up makes no difference to it.
-  It's a rule of thumb, and a person can often squeeze in more.
+- That packing does well, that it adds shelves for the pieces behind large ones, and that owning
+  shelves which can't be stood up makes no difference to it. It's a rule of thumb, and a person can
+  often squeeze in more.
 - Just where under a shelf its posts stand, and who gets a spare cent. Bills with and without a
   minimum are compared, to the cent, with a slow model.
 - That a loaded piece keeps its spot when only its glaze cone is corrected.
@@ -218,6 +219,9 @@ The proofs are about calls that return. That the rest of the page doesn't crash 
 - Round shelves go at the bottom, and each side has its own tower of halves above them. A round
   shelf takes four posts and a half takes three, so that they stand in line. The lowest shelf is on
   posts too. Two posts may be stacked, and a post is taken to be 36 mm across.
+- Packing chooses shelves for the front of the queue, and then adds more for the pieces behind, for
+  as long as that takes nothing out. So large pieces that fit keep their turn, even where leaving one
+  out would make room for several small ones.
 - A suggestion never needs a shelf to be raised. A piece that you load yourself may raise one.
 - Pieces stand upright, don't nest or overhang, and turn only by quarters. Sizes are rounded to the
   millimeter. A mug, bowl, plate, vase or jar is a circle, a teapot or platter has round ends, and a

@@ -35,11 +35,25 @@ pub fn pack(load: Load, pieces: [Piece], today: Date) -> Load {
   queue = longest_waiting_first(
     pieces.filter(piece => load.plan.is_for(piece) and fits_alone(empty, piece))
   )
-  var best = topped_up(copy load, queue)
+  var fresh = copy empty
   for order in Order.all {
+    invariant is_same_firing(load.plan, fresh.plan) and only_adds(load.plan, fresh.plan, pieces)
+
     packed = topped_up(best_shelving(empty, queue, order, today), queue)
-    if worth(packed, today) >= worth(best, today) { best = packed }
+    if worth(packed, today) >= worth(fresh, today) { fresh = packed }
   }
+
+  var best = built_up(fresh, queue, today)
+
+  // The load that's in has to be ahead already, or it could win by building up without the pieces
+  // that head the queue.
+  kept = topped_up(copy load, queue)
+  if worth(kept, today) > worth(fresh, today) {
+    fuller = built_up(kept, queue, today)
+    if worth(fuller, today) > worth(best, today) { best = fuller }
+  }
+
+  prove only_adds(load.plan, best.plan, pieces)
 
   // Taking out a bare shelf can open a gap.
   with_gaps_filled(without_bare_shelves(best), pieces)
@@ -164,6 +178,94 @@ fn topped_up(take load: Load, queue: [Piece]) -> Load {
   rest = queue.filter(piece => not is_in(load, piece))
   for piece in rest[..min(rest.size, most_latecomers)] { load = with_piece(load, piece) }
   with_gaps_filled(load, rest)
+}
+
+// A few large pieces can use up all that's likely to fit, and so be given few shelves. This adds
+// shelves for the pieces behind them, for as long as that gets more in and takes nothing out.
+fn built_up(load: Load, queue: [Piece], today: Date) -> Load {
+  claim is_same_firing(load.plan, result.plan) and only_adds(load.plan, result.plan, queue)
+
+  start = without_bare_shelves(load)
+  in_turn = with_more_shelves(start, queue)
+  if in_turn.plan.pots.size == start.plan.pots.size { return start }
+
+  // Another large piece may be next in turn, and take room that would end more waiting if it went
+  // to small ones.
+  by_size = with_more_shelves(
+    start,
+    queue.sorted_by(piece => F64(piece.space()) / F64(urgency(piece, today))),
+  )
+  if worth(by_size, today) > worth(in_turn, today) { by_size } else { in_turn }
+}
+
+fn with_more_shelves(take load: Load, queue: [Piece]) -> Load {
+  claim is_same_firing((old load).plan, result.plan)
+    and only_adds((old load).plan, result.plan, queue)
+
+  while with_another_shelf(load, queue) is some(fuller) { load = fuller }
+  load
+}
+
+fn with_another_shelf(load: Load, queue: [Piece]) -> Load? {
+  claim if result is some(fuller) {
+    is_same_firing(load.plan, fuller.plan) and only_adds(load.plan, fuller.plan, queue)
+  }
+
+  rest = queue.filter(piece => not is_in(load, piece))
+  if rest.is_empty() { return none }
+
+  // A round shelf goes under or over the other round ones. Pieces gather on the left, so a half is
+  // likelier to find room on the right.
+  (rounds, top) = (load.plan.rounds_used(), load.plan.shelves.size)
+  var places = List<(Shape, Int)>()
+  if rounds < most_rounds { places.extend([(:round, 0), (:round, rounds)]) }
+  if top - rounds < most_halves { places.extend([(:right, top), (:left, top)]) }
+  for (shape, level) in places {
+    fuller = with_loaded_shelf(load, shape, level, rest) catch _ { continue }
+    if fuller.plan.pots.size > load.plan.pots.size
+        and load.plan.pots.all(pot => is_in(fuller, pot.piece)) {
+      return fuller
+    }
+  }
+
+  none
+}
+
+fn with_loaded_shelf(load: Load, shape: Shape, level: Size, rest: [Piece]) -> Load {
+  claim if succeeds {
+    is_same_firing(load.plan, result.plan) and only_adds(load.plan, result.plan, rest)
+  }
+
+  var shelves = copy load.plan.shelves
+  shelves.insert(level, Shelf { id: shelving.next_shelf_id(load), shape, leg: [1] })
+  var fuller = shelving.with_shelves(load, shelves)
+  crowded = load.plan.pots.first_where(pot => not is_in(fuller, pot.piece))
+    else return with_shelf_filled(fuller, level, rest)
+
+  // The new posts have crowded a piece out, so its shelf is loaded again from the widest down.
+  neighbors = load.plan.pots_on(crowded.level).map(pot => pot.piece)
+  for piece in neighbors { fuller.remove(piece.id) }
+  pieces = neighbors.sorted_by(piece => -piece.width * piece.depth) + rest
+  with_shelf_filled(with_shelf_filled(fuller, crowded.level, pieces), level, pieces)
+}
+
+fn with_shelf_filled(take load: Load, level: Size, pieces: [Piece]) -> Load {
+  claim is_same_firing((old load).plan, result.plan)
+    and only_adds((old load).plan, result.plan, pieces)
+
+  // A try is slow, so once a piece proves too tall or too wide, no larger one is tried.
+  var too_tall = Int.max_value(), too_wide = Int.max_value()
+  for piece in pieces {
+    is_too_large = piece.height >= too_tall or min(piece.width, piece.depth) >= too_wide
+    if is_too_large or is_in(load, piece) { continue }
+    load = loading.place_on(load, piece, level) catch fault {
+      if fault == :no_room { too_wide = min(too_wide, max(piece.width, piece.depth)) }
+      if fault is :above_lid | :too_few_posts { too_tall = piece.height }
+      continue
+    }
+  }
+
+  load
 }
 
 fn with_gaps_filled(take load: Load, pieces: [Piece]) -> Load {
