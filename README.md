@@ -11,14 +11,6 @@ It's written in Stet, whose pages are experimental. It has only been tried in Ch
     stet test           # runs the tests, some of them in Chromium
     stet release        # writes the site to site/dist
 
-## An open question for the owner
-
-What should happen when the minimum share, times the number of members in a firing, is more than its
-cost? Everyone can't pay the minimum if the shares are to add up to the cost, and SPEC.md says that
-they always do. So for now **the cost is split evenly**, which comes as near to the minimum as it
-can. Spare cents go to those who take the most space, and then to whoever has waited longest. No
-share is marked, and Costs and the guide say why.
-
 ## Using it
 
 A first visit shows an example studio, which one click clears away.
@@ -201,6 +193,9 @@ The proofs are about calls that return. That the rest of the page doesn't crash 
 - A cost or a minimum share is a number from 0 to 100,000 with at most two decimals. Anything else is
   refused, and the field goes back to what's saved. The bisque keeps the cost that it started with,
   even if the glaze firing's changes before a bisque is ever chosen.
+- If the cost can't cover everyone's minimum, it's split evenly, as the owner has decided. Spare
+  cents go to those who take the most space, and then to whoever has waited longest. No share is
+  marked, and Costs and the guide say why.
 - Choosing Bisque in a piece's form sets its cone to the studio's bisque cone. Choosing Glaze sets it
   to the form's glaze cone, or the studio's if that's "No glaze firing". Neither changes the form's
   glaze cone, and the cone can still be changed afterwards.
