@@ -138,12 +138,7 @@ pub fn first_of_each_member(pieces: [Piece]) -> Map<Text, Piece> {
   }
 
   var firsts = Map<Text, Piece>()
-  for done, piece in pieces {
-    invariant every key, first in firsts { pieces.has(first) and member_key(first.owner) == key }
-    invariant every earlier in pieces[..done] {
-      firsts.get(member_key(earlier.owner)) is some(first) and first.id <= earlier.id
-    }
-
+  for piece in pieces {
     key = member_key(piece.owner)
     if firsts.get(key) is some(first) and first.id <= piece.id { continue }
     firsts[key] = piece

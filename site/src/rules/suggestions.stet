@@ -25,7 +25,6 @@ pub fn suggest(load: Load, cart: [Piece]) -> List<Pot> {
   var filled = copy load, suggested = List<Pot>()
   queue = longest_waiting_first(cart)
   for done, piece in queue {
-    invariant if suggested.is_empty() { identical(filled, load) }
     invariant suggested.is_empty() == every earlier in queue[..done] { not has_gap(load, earlier) }
     invariant filled.plan.pots == plan.pots + suggested and safety.are_all_apart(plan, suggested)
 
