@@ -158,8 +158,9 @@ The studio (`studio.stet`)
 - Searches propose spots and posts, and a check accepts or refuses them on every change. What's
   proved is that nothing gets past that check, and that it passes exactly the plans that keep the
   rules.
-- Loading or correcting a piece, saving the kiln, marking a load as fired or a piece as glazed, Undo
-  and Redo are refused if another tab has meanwhile changed what they'd replace.
+- Loading or correcting a piece, marking a load as fired or a piece as glazed, Undo and Redo are
+  refused if another tab has meanwhile changed what they'd replace. Saving the kiln is refused if
+  another tab has changed it so lately that the form hasn't yet followed.
 - Saved data and backups are checked against the rules above when they're read. A past bill is only
   checked to add up, since its pieces are gone.
 - The example is checked as it's built.
@@ -181,7 +182,10 @@ The proofs are about calls that return. That the rest of the page doesn't crash 
 - Just where under a shelf its posts stand, and who gets a spare cent. Bills with and without a
   minimum are compared, to the cent, with a slow model.
 - That a loaded piece keeps its spot when only its glaze cone is corrected.
-- That older saves and backups open as they were, and that a save which can't be read stays on offer.
+- That the kiln's form follows what's saved, and lists what an edit hides. Its rows of posts are
+  compared with a model, over drawn edits and saves.
+- That older saves and backups open as they were, apart from second spellings, and that a save which
+  can't be read stays on offer.
 - All that the page draws, prints and stores, including that it shows the bill, the marks and the
   currency which were proved, and its forms, units, dates, dragging and Undo. That no change erases
   another tab's work, and that nothing is said to be saved when it isn't.
