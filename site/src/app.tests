@@ -21,6 +21,15 @@ test "the example can be cleared away, and doesn't come back" {
   expect not tab.is_visible("Start with an empty cart")
 }
 
+test "the example's notice can be hidden for good, and its pieces stay" {
+  tab = open_tab("/")
+  expect tab.count(css(".notice")) == 1
+  tab.click("Hide this notice")
+  tab.reload()
+  expect tab.count(css(".notice")) == 0
+  expect tab.count(css(".cutaway .clay")) == 16 and tab.count(css(".waiting")) == 10
+}
+
 test "saved data that can't be read isn't passed off as the studio's own" {
   tab = open_tab("/")
   expect tab.count(css(".notice[role=alert]")) == 0

@@ -29,3 +29,46 @@ test "two big jars at the front of the queue don't keep forty mugs out" {
   tab.click(role(:tab, "Costs"))
   expect owed(tab) == ["Ann $22.01", "Bo $26.49"]
 }
+
+// README.md gives this as its example.
+test "three pieces go on one half shelf, and their owners pay by space" {
+  set_time_limit(120s)
+  tab = open_empty_cart()
+  add_pieces(tab, "", "Ann", 10, 9, 1)
+  add_pieces(tab, "", "Bo", 20, 10, 1)
+  add_pieces(tab, "", "Cy", 12, 40, 1)
+  pack(tab)
+  expect tab.is_visible("Packed 3 pieces.")
+  tab.click(role(:tab, "Guide"))
+  expect tab.texts(css(".gather li")) == ["1 half shelf", "3 posts of 2.5 cm"]
+  tab.click(role(:tab, "Costs"))
+  expect owed(tab) == ["Ann $4.09", "Bo $18.20", "Cy $26.21"]
+}
+
+test "packing uses only eight of twelve half shelves" {
+  set_time_limit(120s)
+  tab = open_empty_cart()
+  tab.click(role(:tab, "Studio"))
+  tab.type("Round shelves", "0")
+  tab.type("Half shelves", "12")
+  tab.type("Number of posts in row 1", "6")
+  tab.type("Number of posts in row 4", "30")
+  tab.click("Save the kiln")
+  for _ in 0..2 { add_pieces(tab, "Mug", "Ann", 10, 9, 50) }
+  pack(tab)
+  expect tab.is_visible("Packed 54 pieces, and left 46 on the cart.")
+  expect tab.texts(css(".gauge")).has("Half 8 of 12")
+}
+
+test "large pieces that fit keep their turn, though leaving one out would let more mugs in" {
+  set_time_limit(120s)
+  tab = open_empty_cart()
+  add_pieces(tab, "Jar", "Bo", 30, 30, 3)
+  add_pieces(tab, "Mug", "Ann", 10, 9, 40)
+  pack(tab)
+  plan = stored_studio(tab).load.plan
+  expect plan.shelves.map(shelf => shelf.shape) == [:round, :round]
+  expect ["Bo", "Ann"].map(owner => plan.pots.count(pot => pot.piece.owner == owner)) == [2, 16]
+  tab.click(role(:tab, "Costs"))
+  expect owed(tab) == ["Ann $10.21", "Bo $38.29"]
+}

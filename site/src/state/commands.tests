@@ -61,6 +61,23 @@ test "the keys climb the shelves and take a piece out, but not while typing" {
   expect tab.is_visible("Take the chosen piece out")
 }
 
+test "[ goes down a shelf at a time, and stops at the lowest" {
+  tab = open_tab("/")
+  expect tab.texts(css(".shelf-heading h2")) == ["Shelf 3"]
+  for shown in ["Shelf 2", "Shelf 1", "Shelf 1"] {
+    tab.press("[")
+    expect tab.texts(css(".shelf-heading h2")) == [shown]
+  }
+}
+
+test "n opens the form for a new piece on Load, and does nothing on Costs" {
+  screen = each("Load", "Costs")
+  tab = open_tab("/")
+  tab.click(role(:tab, screen))
+  tab.press("n")
+  expect tab.is_visible(css(".piece-form h2", text: "Add a piece")) == (screen == "Load")
+}
+
 test "Undo doesn't erase a piece that another tab added while this one wasn't listening" {
   tab = open_studio(studio_with([], [named("Cup", mug(1))]))
   tab.click("Load Cup")

@@ -1,5 +1,5 @@
 import test_tabs { BrowserTab, css, wait }
-import ../helpers { named, open_studio, studio_with }
+import ../helpers { named, open_empty_cart, open_studio, studio_with }
 import ../rules/examples { day, mug, pot, round_piece }
 import ../rules/piece { Piece }
 
@@ -69,4 +69,28 @@ test "packing takes every piece for this firing, and emptying puts them back" {
   expect tab.is_visible("Packed 4 pieces.") and names(tab) == ["Raku"]
   tab.click("Empty")
   expect names(tab).size == 5 and tab.is_disabled("Empty")
+}
+
+test "a tray's corners keep it off the shelf that a platter of its size fits" {
+  set_time_limit(120s)
+  tab = open_empty_cart()
+  tab.click("Add piece")
+  tab.click(css(".forms label", text: "Tray or tile"))
+  tab.type("Name", "Dish")
+  tab.type("Owner", "Ann")
+  tab.press("tab")
+  for (field, size) in [("Width", 52), ("Depth", 30), ("Height", 3)] {
+    tab.type("{field} (cm)", "{size}")
+  }
+
+  tab.click("Save")
+  tab.click("Load Dish")
+  expect tab.is_visible("No shelf has room for it. Try adding a shelf, or taking something out.")
+  expect names(tab) == ["Dish"]
+
+  tab.click("Edit Dish")
+  tab.click(css(".forms label", text: "Platter"))
+  tab.click("Save")
+  tab.click("Load Dish")
+  expect names(tab).is_empty() and tab.count(css(".cutaway .clay")) == 1
 }

@@ -1,7 +1,9 @@
+import csv
 import json
 import test_tabs { BrowserTab, css, open_blank_tab, open_tab, role, wait }
 import ../helpers {
-  mark_fired, open_studio, restore, set_cost, spreadsheet_rows, stored_studio, studio_with,
+  add_pieces, last_download, mark_fired, open_empty_cart, open_studio, pack, restore, set_cost,
+  spreadsheet_rows, stored_studio, studio_with,
 }
 import ../rules/examples { day, mug, pot, round_piece }
 import ../rules/piece { Piece }
@@ -166,6 +168,20 @@ test "the spreadsheet keeps the zeros of a share's cents" {
   tab.click("Download as a spreadsheet")
   rows = tab.downloads()[0].text().replace("\"", "").lines()[1..]
   expect rows.map(row => "{row.split(',').list()[4]}") == ["9.01", "18.02", "40.04"]
+}
+
+test "a name with a comma and quotes stays one field, and one like a formula isn't run" {
+  set_time_limit(120s)
+  tab = open_empty_cart()
+  for owner in [`Lee, "Ann"`, "=Bo"] { add_pieces(tab, "Mug", owner, 10, 9, 1) }
+  pack(tab)
+  mark_fired(tab)
+  tab.click("Download as a spreadsheet")
+  expect csv.rows(last_download(tab).replace("\u{feff}", ""), ',') == [
+    ["Date", "Firing", "Member", "Pieces", "Share", "Currency", "Kind"],
+    ["2027-03-01", "Cone 6", `Lee, "Ann"`, "1", "24.25", "USD", "Glaze"],
+    ["2027-03-01", "Cone 6", "'=Bo", "1", "24.25", "USD", "Glaze"],
+  ]
 }
 
 test "a load that another tab changes while the question is open isn't recorded" {

@@ -276,3 +276,34 @@ test "nothing is listed for an edit that hides no change, or once the kiln is sa
   tab.type("Round shelves", "6")
   expect other.value("Round shelves") == "7" and tab.count(css(".replaced")) == 0
 }
+
+test "what saving would replace is listed in the form's units, until it's saved" {
+  set_time_limit(120s)
+  (first, second) = (open_example_settings(), open_example_settings())
+  first.type("Inside height (cm)", "76.2")
+  second.type("Inside height (cm)", "68.6")
+  second.click("Save the kiln")
+  expect first.texts(css(".replaced li")) == ["Inside height: 68.6 cm"]
+  first.type("Units", "Inches and °F")
+  expect first.value("Inside height (in)") == "30"
+  expect first.texts(css(".replaced li")) == ["Inside height: 27 in"]
+  first.click("Save the kiln")
+  for tab in [first, second] {
+    expect tab.value("Inside height (in)") == "30" and tab.count(css(".replaced")) == 0
+  }
+}
+
+test "saving is refused once if another tab has changed the kiln and this one hasn't heard" {
+  set_time_limit(120s)
+  var theirs = sample.studio(day(28))
+  theirs.set_kiln(Kiln { ..theirs.load.plan.kiln, height: 600 })
+  tab = open_example_settings()
+  tab.type("Round shelves", "5")
+  tab.store(:local, "studio", json.encode(theirs), is_heard: false)
+  tab.click("Save the kiln")
+  expect tab.is_visible("The kiln was changed in another tab, so look it over again.")
+  expect stored_studio(tab) == theirs
+  expect tab.value("Inside height (cm)") == "60" and tab.value("Round shelves") == "5"
+  tab.click("Save the kiln")
+  expect stored_studio(tab).load.plan.kiln == Kiln { ..theirs.load.plan.kiln, round_shelves: 5 }
+}
