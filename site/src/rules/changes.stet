@@ -33,6 +33,11 @@ pub spec fn only_adds(before: Plan, after: Plan, pieces: [Piece]) -> Bool {
   }
 }
 
+// What every step of packing keeps to: the firing is the same, and only these pieces have come in.
+pub spec fn only_loads(before: Plan, after: Plan, pieces: [Piece]) -> Bool {
+  is_same_firing(before, after) and only_adds(before, after, pieces)
+}
+
 // Every piece in the kiln was in it before, on the very same shelf, wherever that shelf has gone.
 pub spec fn stay_on_their_shelves(before: Plan, after: Plan) -> Bool {
   every pot in after.pots {

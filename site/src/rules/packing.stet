@@ -1,7 +1,7 @@
 // Packs the whole kiln. It tries several ways of shelving it, and keeps the one that ends the
 // most waiting. This is a rule of thumb, and a person can often squeeze in more.
 import time { Date }
-import ./changes { is_same_firing, only_adds }
+import ./changes { is_same_firing, only_adds, only_loads }
 import ./kiln { Kiln, Shape }
 import ./load { Load }
 import ./loading
@@ -28,7 +28,7 @@ type Order = tallest_first | platters_first
 
 // It only tops up the load that it's given, if starting over would do worse.
 pub fn pack(load: Load, pieces: [Piece], today: Date) -> Load {
-  claim is_same_firing(load.plan, result.plan) and only_adds(load.plan, result.plan, pieces)
+  claim only_loads(load.plan, result.plan, pieces)
   claim every piece in pieces { not suggestions.has_gap(result, piece) }
 
   empty = Load.empty(copy load.plan.kiln, load.plan.kind, load.plan.cone)
@@ -37,7 +37,7 @@ pub fn pack(load: Load, pieces: [Piece], today: Date) -> Load {
   )
   var fresh = copy empty
   for order in Order.all {
-    invariant is_same_firing(load.plan, fresh.plan) and only_adds(load.plan, fresh.plan, pieces)
+    invariant only_loads(load.plan, fresh.plan, pieces)
 
     packed = topped_up(best_shelving(empty, queue, order, today), queue)
     if worth(packed, today) >= worth(fresh, today) { fresh = packed }
@@ -76,8 +76,7 @@ fn best_shelving(empty: Load, queue: [Piece], order: Order, today: Date) -> Load
 }
 
 fn shelved(empty: Load, shapes: [Shape]) -> Load {
-  // Any leg will do here, since restacking replaces it.
-  shelves = List.filled_by(shapes.size, i => Shelf { id: i + 1, shape: shapes[i], leg: [1] })
+  shelves = List.filled_by(shapes.size, i => Shelf(i + 1, shapes[i]))
   restack(Plan { ..copy empty.plan, shelves })
 }
 
@@ -90,7 +89,9 @@ fn fits_alone(empty: Load, piece: Piece) -> Bool {
   })
 }
 
-fn is_in(load: Load, piece: Piece) -> Bool { load.plan.pots.any(pot => pot.piece.id == piece.id) }
+fn left_out(load: Load, pieces: [Piece]) -> List<Piece> {
+  pieces.filter(piece => load.plan.pot(piece.id) is none)
+}
 
 // Urgency grows faster than the wait does, so a big piece can't be passed over for small ones
 // forever.
@@ -117,15 +118,13 @@ fn layouts(kiln: Kiln) -> List<List<Shape>> {
 
 // Loads the pieces, and gives up as soon as the load can't be worth more than `target`.
 fn outdo(target: Int, take load: Load, pieces: [Piece], order: Order, today: Date) -> Load? {
-  claim if result is some(packed) {
-    is_same_firing((old load).plan, packed.plan) and only_adds((old load).plan, packed.plan, pieces)
-  }
+  claim if result is some(packed) { only_loads((old load).plan, packed.plan, pieces) }
 
   var within_reach = pieces.sum(piece => urgency(piece, today))
   for piece in pieces.sorted_by(piece => (not goes_first(piece, order), -piece.height)) {
     if within_reach <= target { return none }
     load = with_piece(load, piece, from_bottom: goes_first(piece, order))
-    if not is_in(load, piece) { within_reach -= urgency(piece, today) }
+    if load.plan.pot(piece.id) is none { within_reach -= urgency(piece, today) }
   }
 
   if within_reach > target { load } else { none }
@@ -136,8 +135,7 @@ fn goes_first(piece: Piece, order: Order) -> Bool {
 }
 
 fn with_piece(take load: Load, piece: Piece, from_bottom: Bool = false) -> Load {
-  claim is_same_firing((old load).plan, result.plan)
-    and only_adds((old load).plan, result.plan, [piece])
+  claim only_loads((old load).plan, result.plan, [piece])
 
   if not from_bottom and suggestions.gap_for(load, piece) is some(pot) and load.add(pot) {
     return load
@@ -172,10 +170,9 @@ fn likely_to_fit(plan: Plan, queue: [Piece]) -> Size {
 
 // The rest of the queue takes what room is left, in its turn.
 fn topped_up(take load: Load, queue: [Piece]) -> Load {
-  claim is_same_firing((old load).plan, result.plan)
-    and only_adds((old load).plan, result.plan, queue)
+  claim only_loads((old load).plan, result.plan, queue)
 
-  rest = queue.filter(piece => not is_in(load, piece))
+  rest = left_out(load, queue)
   for piece in rest[..min(rest.size, most_latecomers)] { load = with_piece(load, piece) }
   with_gaps_filled(load, rest)
 }
@@ -183,7 +180,7 @@ fn topped_up(take load: Load, queue: [Piece]) -> Load {
 // A few large pieces can use up all that's likely to fit, and so be given few shelves. This adds
 // shelves for the pieces behind them, for as long as that gets more in and takes nothing out.
 fn built_up(load: Load, queue: [Piece], today: Date) -> Load {
-  claim is_same_firing(load.plan, result.plan) and only_adds(load.plan, result.plan, queue)
+  claim only_loads(load.plan, result.plan, queue)
 
   start = without_bare_shelves(load)
   in_turn = with_more_shelves(start, queue)
@@ -199,19 +196,16 @@ fn built_up(load: Load, queue: [Piece], today: Date) -> Load {
 }
 
 fn with_more_shelves(take load: Load, queue: [Piece]) -> Load {
-  claim is_same_firing((old load).plan, result.plan)
-    and only_adds((old load).plan, result.plan, queue)
+  claim only_loads((old load).plan, result.plan, queue)
 
   while with_another_shelf(load, queue) is some(fuller) { load = fuller }
   load
 }
 
 fn with_another_shelf(load: Load, queue: [Piece]) -> Load? {
-  claim if result is some(fuller) {
-    is_same_firing(load.plan, fuller.plan) and only_adds(load.plan, fuller.plan, queue)
-  }
+  claim if result is some(fuller) { only_loads(load.plan, fuller.plan, queue) }
 
-  rest = queue.filter(piece => not is_in(load, piece))
+  rest = left_out(load, queue)
   if rest.is_empty() { return none }
 
   // A round shelf goes under or over the other round ones. Pieces gather on the left, so a half is
@@ -223,7 +217,7 @@ fn with_another_shelf(load: Load, queue: [Piece]) -> Load? {
   for (shape, level) in places {
     fuller = with_loaded_shelf(load, shape, level, rest) catch _ { continue }
     if fuller.plan.pots.size > load.plan.pots.size
-        and load.plan.pots.all(pot => is_in(fuller, pot.piece)) {
+        and load.plan.pots.all(pot => fuller.plan.pot(pot.piece.id) is not none) {
       return fuller
     }
   }
@@ -232,14 +226,10 @@ fn with_another_shelf(load: Load, queue: [Piece]) -> Load? {
 }
 
 fn with_loaded_shelf(load: Load, shape: Shape, level: Size, rest: [Piece]) -> Load {
-  claim if succeeds {
-    is_same_firing(load.plan, result.plan) and only_adds(load.plan, result.plan, rest)
-  }
+  claim if succeeds { only_loads(load.plan, result.plan, rest) }
 
-  var shelves = copy load.plan.shelves
-  shelves.insert(level, Shelf { id: shelving.next_shelf_id(load), shape, leg: [1] })
-  var fuller = shelving.with_shelves(load, shelves)
-  crowded = load.plan.pots.first_where(pot => not is_in(fuller, pot.piece))
+  var fuller = shelving.insert_shelf(load, shape, level)
+  crowded = load.plan.pots.first_where(pot => fuller.plan.pot(pot.piece.id) is none)
     else return with_shelf_filled(fuller, level, rest)
 
   // The new posts have crowded a piece out, so its shelf is loaded again from the widest down.
@@ -250,14 +240,13 @@ fn with_loaded_shelf(load: Load, shape: Shape, level: Size, rest: [Piece]) -> Lo
 }
 
 fn with_shelf_filled(take load: Load, level: Size, pieces: [Piece]) -> Load {
-  claim is_same_firing((old load).plan, result.plan)
-    and only_adds((old load).plan, result.plan, pieces)
+  claim only_loads((old load).plan, result.plan, pieces)
 
   // A try is slow, so once a piece proves too tall or too wide, no larger one is tried.
   var too_tall = Int.max_value(), too_wide = Int.max_value()
   for piece in pieces {
     is_too_large = piece.height >= too_tall or min(piece.width, piece.depth) >= too_wide
-    if is_too_large or is_in(load, piece) { continue }
+    if is_too_large or load.plan.pot(piece.id) is not none { continue }
     load = loading.place_on(load, piece, level) catch fault {
       if fault == :no_room { too_wide = min(too_wide, max(piece.width, piece.depth)) }
       if fault is :above_lid | :too_few_posts { too_tall = piece.height }
@@ -269,12 +258,11 @@ fn with_shelf_filled(take load: Load, level: Size, pieces: [Piece]) -> Load {
 }
 
 fn with_gaps_filled(take load: Load, pieces: [Piece]) -> Load {
-  claim is_same_firing((old load).plan, result.plan)
-    and only_adds((old load).plan, result.plan, pieces)
+  claim only_loads((old load).plan, result.plan, pieces)
   claim every piece in pieces { not suggestions.has_gap(result, piece) }
 
   loop {
-    found = suggestions.suggest(load, pieces.filter(piece => not is_in(load, piece)))
+    found = suggestions.suggest(load, left_out(load, pieces))
     if found.is_empty() { return load }
     for pot in found { _ = load.add(pot) }
   }

@@ -11,6 +11,9 @@ pub type Leg = List<Length> where 1 <= it.size <= 2
 
 pub data Shelf { key id: Int, shape: Shape, leg: Leg }
 
+// A shelf whose posts are still to be picked. Any leg will do, since restacking replaces it.
+pub fn Shelf.new(id: Int, shape: Shape) -> Shelf { Shelf { id, shape, leg: [1] } }
+
 // A piece that has a place in the kiln. Its `level` is the index of its shelf.
 pub data Pot { piece: Piece, level: Size, at: Point, is_turned: Bool = false }
 
@@ -124,7 +127,7 @@ pub fn Plan.halves_used(self) -> Int {
 }
 
 pub fn Plan.pots_on(self, level: Int) -> List<Pot> { @pots.filter(pot => pot.level == level) }
-pub fn Plan.pot(self, id: Int) -> Pot? { @pots.first_where(pot => pot.piece.id == id) }
+pub fn Plan.pot(self, id: Int) -> read Pot? { @pots.first_where(pot => pot.piece.id == id) }
 
 // The room between the top of a pot and the shelf or the lid that's above it.
 pub fn Plan.clearance(self, pot: Pot) -> Int {

@@ -21,11 +21,13 @@ pub fn add_shelf(load: Load, shape: Shape) -> Load {
     }
   }
 
-  var shelves = copy load.plan.shelves
-  level = if shape == :round { load.plan.rounds_used() } else { shelves.size }
+  level = if shape == :round { load.plan.rounds_used() } else { load.plan.shelves.size }
+  insert_shelf(load, shape, level)
+}
 
-  // Any leg will do here, since restacking replaces it.
-  shelves.insert(level, Shelf { id: next_shelf_id(load), shape, leg: [1] })
+pub fn insert_shelf(load: Load, shape: Shape, level: Size) -> Load {
+  var shelves = copy load.plan.shelves
+  shelves.insert(level, Shelf(next_shelf_id(load), shape))
   with_shelves(load, shelves)
 }
 
