@@ -2,7 +2,8 @@
 import time { Date }
 import unicode
 import ./footprint { Length, longest }
-import ./piece { Cone, Form, Kind, Piece, member_key }
+import ./members { member_key }
+import ./piece { Cone, Form, Kind, Piece }
 import ./units { Units }
 
 const most_alike = 50

@@ -2,7 +2,8 @@
 // functions in this file can make or change one.
 import ./faults
 import ./kiln { Kiln }
-import ./piece { Cone, Kind, Piece }
+import ./members { Winners }
+import ./piece { Cone, Kind }
 import ./plan { Plan, Pot }
 import ./safety
 
@@ -43,14 +44,9 @@ pub fn Load.remove(edit self, id: Int) {
   @plan.pots.retain(pot => pot.piece.id != id)
 }
 
-// Gives one member's pieces this spelling of their name, and moves nothing.
-pub fn Load.respell(edit self, spelling: Str) {
-  @plan.pots = @plan.pots.map(pot => Pot { ..pot, piece: pot.piece.respelled(spelling) })
-}
-
-// The same for every member at once, each from a piece of theirs.
-pub fn Load.spell_like(edit self, firsts: Map<Text, Piece>) {
-  @plan.pots = @plan.pots.map(pot => Pot { ..pot, piece: pot.piece.spelled_like(firsts) })
+// Respells the pieces' owners, and moves nothing.
+pub fn Load.respell(edit self, winners: Winners) {
+  @plan.pots = @plan.pots.map(pot => Pot { ..pot, piece: members.respelled(pot.piece, winners) })
 }
 
 // A load is saved as its plan, and is checked again when it's read.

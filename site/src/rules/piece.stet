@@ -1,7 +1,6 @@
 // The pieces that members leave on the cart.
 import json { Json }
 import time { Date }
-import unicode
 import ./footprint { Length }
 
 // Potters name a temperature by the cone that bends at it. These are Orton's self-supporting cones,
@@ -115,40 +114,6 @@ pub fn Piece.space(self) -> Int {
   claim result == @width * @depth * @height and result > 0
 
   @width * @depth * @height
-}
-
-// Names that differ only in case or spacing are one member's. `unicode.words` knows every kind of
-// space but the zero-width one.
-pub fn member_key(name: Str) -> Text {
-  unicode.name_key(unicode.words(name.replace("\u{200b}", " ")).join(" "))
-}
-
-pub fn Piece.belongs_to(self, name: Str) -> Bool { member_key(@owner) == member_key(name) }
-
-// The piece with this spelling of its owner, if it's that member's, and otherwise as it is.
-pub fn Piece.respelled(self, spelling: Str) -> Piece {
-  if @belongs_to(spelling) { Piece { ..self, owner: spelling } } else { self }
-}
-
-// Each member's key, with the piece of theirs that was added first.
-pub fn first_of_each_member(pieces: [Piece]) -> Map<Text, Piece> {
-  claim every key, first in result { pieces.has(first) and member_key(first.owner) == key }
-  claim every piece in pieces {
-    result.get(member_key(piece.owner)) is some(first) and first.id <= piece.id
-  }
-
-  var firsts = Map<Text, Piece>()
-  for piece in pieces {
-    key = member_key(piece.owner)
-    if firsts.get(key) is some(first) and first.id <= piece.id { continue }
-    firsts[key] = piece
-  }
-
-  firsts
-}
-
-pub fn Piece.spelled_like(self, firsts: Map<Text, Piece>) -> Piece {
-  Piece { ..self, owner: firsts.get(member_key(@owner))?.owner else @owner }
 }
 
 pub fn Piece.days_waited(self, today: Date) -> Int {

@@ -5,8 +5,9 @@ import ./changes { is_same_firing }
 import ./kiln { Kiln }
 import ./load { Load }
 import ./loading
+import ./members { Winners, after_correcting, has_one_spelling, is_respelling, is_same_member }
 import ./packing
-import ./piece { Cone, Kind, Piece, first_of_each_member, longest_waiting_first, member_key }
+import ./piece { Cone, Kind, Piece, longest_waiting_first }
 import ./plan { Plan, Pot }
 import ./shares { Bill, Cents, Share }
 import ./shelving
@@ -119,24 +120,13 @@ pub proof fn reads_back(studio: Studio) {
   claim if has_one_spelling(studio.pieces) { read(json.encode(studio)) == studio }
 }
 
-spec fn is_first_of_member(pieces: [Piece], first: Piece, name: Str) -> Bool {
-  is_same_member(first.owner, name) and every other in pieces {
-    first.id <= other.id or not is_same_member(other.owner, name)
-  }
-}
-
-// Each piece takes the spelling of its member's that was added first, and nothing else changes.
+// Only the spelling of owners changes, so no piece moves and no past firing is touched.
 fn with_one_spelling(take studio: Studio) -> Studio {
   spec before = old studio
   claim has_one_spelling(result.pieces)
   claim if has_one_spelling(before.pieces) { result == before }
   claim identical(result, Studio { ..before, pieces: result.pieces, load: result.load })
-  claim result.pieces.size == before.pieces.size and every i, was in before.pieces {
-    any first in before.pieces {
-      is_first_of_member(before.pieces, first, was.owner)
-        and result.pieces[i] == Piece { ..was, owner: first.owner }
-    }
-  }
+  claim members.took_first_spellings(before.pieces, result.pieces)
 
   spec pots = result.load.plan.pots
   claim identical(result.load.plan, Plan { ..before.load.plan, pots })
@@ -144,9 +134,7 @@ fn with_one_spelling(take studio: Studio) -> Studio {
     pots[i] == Pot { ..was, piece: Piece { ..was.piece, owner: pots[i].piece.owner } }
   }
 
-  firsts = first_of_each_member(studio.pieces)
-  studio.pieces = studio.pieces.map(piece => piece.spelled_like(firsts))
-  studio.load.spell_like(firsts)
+  studio.respell(members.first_of_each_member(studio.pieces))
   studio
 }
 
@@ -200,18 +188,7 @@ spec fn is_loaded(studio: Studio, piece: Piece) -> Bool {
 }
 
 pub fn Studio.members(self) -> List<Text> {
-  // The owners of today's pieces come first, so their spelling wins over a past firing's.
-  claim shares.owners_of(@pieces).is_prefix_of(result)
-
-  var names = shares.owners_of(@pieces)
-  var keys = Set.of(names.map(name => member_key(name)))
-  for name in Set.of(@firings.flat_map(firing => firing.shares.map(share => share.owner))) {
-    if keys.has(member_key(name)) { continue }
-    keys.add(member_key(name))
-    names.push(name)
-  }
-
-  names
+  members.known_names(@pieces, @firings.flat_map(firing => firing.shares.map(share => share.owner)))
 }
 
 pub fn Studio.bill(self) -> Bill {
@@ -365,7 +342,7 @@ pub fn Studio.add(edit self, piece: Piece, count: Int) {
 
   if count > 1_000_000_000 - @next_id { fail OutOfIds {} }
 
-  owner = known_spelling(piece.owner, @members())
+  owner = members.known_spelling(piece.owner, @members())
   prove if has_one_spelling(@pieces) {
     every other in @pieces {
       other.owner == owner or not is_same_member(other.owner, owner)
@@ -377,31 +354,6 @@ pub fn Studio.add(edit self, piece: Piece, count: Int) {
     @next_id += 1
     @pieces.push(Piece { ..piece, id: @next_id - 1, name, owner })
   }
-}
-
-spec fn is_same_member(a: Str, b: Str) -> Bool { a == b or member_key(a) == member_key(b) }
-
-spec fn has_one_spelling(pieces: [Piece]) -> Bool {
-  every a in pieces {
-    every b in pieces { a.owner == b.owner or not is_same_member(a.owner, b.owner) }
-  }
-}
-
-pub fn known_spelling(typed: Str, names: [Text]) -> Text {
-  names.first_where(name => member_key(name) == member_key(typed)) else "{typed}"
-}
-
-// Whether the correction keeps the piece's member, and spells their name in another way.
-spec fn is_respelling(pieces: [Piece], piece: Piece) -> Bool {
-  any was in pieces {
-    was.id == piece.id and was.owner != piece.owner and is_same_member(was.owner, piece.owner)
-  }
-}
-
-// What a correction leaves of another piece.
-spec fn after_correcting(pieces: [Piece], piece: Piece, other: Piece) -> Piece {
-  is_theirs = is_respelling(pieces, piece) and is_same_member(other.owner, piece.owner)
-  if is_theirs { Piece { ..other, owner: piece.owner } } else { other }
 }
 
 // A piece that's in the kiln stays there if it still fits, and otherwise goes back to the cart. A
@@ -438,9 +390,9 @@ pub fn Studio.correct(edit self, piece: Piece) {
   claim if plan.pot(piece.id) is none or is_only_respelled { @load.plan == Plan { ..plan, pots } }
 
   index = @pieces.find_where(other => other.id == piece.id) else return
-  if @pieces[index].owner != piece.owner and @pieces[index].belongs_to(piece.owner) {
+  if members.respells_owner(@pieces[index], piece) {
     prove is_respelling(@pieces, piece)
-    @respell(piece.owner)
+    @respell(members.first_of_each_member([piece]))
     prove every i, pot in @load.plan.pots { pot == pots[i] }
     prove @load.plan.pots == pots
     if @pieces[index] != piece { @replace_piece(index, piece) }
@@ -448,15 +400,16 @@ pub fn Studio.correct(edit self, piece: Piece) {
     prove not is_respelling(@pieces, piece)
     prove every i, pot in plan.pots { pot == pots[i] }
     prove plan.pots == pots
-    others = @pieces.filter(other => other.id != piece.id)
-    owner = known_spelling(piece.owner, shares.owners_of(others) + @members())
+    owner = members.known_spelling(piece.owner, @members())
     @replace_piece(index, Piece { ..piece, owner })
   }
 }
 
-fn Studio.respell(edit self, spelling: Str) {
-  @pieces = @pieces.map(piece => piece.respelled(spelling))
-  @load.respell(spelling)
+fn Studio.respell(edit self, winners: Winners) {
+  proved require every key, winner in winners { members.member_key(winner.owner) == key }
+
+  @pieces = @pieces.map(piece => members.respelled(piece, winners))
+  @load.respell(winners)
 }
 
 // The piece keeps its id, and mustn't bring in a second spelling of a member's name.

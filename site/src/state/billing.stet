@@ -4,8 +4,9 @@ import csv
 import locale
 import widgets/dialog
 import widgets/toasts
+import ../rules/members { known_spelling }
 import ../rules/shares { Bill, Cents }
-import ../rules/studio { Currency, Outdated, Studio, known_spelling }
+import ../rules/studio { Currency, Outdated, Studio }
 import ./store
 
 pub type Amount = Decimal(2) where 0 <= it <= 100_000

@@ -1,6 +1,7 @@
 // The form in which a piece is added or corrected.
 import ../rules/entry { Entry, Mistake }
-import ../rules/piece { Piece, member_key }
+import ../rules/members { member_key }
+import ../rules/piece { Piece }
 import ../rules/studio { Studio }
 import ./shelves
 import ./store

@@ -1,7 +1,8 @@
 // The pieces that are out with their owners for glazing.
 import locale
 import widgets/toasts
-import ../rules/piece { Piece, member_key }
+import ../rules/members { member_key }
+import ../rules/piece { Piece }
 import ./store
 
 pub data Member { key name: Text, pieces: List<Piece> }

@@ -1,8 +1,8 @@
 // Drawings of a piece, from the side and from above. Their units are the kiln's millimeters.
 import ../rules/footprint { Footprint }
+import ../rules/members { known_spelling }
 import ../rules/piece { Form, Piece }
 import ../rules/plan { Pot }
-import ../rules/studio { known_spelling }
 import ../state/store
 
 const glazes = 10
