@@ -1,4 +1,6 @@
 // All that the page keeps: the pieces with a firing to come, the load, and the past firings.
+// This file has the studio's own rules, and the changes to its pieces and its load. The rest is in
+// studio/.
 import json { Json }
 import time { Date }
 import ./changes { is_same_firing }
@@ -14,24 +16,7 @@ import ./shelving
 import ./suggestions
 import ./units { Units }
 
-pub type Currency = usd | cad | aud | eur | gbp
-
-pub fn Currency.code(self) -> Text { @name.upper_ascii() }
-
-pub type Firing {
-  pub readonly day: Date,
-  // A firing in an older save has no kind.
-  pub readonly kind: Kind?,
-  pub readonly cone: Cone,
-  pub readonly cost: Cents,
-  // A firing in an older save has none until the studio's changes, so ask `Studio.currency_of`.
-  currency: Currency?,
-  pub readonly shares: List<Share>,
-}
-  claim every share in @shares { share.space > 0 and 0 <= share.cents <= @cost }
-  claim @shares.sum(share => share.cents) == @cost
-
-pub Firing is Json
+part studio/firings, studio/kinds, studio/saves
 
 // A change was worked out from a studio that has since been changed, as another tab can do.
 pub data Outdated {}
@@ -90,8 +75,6 @@ pub type Studio {
     if has_one_spelling(old @pieces) { has_one_spelling(@pieces) }
   }
 
-pub Studio is Json
-
 fn have_own_ids(pieces: [Piece]) -> Bool {
   every later in 0..pieces.size {
     every earlier in 0..later { pieces[earlier].id != pieces[later].id }
@@ -104,38 +87,6 @@ pub fn Studio.new(take pieces: List<Piece>, take load: Load, cost: Cents, next_i
   claim has_one_spelling(result.pieces)
 
   with_one_spelling(Studio { pieces, load, cost, next_id })
-}
-
-// Reads what was saved, which may have been damaged or edited by hand since. Decoding tests the
-// claims of the studio and of its firings.
-pub fn read(text: Str) -> Studio? {
-  claim if result is some(studio) { has_one_spelling(studio.pieces) }
-
-  with_one_spelling(try json.try_decode<Studio>(text))
-}
-
-// Whatever is saved can be read at the next visit, and only a second spelling is changed.
-pub proof fn reads_back(studio: Studio) {
-  claim read(json.encode(studio)) == with_one_spelling(studio)
-  claim if has_one_spelling(studio.pieces) { read(json.encode(studio)) == studio }
-}
-
-// Only the spelling of owners changes, so no piece moves and no past firing is touched.
-fn with_one_spelling(take studio: Studio) -> Studio {
-  spec before = old studio
-  claim has_one_spelling(result.pieces)
-  claim if has_one_spelling(before.pieces) { result == before }
-  claim identical(result, Studio { ..before, pieces: result.pieces, load: result.load })
-  claim members.took_first_spellings(before.pieces, result.pieces)
-
-  spec pots = result.load.plan.pots
-  claim identical(result.load.plan, Plan { ..before.load.plan, pots })
-  claim pots.size == before.load.plan.pots.size and every i, was in before.load.plan.pots {
-    pots[i] == Pot { ..was, piece: Piece { ..was.piece, owner: pots[i].piece.owner } }
-  }
-
-  studio.respell(members.first_of_each_member(studio.pieces))
-  studio
 }
 
 pub fn Studio.piece(self, id: Int) -> Piece? { @pieces.first_where(piece => piece.id == id) }
@@ -189,111 +140,6 @@ spec fn is_loaded(studio: Studio, piece: Piece) -> Bool {
 
 pub fn Studio.members(self) -> List<Text> {
   members.known_names(@pieces, @firings.flat_map(firing => firing.shares.map(share => share.owner)))
-}
-
-pub fn Studio.bill(self) -> Bill {
-  claim @load.plan.pots.is_empty() or result.shares.sum(share => share.cents) == @cost
-  claim shares.accounts_for(result.shares, @cost, @load.plan.pots.map(pot => pot.piece))
-  claim shares.is_fair(result, @cost, @minimum)
-  claim shares.rises_with_space(result.shares)
-
-  // No two shares are one member's, so nobody pays two minimums.
-  claim if has_one_spelling(@pieces) {
-    every later in 0..result.shares.size {
-      every earlier in 0..later {
-        not is_same_member(result.shares[earlier].owner, result.shares[later].owner)
-      }
-    }
-  }
-
-  // The order decides who gets a spare cent, so it mustn't depend on which piece was last moved.
-  loaded = longest_waiting_first(@load.plan.pots.map(pot => pot.piece))
-  bill = shares.divide(@cost, @minimum, loaded)
-  prove every share in bill.shares { loaded.any(piece => piece.owner == share.owner) }
-  prove every piece in loaded { @pieces.has(piece) }
-  prove every share in bill.shares { @pieces.any(piece => piece.owner == share.owner) }
-  bill
-}
-
-pub fn Studio.currency_of(self, firing: Firing) -> Currency { firing.currency else @currency }
-
-// This is for the firings to come. Those from an older save keep the one that they were saved with.
-pub fn Studio.set_currency(edit self, currency: Currency) {
-  claim identical(self, Studio { ..old self, firings: @firings, currency })
-  claim @firings.size == (old @firings).size
-
-  @firings = @firings.map(firing => Firing { ..firing, currency: @currency_of(firing) })
-  @currency = currency
-}
-
-pub fn Studio.cone_of(self, kind: Kind) -> Cone {
-  if kind == @load.plan.kind { @load.plan.cone } else { @other_cone }
-}
-
-pub fn Studio.cost_of(self, kind: Kind) -> Cents {
-  if kind == @load.plan.kind { @cost } else { @other_cost else @cost }
-}
-
-// One firing has one kind and one cone, so changing either empties the kiln.
-pub fn Studio.set_kind(edit self, kind: Kind) {
-  claim @load.plan.kind == kind and @pieces == old @pieces
-  claim every asked: Kind {
-    @cone_of(asked) == (old self).cone_of(asked) and @cost_of(asked) == (old self).cost_of(asked)
-  }
-
-  claim if kind == (old @load).plan.kind {
-    identical(self, old self)
-  } else {
-    @load.plan.pots.is_empty()
-  }
-
-  if kind == @load.plan.kind { return }
-
-  (cone, cost) = (@cone_of(kind), @cost_of(kind))
-  (@other_cone, @other_cost) = (@load.plan.cone, @cost)
-  @cost = cost
-  @load = shelving.emptied(@load, kind, cone)
-}
-
-// This and `set_cost` name the kind that was meant, since another tab may have chosen the other.
-pub fn Studio.set_cone(edit self, kind: Kind, cone: Cone) {
-  claim identical(self, Studio { ..old self, load: @load, other_cone: @other_cone })
-  claim every asked: Kind {
-    @cone_of(asked) == if asked == kind { cone } else { (old self).cone_of(asked) }
-  }
-
-  claim if @load.plan.cone == (old @load).plan.cone {
-    identical(@load, old @load)
-  } else {
-    @load.plan.pots.is_empty()
-  }
-
-  if kind != @load.plan.kind {
-    @other_cone = cone
-  } else if cone != @load.plan.cone {
-    @load = shelving.emptied(@load, kind, cone)
-  }
-}
-
-pub fn Studio.set_cost(edit self, kind: Kind, cost: Cents) {
-  claim identical(self, Studio { ..old self, cost: @cost, other_cost: @other_cost })
-  claim every asked: Kind {
-    @cost_of(asked) == if asked == kind { cost } else { (old self).cost_of(asked) }
-  }
-
-  if kind != @load.plan.kind {
-    @other_cost = cost
-  } else if cost != @cost {
-    @other_cost = @other_cost else @cost
-    @cost = cost
-  }
-}
-
-// No past firing changes, and no piece moves.
-pub fn Studio.set_minimum(edit self, minimum: Cents) {
-  claim identical(self, Studio { ..old self, minimum })
-
-  @minimum = minimum
 }
 
 // Takes the load, unless it has a piece that has been corrected, deleted or fired since.
@@ -455,85 +301,6 @@ pub fn Studio.delete(edit self, seen: Piece) {
   if not @pieces.has(seen) { fail Outdated {} }
   @load = loading.take_out(@load, seen.id)
   @pieces.retain(piece => piece.id != seen.id)
-}
-
-spec fn is_kept(studio: Studio, piece: Piece) -> Bool {
-  not is_loaded(studio, piece) or piece.stage is :raw(some(_))
-}
-
-spec fn after_firing(studio: Studio, piece: Piece, today: Date) -> Piece {
-  if is_loaded(studio, piece) and piece.stage is :raw(some(cone)) {
-    Piece { ..piece, stage: :out, cone, arrived: today }
-  } else {
-    piece
-  }
-}
-
-// Records the shares, sends bisqued pieces out for glazing, and clears the other fired pieces away.
-// The shelves stay in for the next load.
-pub fn Studio.fire(edit self, today: Date) {
-  spec plan = (old @load).plan
-  claim if plan.pots.is_empty() { identical(self, old self) }
-  claim identical(self, Studio { ..old self, pieces: @pieces, load: @load, firings: @firings })
-
-  // The record is of the very bill that was shown.
-  claim if not plan.pots.is_empty() {
-    @firings.size == (old @firings).size + 1
-      and @firings.last() is some(firing)
-      and (firing.day, firing.cone, firing.cost) == (today, plan.cone, @cost)
-      and firing.kind == plan.kind
-      and firing.currency == @currency
-      and firing.shares == (old self).bill().shares
-  }
-
-  // What was billed is gone or out, so it can't be billed again, and the rest is as it was.
-  claim @load.plan.pots.is_empty()
-  claim @pieces == (old @pieces)
-    .filter(piece => is_kept(old self, piece))
-    .map(piece => after_firing(old self, piece, today))
-
-  // A piece that still has a glaze firing to come is never cleared away.
-  claim every was in old @pieces {
-    if was.stage is :raw(some(_)) | :out {
-      any piece in @pieces { piece.id == was.id }
-    }
-  }
-
-  fired = @load.plan.pots.map(pot => pot.piece.id)
-  if fired.is_empty() { return }
-
-  // Ids are unique, so going by id clears away just the pieces that are in the kiln.
-  prove every piece in @pieces { fired.has(piece.id) == is_loaded(self, piece) }
-  @firings.push(Firing {
-    day: today,
-    kind: @load.plan.kind,
-    cone: @load.plan.cone,
-    cost: @cost,
-    currency: @currency,
-    shares: @bill().shares,
-  })
-
-  @load = shelving.emptied(@load, @load.plan.kind, @load.plan.cone)
-  @pieces.retain(piece => not fired.has(piece.id) or piece.goes_out())
-  @pieces = @pieces.map(piece => if fired.has(piece.id) { piece.bisqued(today) } else { piece })
-}
-
-// Puts these pieces on the cart for their glaze firing. It's refused, whole, unless each is still
-// out just as it was seen.
-pub fn Studio.mark_glazed(edit self, seen: [Piece], today: Date) {
-  claim succeeds == every piece in seen { piece.stage == :out and (old @pieces).has(piece) }
-  claim identical(self, if succeeds { Studio { ..old self, pieces: @pieces } } else { old self })
-  claim if succeeds {
-    every i, was in old @pieces {
-      @pieces[i]
-        == if seen.has(was) { Piece { ..was, stage: :glazed, arrived: today } } else { was }
-    }
-  }
-
-  if not seen.all(piece => piece.stage == :out and @pieces.has(piece)) { fail Outdated {} }
-  @pieces = @pieces.map(piece => {
-    if seen.has(piece) { Piece { ..piece, stage: :glazed, arrived: today } } else { piece }
-  })
 }
 
 // Forgets every piece and past firing, and keeps the kiln with its lowest shelf in place.
