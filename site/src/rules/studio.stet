@@ -28,9 +28,9 @@ pub data OutOfIds {}
 pub type Studio {
   pub readonly pieces: List<Piece>,
   pub readonly load: Load,
+  // The cost of firing this load.
   pub readonly cost: Cents,
-  // The cone and cost of the kind that the load isn't. A new studio or an older save has no cost of
-  // its own for that until the load's changes, so ask `Studio.cost_of`.
+  // Only the code in studio/saves.stet touches these two. Ask `Studio.cone_of` or `Studio.cost_of`.
   other_cone: Cone = :cone_04,
   other_cost: Cents? = none,
   // The least that a member pays for a firing of either kind.

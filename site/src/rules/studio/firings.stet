@@ -12,7 +12,7 @@ pub type Firing {
   pub readonly kind: Kind?,
   pub readonly cone: Cone,
   pub readonly cost: Cents,
-  // A firing in an older save has none until the studio's changes, so ask `Studio.currency_of`.
+  // Ask `Studio.currency_of`, since saves.stet alone knows what none means here.
   currency: Currency?,
   pub readonly shares: List<Share>,
 }
@@ -52,15 +52,12 @@ pub fn Studio.set_minimum(edit self, minimum: Cents) {
   @minimum = minimum
 }
 
-pub fn Studio.currency_of(self, firing: Firing) -> Currency { firing.currency else @currency }
-
-// This is for the firings to come. Those from an older save keep the one that they were saved with.
+// This is for the firings to come. Each past one keeps its own.
 pub fn Studio.set_currency(edit self, currency: Currency) {
   claim identical(self, Studio { ..old self, firings: @firings, currency })
   claim @firings.size == (old @firings).size
 
-  @firings = @firings.map(firing => Firing { ..firing, currency: @currency_of(firing) })
-  @currency = currency
+  store_currency(edit self, currency)
 }
 
 spec fn is_kept(studio: Studio, piece: Piece) -> Bool {

@@ -1,15 +1,18 @@
 // The kind of firing, and the cone and cost that each kind remembers.
 part of studio
 
-pub fn Studio.cone_of(self, kind: Kind) -> Cone {
-  if kind == @load.plan.kind { @load.plan.cone } else { @other_cone }
+data ByKind<T> { bisque: T, glaze: T }
+
+fn ByKind.of<T>(self, kind: Kind) -> edit T {
+  match kind {
+    :bisque => @bisque
+    :glaze => @glaze
+  }
 }
 
-pub fn Studio.cost_of(self, kind: Kind) -> Cents {
-  if kind == @load.plan.kind { @cost } else { @other_cost else @cost }
-}
+pub fn Studio.cone_of(self, kind: Kind) -> Cone { stored_cones(self).of(kind) }
+pub fn Studio.cost_of(self, kind: Kind) -> Cents { stored_costs(self).of(kind) }
 
-// One firing has one kind and one cone, so changing either empties the kiln.
 pub fn Studio.set_kind(edit self, kind: Kind) {
   claim @load.plan.kind == kind and @pieces == old @pieces
   claim every asked: Kind {
@@ -24,10 +27,9 @@ pub fn Studio.set_kind(edit self, kind: Kind) {
 
   if kind == @load.plan.kind { return }
 
-  (cone, cost) = (@cone_of(kind), @cost_of(kind))
-  (@other_cone, @other_cost) = (@load.plan.cone, @cost)
-  @cost = cost
-  @load = shelving.emptied(@load, kind, cone)
+  (cones, costs) = (stored_cones(self), stored_costs(self))
+  set_firing(edit self, kind, cones)
+  store_costs(edit self, costs)
 }
 
 // This and `set_cost` name the kind that was meant, since another tab may have chosen the other.
@@ -43,11 +45,18 @@ pub fn Studio.set_cone(edit self, kind: Kind, cone: Cone) {
     @load.plan.pots.is_empty()
   }
 
-  if kind != @load.plan.kind {
-    @other_cone = cone
-  } else if cone != @load.plan.cone {
-    @load = shelving.emptied(@load, kind, cone)
+  var cones = stored_cones(self)
+  cones.of(kind) = cone
+  set_firing(edit self, @load.plan.kind, cones)
+}
+
+// One firing has one kind and one cone, so changing either empties the kiln.
+fn set_firing(edit studio: Studio, kind: Kind, cones: ByKind<Cone>) {
+  if kind != studio.load.plan.kind or cones.of(kind) != studio.load.plan.cone {
+    studio.load = shelving.emptied(studio.load, kind, cones.of(kind))
   }
+
+  store_cones(edit studio, cones)
 }
 
 pub fn Studio.set_cost(edit self, kind: Kind, cost: Cents) {
@@ -56,10 +65,10 @@ pub fn Studio.set_cost(edit self, kind: Kind, cost: Cents) {
     @cost_of(asked) == if asked == kind { cost } else { (old self).cost_of(asked) }
   }
 
-  if kind != @load.plan.kind {
-    @other_cost = cost
-  } else if cost != @cost {
-    @other_cost = @other_cost else @cost
-    @cost = cost
-  }
+  // Entering the firing's cost again is no change, and so no step to undo.
+  if kind == @load.plan.kind and cost == @cost { return }
+
+  var costs = stored_costs(self)
+  costs.of(kind) = cost
+  store_costs(edit self, costs)
 }
