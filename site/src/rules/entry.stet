@@ -1,7 +1,7 @@
 // A piece as it's typed into the form, and the checks that turn it into a Piece.
 import time { Date }
 import unicode
-import ./footprint { Length, longest }
+import ./form_input { Mistake, read_count, read_length }
 import ./members { member_key }
 import ./piece { Cone, Form, Kind, Piece }
 import ./units { Units }
@@ -26,9 +26,6 @@ pub data Entry {
   arrived: Date?,
   count: Text = "1",
 }
-
-// What's wrong with a form, in a sentence for the person who filled it in.
-pub data Mistake { message: Text }
 
 pub fn of(piece: Piece, units: Units) -> Entry {
   Entry {
@@ -85,21 +82,3 @@ pub fn Entry.piece(self, id: Int, today: Date) -> Piece {
 }
 
 pub fn Entry.copies(self) -> Int { read_count(@count, "number of pieces", 1, most_alike) }
-
-pub fn read_length(
-  typed: Str,
-  what: Str,
-  units: Units,
-  least: Length = 1,
-  most: Length = longest,
-) -> Length {
-  if units.read(typed) is some(length) and least <= length <= most { return length }
-  fail Mistake {
-    message: "The {what} has to be from {units.number(least)} to {units.length(most)}.",
-  }
-}
-
-pub fn read_count(typed: Str, what: Str, least: Int, most: Int) -> Int {
-  if typed.trim().to_int() is some(count) and least <= count <= most { return count }
-  fail Mistake { message: "The {what} has to be a whole number from {least} to {most}." }
-}

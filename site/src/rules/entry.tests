@@ -1,4 +1,5 @@
 import ./examples { day, mug }
+import ./footprint { Length }
 import ./piece { Stage }
 
 test "a form that's saved untouched changes nothing, in either units" (

@@ -1,6 +1,6 @@
 // The kiln as it's typed into the studio's form, and the checks that turn it into a Kiln.
-import ./entry { Mistake, read_count, read_length }
 import ./footprint { Length }
+import ./form_input { Mistake, read_count, read_length }
 import ./kiln { Kiln, PostStock }
 import ./units { Units }
 

@@ -1,5 +1,6 @@
 // The form in which a piece is added or corrected.
-import ../rules/entry { Entry, Mistake }
+import ../rules/entry { Entry }
+import ../rules/form_input { Mistake }
 import ../rules/members { member_key }
 import ../rules/piece { Piece }
 import ../rules/studio { Studio }
