@@ -1,8 +1,35 @@
 // The kiln as it's typed into the studio's form, and the checks that turn it into a Kiln.
-import ./footprint { Length }
+import ./footprint { Length, longest }
 import ./form_input { Mistake, read_count, read_length }
 import ./kiln { Kiln, PostStock }
 import ./units { Units }
+
+pub type Section = inside | shelves
+
+// The form's fields, in the order that it shows them. A mistake calls one by its `noun`.
+pub table Field   | label: Str           | noun: Str                 | section: Section | is_length: Bool {
+  height          | "Inside height"      | "inside height"           | :inside          | true
+  gap             | "Gap between pieces" | "gap between pieces"      | :inside          | true
+  headroom        | "Headroom"           | "headroom"                | :inside          | true
+  round_shelves   | "Round shelves"      | "number of round shelves" | :shelves         | false
+  half_shelves    | "Half shelves"       | "number of half shelves"  | :shelves         | false
+  shelf_diameter  | "Diameter"           | "shelf diameter"          | :shelves         | true
+  shelf_thickness | "Thickness"          | "shelf thickness"         | :shelves         | true
+}
+
+fn Field.text_for(self, kiln: Kiln, units: Units) -> Text {
+  number: Int = match self {
+    :height => kiln.height
+    :gap => kiln.gap
+    :headroom => kiln.headroom
+    :round_shelves => kiln.round_shelves
+    :half_shelves => kiln.half_shelves
+    :shelf_diameter => kiln.shelf_diameter
+    :shelf_thickness => kiln.shelf_thickness
+  }
+
+  if @is_length { units.number(number) } else { "{number}" }
+}
 
 // Which saved row of posts is meant. A backup may list a height twice, so `repeat` counts the
 // earlier rows of that height.
@@ -11,16 +38,15 @@ pub data Origin { height: Length, repeat: Int }
 // A row that was added in the form has no origin.
 pub data PostEntry { height: Text = "", count: Text = "", origin: Origin? = none }
 
+// Something that's saved, where the form has something else. `no_posts` is a height that the form
+// still lists, though its row has gone from what's saved.
+pub type Replaced = field(Field, Text) | posts(height: Text, count: Text) | no_posts(Length)
+
 pub data KilnEntry {
-  height: Text,
-  shelf_diameter: Text,
-  shelf_thickness: Text,
-  round_shelves: Text,
-  half_shelves: Text,
+  // What's typed in every one of the fields.
+  texts: Map<Field, Text>,
   posts: List<PostEntry>,
   removed: List<Origin> = [],
-  gap: Text,
-  headroom: Text,
   units: Units,
   // Whether an edit has kept a change in what's saved from showing.
   hides_a_change: Bool = false,
@@ -29,11 +55,7 @@ pub data KilnEntry {
 pub fn of(kiln: Kiln, units: Units) -> KilnEntry {
   posts = kiln.posts.sorted_by(stock => stock.height)
   KilnEntry {
-    height: units.number(kiln.height),
-    shelf_diameter: units.number(kiln.shelf_diameter),
-    shelf_thickness: units.number(kiln.shelf_thickness),
-    round_shelves: "{kiln.round_shelves}",
-    half_shelves: "{kiln.half_shelves}",
+    texts: Map.of(Field.all, field => (field, field.text_for(kiln, units))),
     posts: List.filled_by(posts.size, i => PostEntry {
       height: units.number(posts[i].height),
       count: "{posts[i].count}",
@@ -42,8 +64,6 @@ pub fn of(kiln: Kiln, units: Units) -> KilnEntry {
         repeat: posts[..i].count(earlier => earlier.height == posts[i].height),
       },
     }),
-    gap: units.number(kiln.gap),
-    headroom: units.number(kiln.headroom),
     units,
   }
 }
@@ -52,55 +72,50 @@ pub fn KilnEntry.remove_row(edit self, index: Size) {
   if @posts.remove(index).origin is some(origin) { @removed.push(origin) }
 }
 
+// Whether the two forms look the same, wherever their rows came from.
+pub fn KilnEntry.looks_like(self, other: KilnEntry) -> Bool {
+  @units == other.units and @texts == other.texts and @shown_posts() == other.shown_posts()
+}
+
+fn KilnEntry.shown_posts(self) -> List<(Text, Text)> { @posts.map(row => (row.height, row.count)) }
+
+// What saving this form would replace. Both have to be in the same units.
+pub fn KilnEntry.replaces(self, saved: KilnEntry) -> List<Replaced> {
+  var found = List<Replaced>()
+  for field, text in saved.texts {
+    if @texts[field] != text { found.push(:field(field, text)) }
+  }
+
+  for row in saved.posts {
+    if not @posts.any(shown => shown.height == row.height and shown.count == row.count) {
+      found.push(:posts(row.height, row.count))
+    }
+  }
+
+  for origin in @posts.filter_map(row => row.origin) {
+    if not saved.posts.any(row => row.origin == origin) { found.push(:no_posts(origin.height)) }
+  }
+
+  found
+}
+
 // Follows a change in what's saved, from `before` to `after`, but keeps each field that's been
 // typed in, and each row of posts that's been typed in, added or removed.
 pub fn KilnEntry.following(self, before: KilnEntry, after: KilnEntry) -> KilnEntry {
   (typed, was) = (@in_units(after.units), before.in_units(after.units))
-  merged = KilnEntry {
-    height: latest(typed.height, was.height, after.height),
-    shelf_diameter: latest(typed.shelf_diameter, was.shelf_diameter, after.shelf_diameter),
-    shelf_thickness: latest(typed.shelf_thickness, was.shelf_thickness, after.shelf_thickness),
-    round_shelves: latest(typed.round_shelves, was.round_shelves, after.round_shelves),
-    half_shelves: latest(typed.half_shelves, was.half_shelves, after.half_shelves),
-    posts: typed.latest_posts(was.posts, after.posts),
-    removed: typed.removed,
-    gap: latest(typed.gap, was.gap, after.gap),
-    headroom: latest(typed.headroom, was.headroom, after.headroom),
-    units: after.units,
+  var merged = KilnEntry { ..copy typed, posts: typed.latest_posts(was.posts, after.posts) }
+  for field, edit text in merged.texts {
+    if text == was.texts[field] { text = after.texts[field] }
   }
 
-  known = typed.replaces(was)
-  hides_a_change = merged.replaces(after).any(line => @hides_a_change or not known.has(line))
-  KilnEntry { ..merged, hides_a_change }
-}
-
-// What's saved, wherever the form has something else.
-pub fn KilnEntry.replaces(self, saved: KilnEntry) -> List<Text> {
-  shown = @lines()
-  gone = @posts
-    .filter_map(row => row.origin)
-    .filter(origin => not saved.posts.any(row => row.origin == origin))
-  saved.lines().filter(line => not shown.has(line))
-    + gone.map(origin => "Posts of {@units.length(origin.height)}: none")
-}
-
-// All that the form shows, with a line for each field or row.
-pub fn KilnEntry.lines(self) -> List<Text> {
-  symbol = @units.symbol
-  fields: List<Text> = [
-    "Inside height: {@height} {symbol}",
-    "Gap between pieces: {@gap} {symbol}",
-    "Headroom: {@headroom} {symbol}",
-    "Round shelves: {@round_shelves}",
-    "Half shelves: {@half_shelves}",
-    "Diameter: {@shelf_diameter} {symbol}",
-    "Thickness: {@shelf_thickness} {symbol}",
-  ]
-  fields + @posts.map(row => "Posts of {row.height} {symbol}: {row.count}")
-}
-
-fn latest<T: Equal + Copy>(typed: T, before: T, after: T) -> T {
-  if typed == before { after } else { typed }
+  // Every edit replaces something, and that's no news if the volunteer saw it. So a change is
+  // hidden when saving would replace something that it wouldn't have before. By the next call
+  // that's among what it replaced before, though she still hasn't seen it in its field, so the
+  // warning has to last until nothing would be replaced.
+  (replaced_before, replaced) = (typed.replaces(was), merged.replaces(after))
+  is_newly_hidden = replaced.any(value => not replaced_before.has(value))
+  merged.hides_a_change = is_newly_hidden or (@hides_a_change and not replaced.is_empty())
+  merged
 }
 
 // The rows are in the order of their saved heights, and those that were added come last.
@@ -112,30 +127,34 @@ fn KilnEntry.latest_posts(self, before: [PostEntry], after: [PostEntry]) -> List
 }
 
 fn KilnEntry.in_units(self, units: Units) -> KilnEntry {
-  KilnEntry {
-    ..self,
-    height: @units.convert(@height, units),
-    shelf_diameter: @units.convert(@shelf_diameter, units),
-    shelf_thickness: @units.convert(@shelf_thickness, units),
-    posts: @posts.map(row => PostEntry { ..row, height: @units.convert(row.height, units) }),
-    gap: @units.convert(@gap, units),
-    headroom: @units.convert(@headroom, units),
-    units,
+  var converted = KilnEntry { ..copy self, units }
+  for field, edit text in converted.texts {
+    if field.is_length { text = @units.convert(text, units) }
+  }
+
+  for edit row in converted.posts { row.height = @units.convert(row.height, units) }
+  converted
+}
+
+// Of several mistakes, it reports the first in the order below.
+pub fn KilnEntry.kiln(self) -> Kiln {
+  Kiln {
+    height: @length(:height, least: 100),
+    shelf_diameter: @length(:shelf_diameter, least: 250, most: 1200),
+    shelf_thickness: @length(:shelf_thickness, least: 5, most: 60),
+    round_shelves: @count(:round_shelves),
+    half_shelves: @count(:half_shelves),
+    posts: read_posts(@posts, @units),
+    gap: @length(:gap, most: 50),
+    headroom: @length(:headroom, most: 100),
   }
 }
 
-pub fn KilnEntry.kiln(self) -> Kiln {
-  Kiln {
-    height: read_length(@height, "inside height", @units, least: 100),
-    shelf_diameter: read_length(@shelf_diameter, "shelf diameter", @units, least: 250, most: 1200),
-    shelf_thickness: read_length(@shelf_thickness, "shelf thickness", @units, least: 5, most: 60),
-    round_shelves: read_count(@round_shelves, "number of round shelves", 0, 99),
-    half_shelves: read_count(@half_shelves, "number of half shelves", 0, 99),
-    posts: read_posts(@posts, @units),
-    gap: read_length(@gap, "gap between pieces", @units, most: 50),
-    headroom: read_length(@headroom, "headroom", @units, most: 100),
-  }
+fn KilnEntry.length(self, field: Field, least: Length = 1, most: Length = longest) -> Length {
+  read_length(@texts[field], field.noun, @units, least: least, most: most)
 }
+
+fn KilnEntry.count(self, field: Field) -> Int { read_count(@texts[field], field.noun, 0, 99) }
 
 // A row that's left blank is skipped.
 fn read_posts(rows: [PostEntry], units: Units) -> List<PostStock> {

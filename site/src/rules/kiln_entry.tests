@@ -91,3 +91,20 @@ test "if a backup lists a height twice, removing one of its rows leaves the othe
   expect form.following(of(kiln, :centimeters), of(kiln, :inches)).kiln().posts
     == [stock(50, 8), stock(100, 6)]
 }
+
+test "each field's mistake names it and gives its limits, and the first is the one reported" {
+  var typed = of(small_kiln(), :centimeters)
+  for (field, message) in [
+    (Field.headroom, "The headroom has to be from 0.1 to 10 cm."),
+    (:gap, "The gap between pieces has to be from 0.1 to 5 cm."),
+    (:half_shelves, "The number of half shelves has to be a whole number from 0 to 99."),
+    (:round_shelves, "The number of round shelves has to be a whole number from 0 to 99."),
+    (:shelf_thickness, "The shelf thickness has to be from 0.5 to 6 cm."),
+    (:shelf_diameter, "The shelf diameter has to be from 25 to 120 cm."),
+    (:height, "The inside height has to be from 10 to 200 cm."),
+  ] {
+    typed.texts[field] = "lots"
+    refusal = "{typed.kiln().height}" catch e { e.message }
+    expect refusal == message
+  }
+}

@@ -1,7 +1,7 @@
 // The screen that describes the studio's kiln and what it owns, and makes backups.
 import icons { Icon }
 import uploads
-import ../rules/kiln_entry { PostEntry }
+import ../rules/kiln_entry { Field, PostEntry, Replaced, Section }
 import ../rules/studio { Currency }
 import ../rules/units { Units }
 import ../state/setup
@@ -57,27 +57,16 @@ view KilnForm() {
     if setup.set_kiln(kiln) { (@typed, @mistake) = (@saved, none) }
   }
 
-  symbol = store.units.symbol
-
   <form class="kiln-form" on.submit={save()}>
-    <div class="fields">
-      <Field label="Inside height ({symbol})" text={edit @typed.height}/>
-      <Field label="Gap between pieces ({symbol})" text={edit @typed.gap}/>
-      <Field label="Headroom ({symbol})" text={edit @typed.headroom}/>
-    </div>
+    <Fields section={:inside}/>
     <h3>"Shelves that the studio owns"</h3>
-    <div class="fields">
-      <Field label="Round shelves" text={edit @typed.round_shelves}/>
-      <Field label="Half shelves" text={edit @typed.half_shelves}/>
-      <Field label="Diameter ({symbol})" text={edit @typed.shelf_diameter}/>
-      <Field label="Thickness ({symbol})" text={edit @typed.shelf_thickness}/>
-    </div>
+    <Fields section={:shelves}/>
     <h3>"Posts that the studio owns"</h3>
     <PostRows rows={edit @typed.posts} on.remove={@typed.remove_row(value)}/>
-    if @typed.hides_a_change { <Replaced lines={@typed.replaces(@saved)}/> }
+    if @typed.hides_a_change { <HiddenChanges replaced={@typed.replaces(@saved)}/> }
     if @mistake is some(message) { <p class="alert danger" role="alert">{message}</p> }
     <footer>
-      if @typed.lines() != @saved.lines() {
+      if not @typed.looks_like(@saved) {
         <span class="warning">"Not saved yet"</span>
       }
       <button class="primary">"Save the kiln"</button>
@@ -85,18 +74,34 @@ view KilnForm() {
   </form>
 }
 
-view Replaced(lines: [Text]) {
-  if lines.is_empty() { return }
+view HiddenChanges(replaced: [Replaced]) {
+  if replaced.is_empty() { return }
   <div class="replaced alert warning" role="status">
     "The kiln has changed since you began to edit it. Saving will replace:"
     <ul>
-      for i, line in lines key i { <li>{line}</li> }
+      for i, value in replaced key i { <li>{describe(value, store.units)}</li> }
     </ul>
   </div>
 }
 
-view Field(label: Str, edit text: Text) {
-  <label class="wider">{label} <input inputmode="decimal" value={edit @text}/></label>
+fn describe(replaced: Replaced, units: Units) -> Text {
+  match replaced {
+    :field(field, text) if field.is_length => "{field.label}: {text} {units.symbol}"
+    :field(field, text) => "{field.label}: {text}"
+    :posts(height, count) => "Posts of {height} {units.symbol}: {count}"
+    :no_posts(height) => "Posts of {units.length(height)}: none"
+  }
+}
+
+view Fields(section: Section) {
+  <div class="fields">
+    for field in Field.all.filter(field => field.section == section) {
+      <label class="wider">
+        if field.is_length { "{field.label} ({store.units.symbol})" } else { {field.label} }
+        <input inputmode="decimal" value={edit @typed.texts[field]}/>
+      </label>
+    }
+  </div>
 }
 
 view PostRows(edit rows: List<PostEntry>, on.remove: Size) {
