@@ -15,16 +15,7 @@ const slide_limit = 60
 
 // Puts the pot exactly where it says, and moves it there if it's already in the kiln.
 pub fn place(load: Load, pot: Pot) -> Load {
-  claim if succeeds {
-    identical(result.plan.kiln, load.plan.kiln) and result.plan.pots.has(pot)
-  }
-
-  claim if succeeds {
-    every other in load.plan.pots {
-      other.piece.id == pot.piece.id or result.plan.pots.has(other)
-    }
-  }
-
+  // The kiln is the same, and every other pot is where it was.
   claim if succeeds { is_placed(load.plan, result.plan, pot) }
 
   // A good spot is never refused.

@@ -10,7 +10,9 @@ pub data Share { key owner: Text, pieces: Int, space: Int, cents: Int, names: Li
 // everyone to pay that, it's split evenly instead.
 pub data Bill { shares: List<Share>, raised: List<Text> = [], is_split_evenly: Bool = false }
 
-// What it takes for a bill to be for these pieces, in whatever order they come.
+// What it takes for a bill to be for these pieces, in whatever order they come. Its shares add up
+// to the cost, to the cent. Each owner has just one, for their own pieces, and nobody is paid to
+// fire.
 pub spec fn accounts_for(bill: [Share], cost: Cents, pieces: [Piece]) -> Bool {
   (pieces.is_empty() or bill.sum(share => share.cents) == cost)
     and (every piece in pieces { bill.any(share => share.owner == piece.owner) })
@@ -67,19 +69,11 @@ pub spec fn rises_with_space(bill: [Share]) -> Bool {
 pub fn divide(cost: Cents, minimum: Cents, pieces: [Piece]) -> Bill {
   spec bill = result.shares
   spec whole = pieces.sum(piece => volume(piece))
+
+  // The shares add up to the cost, to the cent, and each member is billed once, for their own
+  // pieces.
   claim accounts_for(bill, cost, pieces) and is_fair(result, cost, minimum)
   claim rises_with_space(bill)
-  claim pieces.is_empty() or bill.sum(share => share.cents) == cost
-
-  // Each member is billed once, and only for their own pieces.
-  claim every piece in pieces { bill.any(share => share.owner == piece.owner) }
-  claim every later in 0..bill.size {
-    every earlier in 0..later { bill[earlier].owner != bill[later].owner }
-  }
-
-  claim every share in bill {
-    share.space == space_of(share.owner, pieces) and share.space > 0
-  }
 
   // With no minimum, nobody pays a whole cent more or less than their exact part.
   claim if minimum == 0 {
@@ -87,8 +81,7 @@ pub fn divide(cost: Cents, minimum: Cents, pieces: [Piece]) -> Bill {
       and every share in bill { -whole < share.cents * whole - cost * share.space < whole }
   }
 
-  // Nobody is paid to fire, and a minimum never makes anyone pay more than both it and their part.
-  claim every share in bill { share.cents >= 0 }
+  // A minimum never makes anyone pay more than both it and their part.
   claim every share in bill {
     share.cents <= minimum or share.cents * whole - cost * share.space < whole
   }

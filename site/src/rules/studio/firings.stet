@@ -22,7 +22,7 @@ pub type Firing {
 pub Firing is Json
 
 pub fn Studio.bill(self) -> Bill {
-  claim @load.plan.pots.is_empty() or result.shares.sum(share => share.cents) == @cost
+  // The shares add up to the cost, to the cent, and are for just the pieces in the kiln.
   claim shares.accounts_for(result.shares, @cost, @load.plan.pots.map(pot => pot.piece))
   claim shares.is_fair(result, @cost, @minimum)
   claim shares.rises_with_space(result.shares)
