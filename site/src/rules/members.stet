@@ -47,7 +47,14 @@ pub fn respells_owner(was: Piece, corrected: Piece) -> Bool {
 // Members' keys, each with the piece whose spelling is to win.
 pub type Winners = Map<Text, Piece>
 
-// The winners for rule 3. For rule 2, it's given just the corrected piece.
+// Rule 2.
+pub fn only_winner(corrected: Piece) -> Winners {
+  var winners = Map<Text, Piece>()
+  winners[member_key(corrected.owner)] = corrected
+  winners
+}
+
+// Rule 3.
 pub fn first_of_each_member(pieces: [Piece]) -> Winners {
   claim every key, first in result { pieces.has(first) and member_key(first.owner) == key }
   claim every piece in pieces {

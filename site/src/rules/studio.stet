@@ -238,7 +238,7 @@ pub fn Studio.correct(edit self, piece: Piece) {
   index = @pieces.find_where(other => other.id == piece.id) else return
   if members.respells_owner(@pieces[index], piece) {
     prove is_respelling(@pieces, piece)
-    @respell(members.first_of_each_member([piece]))
+    @respell(members.only_winner(piece))
     prove every i, pot in @load.plan.pots { pot == pots[i] }
     prove @load.plan.pots == pots
     if @pieces[index] != piece { @replace_piece(index, piece) }
