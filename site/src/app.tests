@@ -1,6 +1,6 @@
 import json
-import test_tabs { css, open_blank_tab, open_tab, role, wait }
-import ./helpers { add_mugs, mark_fired, studio_with }
+import test_tabs { css, open_tab, role }
+import ./helpers { add_mugs, mark_fired, open_from, open_saved, pack, studio_with }
 import ./rules/examples { day, mug, pot }
 import ./rules/piece { Piece }
 
@@ -33,8 +33,7 @@ test "the example's notice can be hidden for good, and its pieces stay" {
 test "saved data that can't be read isn't passed off as the studio's own" {
   tab = open_tab("/")
   expect tab.count(css(".notice[role=alert]")) == 0
-  tab.store(:local, "studio", "\{")
-  tab.reload()
+  open_from(tab, :save, "\{")
   expect tab.has_text(css(".notice[role=alert]"), "couldn't be read")
 }
 
@@ -71,9 +70,7 @@ test "no number in a save that opens can crash the page, however large it is" {
   honest = json.encode(start)
   expect honest.contains(number.found)
 
-  tab = open_blank_tab()
-  tab.store(:local, "studio", honest.replace(number.found, "{number.label}{extreme}"))
-  tab.visit("/")
+  tab = open_saved(honest.replace(number.found, "{number.label}{extreme}"))
   if tab.count(css(".notice[role=alert]")) > 0 { return }
 
   tab.click("Add shelf")
@@ -81,8 +78,7 @@ test "no number in a save that opens can crash the page, however large it is" {
   expect tab.count(css(".level")) == 5
   add_mugs(tab, "Jug", 1)
   if number == :next_id { tab.click("Cancel") }
-  tab.click("Pack it for me")
-  wait(1s)
+  pack(tab)
   mark_fired(tab)
   tab.click(css("summary", text: "Feb 9, 2027 · cone 6 glaze firing · $40.00"))
   expect tab.texts(css("details strong")) == ["$20.00", "$20.00", "Total $40.00"]

@@ -14,12 +14,15 @@ pub fn studio_with(pots: List<Pot>, cart: List<Piece>) -> Studio {
   Studio(pots.map(pot => pot.piece) + cart, load, cost: 4000, next_id: 100)
 }
 
-pub fn open_studio(saved: Studio) -> BrowserTab {
+// Opens the page on a save with just this text, which needn't be one that can be read.
+pub fn open_saved(text: Str) -> BrowserTab {
   tab = open_blank_tab()
-  tab.store(:local, "studio", json.encode(saved))
+  tab.store(:local, "studio", text)
   tab.visit("/")
   tab
 }
+
+pub fn open_studio(saved: Studio) -> BrowserTab { open_saved(json.encode(saved)) }
 
 // The example's kiln and cost, with nothing on the cart.
 pub fn open_empty_cart() -> BrowserTab {
@@ -32,6 +35,9 @@ pub fn open_empty_cart() -> BrowserTab {
 pub fn stored_studio(tab: BrowserTab) -> Studio {
   studio.read(tab.stored(:local, "studio") else "") else panic("a save can be read")
 }
+
+// The names of the pieces that the cart lists.
+pub fn on_cart(tab: BrowserTab) -> List<Text> { tab.texts(css(".waiting strong")) }
 
 pub fn named(name: Str, take piece: Piece) -> Piece { Piece { ..piece, name } }
 
@@ -113,9 +119,24 @@ pub fn spreadsheet_rows(tab: BrowserTab) -> List<Text> {
   last_download(tab).replace("\u{feff}", "").replace("\"", "").lines().map(row => "{row}")
 }
 
+pub fn download_backup(tab: BrowserTab) -> Text {
+  tab.click(role(:tab, "Studio"))
+  tab.click("Download a backup")
+  last_download(tab)
+}
+
 pub fn restore(tab: BrowserTab, backup: Str) {
   tab.click(role(:tab, "Studio"))
   tab.add_file("backup.json", "application/json", backup.bytes)
   tab.type(css("input[type=file]"), "backup.json")
   tab.click("Restore")
+}
+
+// The two ways in which a studio's text reaches a page that's open.
+pub type Source = save | backup
+
+pub fn open_from(tab: BrowserTab, source: Source, text: Str) {
+  if source == :backup { return restore(tab, text) }
+  tab.store(:local, "studio", text)
+  tab.reload()
 }

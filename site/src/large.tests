@@ -1,7 +1,7 @@
 // A busy studio before the holidays, with far more on the cart than one firing can take.
 import json
 import test_tabs { BrowserTab, css, role, wait }
-import ./helpers { open_studio, set_cost, set_minimum, studio_with }
+import ./helpers { open_studio, pack, set_cost, set_minimum, studio_with }
 import ./rules/examples { day, pot, round_piece, stock }
 import ./rules/kiln { Kiln }
 import ./rules/piece { Piece }
@@ -36,8 +36,7 @@ fn busy_studio() -> Studio {
 test "two hundred pieces are packed, and the members' shares still add up" {
   set_time_limit(300s)
   tab = open_studio(busy_studio())
-  tab.click("Pack it for me")
-  wait(1s)
+  pack(tab)
   loaded = tab.count(css(".cutaway .clay"))
   expect loaded >= 40 and loaded + tab.count(css(".waiting")) == 200
 

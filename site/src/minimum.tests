@@ -2,8 +2,8 @@
 import json
 import test_tabs { BrowserTab, css, open_tab, role }
 import ./helpers {
-  last_download, mark_fired, open_studio, owed, pack, restore, set_cost, set_kind, set_minimum,
-  spreadsheet_rows, stored_studio, studio_with,
+  Source, download_backup, mark_fired, open_from, open_studio, owed, pack, restore, set_cost,
+  set_kind, set_minimum, spreadsheet_rows, stored_studio, studio_with,
 }
 import ./rules/examples { day, mug, pot }
 import ./rules/footprint { Length }
@@ -146,10 +146,8 @@ test "one minimum serves both kinds, and a reload or a backup keeps it" {
   tab.reload()
   expect prices_and_shares(tab) == expected
 
-  tab.click(role(:tab, "Studio"))
-  tab.click("Download a backup")
   other = open_tab("/", browser: "phone")
-  restore(other, last_download(tab))
+  restore(other, download_backup(tab))
   expect prices_and_shares(other) == expected
 }
 
@@ -160,13 +158,7 @@ test "an older save or backup has a minimum of 0, and the shares that it had" {
   set_time_limit(120s)
   tab = open_tab("/")
   set_minimum(tab, "4")
-  if each(true, false) {
-    restore(tab, before_minimum.utf8_lossy())
-  } else {
-    tab.store(:local, "studio", before_minimum.utf8_lossy())
-    tab.reload()
-  }
-
+  open_from(tab, each(Source.all), before_minimum.utf8_lossy())
   expect prices_and_shares(tab) == ["30.00", "0.00", "Ann $29.74", "Bo $0.26"]
 }
 

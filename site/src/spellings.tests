@@ -1,7 +1,8 @@
 // A member is billed once, however their name was typed, pasted or saved.
 import test_tabs { css, open_tab, role }
 import ./helpers {
-  add_pieces, last_download, open_empty_cart, owed, pack, restore, set_minimum, spreadsheet_rows,
+  Source, add_pieces, download_backup, open_empty_cart, open_from, owed, pack, set_minimum,
+  spreadsheet_rows,
 }
 
 with test_tabs
@@ -32,13 +33,7 @@ test "a save or backup with two spellings bills her once, and keeps its load and
   second = each("Ann\u{a0}Lee", "ann lee")
   saved = two_spellings.utf8_lossy().trim().replace("Ann\u{a0}Lee", second)
   tab = open_tab("/")
-  if each(true, false) {
-    restore(tab, saved)
-  } else {
-    tab.store(:local, "studio", saved)
-    tab.reload()
-  }
-
+  open_from(tab, each(Source.all), saved)
   tab.click(role(:tab, "Costs"))
   expect owed(tab) == ["Ann Lee minimum $3.00", "Bo $45.50"]
   expect spreadsheet_rows(tab)[1..] == [
@@ -50,7 +45,5 @@ test "a save or backup with two spellings bills her once, and keeps its load and
   expect tab.texts(css("details td strong")) == ["$3.00", "$3.00", "$42.50"]
 
   // Only the owner of her unfired mug differs from what was saved.
-  tab.click(role(:tab, "Studio"))
-  tab.click("Download a backup")
-  expect last_download(tab) == saved.replace("\"{second}\",\"form\"", `"Ann Lee","form"`)
+  expect download_backup(tab) == saved.replace("\"{second}\",\"form\"", `"Ann Lee","form"`)
 }

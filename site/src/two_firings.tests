@@ -1,8 +1,8 @@
 // Whole journeys through the page, from a bisque to a glaze firing.
 import test_tabs { BrowserTab, css, open_tab, role, wait }
 import ./helpers {
-  cone_and_cost, last_download, mark_fired, open_studio, pack, restore, set_cost, set_kind,
-  spreadsheet_rows, stored_studio, studio_with,
+  Source, cone_and_cost, download_backup, mark_fired, open_from, open_studio, pack, restore,
+  set_cost, set_kind, spreadsheet_rows, stored_studio, studio_with,
 }
 import ./rules/examples { day, raw_mug }
 import ./rules/piece { Piece }
@@ -89,13 +89,7 @@ const before_kinds: [u8] = embed "rules/before_kinds.json"
 test "an older save or backup opens as a glaze firing, and its past firing has no kind or names" {
   set_time_limit(120s)
   tab = open_tab("/")
-  if each(true, false) {
-    restore(tab, before_kinds.utf8_lossy())
-  } else {
-    tab.store(:local, "studio", before_kinds.utf8_lossy())
-    tab.reload()
-  }
-
+  open_from(tab, each(Source.all), before_kinds.utf8_lossy())
   opened = stored_studio(tab)
   expect opened.load.plan.pots.map(pot => "{pot.piece.name} {pot.level} {pot.at.x} {pot.at.y}")
     == ["Cup 0 -140 -142", "Bowl 0 -148 18"]
@@ -122,15 +116,14 @@ test "a backup keeps what's out and both kinds' settings, and deleting everythin
   start.fire(day(9))
 
   tab = open_studio(start)
-  tab.click(role(:tab, "Studio"))
-  tab.click("Download a backup")
+  backup = download_backup(tab)
   tab.click("Delete all pieces and firings")
   tab.click("Delete them")
   tab.click(role(:tab, "Load"))
   expect tab.texts(css(".out")) == ["Out for glazing 0 pieces"]
 
   other = open_tab("/", browser: "phone")
-  restore(other, last_download(tab))
+  restore(other, backup)
   expect cone_and_cost(other) == "cone_06 25.00"
   set_kind(other, "Glaze")
   expect other.texts(css(".out")) == ["Out for glazing 1 piece"]

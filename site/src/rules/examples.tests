@@ -2,8 +2,10 @@
 import time { Date }
 import ./footprint { Length, Offset, Point }
 import ./kiln { Count, Kiln, PostStock, Shape }
+import ./load { Load }
 import ./piece { Cone, Piece }
 import ./plan { Leg, Plan, Pot, Shelf }
+import ./sample
 
 // A day in February 2027.
 pub fn day(number: Int) -> Date {
@@ -45,6 +47,9 @@ pub fn small_kiln() -> Kiln {
   }
 }
 
+// The kiln that a first visit shows.
+pub fn example_kiln() -> Kiln { sample.studio(day(28)).load.plan.kiln }
+
 pub fn stock(height: Length, count: Count) -> PostStock { PostStock { height, count } }
 
 pub fn shelf(id: Int, shape: Shape, leg: Leg) -> Shelf { Shelf { id, shape, leg } }
@@ -66,3 +71,8 @@ pub fn tower() -> Plan {
     ],
   }
 }
+
+pub fn shapes(load: Load) -> List<Shape> { load.plan.shelves.map(shelf => shelf.shape) }
+
+// The height of one leg under each shelf, added up.
+pub fn total_height(plan: Plan) -> Int { plan.shelves.sum(shelf => shelf.leg_height()) }

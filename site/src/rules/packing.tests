@@ -1,6 +1,6 @@
 import random
+import ./examples { day, example_kiln, mug, raw_mug, round_piece, shapes, small_kiln, stock }
 import ./piece { Cone, Kind }
-import ./examples { raw_mug, day, mug, round_piece, small_kiln, stock }
 import ./sample
 
 fn packed(kiln: Kiln, cart: [Piece]) -> Load {
@@ -8,7 +8,6 @@ fn packed(kiln: Kiln, cart: [Piece]) -> Load {
 }
 
 fn ids(load: Load) -> List<Int> { load.plan.pots.map(pot => pot.piece.id).sorted() }
-fn shapes(load: Load) -> List<Shape> { load.plan.shelves.map(shelf => shelf.shape) }
 
 test "a few mugs take one shelf, and a piece for another cone stays out" {
   load = packed(small_kiln(), [mug(1), mug(2), Piece { ..mug(3), cone: :cone_04 }])
@@ -108,7 +107,7 @@ test "packing leaves no piece on the cart that there's a gap for" {
   set_time_limit(120s)
   for seed in 0..200 {
     cart = drawn_cart(seed)
-    expect suggestions.suggest(packed(sample.studio(day(28)).load.plan.kiln, cart), cart).size == 0
+    expect suggestions.suggest(packed(example_kiln(), cart), cart).size == 0
   }
 }
 
@@ -170,8 +169,6 @@ test "a piece by itself is packed if it can be loaded by hand on a shelf of eith
     }
   }
 }
-
-fn example_kiln() -> Kiln { sample.studio(day(28)).load.plan.kiln }
 
 // Mugs that were left today, and so are behind any other piece in the queue.
 fn new_mugs(count: Int) -> List<Piece> {

@@ -1,11 +1,12 @@
 import random { Rng }
-import ./examples { day, mug, pot, round_piece, shelf, small_kiln, stock, tower }
+import ./examples {
+  day, example_kiln, mug, pot, round_piece, shelf, small_kiln, stock, total_height,
+}
 import ./faults
 import ./kiln { Shape }
 import ./loading
 import ./packing
 import ./piece { Piece }
-import ./sample
 import ./suggestions
 
 fn legs(load: Load) -> List<Leg> { load.plan.shelves.map(shelf => shelf.leg) }
@@ -51,8 +52,6 @@ test "the refusal says whether it's the posts or the lid that's in the way" {
 type Few = Int where 0 <= it <= 9
 type Tall = Int where 1 <= it <= 200
 
-fn total_height(plan: Plan) -> Int { plan.shelves.sum(shelf => shelf.leg_height()) }
-
 // The slow way, which tries every leg under every shelf.
 fn lowest_by_trying_all(take plan: Plan, level: Size) -> Int? {
   if level == plan.shelves.size {
@@ -90,8 +89,6 @@ test "the stack is as low as trying every leg makes it" (
   found: Int? = total_height(restack(plan).plan) catch _ { none }
   expect found == lowest_by_trying_all(plan, 0)
 }
-
-fn example_kiln() -> Kiln { sample.studio(day(28)).load.plan.kiln }
 
 // Each shelf is given as its shape and the height of its pieces, or 0 if it's bare. A round shelf
 // has a piece on either side, so both towers have to clear them.

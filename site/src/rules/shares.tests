@@ -92,7 +92,9 @@ test "a minimum bills nobody for an empty kiln, and a lone member no more than t
   expect summary(divide(200, 10_000_000, [mug(1)])) == "Ann 200"
 }
 
-// The ticket's words, a round at a time. A raised member's amount is none.
+// The slow way, a round at a time. Everyone whose part of what's left is under the minimum is
+// raised to it, until nobody's is, and then the others divide the rest. A raised member's amount is
+// none.
 fn slow_amounts(cost: Int, minimum: Int, spaces: [Int]) -> List<Int?> {
   var others = List.filled_by(spaces.size, i => i)
   loop {

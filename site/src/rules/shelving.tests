@@ -1,4 +1,4 @@
-import ./examples { day, mug, pot, round_piece, shelf, small_kiln, stock, tower }
+import ./examples { day, mug, pot, round_piece, shapes, shelf, small_kiln, stock, tower }
 import ./faults
 import ./footprint { Point }
 import ./piece { Piece }
@@ -6,8 +6,6 @@ import ./piece { Piece }
 fn one_shelf(pots: List<Pot>) -> Load {
   Load.checked(Plan { kiln: small_kiln(), cone: :cone_6, shelves: [shelf(1, :round, [25])], pots })
 }
-
-fn shapes(load: Load) -> List<Shape> { load.plan.shelves.map(shelf => shelf.shape) }
 
 test "a round shelf goes in under the halves, and their pieces stay on them" {
   load = add_shelf(Load.checked(Plan { ..tower(), pots: [pot(mug(1), 3, -100, 0)] }), :round)

@@ -1,4 +1,4 @@
-import ./examples { day, mug, pot, round_piece, shelf, small_kiln, tower }
+import ./examples { day, mug, pot, round_piece, shelf, small_kiln, total_height, tower }
 import ./faults
 import ./loading
 import ./piece { Form }
@@ -78,13 +78,11 @@ test "a piece is passed over only if those that have waited longer leave it no g
   }
 }
 
-fn total_legs(load: Load) -> Int { load.plan.shelves.sum(shelf => shelf.leg_height()) }
-
 test "suggestions can be taken in any order, and add nothing to the posts" (waiting: [Waiting; 8]) {
   start = posts.restack(Plan { ..tower(), pots: [pot(mug(99), 0, 0, 0)] })
   var load = copy start
   for taken in suggest(start, cart_of(waiting)).reversed() {
     load = loading.place(load, taken)
-    expect total_legs(load) == total_legs(start)
+    expect total_height(load.plan) == total_height(start.plan)
   }
 }

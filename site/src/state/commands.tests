@@ -1,6 +1,6 @@
 import json
 import test_tabs { css, open_tab, role }
-import ../helpers { center_of, named, open_studio, studio_with }
+import ../helpers { center_of, named, on_cart, open_studio, studio_with }
 import ../rules/examples { mug, pot, round_piece }
 
 with test_tabs
@@ -84,7 +84,7 @@ test "Undo doesn't erase a piece that another tab added while this one wasn't li
   newest = json.encode(studio_with([], [named("Cup", mug(1)), named("Jar", mug(2))]))
   tab.store(:local, "studio", newest, is_heard: false)
   tab.click("Undo")
-  expect tab.texts(css(".waiting strong")) == ["Cup", "Jar"]
+  expect on_cart(tab) == ["Cup", "Jar"]
   expect tab.stored(:local, "studio") == newest
   expect tab.is_disabled("Undo") and tab.is_disabled("Redo")
 }

@@ -1,6 +1,9 @@
 import json
 import test_tabs { BrowserTab, css, open_blank_tab, open_tab, role, wait }
-import ../helpers { add_mugs, last_download, mark_fired, named, open_studio, set_cost, studio_with }
+import ../helpers {
+  add_mugs, last_download, mark_fired, named, open_from, open_studio, set_cost, stored_studio,
+  studio_with,
+}
 import ../rules/examples { day, mug, pot, small_kiln }
 import ../rules/kiln { Kiln }
 import ../rules/loading
@@ -98,7 +101,7 @@ test "no change erases what another tab has saved, whether or not this one has h
 
   tab = open_studio(four_pieces())
   change.make(tab, () => tab.store(:local, "studio", json.encode(theirs), is_heard: is_heard))
-  kept = studio.read(tab.stored(:local, "studio") else "") else panic("a save can be read")
+  kept = stored_studio(tab)
   expect kept.firings.size == 1 and kept.pieces.any(piece => piece.name == "Vase")
   expect kept.piece(3)?.cone == :cone_04
   expect kept.load.plan.kiln.height == 590
@@ -161,7 +164,7 @@ test "any change that isn't stored brings only warnings, and is in the backup an
   tab.set_storage_full(false)
   set_cost(tab, "12")
   changed.set_cost(changed.load.plan.kind, 1200)
-  expect not warns_of_loss(tab) and studio.read(tab.stored(:local, "studio") else "") == changed
+  expect not warns_of_loss(tab) and stored_studio(tab) == changed
 }
 
 test "a shelf that has to come out is still mentioned while storage is full" {
@@ -188,8 +191,7 @@ test "changes that weren't stored don't erase another tab's later work, and the 
 
 test "the example isn't said to be saved while a save that can't be read is in its place" {
   tab = open_tab("/")
-  tab.store(:local, "studio", "\{")
-  tab.reload()
+  open_from(tab, :save, "\{")
   tab.click(role(:tab, "Studio"))
   tab.click("Save the kiln")
   expect tab.is_visible("Saved.") == (tab.stored(:local, "studio") != "\{")
@@ -208,9 +210,7 @@ fn open_until_past_midnight() -> BrowserTab {
 test "a firing is recorded on the day that it's marked, though the page has been open overnight" {
   set_time_limit(120s)
   tab = open_until_past_midnight()
-  tab.click(role(:tab, "Costs"))
-  tab.click("Mark as fired")
-  tab.click("It's fired")
+  mark_fired(tab)
   expect tab.texts(css("summary")) == ["Mar 2, 2027 · cone 6 glaze firing · $40.00"]
 }
 

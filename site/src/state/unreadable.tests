@@ -1,6 +1,6 @@
 import json
-import test_tabs { BrowserTab, css, open_blank_tab, open_tab, role, wait }
-import ../helpers { last_download, restore, studio_with }
+import test_tabs { BrowserTab, css, open_tab, role }
+import ../helpers { last_download, open_saved, pack, restore, studio_with }
 import ../rules/examples { mug }
 
 with test_tabs
@@ -8,13 +8,6 @@ with test_tabs
 fn good_save() -> Text { json.encode(studio_with([], [mug(1)])) }
 
 fn cut_save(cut: Int) -> Text { good_save()[..good_save().size - cut] }
-
-fn open_saved(text: Str) -> BrowserTab {
-  tab = open_blank_tab()
-  tab.store(:local, "studio", text)
-  tab.visit("/")
-  tab
-}
 
 // The text that's on offer under Studio, if any.
 fn offered(tab: BrowserTab) -> Text? {
@@ -35,8 +28,7 @@ test "a save that can't be read stays on offer until it's discarded" {
   expect offered(open_tab("/", browser: "first visit")) is none
 
   tab = open_saved(cut_save(5))
-  tab.click("Pack it for me")
-  wait(1s)
+  pack(tab)
   restore(tab, good_save())
   tab.reload()
   expect offered(tab) == cut_save(5)

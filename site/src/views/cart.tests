@@ -1,5 +1,5 @@
-import test_tabs { BrowserTab, css, wait }
-import ../helpers { named, open_empty_cart, open_studio, studio_with }
+import test_tabs { BrowserTab, css }
+import ../helpers { named, on_cart, open_empty_cart, open_studio, pack, studio_with }
 import ../rules/examples { day, mug, pot, round_piece }
 import ../rules/piece { Piece }
 
@@ -21,11 +21,9 @@ fn open_cart() -> BrowserTab {
   )
 }
 
-fn names(tab: BrowserTab) -> List<Text> { tab.texts(css(".waiting strong")) }
-
 test "the cart lists this firing's pieces by their wait, and says which fit a gap" {
   tab = open_cart()
-  expect names(tab) == ["Urn", "Cup", "Tile", "Raku"]
+  expect on_cart(tab) == ["Urn", "Cup", "Tile", "Raku"]
   expect tab.texts(css(".wait")) == ["20 days", "2 days", "1 day", "28 days"]
   expect tab.texts(css(".facts"))
     == ["Ann · 30 × 14 cm", "Bo · 10 × 9 cm", "Ann · 8 × 6 × 1 cm", "Ann · 10 × 9 cm"]
@@ -36,7 +34,7 @@ test "the cart lists this firing's pieces by their wait, and says which fit a ga
 test "the search finds a member, and says when it finds nothing" {
   tab = open_cart()
   tab.type("Find a piece or a member", "bo")
-  expect names(tab) == ["Cup"]
+  expect on_cart(tab) == ["Cup"]
   tab.type("Find a piece or a member", "zebra")
   expect tab.is_visible("Nothing on the cart matches that.")
 }
@@ -45,30 +43,29 @@ test "filling the gaps loads the suggestions, and leaves the posts as they are" 
   tab = open_cart()
   posts = tab.texts(css(".gauge"))
   tab.click("Fill the gaps with 2 pieces")
-  expect names(tab) == ["Urn", "Raku"] and tab.texts(css(".gauge")) == posts
+  expect on_cart(tab) == ["Urn", "Raku"] and tab.texts(css(".gauge")) == posts
 }
 
 test "loading a piece that fits no gap raises the shelf above" {
   tab = open_cart()
   tab.click("Load Urn")
   tab.click("Shelf 3")
-  expect tab.is_visible("left half, on 15 cm posts") and names(tab) == ["Cup", "Tile", "Raku"]
+  expect tab.is_visible("left half, on 15 cm posts") and on_cart(tab) == ["Cup", "Tile", "Raku"]
 }
 
 test "a new temperature empties the kiln, and brings its own pieces to the front" {
   tab = open_cart()
   tab.type("Firing to", "Cone 06 · 998 °C")
   expect tab.is_visible("Loaded went back to the cart.")
-  expect names(tab) == ["Raku", "Loaded", "Urn", "Cup", "Tile"]
+  expect on_cart(tab) == ["Raku", "Loaded", "Urn", "Cup", "Tile"]
 }
 
 test "packing takes every piece for this firing, and emptying puts them back" {
   tab = open_cart()
-  tab.click("Pack it for me")
-  wait(1s)
-  expect tab.is_visible("Packed 4 pieces.") and names(tab) == ["Raku"]
+  pack(tab)
+  expect tab.is_visible("Packed 4 pieces.") and on_cart(tab) == ["Raku"]
   tab.click("Empty")
-  expect names(tab).size == 5 and tab.is_disabled("Empty")
+  expect on_cart(tab).size == 5 and tab.is_disabled("Empty")
 }
 
 test "a tray's corners keep it off the shelf that a platter of its size fits" {
@@ -86,11 +83,11 @@ test "a tray's corners keep it off the shelf that a platter of its size fits" {
   tab.click("Save")
   tab.click("Load Dish")
   expect tab.is_visible("No shelf has room for it. Try adding a shelf, or taking something out.")
-  expect names(tab) == ["Dish"]
+  expect on_cart(tab) == ["Dish"]
 
   tab.click("Edit Dish")
   tab.click(css(".forms label", text: "Platter"))
   tab.click("Save")
   tab.click("Load Dish")
-  expect names(tab).is_empty() and tab.count(css(".cutaway .clay")) == 1
+  expect on_cart(tab).is_empty() and tab.count(css(".cutaway .clay")) == 1
 }

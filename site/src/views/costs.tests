@@ -1,9 +1,9 @@
 import csv
 import json
-import test_tabs { BrowserTab, css, open_blank_tab, open_tab, role, wait }
+import test_tabs { BrowserTab, css, open_blank_tab, open_tab, role }
 import ../helpers {
-  add_pieces, last_download, mark_fired, open_empty_cart, open_studio, pack, restore, set_cost,
-  spreadsheet_rows, stored_studio, studio_with,
+  Source, add_pieces, last_download, mark_fired, on_cart, open_empty_cart, open_from, open_studio,
+  pack, set_cost, spreadsheet_rows, stored_studio, studio_with,
 }
 import ../rules/examples { day, mug, pot, round_piece }
 import ../rules/piece { Piece }
@@ -65,9 +65,7 @@ test "the guide prints the same bill, and so does the record once the price has 
   expect tab.texts(css(".bill tbody tr:has(.member)")) == bill
   tab.set_printing(false)
 
-  tab.click(role(:tab, "Costs"))
-  tab.click("Mark as fired")
-  tab.click("It's fired")
+  mark_fired(tab)
   set_cost(tab, "99")
   tab.reload()
   tab.click(role(:tab, "Costs"))
@@ -141,32 +139,28 @@ test "a firing is recorded once it's confirmed, and its shares can be downloaded
   tab.click("Mark as fired")
   tab.click("Cancel")
   expect not tab.is_visible("Past firings")
-  tab.click("Mark as fired")
-  tab.click("It's fired")
+  mark_fired(tab)
   expect tab.is_visible("Past firings")
   expect tab.is_visible("The kiln is empty, so there's nothing to divide yet.")
 
   // A later change of price leaves the record alone.
   set_cost(tab, "99")
   expect tab.texts(css("summary")) == ["Mar 1, 2027 · cone 6 glaze firing · $40.00"]
-  tab.click("Download as a spreadsheet")
-  expect tab.downloads()[0].text().replace("\"", "").lines()[1..] == [
+  expect spreadsheet_rows(tab)[1..] == [
     "2027-03-01,Cone 6,Cy,1,5.37,USD,Glaze",
     "2027-03-01,Cone 6,Ann,2,10.75,USD,Glaze",
     "2027-03-01,Cone 6,Bo,1,23.88,USD,Glaze",
   ]
 
   tab.click(role(:tab, "Load"))
-  expect tab.texts(css(".waiting strong")) == ["Piece 5"]
+  expect on_cart(tab) == ["Piece 5"]
 }
 
 test "the spreadsheet keeps the zeros of a share's cents" {
   tab = open_costs()
   set_cost(tab, "67.07")
-  tab.click("Mark as fired")
-  tab.click("It's fired")
-  tab.click("Download as a spreadsheet")
-  rows = tab.downloads()[0].text().replace("\"", "").lines()[1..]
+  mark_fired(tab)
+  rows = spreadsheet_rows(tab)[1..]
   expect rows.map(row => "{row.split(',').list()[4]}") == ["9.01", "18.02", "40.04"]
 }
 
@@ -211,9 +205,7 @@ test "a member whose name is corrected keeps one color, and one name in the spre
   tab.click(role(:tab, "Costs"))
   tab.click(css("summary"))
   expect tab.count(css("details .swatch.glaze-1")) == 1
-  tab.click("Download as a spreadsheet")
-  expect tab.downloads()[0].text().replace("\"", "").lines()[1..]
-    == ["2027-02-09,Cone 6,ANN,1,40.00,USD,Glaze"]
+  expect spreadsheet_rows(tab)[1..] == ["2027-02-09,Cone 6,ANN,1,40.00,USD,Glaze"]
 }
 
 fn set_currency(tab: BrowserTab, code: Str) {
@@ -233,9 +225,7 @@ test "each firing keeps the currency that it was marked in" {
     .any(row => row.starts_with("Odette") and row.ends_with("$17.57"))
 
   set_cost(tab, "30")
-  tab.click(role(:tab, "Load"))
-  tab.click("Pack it for me")
-  wait(1s)
+  pack(tab)
   mark_fired(tab)
   both: List<Text> = [
     "Mar 1, 2027 · cone 6 glaze firing · £30.00",
@@ -258,11 +248,11 @@ test "each firing keeps the currency that it was marked in" {
 // It has one past firing of 40.00, which is all Ann's, and no currency but the studio's.
 const first_release: [u8] = embed "../rules/first_release.json"
 
-type Origin = marked_here | older_save | older_backup
-
 test "wherever a past firing is shown, it has its own currency, whatever the studio's becomes" {
   set_time_limit(120s)
-  origin = each(Origin.all)
+
+  // The firing is an older save's or backup's, or with none it's marked here.
+  source = each(none, some(Source.save), some(Source.backup))
   (code, amount) = each(
     ("USD", "$40.00"),
     ("CAD", "CA$40.00"),
@@ -273,16 +263,11 @@ test "wherever a past firing is shown, it has its own currency, whatever the stu
 
   older = first_release.utf8_lossy().replace("usd", code.lower_ascii())
   tab = open_studio(studio_with([pot(mug(1), 0, 0, 0)], []))
-  match origin {
-    :marked_here => {
-      set_currency(tab, code)
-      mark_fired(tab)
-    }
-    :older_save => {
-      tab.store(:local, "studio", older)
-      tab.reload()
-    }
-    :older_backup => restore(tab, older)
+  if source is some(given) {
+    open_from(tab, given, older)
+  } else {
+    set_currency(tab, code)
+    mark_fired(tab)
   }
 
   for later in [code, "CAD", "USD"] {
@@ -293,6 +278,6 @@ test "wherever a past firing is shown, it has its own currency, whatever the stu
     expect tab.texts(css("summary"))[0].ends_with(" {amount}")
     expect tab.texts(css("details strong")) == [amount, "Total {amount}"]
     expect spreadsheet_rows(tab)[1]
-      .ends_with(",Ann,1,40.00,{code},{if origin == :marked_here { "Glaze" } else { "" }}")
+      .ends_with(",Ann,1,40.00,{code},{if source is none { "Glaze" } else { "" }}")
   }
 }

@@ -1,7 +1,8 @@
 import json
-import test_tabs { css, open_tab, role, wait }
+import test_tabs { css, open_tab, role }
 import ../helpers {
-  cone_and_cost, named, open_studio, set_cost, set_kind, stored_studio, studio_with,
+  cone_and_cost, mark_fired, named, on_cart, open_studio, pack, set_cost, set_kind,
+  spreadsheet_rows, stored_studio, studio_with,
 }
 import ../rules/examples { day, mug, pot, raw_mug }
 import ../rules/piece { Cone, Piece }
@@ -46,19 +47,14 @@ test "a firing to cone 7 or 01 takes only that cone's mug, and 01 isn't 1" {
   for (choice, name) in [("Cone 7 · 1239 °C", "Mug 7"), ("Cone 01 · 1119 °C", "Mug 01")] {
     tab.type("Firing to", choice)
     expect tab.texts(css(".suggestion .label")) == [name]
-    tab.click("Pack it for me")
-    wait(1s)
+    pack(tab)
     expect tab.count(css(".cutaway .clay")) == 1 and tab.count(css(".suggestion")) == 0
-    waiting = tab.texts(css(".waiting strong"))
+    waiting = on_cart(tab)
     expect waiting.size == 3 and not waiting.has(name)
   }
 
-  tab.click(role(:tab, "Costs"))
-  tab.click("Mark as fired")
-  tab.click("It's fired")
-  tab.click("Download as a spreadsheet")
-  expect tab.downloads()[0].text().replace("\"", "").lines()[1..]
-    == ["2027-03-01,Cone 01,Ann,1,48.50,USD,Glaze"]
+  mark_fired(tab)
+  expect spreadsheet_rows(tab)[1..] == ["2027-03-01,Cone 01,Ann,1,48.50,USD,Glaze"]
 }
 
 test "each kind remembers its own cone and cost, and the bisque starts with the studio's cost" {

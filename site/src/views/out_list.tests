@@ -1,6 +1,6 @@
 import json
-import test_tabs { BrowserTab, css, open_tab, role, wait }
-import ../helpers { named, open_studio, stored_studio, studio_with }
+import test_tabs { BrowserTab, css, open_tab, role }
+import ../helpers { named, on_cart, open_studio, pack, stored_studio, studio_with }
 import ../rules/examples { day, mug, raw_mug }
 import ../rules/piece { Piece }
 import ../rules/studio { Studio }
@@ -36,7 +36,6 @@ fn open_list(saved: Studio) -> BrowserTab {
 }
 
 fn out_names(tab: BrowserTab) -> List<Text> { tab.texts(css(".bisqued strong")) }
-fn waiting(tab: BrowserTab) -> List<Text> { tab.texts(css(".waiting strong")) }
 
 test "the list is by member, with each piece's cone and days, and none of it is waiting" {
   tab = open_studio(after_bisque())
@@ -46,8 +45,7 @@ test "the list is by member, with each piece's cone and days, and none of it is 
   expect tab.texts(css(".out ul[aria-label=Bo] li"))
     == ["Cup Cone 6 · 10 × 9 cm Bisqued 7 days ago Glazed"]
   expect tab.is_visible("1 waiting") and tab.is_visible("Fill the gaps with 1 piece")
-  tab.click("Pack it for me")
-  wait(1s)
+  pack(tab)
   expect tab.is_visible("Packed 1 piece.") and out_names(tab) == ["Mug 1", "Mug 2", "Cup"]
 }
 
@@ -55,7 +53,7 @@ test "a glazed piece waits from today, and one Undo puts it back out" {
   tab = open_list(after_bisque())
   tab.click("Glazed: Mug 2")
   expect tab.is_visible("Put Mug 2 on the cart.") and out_names(tab) == ["Mug 1", "Cup"]
-  expect waiting(tab) == ["Jar", "Mug 2"] and tab.texts(css(".wait")) == ["28 days", "today"]
+  expect on_cart(tab) == ["Jar", "Mug 2"] and tab.texts(css(".wait")) == ["28 days", "today"]
   expect tab.is_visible("Load Mug 2")
   tab.click("Undo")
   expect stored_studio(tab) == after_bisque()
@@ -64,7 +62,7 @@ test "a glazed piece waits from today, and one Undo puts it back out" {
 test "the cart's search opens the list at what it finds there" {
   tab = open_studio(after_bisque())
   tab.type("Find a piece or a member", "ann")
-  expect waiting(tab) == ["Jar"] and out_names(tab) == ["Mug 1", "Mug 2"]
+  expect on_cart(tab) == ["Jar"] and out_names(tab) == ["Mug 1", "Mug 2"]
   tab.type("Find a piece or a member", "mug 2")
   expect tab.texts(css(".out :is(h3, h4)")) == ["Out for glazing 1 of 3", "ann lee 1 of 2"]
   for search in ["jar", ""] {
@@ -91,7 +89,7 @@ test "a piece is corrected while it's out, and then all of its member's are glaz
   expect out_names(tab) == ["Blue mug"]
   tab.click("All glazed: Ann Lee")
   tab.type("Find a piece or a member", "")
-  expect waiting(tab) == ["Jar", "Mug 2", "Blue mug"] and out_names(tab) == ["Cup"]
+  expect on_cart(tab) == ["Jar", "Mug 2", "Blue mug"] and out_names(tab) == ["Cup"]
   expect tab.texts(css(".waiting .badge")) == ["Cone 10 glaze"]
 
   tab.click("Undo")
@@ -111,7 +109,7 @@ test "a piece that's out can be deleted, and gives its spelling to another piece
   expect tab.texts(css(".facts")) == ["Bo · 10 × 9 cm"]
   tab.click("Edit Cup")
   tab.click("Delete")
-  expect out_names(tab) == ["Mug 1", "Mug 2"] and waiting(tab) == ["Jar"]
+  expect out_names(tab) == ["Mug 1", "Mug 2"] and on_cart(tab) == ["Jar"]
 }
 
 test "the question before a bisque says what goes out, and Undo puts it back in its spot" {
@@ -153,13 +151,13 @@ test "an open form doesn't put back out a piece that another tab has glazed" {
   second.click("Glazed: Cup")
   first.type("Name", "Blue cup")
   first.click("Save")
-  expect waiting(second) == ["Jar", "Cup"] and out_names(second) == ["Mug 1", "Mug 2"]
+  expect on_cart(second) == ["Jar", "Cup"] and out_names(second) == ["Mug 1", "Mug 2"]
 }
 
 test "with storage full, a glazed piece shows on the cart, but no success is reported" {
   tab = open_list(after_bisque())
   tab.set_storage_full(true)
   tab.click("Glazed: Cup")
-  expect waiting(tab) == ["Jar", "Cup"] and tab.is_visible("That change wasn't stored.")
+  expect on_cart(tab) == ["Jar", "Cup"] and tab.is_visible("That change wasn't stored.")
   expect tab.count(css("[data-kind]")) == tab.count(css("[data-kind=warning]"))
 }

@@ -1,13 +1,12 @@
 import json
-import test_tabs { BrowserTab, css, open_tab, role, wait }
+import test_tabs { BrowserTab, css, open_tab, role }
 import ../helpers {
-  add_mugs, add_pieces, mark_fired, named, open_studio, restore, set_kind, stored_studio,
-  studio_with,
+  add_mugs, add_pieces, mark_fired, named, on_cart, open_studio, pack, restore, set_kind,
+  stored_studio, studio_with,
 }
 import ../rules/examples { day, mug, pot, raw_mug }
 import ../rules/piece { Piece }
 import ../rules/plan { Plan, Pot }
-import ../rules/studio
 import ../rules/units { Units }
 
 with test_tabs
@@ -148,7 +147,7 @@ test "a size means what its label said when it was typed, however the units then
 
   is_labeled = tab.is_visible("Width ({before.symbol})")
   tab.click("Save")
-  saved = studio.read(tab.stored(:local, "studio") else "")?.pieces.last()
+  saved = stored_studio(tab).pieces.last()
   expect saved?.width == millimeters and saved?.height == millimeters
   expect is_labeled
 }
@@ -277,11 +276,10 @@ test "when the numbers for pieces run out, a whole addition is refused, and the 
   add_mugs(tab, "Jug", 1)
   expect tab.texts(css(".piece-form [role=alert]")) == [refusal]
   tab.click("Cancel")
-  expect tab.texts(css(".waiting strong")) == ["Mug 1", "Mug 2"]
+  expect on_cart(tab) == ["Mug 1", "Mug 2"]
 
   tab.click("Load Mug 1")
-  tab.click("Pack it for me")
-  wait(1s)
+  pack(tab)
   mark_fired(tab)
   tab.reload()
   tab.click(role(:tab, "Costs"))
@@ -393,9 +391,9 @@ test "Delete doesn't delete another member's piece that has taken the form's num
   expect first.is_visible("This piece has been changed in another tab. Cancel, and open it again.")
   first.click("Cancel")
   for tab in [first, second] {
-    expect tab.texts(css(".waiting strong")) == ["Teacup"]
+    expect on_cart(tab) == ["Teacup"]
     tab.reload()
-    expect tab.texts(css(".waiting strong")) == ["Teacup"]
+    expect on_cart(tab) == ["Teacup"]
   }
 }
 

@@ -1,10 +1,9 @@
 import json
-import test_tabs { BrowserTab, css, open_blank_tab, open_tab, role }
-import ../helpers { named, open_studio, pack, restore, stored_studio, studio_with }
+import test_tabs { BrowserTab, css, open_tab, role }
+import ../helpers { download_backup, named, open_studio, pack, restore, stored_studio, studio_with }
 import ../rules/examples { day, mug, pot, small_kiln, stock }
 import ../rules/kiln { Kiln }
 import ../rules/sample
-import ../rules/studio
 
 with test_tabs
 
@@ -54,7 +53,7 @@ test "each field sets its own measure of the kiln" {
   }
 
   tab.click("Save the kiln")
-  expect studio.read(tab.stored(:local, "studio") else "")?.load.plan.kiln == Kiln {
+  expect stored_studio(tab).load.plan.kiln == Kiln {
     height: 710,
     shelf_diameter: 530,
     shelf_thickness: 19,
@@ -81,8 +80,7 @@ test "inches and pounds are used on every screen" {
 
 test "a backup takes the studio to another browser, and a damaged one is refused" {
   tab = open_settings()
-  tab.click("Download a backup")
-  backup = tab.downloads()[0].text()
+  backup = download_backup(tab)
 
   other = open_tab("/", browser: "laptop")
   other.click(role(:tab, "Studio"))
