@@ -1,8 +1,9 @@
 import json
 import test_tabs { BrowserTab, css, open_tab, role }
 import ../helpers { named, on_cart, open_studio, pack, stored_studio, studio_with }
-import ../rules/examples { day, mug, raw_mug }
+import ../rules/examples { day, mug, raw_mug, round_piece }
 import ../rules/piece { Piece }
+import ../rules/sample
 import ../rules/studio { Studio }
 
 with test_tabs
@@ -160,4 +161,37 @@ test "with storage full, a glazed piece shows on the cart, but no success is rep
   tab.click("Glazed: Cup")
   expect on_cart(tab) == ["Jar", "Cup"] and tab.is_visible("That change wasn't stored.")
   expect tab.count(css("[data-kind]")) == tab.count(css("[data-kind=warning]"))
+}
+
+// The example, with this many pieces out for glazing among 30 members.
+fn example_with_out(count: Int) -> Studio {
+  var example = sample.studio(day(28))
+  for i in 0..count {
+    piece = Piece { ..round_piece(0, 100, 90), stage: :out, arrived: day(1 + i % 28) }
+    example.add(Piece { ..piece, name: "Pot {i}", owner: "Member {i % 30}" }, 1)
+  }
+
+  example
+}
+
+// Where the cart's list starts and ends, and where the button that packs is.
+fn layout(tab: BrowserTab) -> List<F64> {
+  cart = tab.bounding_box(css(".cart-lists"))
+  [cart.y, cart.y + cart.height, tab.bounding_box("Pack it for me").y]
+}
+
+test "three hundred pieces out for glazing don't move the cart or the button that packs" {
+  set_time_limit(120s)
+  (width, height) = each((1280, 800), (800, 1000), (360, 740))
+  tab = open_studio(example_with_out(0))
+  tab.resize(width, height)
+  with_none = layout(tab)
+  tab.store(:local, "studio", json.encode(example_with_out(300)))
+  expect tab.texts(css(".out")) == ["Out for glazing 300 pieces"] and layout(tab) == with_none
+
+  // Even unfolded, the list scrolls in less than half of the window.
+  tab.click(css(".out h3 button"))
+  expect tab.count(css(".bisqued")) == 300 and tab.count(css(".out h4")) == 30
+  expect tab.bounding_box(css(".out")).height < F64(height / 2)
+  expect not tab.overflows_horizontally(css("html"))
 }

@@ -1,13 +1,13 @@
 // The minimum share, from its field on Costs to the guide, the records and backups.
 import json
-import test_tabs { BrowserTab, css, open_tab, role }
-import ./helpers {
+import test_tabs { BrowserTab, css, open_tab, role, wait }
+import ../helpers {
   Source, download_backup, mark_fired, open_from, open_studio, owed, pack, restore, set_cost,
   set_kind, set_minimum, spreadsheet_rows, stored_studio, studio_with,
 }
-import ./rules/examples { day, mug, pot }
-import ./rules/footprint { Length }
-import ./rules/piece { Piece }
+import ../rules/examples { day, mug, pot, round_piece }
+import ../rules/footprint { Length }
+import ../rules/piece { Piece }
 
 with test_tabs
 
@@ -152,7 +152,7 @@ test "one minimum serves both kinds, and a reload or a backup keeps it" {
 }
 
 // The last release without a minimum wrote this, and billed its bisque at 29.74 and 0.26.
-const before_minimum: [u8] = embed "rules/before_minimum.json"
+const before_minimum: [u8] = embed "../rules/before_minimum.json"
 
 test "an older save or backup has a minimum of 0, and the shares that it had" {
   set_time_limit(120s)
@@ -238,4 +238,28 @@ test "so can the longest name, beside the largest amounts" {
   start.set_cost(:glaze, 10_000_000)
   start.set_minimum(4_000_000)
   expect_every_bill_readable(open_studio(start), each(320, 360, 600), 2)
+}
+
+test "two hundred members share the largest cost with a minimum, on a phone and on paper" {
+  set_time_limit(300s)
+  pots = List.filled_by(200, i => {
+    bead = Piece { ..round_piece(i - 200, 10, 1 + i), owner: "Member {i.zero_pad(3)}" }
+    pot(bead, 0, i % 15 * 21 - 147, i / 15 * 21 - 147)
+  })
+
+  tab = open_studio(studio_with(pots, []))
+  tab.resize(360, 740)
+  set_cost(tab, "100000")
+  set_minimum(tab, "400")
+  tab.scroll_by(css("html"), 0.0, 20_000.0)
+  wait(1s)
+  expect tab.is_visible("Member 199")
+  expect tab.bounding_box(css(".shares table")).width <= tab.bounding_box(css(".shares")).width
+
+  tab.click(role(:tab, "Guide"))
+  tab.set_printing(true)
+  amounts = tab.texts(css("td strong"))
+    .map(text => text.replace("$", "").replace(",", "").replace(".", "").to_int() else 0)
+  expect amounts.size == 200 and amounts.sum() == 10_000_000 and amounts == amounts.sorted()
+  expect amounts[0] == 40_000 and tab.count(css("td .badge")) == 100
 }

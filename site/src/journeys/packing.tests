@@ -1,6 +1,11 @@
-// "Pack it for me", in the example's kiln.
+// "Pack it for me", through the page. rules/packing.tests has the rest of packing.
 import test_tabs { css, open_tab, role }
-import ./helpers { add_pieces, open_empty_cart, owed, pack, stored_studio }
+import ../helpers { add_pieces, open_empty_cart, open_studio, owed, pack, stored_studio }
+import ../rules/examples { day, round_piece, stock }
+import ../rules/kiln { Kiln }
+import ../rules/piece { Piece }
+import ../rules/sample
+import ../rules/studio { Studio }
 
 with test_tabs
 
@@ -71,4 +76,42 @@ test "large pieces that fit keep their turn, though leaving one out would let mo
   expect ["Bo", "Ann"].map(owner => plan.pots.count(pot => pot.piece.owner == owner)) == [2, 16]
   tab.click(role(:tab, "Costs"))
   expect owed(tab) == ["Ann $10.21", "Bo $38.29"]
+}
+
+// A busy studio before the holidays, with far more on the cart than one firing can take.
+fn busy_studio() -> Studio {
+  var busy = sample.studio(day(28))
+  busy.clear()
+  kiln = Kiln {
+    ..busy.load.plan.kiln,
+    round_shelves: 6,
+    half_shelves: 8,
+    posts: [25, 50, 75, 100, 125, 150, 200].map(height => stock(height, 12)),
+  }
+
+  busy.set_kiln(kiln)
+  for i in 0..200 {
+    piece = round_piece(0, 70 + i * 37 % 110, 30 + i * 53 % 130)
+    busy.add(
+      Piece { ..piece, name: "Pot {i}", owner: "Member {i % 30}", arrived: day(1 + i % 28) },
+      1,
+    )
+  }
+
+  busy
+}
+
+test "two hundred pieces are packed, and the members' shares still add up" {
+  set_time_limit(300s)
+  tab = open_studio(busy_studio())
+  pack(tab)
+  loaded = tab.count(css(".cutaway .clay"))
+  expect loaded >= 40 and loaded + tab.count(css(".waiting")) == 200
+
+  // Every row has to be on the paper, though a table on a screen only draws those in view.
+  tab.click(role(:tab, "Guide"))
+  tab.set_printing(true)
+  amounts =
+    tab.texts(css("td strong")).map(text => text.replace("$", "").replace(".", "").to_int() else 0)
+  expect amounts.sum() == 4850 and tab.count(css(".step li strong")) == loaded
 }

@@ -1,12 +1,12 @@
 // Whole journeys through the page, from a bisque to a glaze firing.
 import test_tabs { BrowserTab, css, open_tab, role, wait }
-import ./helpers {
+import ../helpers {
   Source, cone_and_cost, download_backup, mark_fired, open_from, open_studio, pack, restore,
   set_cost, set_kind, spreadsheet_rows, stored_studio, studio_with,
 }
-import ./rules/examples { day, raw_mug }
-import ./rules/piece { Piece }
-import ./rules/sample
+import ../rules/examples { day, raw_mug }
+import ../rules/piece { Piece }
+import ../rules/sample
 
 with test_tabs
 
@@ -84,7 +84,7 @@ test "three pieces are bisqued, two are glazed a week later, and the records nam
 
 // The last release without kinds wrote this. It has a cup and a bowl loaded for cone 04, a jar on
 // the cart, a cost of 40 and one past firing.
-const before_kinds: [u8] = embed "rules/before_kinds.json"
+const before_kinds: [u8] = embed "../rules/before_kinds.json"
 
 test "an older save or backup opens as a glaze firing, and its past firing has no kind or names" {
   set_time_limit(120s)

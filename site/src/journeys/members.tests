@@ -1,6 +1,6 @@
 // A member is billed once, however their name was typed, pasted or saved.
 import test_tabs { css, open_tab, role }
-import ./helpers {
+import ../helpers {
   Source, add_pieces, download_backup, open_empty_cart, open_from, owed, pack, set_minimum,
   spreadsheet_rows,
 }
@@ -26,7 +26,7 @@ test "a pasted or wide space in a name doesn't make a second member, but no spac
 
 // An earlier release wrote this. Ann's second mug has a no-break space in her name, both in the
 // kiln and in the past firing, which billed her twice.
-const two_spellings: [u8] = embed "rules/two_spellings.json"
+const two_spellings: [u8] = embed "../rules/two_spellings.json"
 
 test "a save or backup with two spellings bills her once, and keeps its load and past firing" {
   set_time_limit(120s)
