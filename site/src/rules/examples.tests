@@ -3,9 +3,11 @@ import time { Date }
 import ./footprint { Length, Offset, Point }
 import ./kiln { Count, Kiln, PostStock, Shape }
 import ./load { Load }
+import ./loading
 import ./piece { Cone, Piece }
 import ./plan { Leg, Plan, Pot, Shelf }
 import ./sample
+import ./studio { Studio }
 
 // A day in February 2027.
 pub fn day(number: Int) -> Date {
@@ -70,6 +72,12 @@ pub fn tower() -> Plan {
       shelf(4, :left, [150]),
     ],
   }
+}
+
+// Ann's first mug is in the kiln, and her second is on the cart.
+pub fn two_mugs() -> Studio {
+  load = loading.place(Load.checked(tower()), pot(mug(1), 0, 0, 0))
+  Studio([mug(1), mug(2)], load, cost: 4000, next_id: 3)
 }
 
 pub fn shapes(load: Load) -> List<Shape> { load.plan.shelves.map(shelf => shelf.shape) }

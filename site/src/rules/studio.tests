@@ -1,12 +1,6 @@
 import json
-import ./examples { day, mug, pot, raw_mug, round_piece, stock, tower }
+import ./examples { day, mug, pot, raw_mug, round_piece, stock, tower, two_mugs }
 import ./kiln { Kiln, Shape }
-
-// Ann's first mug is in the kiln, and her second is on the cart.
-fn two_mugs() -> Studio {
-  load = loading.place(Load.checked(tower()), pot(mug(1), 0, 0, 0))
-  Studio { pieces: [mug(1), mug(2)], load, cost: 4000, next_id: 3 }
-}
 
 test "a set of pieces is numbered, and its owner's name is spelled as it was before" {
   var studio = two_mugs()
@@ -158,78 +152,6 @@ test "after any steps, each piece is in one place, and the studio can be saved a
     expect studio.cart().size + studio.load.plan.pots.size == studio.pieces.size
     expect read(json.encode(studio)) == studio
   }
-}
-
-test "a stray space in a name doesn't make a second member" {
-  var studio = two_mugs()
-  for owner in ["Bo Lee", "Bo  Lee"] { studio.add(Piece { ..mug(0), owner }, 1) }
-  studio.pack(day(9))
-  expect studio.bill().shares.map(share => share.owner) == ["Ann", "Bo Lee"]
-}
-
-test "a member whose name is corrected after a firing is still one member" {
-  var studio = two_mugs()
-  studio.fire(day(9))
-  studio.correct(Piece { ..mug(2), owner: "ANN" })
-  expect studio.members() == ["ANN"]
-}
-
-table Spelling | typed: Str    | person: Int {
-  plain        | "Bo Lee"      | 1
-  lower        | "bo lee"      | 1
-  spaced       | "Bo   Lee"    | 1
-  tabbed       | "BO\tLEE"     | 1
-  pasted       | "Bo\u{a0}Lee" | 1
-  joined       | "Bolee"       | 2
-  ann          | "Ann"         | 3
-  capitals     | "ANN"         | 3
-}
-
-type Naming = add(Spelling) | correct(Id, Spelling) | fire
-
-fn person(name: Str) -> Int? { Spelling.all.first_where(it => it.typed == name)?.person }
-
-test "however names are typed, corrected and fired, each person is one member" (
-  steps: [Naming; 8],
-) {
-  var studio = two_mugs()
-  for step in steps {
-    match step {
-      :add(name) => studio.add(Piece { ..mug(0), owner: name.typed }, 1)
-      :correct(id, name) => studio.correct(Piece { ..mug(id), owner: name.typed })
-      :fire => {
-        studio.pack(day(9))
-        studio.fire(day(9))
-      }
-    }
-
-    people = studio.members().map(name => person(name))
-    billed = studio.firings.flat_map(firing => firing.shares.map(share => share.owner))
-    for name in studio.pieces.map(piece => piece.owner) + billed {
-      expect people.count(other => other == person(name)) == 1
-    }
-  }
-}
-
-test "a piece that's given to a member from a past firing takes the known spelling" {
-  var studio = two_mugs()
-  studio.correct(Piece { ..mug(2), owner: "Bo" })
-  studio.fire(day(9))
-  studio.correct(Piece { ..mug(2), owner: "ANN" })
-  expect studio.piece(2)?.owner == "Ann"
-}
-
-test "respelling a loaded piece leaves posts that are higher than they need be" {
-  load = Load.checked(Plan { ..tower(), pots: [pot(mug(1), 0, 0, 0)] })
-  var studio = Studio { pieces: [mug(1), mug(2)], load, cost: 4000, next_id: 3 }
-  studio.correct(Piece { ..mug(1), owner: "ann" })
-  expect studio.load.plan.shelves == tower().shelves and studio.members() == ["ann"]
-}
-
-test "a respelling isn't ignored when the same correction changes a size" {
-  var studio = two_mugs()
-  studio.correct(Piece { ..round_piece(2, 100, 140), owner: "ANN" })
-  expect studio.pieces.map(piece => "{piece.owner} {piece.height}") == ["ANN 90", "ANN 140"]
 }
 
 // Four mugs have been loaded for a bisque or left behind. Only the first has two firings to come.

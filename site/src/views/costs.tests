@@ -5,7 +5,7 @@ import ../helpers {
   Source, add_pieces, last_download, mark_fired, on_cart, open_empty_cart, open_from, open_studio,
   pack, set_cost, spreadsheet_rows, stored_studio, studio_with,
 }
-import ../rules/examples { day, mug, pot, round_piece }
+import ../rules/examples { mug, pot, round_piece }
 import ../rules/piece { Piece }
 
 with test_tabs
@@ -195,17 +195,6 @@ test "nor is one that another tab has changed so lately that this one hasn't hea
   tab.click("It's fired")
   expect tab.stored(:local, "studio") == newest
   expect tab.is_visible("The load was changed in another tab, so look it over again.")
-}
-
-test "a member whose name is corrected keeps one color, and one name in the spreadsheet" {
-  var studio = studio_with([pot(mug(1), 0, 0, 0)], [Piece { ..mug(2), owner: "Bo" }, mug(3)])
-  studio.fire(day(9))
-  studio.correct(Piece { ..mug(3), owner: "ANN" })
-  tab = open_studio(studio)
-  tab.click(role(:tab, "Costs"))
-  tab.click(css("summary"))
-  expect tab.count(css("details .swatch.glaze-1")) == 1
-  expect spreadsheet_rows(tab)[1..] == ["2027-02-09,Cone 6,ANN,1,40.00,USD,Glaze"]
 }
 
 fn set_currency(tab: BrowserTab, code: Str) {

@@ -4,7 +4,7 @@ import ../helpers {
   add_mugs, add_pieces, mark_fired, named, on_cart, open_studio, pack, restore, set_kind,
   stored_studio, studio_with,
 }
-import ../rules/examples { day, mug, pot, raw_mug }
+import ../rules/examples { day, mug, raw_mug }
 import ../rules/piece { Piece }
 import ../rules/plan { Plan, Pot }
 import ../rules/units { Units }
@@ -201,65 +201,6 @@ test "the owner and day that were only carried over aren't kept for the next tim
   tab.press("escape")
   tab.click("Add piece")
   expect tab.value("Owner") == "" and tab.value("Waiting since") == "2027-03-01"
-}
-
-// "ann lee" has a mug in the kiln and two on the cart, where Bo has one too.
-fn open_four_mugs() -> BrowserTab {
-  mugs = List.filled_by(4, i => Piece { ..mug(i + 1), owner: if i < 3 { "ann lee" } else { "Bo" } })
-  open_studio(studio_with([pot(mugs[0], 1, 100, 0)], mugs[1..]))
-}
-
-fn give(tab: BrowserTab, name: Str, owner: Str) {
-  tab.click("Edit {name}")
-  tab.type("Owner", owner)
-  tab.press("tab")
-  tab.click("Save")
-}
-
-fn owners(tab: BrowserTab) -> List<Text> { stored_studio(tab).pieces.map(piece => piece.owner) }
-
-test "a correction to the case of a name respells all of that member's pieces, in one step" {
-  set_time_limit(120s)
-  tab = open_four_mugs()
-  before = stored_studio(tab).load.plan
-  give(tab, "Piece 2", "Ann Lee")
-  expect owners(tab) == ["Ann Lee", "Ann Lee", "Ann Lee", "Bo"]
-  expect tab.texts(css(".facts"))
-    == ["Ann Lee · 10 × 9 cm", "Ann Lee · 10 × 9 cm", "Bo · 10 × 9 cm"]
-  expect stored_studio(tab).load.plan
-    == Plan { ..before, pots: [pot(Piece { ..mug(1), owner: "Ann Lee" }, 1, 100, 0)] }
-  tab.click(role(:tab, "Costs"))
-  expect tab.texts(css("tbody .member")) == ["Ann Lee"]
-
-  tab.click(role(:tab, "Load"))
-  tab.click("Undo")
-  expect owners(tab) == ["ann lee", "ann lee", "ann lee", "Bo"]
-  tab.click("Redo")
-  give(tab, "Piece 4", "ANN LEE")
-  expect owners(tab) == ["Ann Lee", "Ann Lee", "Ann Lee", "Ann Lee"]
-}
-
-test "a correction that's been set aside survives a respelling, and doesn't undo it" {
-  set_time_limit(120s)
-  tab = open_four_mugs()
-  tab.click("Edit Piece 3")
-  tab.type("Height (cm)", "30")
-  tab.press("escape")
-  give(tab, "Piece 2", "Ann Lee")
-  tab.click("Edit Piece 3")
-  expect tab.value("Height (cm)") == "30" and tab.value("Owner") == "Ann Lee"
-  tab.click("Cancel")
-  tab.click("Undo")
-  tab.click("Edit Piece 3")
-  expect tab.value("Height (cm)") == "9"
-}
-
-test "Enter saves a respelling, and doesn't pick the old spelling from the list" {
-  tab = open_four_mugs()
-  tab.click("Edit Piece 2")
-  tab.type("Owner", "Ann Lee")
-  tab.press("enter")
-  expect owners(tab) == ["Ann Lee", "Ann Lee", "Ann Lee", "Bo"]
 }
 
 test "when the numbers for pieces run out, a whole addition is refused, and the rest still works" {

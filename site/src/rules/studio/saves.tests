@@ -1,3 +1,5 @@
+import ../examples { two_mugs }
+
 // What a save's text has between the load and the minimum.
 fn kinds_as_saved(studio: Studio) -> Text {
   text = json.encode(studio)
