@@ -1,8 +1,5 @@
-import json
 import test_tabs { css, open_tab, role }
-import ./helpers { add_mugs, mark_fired, open_from, open_saved, pack, studio_with }
-import ./rules/examples { day, mug, pot }
-import ./rules/piece { Piece }
+import ./helpers { open_from }
 
 with test_tabs
 
@@ -49,37 +46,4 @@ test "every screen fits a phone" {
 test "nothing that a person does at random makes the page panic" {
   set_time_limit(120s)
   open_tab("/").run_random_steps(120)
-}
-
-// The numbers in a save that the kiln's size doesn't limit: its ids, and a past bill's measures.
-table Number | found: Str       | label: Str {
-  next_id    | `"next_id":100`  | `"next_id":`
-  piece_id   | `"id":33`        | `"id":`
-  shelf_id   | `"id":4`         | `"id":`
-  pieces     | `"pieces":1`     | `"pieces":`
-  space      | `"space":900000` | `"space":`
-}
-
-test "no number in a save that opens can crash the page, however large it is" {
-  set_time_limit(120s)
-  number = each(Number.all)
-  extreme = each("1000000000", "9007199254740991", "-9007199254740991", "9223372036854775807")
-  bos_mug = Piece { ..mug(2), owner: "Bo" }
-  var start = studio_with([pot(mug(1), 0, 0, 0), pot(bos_mug, 0, 110, 0)], [mug(33)])
-  start.fire(day(9))
-  honest = json.encode(start)
-  expect honest.contains(number.found)
-
-  tab = open_saved(honest.replace(number.found, "{number.label}{extreme}"))
-  if tab.count(css(".notice[role=alert]")) > 0 { return }
-
-  tab.click("Add shelf")
-  tab.click("Add a right half shelf")
-  expect tab.count(css(".level")) == 5
-  add_mugs(tab, "Jug", 1)
-  if number == :next_id { tab.click("Cancel") }
-  pack(tab)
-  mark_fired(tab)
-  tab.click(css("summary", text: "Feb 9, 2027 · cone 6 glaze firing · $40.00"))
-  expect tab.texts(css("details strong")) == ["$20.00", "$20.00", "Total $40.00"]
 }

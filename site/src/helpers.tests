@@ -63,11 +63,23 @@ pub fn set_minimum(tab: BrowserTab, typed: Str) {
   tab.press("enter")
 }
 
+pub fn set_currency(tab: BrowserTab, code: Str) {
+  tab.click(role(:tab, "Studio"))
+  tab.type("Currency", code)
+  tab.click(role(:tab, "Costs"))
+}
+
 // Each member in the one bill that's showing, with their share and any mark.
 pub fn owed(tab: BrowserTab) -> List<Text> {
   members = tab.texts(css("tbody .member"))
   amounts = tab.texts(css("tbody td:has(strong)"))
   List.filled_by(members.size, i => "{members[i]} {amounts[i]}")
+}
+
+// The cost, the minimum, and then what each member owes.
+pub fn prices_and_shares(tab: BrowserTab) -> List<Text> {
+  tab.click(role(:tab, "Costs"))
+  [tab.value("Cost of the firing"), tab.value("Minimum share")] + owed(tab)
 }
 
 pub fn pack(tab: BrowserTab) {
@@ -93,6 +105,13 @@ pub fn mark_fired(tab: BrowserTab) {
   tab.click(role(:tab, "Costs"))
   tab.click("Mark as fired")
   tab.click("It's fired")
+}
+
+// Opens the past firing, and gives each member and then their pieces.
+pub fn past_firing(tab: BrowserTab, heading: Str) -> List<Text> {
+  tab.click(role(:tab, "Costs"))
+  tab.click(css("summary", text: heading))
+  tab.texts(css("details[open] .fired > *"))
 }
 
 pub fn add_mugs(tab: BrowserTab, name: Str, count: Int) {

@@ -2,7 +2,7 @@
 import json
 import test_tabs { BrowserTab, css, open_tab, role, wait }
 import ../helpers {
-  Source, download_backup, mark_fired, open_from, open_studio, owed, pack, restore, set_cost,
+  download_backup, mark_fired, open_studio, owed, pack, prices_and_shares, restore, set_cost,
   set_kind, set_minimum, spreadsheet_rows, stored_studio, studio_with,
 }
 import ../rules/examples { day, mug, pot, round_piece }
@@ -127,11 +127,6 @@ test "a cost that can't cover everyone's minimum is split evenly, and the page s
   expect owed(tab) == even and tab.is_visible("Total $48.50")
 }
 
-fn prices_and_shares(tab: BrowserTab) -> List<Text> {
-  tab.click(role(:tab, "Costs"))
-  [tab.value("Cost of the firing"), tab.value("Minimum share")] + owed(tab)
-}
-
 test "one minimum serves both kinds, and a reload or a backup keeps it" {
   set_time_limit(120s)
   tab = open_tab("/")
@@ -149,17 +144,6 @@ test "one minimum serves both kinds, and a reload or a backup keeps it" {
   other = open_tab("/", browser: "phone")
   restore(other, download_backup(tab))
   expect prices_and_shares(other) == expected
-}
-
-// The last release without a minimum wrote this, and billed its bisque at 29.74 and 0.26.
-const before_minimum: [u8] = embed "../rules/before_minimum.json"
-
-test "an older save or backup has a minimum of 0, and the shares that it had" {
-  set_time_limit(120s)
-  tab = open_tab("/")
-  set_minimum(tab, "4")
-  open_from(tab, each(Source.all), before_minimum.utf8_lossy())
-  expect prices_and_shares(tab) == ["30.00", "0.00", "Ann $29.74", "Bo $0.26"]
 }
 
 test "a minimum that's refused says what's allowed, and the field goes back to the saved one" {

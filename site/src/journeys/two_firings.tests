@@ -1,21 +1,14 @@
 // Whole journeys through the page, from a bisque to a glaze firing.
-import test_tabs { BrowserTab, css, open_tab, role, wait }
+import test_tabs { css, open_tab, role, wait }
 import ../helpers {
-  Source, cone_and_cost, download_backup, mark_fired, open_from, open_studio, pack, restore,
-  set_cost, set_kind, spreadsheet_rows, stored_studio, studio_with,
+  cone_and_cost, download_backup, mark_fired, open_studio, pack, past_firing, restore, set_cost,
+  set_kind, spreadsheet_rows, stored_studio, studio_with,
 }
 import ../rules/examples { day, raw_mug }
 import ../rules/piece { Piece }
 import ../rules/sample
 
 with test_tabs
-
-// Opens the past firing, and gives each member and then their pieces.
-fn past_firing(tab: BrowserTab, heading: Str) -> List<Text> {
-  tab.click(role(:tab, "Costs"))
-  tab.click(css("summary", text: heading))
-  tab.texts(css("details[open] .fired > *"))
-}
 
 test "the example's planter goes out after its bisque, and its gnome is done" {
   set_time_limit(120s)
@@ -80,30 +73,6 @@ test "three pieces are bisqued, two are glazed a week later, and the records nam
     "2027-03-08,Cone 6,Ann,1,16.67,USD,Glaze",
     "2027-03-08,Cone 6,Bo,1,33.33,USD,Glaze",
   ]
-}
-
-// The last release without kinds wrote this. It has a cup and a bowl loaded for cone 04, a jar on
-// the cart, a cost of 40 and one past firing.
-const before_kinds: [u8] = embed "../rules/before_kinds.json"
-
-test "an older save or backup opens as a glaze firing, and its past firing has no kind or names" {
-  set_time_limit(120s)
-  tab = open_tab("/")
-  open_from(tab, each(Source.all), before_kinds.utf8_lossy())
-  opened = stored_studio(tab)
-  expect opened.load.plan.pots.map(pot => "{pot.piece.name} {pot.level} {pot.at.x} {pot.at.y}")
-    == ["Cup 0 -140 -142", "Bowl 0 -148 18"]
-  expect cone_and_cost(tab) == "cone_04 40.00"
-  expect tab.is_visible("Who pays what for this glaze firing")
-  expect tab.texts(css("td strong")) == ["$10.91", "$29.09"]
-  expect past_firing(tab, "Feb 9, 2027 · cone 04 · $40.00").is_empty()
-  expect spreadsheet_rows(tab)[1..] == ["2027-02-09,Cone 04,Ann,1,40.00,USD,"]
-
-  mark_fired(tab)
-  set_kind(tab, "Bisque")
-  expect tab.texts(css(".waiting .badge")) == ["Cone 6 glaze"]
-  expect tab.texts(css(".out")) == ["Out for glazing 0 pieces"]
-  expect cone_and_cost(tab) == "cone_04 40.00"
 }
 
 test "a backup keeps what's out and both kinds' settings, and deleting everything empties the list" {

@@ -84,3 +84,18 @@ pub fn shapes(load: Load) -> List<Shape> { load.plan.shelves.map(shelf => shelf.
 
 // The height of one leg under each shelf, added up.
 pub fn total_height(plan: Plan) -> Int { plan.shelves.sum(shelf => shelf.leg_height()) }
+
+// The first release saved this. It has one past firing of 40.00, which is all Ann's, and no
+// currency but the studio's.
+pub const first_release: Str = embed "older_saves/first_release.json"
+
+// The last release without kinds wrote this. It has a cup and a bowl loaded for cone 04, a jar on
+// the cart, a cost of 40 and one past firing.
+pub const before_kinds: Str = embed "older_saves/before_kinds.json"
+
+// The last release without a minimum wrote this, and billed its bisque at 29.74 and 0.26.
+pub const before_minimum: Str = embed "older_saves/before_minimum.json"
+
+// An earlier release wrote this. Ann's second mug has a no-break space in her name, both in the
+// kiln and in the past firing, which billed her twice.
+pub const two_spellings: Str = embed "older_saves/two_spellings.json"

@@ -2,8 +2,8 @@ import csv
 import json
 import test_tabs { BrowserTab, css, open_blank_tab, open_tab, role }
 import ../helpers {
-  Source, add_pieces, last_download, mark_fired, on_cart, open_empty_cart, open_from, open_studio,
-  pack, set_cost, spreadsheet_rows, stored_studio, studio_with,
+  add_pieces, last_download, mark_fired, on_cart, open_empty_cart, open_studio, pack, set_cost,
+  set_currency, spreadsheet_rows, stored_studio, studio_with,
 }
 import ../rules/examples { mug, pot, round_piece }
 import ../rules/piece { Piece }
@@ -197,12 +197,6 @@ test "nor is one that another tab has changed so lately that this one hasn't hea
   expect tab.is_visible("The load was changed in another tab, so look it over again.")
 }
 
-fn set_currency(tab: BrowserTab, code: Str) {
-  tab.click(role(:tab, "Studio"))
-  tab.type("Currency", code)
-  tab.click(role(:tab, "Costs"))
-}
-
 test "each firing keeps the currency that it was marked in" {
   set_time_limit(120s)
   tab = open_tab("/")
@@ -232,41 +226,4 @@ test "each firing keeps the currency that it was marked in" {
     == "2027-03-01,Cone 6,Odette,2,17.57,USD,Glaze"
   expect rows[1..7].all(row => row.ends_with(",USD,Glaze"))
   expect rows.size > 7 and rows[7..].all(row => row.ends_with(",GBP,Glaze"))
-}
-
-// It has one past firing of 40.00, which is all Ann's, and no currency but the studio's.
-const first_release: [u8] = embed "../rules/first_release.json"
-
-test "wherever a past firing is shown, it has its own currency, whatever the studio's becomes" {
-  set_time_limit(120s)
-
-  // The firing is an older save's or backup's, or with none it's marked here.
-  source = each(none, some(Source.save), some(Source.backup))
-  (code, amount) = each(
-    ("USD", "$40.00"),
-    ("CAD", "CA$40.00"),
-    ("AUD", "A$40.00"),
-    ("EUR", "€40.00"),
-    ("GBP", "£40.00"),
-  )
-
-  older = first_release.utf8_lossy().replace("usd", code.lower_ascii())
-  tab = open_studio(studio_with([pot(mug(1), 0, 0, 0)], []))
-  if source is some(given) {
-    open_from(tab, given, older)
-  } else {
-    set_currency(tab, code)
-    mark_fired(tab)
-  }
-
-  for later in [code, "CAD", "USD"] {
-    set_currency(tab, later)
-    tab.reload()
-    tab.click(role(:tab, "Costs"))
-    tab.click(css("summary"))
-    expect tab.texts(css("summary"))[0].ends_with(" {amount}")
-    expect tab.texts(css("details strong")) == [amount, "Total {amount}"]
-    expect spreadsheet_rows(tab)[1]
-      .ends_with(",Ann,1,40.00,{code},{if source is none { "Glaze" } else { "" }}")
-  }
 }
