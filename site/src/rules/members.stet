@@ -34,7 +34,7 @@ pub fn known_names(pieces: [Piece], billed: [Text]) -> List<Text> {
   names
 }
 
-// Rule 1. A new member's name stays as it was typed.
+// This is rule 1. A new member's name stays as it was typed.
 pub fn known_spelling(typed: Str, known: [Text]) -> Text {
   known.first_where(name => member_key(name) == member_key(typed)) else "{typed}"
 }
@@ -47,14 +47,14 @@ pub fn respells_owner(was: Piece, corrected: Piece) -> Bool {
 // Members' keys, each with the piece whose spelling is to win.
 pub type Winners = Map<Text, Piece>
 
-// Rule 2.
+// By rule 2, the corrected piece wins, and no other member is respelled.
 pub fn only_winner(corrected: Piece) -> Winners {
   var winners = Map<Text, Piece>()
   winners[member_key(corrected.owner)] = corrected
   winners
 }
 
-// Rule 3.
+// By rule 3, each member's piece with the lowest number wins.
 pub fn first_of_each_member(pieces: [Piece]) -> Winners {
   claim every key, first in result { pieces.has(first) and member_key(first.owner) == key }
   claim every piece in pieces {

@@ -42,6 +42,17 @@ test "a piece that's given to a member from a past firing takes the known spelli
   expect studio.piece(2)?.owner == "Ann"
 }
 
+test "once a member's pieces are all fired, the known spelling is the oldest that was billed" {
+  var studio = two_mugs()
+  studio.fire(day(9))
+  studio.correct(Piece { ..mug(2), owner: "ANN" })
+  studio.pack(day(10))
+  studio.fire(day(10))
+  expect studio.firings.map(firing => firing.shares[0].owner) == ["Ann", "ANN"]
+  studio.add(Piece { ..mug(0), owner: "ANN" }, 1)
+  expect studio.pieces.map(piece => piece.owner) == ["Ann"]
+}
+
 test "respelling a loaded piece leaves posts that are higher than they need be" {
   load = Load.checked(Plan { ..tower(), pots: [pot(mug(1), 0, 0, 0)] })
   var studio = Studio([mug(1), mug(2)], load, cost: 4000, next_id: 3)
